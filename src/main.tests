@@ -1,0 +1,25 @@
+// These tests run the real main on a simulated machine.
+import server/scenarios { CommandResult, run_command }
+
+const example: Str = embed "../examples/bonny.txt"
+
+fn with_tool(scene: fn()) {
+  scenarios.run(main, autostart: false, files: [("bonny.txt", example)], scene)
+}
+
+test "a scenario comes from a file or from standard input" with scenarios {
+  with_tool(() => {
+    from_file = run_command("bonny.txt")
+    expect from_file.exit_code == 0
+    expect run_command("-", input: example) == from_file
+  })
+}
+
+test "a bad scenario exits with 1, and a missing one with 2" with scenarios {
+  with_tool(() => {
+    expect run_command("-", input: "spill")
+      == CommandResult { exit_code: 1, stderr: "thickens: line 1: spill needs amount=\n" }
+    expect run_command("x")
+      == CommandResult { exit_code: 2, stderr: "thickens: \"x\": no such file or folder\n" }
+  })
+}

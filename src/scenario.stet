@@ -1,0 +1,76 @@
+// What the response team knows about a spill, and the file in which they write it.
+import ./entry { BadScenario, Entry }
+import ./units { Span, Unit }
+
+// The amount is in cubic meters. The report uses `unit`, in which the team gave it.
+pub data Spill { amount: Span, unit: Unit }
+
+pub data Oil {
+  viscosity: Span,   // when fresh, in cSt at 25 C
+  distilled: Span,   // the percentage that boils off by 180 C
+  max_water: Span,   // the percentage of water in its final emulsion
+  thickening: Span,  // how fast the logarithm of its viscosity rises with the share evaporated
+}
+
+// These are in meters per second, meters and degrees Celsius.
+pub data Weather { wind: Span, waves: Span, temperature: Span }
+
+pub data Scenario { spill: Spill, oil: Oil, weather: Weather }
+
+// Mackay's value for crude oil.
+const usual_thickening = 10.0
+
+pub fn Scenario.parse(text: Str) -> Scenario {
+  var spill: Spill? = none, oil: Oil? = none, weather: Weather? = none
+  for index, line in text.trim_prefix("\u{feff}").lines() {
+    var entry = Entry.parse(index + 1, line) else continue
+    match entry.keyword {
+      "spill" => set_once(edit spill, read_spill(edit entry), entry)
+      "oil" => set_once(edit oil, read_oil(edit entry), entry)
+      "weather" => set_once(edit weather, read_weather(edit entry), entry)
+      else => fail entry.error("expected spill, oil or weather, not {entry.keyword}")
+    }
+
+    entry.finish()
+  }
+
+  Scenario {
+    spill: spill else fail missing_line("spill"),
+    oil: oil else fail missing_line("oil"),
+    weather: weather else fail missing_line("weather"),
+  }
+}
+
+fn set_once<T>(edit slot: T?, take value: T, entry: Entry) {
+  if slot is not none {
+    fail entry.error("there's already a line for {entry.keyword}")
+  }
+
+  slot = some(value)
+}
+
+fn missing_line(keyword: Str) -> BadScenario {
+  BadScenario { problem: "the scenario has no {keyword} line" }
+}
+
+fn read_spill(edit entry: Entry) -> Spill {
+  amount = entry.reading("amount", :spill_volume)
+  Spill { amount: amount.span, unit: amount.unit }
+}
+
+fn read_oil(edit entry: Entry) -> Oil {
+  Oil {
+    viscosity: entry.span("viscosity", :viscosity),
+    distilled: entry.span("distilled", :share),
+    max_water: entry.span("max_water", :water_share),
+    thickening: entry.span("thickening", :thickening, usual_thickening),
+  }
+}
+
+fn read_weather(edit entry: Entry) -> Weather {
+  Weather {
+    wind: entry.span("wind", :wind),
+    waves: entry.span("waves", :waves),
+    temperature: entry.span("temperature", :temperature),
+  }
+}
