@@ -33,8 +33,8 @@ pub fn Batch.new(scenario: Scenario, seed: Int, index: Size, hour_count: Size) -
   Batch { spilled, hours: age(oil, Sea.new(scenario.weather, edit generators), hour_count) }
 }
 
-simd fn age(oil: Properties, take sea: Sea, hour_count: Size) -> List<Conditions> {
-  var hours = List<Conditions>()
+simd fn age(oil: Properties, first_sea: Sea, hour_count: Size) -> List<Conditions> {
+  var sea = copy first_sea, hours = List<Conditions>()
   var evaporated = zero_floats, evaporating = zero_floats
   var water = zero_floats, viscosity = zero_floats
   hours.reserve(hour_count)

@@ -1,0 +1,19 @@
+// The same physics for one history, in cubic meters and 64-bit floats. It calls none of the code
+// that it checks.
+
+pub data PlainSlick { floating: F64, evaporated: F64 = 0.0, dispersed: F64 = 0.0, area: F64 = 0.0 }
+
+pub fn PlainSlick.weather(edit self, evaporating: F64, wind: F64, viscosity: F64) {
+  spread = (@area.powi(2) + 2.0 * 150.0 * @floating.pow(4.0 / 3.0) * 3600.0).sqrt()
+  @area = max(@area, min(spread, @floating / 0.0001))
+
+  vapor = @floating * evaporating
+  @floating -= vapor
+  @evaporated += vapor
+
+  centimeters = 100.0 * @floating / @area
+  rate = 0.11 * (wind + 1.0).powi(2) / (1.0 + 50.0 * viscosity.sqrt() * centimeters * 24.0)
+  droplets = @floating - @floating / (1.0 + rate)
+  @floating -= droplets
+  @dispersed += droplets
+}
