@@ -1,12 +1,17 @@
 import cli
 import io
 import system
+import ./ensemble { Ensemble, HistoryCount, HourCount }
+import ./forecast { Forecast }
+import ./report { report }
 import ./scenario { Scenario }
 
 // Ages an oil spill under many weather histories, and says how long each skimmer stays useful.
 data Options {
-  // the spill, the oil, the weather and the equipment, or - for standard input
-  file: cli.FileOrDash,
+  file: cli.FileOrDash,            // the spill, oil, weather and equipment, or - for standard input
+  hours: HourCount = 72,           // how long to follow the spill
+  histories: HistoryCount = 4096,  // how many possible slicks to follow
+  seed: Int = 1,                   // another number gives other histories
 }
 
 Options is cli.Cli { file as "SCENARIO" }
@@ -19,7 +24,9 @@ fn main() -> u8 {
   options = cli.read<Options>("thickens") catch e { return cli.report(e) }
   bytes = io.reader_or_stdin(options.file.path()).read_all() catch e { return complain(2, "{e}") }
   text = bytes.utf8() else return complain(1, "the scenario isn't UTF-8 text")
-  _ = Scenario.parse(text) catch e { return complain(1, e.problem) }
-  Console.print("The scenario is valid.")
+  scenario = Scenario.parse(text) catch e { return complain(1, e.problem) }
+  ensemble = Ensemble { histories: options.histories, hours: options.hours, seed: options.seed }
+  output = report(scenario, ensemble, Forecast.new(scenario, ensemble))
+  io.with_stdout(add => add(output)) catch e { return complain(3, "the report is incomplete: {e}") }
   0
 }

@@ -9,9 +9,9 @@ fn with_tool(scene: fn()) {
 
 test "a scenario comes from a file or from standard input" with scenarios {
   with_tool(() => {
-    from_file = run_command("bonny.txt")
+    from_file = run_command("bonny.txt --histories 20")
     expect from_file.exit_code == 0
-    expect run_command("-", input: example) == from_file
+    expect run_command("- --histories 20", input: example) == from_file
   })
 }
 
@@ -21,5 +21,13 @@ test "a bad scenario exits with 1, and a missing one with 2" with scenarios {
       == CommandResult { exit_code: 1, stderr: "thickens: line 1: spill needs amount=\n" }
     expect run_command("x")
       == CommandResult { exit_code: 2, stderr: "thickens: \"x\": no such file or folder\n" }
+  })
+}
+
+test "an option out of range is refused" with scenarios {
+  with_tool(() => {
+    option = each("--hours 0", "--hours 8761", "--histories 0", "--histories 1000001")
+    result = run_command("bonny.txt {option}")
+    expect result.exit_code == 2 and result.stdout == ""
   })
 }

@@ -21,7 +21,7 @@ expect_text() {
 example="$(dirname "$0")/../examples/bonny.txt"
 
 expect_exit 0 "$PROGRAM" "$example"
-expect_text out valid
+expect_text out 'WHERE THE OIL IS AT HOUR 72'
 
 expect_exit 2 "$PROGRAM" missing
 expect_text err 'no such file or folder'
