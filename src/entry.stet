@@ -39,6 +39,12 @@ pub fn Entry.span(edit self, key: Str, measure: Measure, fallback: F64? = none) 
   @reading(key, measure).span
 }
 
+pub fn Entry.value(edit self, key: Str, measure: Measure, fallback: F64? = none) -> F64 {
+  span = @span(key, measure, fallback)
+  if span.low != span.high { fail @error("{key} must be one value, not a range") }
+  span.low
+}
+
 pub fn Entry.finish(self) {
   if @fields.keys().first() is some(key) { fail @error("{@keyword} has no field named {key}") }
 }

@@ -1,5 +1,7 @@
 // What the response team knows about a spill, and the file in which they write it.
 import ./entry { BadScenario, Entry }
+import ./equipment { Skimmer, Tank }
+import ./shift { Shift }
 import ./units { Span, Unit }
 
 // The amount is in cubic meters. The report uses `unit`, in which the team gave it.
@@ -15,20 +17,41 @@ pub data Oil {
 // These are in meters per second, meters and degrees Celsius.
 pub data Weather { wind: Span, waves: Span, temperature: Span }
 
-pub data Scenario { spill: Spill, oil: Oil, weather: Weather }
+pub data Scenario {
+  spill: Spill,
+  oil: Oil,
+  weather: Weather,
+  shift: Shift,
+  skimmers: List<Skimmer>,
+  tanks: List<Tank>,
+}
 
 // Mackay's value for crude oil.
 const usual_thickening = 10.0
 
 pub fn Scenario.parse(text: Str) -> Scenario {
-  var spill: Spill? = none, oil: Oil? = none, weather: Weather? = none
+  var spill: Spill? = none, oil: Oil? = none, weather: Weather? = none, shift: Shift? = none
+  var skimmers = List<Skimmer>(), tanks = List<Tank>(), names = Set<Text>()
   for index, line in text.trim_prefix("\u{feff}").lines() {
     var entry = Entry.parse(index + 1, line) else continue
     match entry.keyword {
       "spill" => set_once(edit spill, read_spill(edit entry), entry)
       "oil" => set_once(edit oil, read_oil(edit entry), entry)
       "weather" => set_once(edit weather, read_weather(edit entry), entry)
-      else => fail entry.error("expected spill, oil or weather, not {entry.keyword}")
+      "shift" => set_once(edit shift, Shift.read(edit entry), entry)
+      "skimmer" => {
+        skimmer = Skimmer.read(edit entry)
+        add_name(edit names, skimmer.name, entry)
+        skimmers.push(skimmer)
+      }
+      "tank" => {
+        tank = Tank.read(edit entry)
+        add_name(edit names, tank.name, entry)
+        tanks.push(tank)
+      }
+      else => fail entry.error(
+        "expected spill, oil, weather, shift, skimmer or tank, not {entry.keyword}"
+      )
     }
 
     entry.finish()
@@ -38,6 +61,9 @@ pub fn Scenario.parse(text: Str) -> Scenario {
     spill: spill else fail missing_line("spill"),
     oil: oil else fail missing_line("oil"),
     weather: weather else fail missing_line("weather"),
+    shift: shift else :around_the_clock,
+    skimmers,
+    tanks,
   }
 }
 
@@ -47,6 +73,12 @@ fn set_once<T>(edit slot: T?, take value: T, entry: Entry) {
   }
 
   slot = some(value)
+}
+
+// A line that's pasted twice would otherwise put one machine in two places.
+fn add_name(edit names: Set<Text>, name: Str, entry: Entry) {
+  if names.has(name) { fail entry.error("{name} is already listed") }
+  names.add(name)
 }
 
 fn missing_line(keyword: Str) -> BadScenario {

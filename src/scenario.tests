@@ -1,8 +1,17 @@
+import ./equipment { Limits }
+
 const basics = """
   spill amount=100..200m3  # A comment.
 
   oil viscosity=8cSt distilled=25% max_water=60..70%
   weather wind=2..8m/s waves=0.5m temperature=28C
+
+  """
+
+const fleet = """
+  shift spilled_at=05:00 starts=06:30 ends=18:30
+  skimmer name=Ọ̀kpọ̀ kind=weir arrives=2.1h rate=100bbl/h swath=20m max_waves=2m
+  tank name=Barge arrives=0h capacity=0.3m3 turnaround=4h
 
   """
 
@@ -39,7 +48,35 @@ test "a mistake is named, with its line" {
   expect problem_with("boom").ends_with(", not boom")
 }
 
+test "equipment takes its kind's figures unless it has its own, and a late start is rounded up" {
+  scenario = Scenario.parse(basics + fleet)
+  expect scenario.shift == :daily(300, 390, 1110)
+  expect scenario.tanks == [Tank { name: "Barge", arrives: 0, capacity: 300, turnaround: 4 }]
+  expect scenario.skimmers[0] == Skimmer {
+    name: "Ọ̀kpọ̀",
+    kind: :weir,
+    arrives: 3,
+    hourly_liters: 15_899,
+    swath: 20.0,
+    efficiency: 0.3,
+    limits: Limits { max_viscosity: 10_000.0, min_film: 0.001, max_waves: 2.0 },
+  }
+}
+
+test "a mistake in the equipment is named" {
+  expect problem_with(fleet.replace("weir", "sponge"))
+    == "line 2: kind must be one of disc, rope_mop, drum, weir, suction, brush, belt"
+  expect problem_with(fleet.replace("2.1h", "2..3h"))
+    == "line 2: arrives must be one value, not a range"
+  expect problem_with(fleet.replace("Ọ̀kpọ̀", "Barge")) == "line 3: Barge is already listed"
+  expect problem_with(fleet.replace("Barge", each("", "\u{1b}[2J")))
+    == "line 3: name must be a printable word"
+  expect problem_with(fleet.replace("18:30", "06:30"))
+    == "line 1: to work around the clock, leave out the shift line"
+}
+
 test "a damaged file is read or refused, and never crashes" (position: u16, inserted: Text) {
-  at = Int(position) % basics.size
-  _ = problem_with("{basics[..at]}{inserted}{basics[at + 1..]}")
+  whole = (basics + fleet).into_bytes()
+  at = Int(position) % whole.size
+  _ = problem_with(concat([whole[..at], inserted, whole[at + 1..]]).utf8_lossy())
 }

@@ -2,28 +2,38 @@
 // barrels that are taken for cubic meters would give a believable, wrong forecast.
 
 // `size` is the unit in terms of its measure's first unit, which is the one used in calculations.
-pub table Unit      | symbol: Str | size: F64 {
-  cubic_meters      | "m3"        | 1.0
-  barrels           | "bbl"       | 0.158987294928
-  meters_per_second | "m/s"       | 1.0
-  knots             | "kn"        | 1852.0 / 3600.0
-  meters            | "m"         | 1.0
-  celsius           | "C"         | 1.0
-  centistokes       | "cSt"       | 1.0
-  percent           | "%"         | 1.0
-  number            | ""          | 1.0
+pub table Unit          | symbol: Str | size: F64 {
+  cubic_meters          | "m3"        | 1.0
+  barrels               | "bbl"       | 0.158987294928
+  meters_per_second     | "m/s"       | 1.0
+  knots                 | "kn"        | 1852.0 / 3600.0
+  meters                | "m"         | 1.0
+  millimeters           | "mm"        | 1.0
+  cubic_meters_per_hour | "m3/h"      | 1.0
+  barrels_per_hour      | "bbl/h"     | 0.158987294928
+  hours                 | "h"         | 1.0
+  celsius               | "C"         | 1.0
+  centistokes           | "cSt"       | 1.0
+  percent               | "%"         | 1.0
+  number                | ""          | 1.0
 }
 
 // The bounds are generous. They rule out what's physically senseless, and keep the formulas finite.
-pub table Measure | units: List<Unit>            | least: F64 | most: F64 {
-  spill_volume    | [:cubic_meters, :barrels]    | 0.001      | 10_000_000.0
-  wind            | [:meters_per_second, :knots] | 0.0        | 100.0
-  waves           | [:meters]                    | 0.0        | 40.0
-  temperature     | [:celsius]                   | -2.0       | 60.0
-  viscosity       | [:centistokes]               | 0.1        | 1_000_000_000.0
-  share           | [:percent]                   | 0.0        | 100.0
-  water_share     | [:percent]                   | 0.0        | 95.0
-  thickening      | [:number]                    | 0.0        | 30.0
+pub table Measure | units: List<Unit>                           | least: F64 | most: F64 {
+  spill_volume    | [:cubic_meters, :barrels]                   | 0.001      | 10_000_000.0
+  wind            | [:meters_per_second, :knots]                | 0.0        | 100.0
+  waves           | [:meters]                                   | 0.0        | 40.0
+  temperature     | [:celsius]                                  | -2.0       | 60.0
+  viscosity       | [:centistokes]                              | 0.1        | 1_000_000_000.0
+  share           | [:percent]                                  | 0.0        | 100.0
+  water_share     | [:percent]                                  | 0.0        | 95.0
+  thickening      | [:number]                                   | 0.0        | 30.0
+  hours           | [:hours]                                    | 0.0        | 100_000.0
+  tank_volume     | [:cubic_meters, :barrels]                   | 0.001      | 1_000_000.0
+  pump_rate       | [:cubic_meters_per_hour, :barrels_per_hour] | 0.001      | 1_000_000.0
+  swath           | [:meters]                                   | 0.01       | 10_000.0
+  film            | [:millimeters]                              | 0.0        | 1_000.0
+  efficiency      | [:percent]                                  | 1.0        | 100.0
 }
 
 // A quantity that's only known to lie between two values, in its measure's first unit.

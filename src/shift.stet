@@ -1,0 +1,53 @@
+// The part of each day in which crews skim, which is usually the daylight.
+import ./entry { Entry }
+
+const day_minutes = 24 * 60
+
+// Minutes after midnight.
+pub type TimeOfDay = Int where 0 <= it < day_minutes
+
+pub type Shift = around_the_clock | daily(spilled_at: TimeOfDay, starts: TimeOfDay, ends: TimeOfDay)
+
+// Says whether all of the hour that begins `hour` hours after the spill is working time.
+pub fn Shift.covers(self, hour: Size) -> Bool {
+  :daily(spilled_at, starts, ends) = self else return true
+  into_shift = (spilled_at + 60 * (hour % 24) - starts).floor_mod(day_minutes)
+  into_shift + 60 <= (ends - starts).floor_mod(day_minutes)
+}
+
+pub fn Shift.read(edit entry: Entry) -> Shift {
+  spilled_at = read_time(edit entry, "spilled_at")
+  starts = read_time(edit entry, "starts")
+  ends = read_time(edit entry, "ends")
+  if starts == ends {
+    fail entry.error("to work around the clock, leave out the shift line")
+  }
+
+  :daily(spilled_at, starts, ends)
+}
+
+fn read_time(edit entry: Entry, key: Str) -> TimeOfDay {
+  parse_time(entry.text(key)) else fail entry.error("{key} must be a time from 00:00 to 23:59")
+}
+
+fn parse_time(text: Str) -> TimeOfDay? {
+  (hour_digits, some(minute_digits)) = text.cut(':') else return none
+  hour = try hour_digits.parse_digits(10)
+  minute = try minute_digits.parse_digits(10)
+  if hour >= 24 or minute >= 60 or minute_digits.size != 2 { return none }
+  TimeOfDay(60 * hour + minute)
+}
+
+fn working_hours(shift: Shift) -> List<Int> {
+  List.filled_by(30, hour => hour).filter(hour => shift.covers(hour))
+}
+
+expect parse_time("6:30") == 390 and parse_time("23:59") == 1439
+expect parse_time(each("24:00", "6:60", "6:3", "6", "-1:00", "")) is none
+
+// A spill at 15:00, with a shift from 06:30 to 18:00, and then one from 22:00 to 01:00.
+expect working_hours(:daily(900, 390, 1080))
+  == [0, 1, 2, 16, 17, 18, 19, 20, 21, 22, 23, 24, 25, 26]
+
+expect working_hours(:daily(900, 1320, 60)) == [7, 8, 9]
+expect working_hours(:around_the_clock).size == 30
