@@ -8,3 +8,23 @@ pub type Counts = [i32; lanes]
 
 pub const zero_floats: Floats = [0.0; lanes]
 pub const zero_counts: Counts = [0; lanes]
+
+pub inline fn any_nonzero(row: Counts) -> Bool {
+  var bits: i32 = 0
+  for k in 0..lanes { bits |= row[k] }
+  bits != 0
+}
+
+// Returns the row, with `value` in each lane where the mask isn't 0.
+pub inline fn overwritten(row: Counts, mask: Counts, value: i32) -> Counts {
+  claim every k in 0..lanes {
+    result[k] == if mask[k] != 0 { value } else { row[k] }
+  }
+
+  var changed = zero_counts
+  for k in 0..lanes {
+    changed[k] = if mask[k] != 0 { value } else { row[k] }
+  }
+
+  changed
+}
