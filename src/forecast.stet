@@ -21,10 +21,10 @@ pub data Forecast { fate: Fate }
 // What's kept of a batch once it has run.
 data Outcome { spilled: Floats, ledger: Ledger }
 
-pub fn Forecast.new(scenario: Scenario, ensemble: Ensemble) -> Forecast {
+pub fn Forecast.new(scenario: Scenario, ensemble: Ensemble, order: [Size]) -> Forecast {
   outcomes = parallel.filled_by(ensemble.batch_count(), index => {
     batch = ensemble.batch(scenario, index)
-    Outcome { spilled: batch.spilled, ledger: simulate_response(batch).ledger }
+    Outcome { spilled: batch.spilled, ledger: simulate_response(scenario, order, batch).ledger }
   })
 
   Forecast { fate: estimate_fate(ensemble, outcomes) }

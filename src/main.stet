@@ -26,7 +26,8 @@ fn main() -> u8 {
   text = bytes.utf8() else return complain(1, "the scenario isn't UTF-8 text")
   scenario = Scenario.parse(text) catch e { return complain(1, e.problem) }
   ensemble = Ensemble { histories: options.histories, hours: options.hours, seed: options.seed }
-  output = report(scenario, ensemble, Forecast.new(scenario, ensemble))
+  order = List.filled_by(scenario.skimmers.size, index => Size(index))
+  output = report(scenario, ensemble, Forecast.new(scenario, ensemble, order))
   io.with_stdout(add => add(output)) catch e { return complain(3, "the report is incomplete: {e}") }
   0
 }

@@ -1,7 +1,6 @@
 // These tests run the real main on a simulated machine.
 import server/scenarios { CommandResult, run_command }
-
-const example: Str = embed "../examples/bonny.txt"
+import ./samples { example }
 
 fn with_tool(scene: fn()) {
   scenarios.run(main, autostart: false, files: [("bonny.txt", example)], scene)

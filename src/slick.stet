@@ -41,6 +41,12 @@ pub inline fn Slick.weather_for_hour(edit self, now: Conditions) {
   @disperse(now)
 }
 
+pub inline fn Slick.recover(edit self, cubic_meters: Floats) {
+  var parts = zero_floats
+  for k in 0..lanes { parts[k] = cubic_meters[k] / @part_volume[k] }
+  @ledger.recover(parts)
+}
+
 inline fn Slick.spread(edit self) {
   for k in 0..lanes {
     volume = F32(@ledger.floating[k]) * @part_volume[k]
