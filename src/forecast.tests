@@ -1,4 +1,4 @@
-import ./samples { any_scenario }
+import ./samples { any_scenario, steady }
 
 test "the average fates add up to the average spill" (seed: Int, extra: u8) {
   scenario = Scenario.parse(any_scenario())
@@ -8,4 +8,47 @@ test "the average fates add up to the average spill" (seed: Int, extra: u8) {
   expect (total / fate.spilled.mean).is_near(1.0, 1e-12)
   expect fate.spilled.low >= scenario.spill.amount.low * 0.999999
   expect fate.spilled.high <= scenario.spill.amount.high * 1.000001
+}
+
+// The steady spill passes 500 cSt, and also thins to under 4 mm, in its fifth hour.
+fn steady_window(fields: Str, hours: Int = 12) -> Window {
+  scenario = Scenario.parse("{steady}skimmer name=A kind=brush rate=1m3/h swath=1m {fields}")
+  Forecast.new(scenario, Ensemble { histories: 3, hours, seed: 1 }, [0]).windows[0]
+}
+
+test "a window closes at the first limit that the oil passes" {
+  thick = steady_window("arrives=1h max_viscosity=500cSt")
+  expect thick.closes.typical == 4.0 and thick.usual_ending == :too_thick
+  expect thick.in_time == 1.0 and thick.workable_hours.typical == 3.0
+  expect thick.timeline[..6] == [0.0, 1.0, 1.0, 1.0, 0.0, 0.0]
+
+  thin = steady_window("arrives=4h min_film=4mm")
+  expect thin.closes.typical == 4.0 and thin.usual_ending == :too_thin
+  expect thin.in_time == 0.0 and thin.workable_hours.high == 0.0
+}
+
+test "waves and the shift take hours out of a window, but don't close it" {
+  rough = steady_window("arrives=0h max_waves=0.4m")
+  expect rough.closes.low == 12.0 and rough.usual_ending == :still_open
+  expect rough.workable_hours.high == 0.0
+
+  short = steady_window("arrives=0h\nshift spilled_at=00:00 starts=03:00 ends=05:00")
+  expect short.closes.low == 12.0 and short.workable_hours.typical == 2.0
+}
+
+test "a long forecast's timeline has longer periods, and the last may be short" {
+  timeline = steady_window("arrives=3h", 73).timeline
+  expect timeline.size == 37 and timeline[..3] == [0.0, 0.5, 1.0] and timeline[36] == 1.0
+}
+
+test "a skimmer only works inside the window that's reported" (seed: Int) {
+  scenario = Scenario.parse(any_scenario())
+  ensemble = Ensemble { histories: 1, hours: 30, seed }
+  order = List.filled_by(scenario.skimmers.size, index => Size(index))
+  windows = Forecast.new(scenario, ensemble, order).windows
+  for job in simulate_response(scenario, order, ensemble.batch(scenario, 0)).roster.assignments {
+    if job.liters[0] == 0 { continue }
+    expect F64(job.hour) < windows[job.skimmer].closes.typical
+    expect windows[job.skimmer].timeline[job.hour] == 1.0
+  }
 }

@@ -1,14 +1,24 @@
 // Words a forecast for the response team.
 import unicode
 import ./ensemble { Ensemble }
+import ./equipment { Kind, Skimmer }
 import ./estimate { Estimate }
 import ./forecast { Fate, Forecast }
 import ./scenario { Scenario }
 import ./units { Unit }
+import ./window { Window, period_hours }
 
 pub fn report(scenario: Scenario, ensemble: Ensemble, forecast: Forecast) -> Text {
   unit = scenario.spill.unit
-  [introduction(ensemble), fate_section(forecast.fate, ensemble, unit)].join("\n")
+  var sections: List<Text> = [introduction(ensemble)]
+  if not scenario.skimmers.is_empty() {
+    sections.push(windows_section(scenario.skimmers, forecast.windows, ensemble))
+    sections.push(timeline_section(scenario.skimmers, forecast.windows, ensemble))
+  }
+
+  sections.push(kinds_section(forecast.kind_windows, ensemble))
+  sections.push(fate_section(forecast.fate, ensemble, unit))
+  sections.join("\n")
 }
 
 fn introduction(ensemble: Ensemble) -> Text {
@@ -17,6 +27,75 @@ fn introduction(ensemble: Ensemble) -> Text {
     One history in ten is below "low", half are below "typical", and one in ten is above "high".
 
     """
+}
+
+fn windows_section(skimmers: [Skimmer], windows: [Window], ensemble: Ensemble) -> Text {
+  var rows: List<List<Text>> = [
+    [
+      "Skimmer", "Kind", "From", "Until: low", "Typical", "High", "Usual end", "In time",
+      "Workable",
+    ],
+  ]
+  for at, window in windows {
+    skimmer = skimmers[at]
+    var row: List<Text> = [skimmer.name, skimmer.kind.name, "{skimmer.arrives}"]
+    row.append(closing_cells(window, ensemble))
+    row.push(if skimmer.arrives < ensemble.hours { chance_text(window.in_time) } else { "-" })
+    row.push("{window.workable_hours.typical} h")
+    rows.push(row)
+  }
+
+  """
+    USEFUL WINDOWS, by the hour
+    {columns(rows, "llrrrrlrr")}"In time" is the chance that the oil still suits it when it arrives.
+    "Workable" is its typical number of useful hours, without rough seas and time off shift.
+
+    """
+}
+
+fn closing_cells(window: Window, ensemble: Ensemble) -> List<Text> {
+  hours = [window.closes.low, window.closes.typical, window.closes.high]
+  var cells = hours.map(hour => if hour == F64(ensemble.hours) { "{hour}+" } else { "{hour}" })
+  cells.push(window.usual_ending.text)
+  cells
+}
+
+fn timeline_section(skimmers: [Skimmer], windows: [Window], ensemble: Ensemble) -> Text {
+  period = period_hours(ensemble.hours)
+  var ruler = ""
+  for hour in 0..ensemble.hours by 12 * period { ruler.add("{hour}".pad_end(12)) }
+
+  var rows: List<List<Text>> = [["Hour", ruler.trim_end()]]
+  for at, window in windows {
+    rows.push([skimmers[at].name, window.timeline.map(chance => chance_mark(chance)).join("")])
+  }
+
+  """
+    CHANCE OF BEING ABLE TO WORK:  # 90% or more   + 50% or more   - 10% or more   . less
+    {columns(rows, "ll")}
+    """
+}
+
+fn chance_mark(chance: F64) -> Str {
+  if chance >= 0.9 { "#" } else if chance >= 0.5 { "+" } else if chance >= 0.1 { "-" } else { "." }
+}
+
+// Rounding never turns an unlikely thing into an impossible one, or a likely one into a sure one.
+fn chance_text(chance: F64) -> Text {
+  if 0.0 < chance < 0.01 { return "<1%" }
+  if 0.99 < chance < 1.0 { return ">99%" }
+  "{(100.0 * chance).to_fixed(0)}%"
+}
+
+fn kinds_section(windows: [Window], ensemble: Ensemble) -> Text {
+  var rows: List<List<Text>> = [["Kind", "Until: low", "Typical", "High", "Usual end"]]
+  for at, kind in Kind.all {
+    var row: List<Text> = [kind.name]
+    row.append(closing_cells(windows[at], ensemble))
+    rows.push(row)
+  }
+
+  "EVERY KIND OF SKIMMER, at its usual limits\n{columns(rows, "lrrrl")}"
 }
 
 fn fate_section(fate: Fate, ensemble: Ensemble, unit: Unit) -> Text {
@@ -64,3 +143,5 @@ expect volume_text(1589.9, :barrels) == "10,000"
 
 expect [0.0, 0.0123, 2.46].map(volume => volume_text(volume, :cubic_meters))
   == ["0", "0.012", "2.5"]
+
+expect [0.0, 0.001, 0.5, 0.999, 1.0].map(chance_text) == ["0%", "<1%", "50%", ">99%", "100%"]
