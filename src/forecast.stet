@@ -1,12 +1,14 @@
 // Runs every history, on all cores, and sums up what happened.
 import parallel
+import ./aging { Batch }
 import ./ensemble { Ensemble }
 import ./equipment { Kind }
 import ./estimate { Estimate }
 import ./ledger { Ledger, whole_spill }
-import ./response { simulate_response }
-import ./rows { Counts, Floats }
+import ./response { Run, simulate_response }
+import ./rows { Counts, Floats, lanes }
 import ./scenario { Scenario }
+import ./skimming { oil_in }
 import ./window { BatchWindows, Window }
 
 // Where the oil is at the forecast's end, in cubic meters.
@@ -18,13 +20,27 @@ pub data Fate {
   spilled: Estimate,
 }
 
-// `windows` follows the scenario's skimmers, and `kind_windows` follows Kind.all.
-pub data Forecast { fate: Fate, windows: List<Window>, kind_windows: List<Window> }
+// What one skimmer that's sent out collects, in cubic meters. `liquid` is the oil and the water.
+// `chance` is the share of histories in which it collects anything.
+pub data Haul { skimmer: Size, chance: F64, oil: Estimate, liquid: Estimate }
+
+// `hauls` is in dispatch order. `windows` follows the scenario's skimmers, and `kind_windows`
+// follows Kind.all.
+pub data Forecast {
+  fate: Fate,
+  hauls: List<Haul>,
+  windows: List<Window>,
+  kind_windows: List<Window>,
+}
+
+// What a skimmer collected in each lane of a batch, in cubic meters.
+data Collected { oil: [F64; lanes] = [0.0; lanes], liquid: [F64; lanes] = [0.0; lanes] }
 
 // What's kept of a batch once it has run.
 data Outcome {
   spilled: Floats,
   ledger: Ledger,
+  collected: List<Collected>,
   windows: List<BatchWindows>,
   kind_windows: List<BatchWindows>,
 }
@@ -36,6 +52,12 @@ pub fn Forecast.new(scenario: Scenario, ensemble: Ensemble, order: [Size]) -> Fo
 
   Forecast {
     fate: estimate_fate(ensemble, outcomes),
+    hauls: parallel.map(order, at => Haul {
+      skimmer: at,
+      chance: ensemble.share(outcomes, (outcome, k) => outcome.collected[at].liquid[k] > 0.0),
+      oil: ensemble.estimate(outcomes, (outcome, k) => outcome.collected[at].oil[k]),
+      liquid: ensemble.estimate(outcomes, (outcome, k) => outcome.collected[at].liquid[k]),
+    }),
     windows: parallel.filled_by(scenario.skimmers.size, at => {
       Window.of(
         ensemble,
@@ -56,6 +78,7 @@ fn run_batch(scenario: Scenario, ensemble: Ensemble, order: [Size], index: Size)
   Outcome {
     spilled: batch.spilled,
     ledger: run.ledger,
+    collected: collected_by_skimmer(batch, run),
     windows: scenario.skimmers.map(skimmer => {
       BatchWindows.measure(skimmer.limits, skimmer.arrives, scenario.shift, batch, run, used)
     }),
@@ -63,6 +86,20 @@ fn run_batch(scenario: Scenario, ensemble: Ensemble, order: [Size], index: Size)
       BatchWindows.measure(kind.limits(), 0, scenario.shift, batch, run, used)
     }),
   }
+}
+
+simd fn collected_by_skimmer(batch: Batch, run: Run) -> List<Collected> {
+  var totals = List.filled(run.roster.skimmers.size, Collected {})
+  for job in run.roster.assignments {
+    oil = oil_in(job.liters, run.roster.skimmers[job.skimmer], batch.hours[job.hour])
+    edit total = totals[job.skimmer]
+    for k in 0..lanes {
+      total.oil[k] += F64(oil[k])
+      total.liquid[k] += F64(F32(job.liters[k]) / 1000.0)
+    }
+  }
+
+  totals
 }
 
 fn estimate_fate(ensemble: Ensemble, outcomes: [Outcome]) -> Fate {

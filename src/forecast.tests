@@ -52,3 +52,13 @@ test "a skimmer only works inside the window that's reported" (seed: Int) {
     expect windows[job.skimmer].timeline[job.hour] == 1.0
   }
 }
+
+test "the skimmers' hauls add up to the oil recovered" (seed: Int) {
+  scenario = Scenario.parse(any_scenario())
+  order = List.filled_by(scenario.skimmers.size, index => Size(index))
+  forecast = Forecast.new(scenario, Ensemble { histories: 20, hours: 12, seed }, order)
+  expect forecast.hauls
+    .sum(haul => haul.oil.mean)
+    .is_near(forecast.fate.recovered.mean, 1e-6 * forecast.fate.spilled.mean)
+  expect forecast.hauls.all(haul => haul.oil.mean <= haul.liquid.mean)
+}

@@ -1,6 +1,7 @@
 import cli
 import io
 import system
+import ./dispatch { suggest_order }
 import ./ensemble { Ensemble, HistoryCount, HourCount }
 import ./forecast { Forecast }
 import ./report { report }
@@ -26,7 +27,7 @@ fn main() -> u8 {
   text = bytes.utf8() else return complain(1, "the scenario isn't UTF-8 text")
   scenario = Scenario.parse(text) catch e { return complain(1, e.problem) }
   ensemble = Ensemble { histories: options.histories, hours: options.hours, seed: options.seed }
-  order = List.filled_by(scenario.skimmers.size, index => Size(index))
+  order = suggest_order(scenario, ensemble)
   output = report(scenario, ensemble, Forecast.new(scenario, ensemble, order))
   io.with_stdout(add => add(output)) catch e { return complain(3, "the report is incomplete: {e}") }
   0

@@ -14,6 +14,7 @@ pub fn report(scenario: Scenario, ensemble: Ensemble, forecast: Forecast) -> Tex
   if not scenario.skimmers.is_empty() {
     sections.push(windows_section(scenario.skimmers, forecast.windows, ensemble))
     sections.push(timeline_section(scenario.skimmers, forecast.windows, ensemble))
+    sections.push(dispatch_section(scenario, forecast, ensemble))
   }
 
   sections.push(kinds_section(forecast.kind_windows, ensemble))
@@ -40,7 +41,7 @@ fn windows_section(skimmers: [Skimmer], windows: [Window], ensemble: Ensemble) -
     skimmer = skimmers[at]
     var row: List<Text> = [skimmer.name, skimmer.kind.name, "{skimmer.arrives}"]
     row.append(closing_cells(window, ensemble))
-    row.push(if skimmer.arrives < ensemble.hours { chance_text(window.in_time) } else { "-" })
+    row.push(if skimmer.arrives < ensemble.hours { percent_text(window.in_time) } else { "-" })
     row.push("{window.workable_hours.typical} h")
     rows.push(row)
   }
@@ -81,10 +82,48 @@ fn chance_mark(chance: F64) -> Str {
 }
 
 // Rounding never turns an unlikely thing into an impossible one, or a likely one into a sure one.
-fn chance_text(chance: F64) -> Text {
+fn percent_text(chance: F64) -> Text {
   if 0.0 < chance < 0.01 { return "<1%" }
   if 0.99 < chance < 1.0 { return ">99%" }
   "{(100.0 * chance).to_fixed(0)}%"
+}
+
+fn dispatch_section(scenario: Scenario, forecast: Forecast, ensemble: Ensemble) -> Text {
+  unit = scenario.spill.unit
+  var rows: List<List<Text>> = [
+    ["", "Skimmer", "Oil: low", "Typical", "High", "Oil in its liquid", "Chance it's used"],
+  ]
+  for at, haul in forecast.hauls {
+    var row: List<Text> = ["{at + 1}."]
+    row.append(volume_row(scenario.skimmers[haul.skimmer].name, haul.oil, unit))
+    row.push(percent_text(haul.oil.mean / haul.liquid.mean))
+    row.push(percent_text(haul.chance))
+    rows.push(row)
+  }
+
+  var text = "DISPATCH ORDER, in {unit.symbol}. "
+  if forecast.hauls.is_empty() {
+    text.add("No skimmer can collect anything.\n")
+  } else {
+    text.add("Each hour, give free tanks to the skimmers that can work, in this order.\n")
+    text.add(columns(rows, "rlrrrrr"))
+  }
+
+  for at, skimmer in scenario.skimmers {
+    if forecast.hauls.any(haul => haul.skimmer == at) { continue }
+    reason = reason_to_hold(skimmer, forecast.windows[at], scenario, ensemble)
+    text.add("Hold back {skimmer.name}: {reason}.\n")
+  }
+
+  text
+}
+
+fn reason_to_hold(skimmer: Skimmer, window: Window, scenario: Scenario, ensemble: Ensemble) -> Str {
+  if skimmer.arrives >= ensemble.hours { return "it arrives after the forecast ends" }
+  if window.in_time == 0.0 { return "its window closes before it arrives" }
+  if window.workable_hours.mean == 0.0 { return "waves or the shift leave it no hours to work" }
+  if scenario.tanks.is_empty() { return "there's no tank to pump into" }
+  "with these tanks, sending it too recovers no more oil"
 }
 
 fn kinds_section(windows: [Window], ensemble: Ensemble) -> Text {
@@ -144,4 +183,4 @@ expect volume_text(1589.9, :barrels) == "10,000"
 expect [0.0, 0.0123, 2.46].map(volume => volume_text(volume, :cubic_meters))
   == ["0", "0.012", "2.5"]
 
-expect [0.0, 0.001, 0.5, 0.999, 1.0].map(chance_text) == ["0%", "<1%", "50%", ">99%", "100%"]
+expect [0.0, 0.001, 0.5, 0.999, 1.0].map(percent_text) == ["0%", "<1%", "50%", ">99%", "100%"]

@@ -1,0 +1,93 @@
+// Searches for the dispatch order that recovers the most oil on average. A skimmer that's earlier
+// in the order has first call on the tanks. One that would fill them with water, which a better
+// skimmer could have filled with oil, may be held back.
+import parallel
+import ./aging { Batch }
+import ./ensemble { Ensemble }
+import ./ledger { whole_spill }
+import ./response { simulate_response }
+import ./scenario { Scenario }
+
+// Orders are compared on the same histories, so a few hundred are enough to tell them apart.
+const trial_histories = 512
+
+// A reordering has to gain this share of the oil, so that the order isn't shuffled for nothing.
+const worthwhile_gain = 0.001
+
+type Trials { scenario: read Scenario, ensemble: Ensemble, batches: List<Batch> }
+
+// `recovered` is the total over the trials, in cubic meters.
+data Plan { order: List<Size>, recovered: F64 }
+
+// Returns the skimmers to send, by their positions in the scenario. It's a local search from two
+// starts. Starting from nobody finds the cases where several skimmers are only worth holding back
+// together.
+pub fn suggest_order(scenario: Scenario, ensemble: Ensemble) -> List<Size> {
+  trials = Trials.new(scenario, ensemble)
+  skimmers = scenario.skimmers
+  everyone = List.filled_by(skimmers.size, at => Size(at))
+  by_urgency = everyone.sorted_by(at => (skimmers[at].arrives, skimmers[at].limits.max_viscosity))
+  by_efficiency = by_urgency.sorted_by(at => -skimmers[at].efficiency)
+
+  from_everyone = trials.improve(by_urgency, by_efficiency)
+  from_nobody = trials.improve([], by_efficiency)
+  if is_clearly_better(from_nobody, from_everyone) {
+    from_nobody.order
+  } else {
+    from_everyone.order
+  }
+}
+
+fn Trials.new(scenario: Scenario, whole: Ensemble) -> Trials {
+  ensemble = Ensemble { ..whole, histories: min(whole.histories, trial_histories) }
+  batches = parallel.filled_by(ensemble.batch_count(), index => ensemble.batch(scenario, index))
+  Trials { scenario, ensemble, batches }
+}
+
+fn Trials.evaluate(self, order: [Size]) -> Plan {
+  volumes = parallel.filled_by(@batches.size, index => {
+    batch = @batches[index]
+    parts = simulate_response(@scenario, order, batch).ledger.recovered
+    var volume = 0.0
+    for k in 0..@ensemble.lanes_used(index) { volume += F64(parts[k]) * F64(batch.spilled[k]) }
+    volume / F64(whole_spill)
+  })
+
+  Plan { order: copy order, recovered: volumes.sum() }
+}
+
+// Reconsiders each skimmer in turn, until none of them moves. That has to happen, since each change
+// recovers more oil, or the same oil with fewer skimmers.
+fn Trials.improve(self, start: [Size], skimmers: [Size]) -> Plan {
+  var plan = @evaluate(start), turn = 0, turns_unchanged = 0
+  while turns_unchanged < skimmers.size {
+    next = @reconsider(plan, skimmers[turn % skimmers.size])
+    turns_unchanged = if next.order == plan.order { turns_unchanged + 1 } else { 1 }
+    plan = next
+    turn += 1
+  }
+
+  plan
+}
+
+// Tries the skimmer at every place in the order, and held back.
+fn Trials.reconsider(self, plan: Plan, skimmer: Size) -> Plan {
+  others = plan.order.filter(other => other != skimmer)
+  held_back = @evaluate(others)
+  placed = parallel.filled_by(others.size + 1, at => {
+    @evaluate(others[..at] + [skimmer] + others[at..])
+  })
+
+  // Where it makes no difference, it goes last.
+  var best = copy placed[others.size]
+  for candidate in reverse placed {
+    if candidate.recovered > best.recovered { best = candidate }
+  }
+
+  if best.recovered <= held_back.recovered { return held_back }
+  if plan.recovered <= held_back.recovered or is_clearly_better(best, plan) { best } else { plan }
+}
+
+fn is_clearly_better(a: Plan, b: Plan) -> Bool {
+  a.recovered > b.recovered * (1.0 + worthwhile_gain)
+}

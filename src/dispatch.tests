@@ -1,0 +1,79 @@
+import ./samples { any_scenario, example, steady }
+
+fn suggested_names(equipment: Str) -> List<Text> {
+  scenario = Scenario.parse(steady + equipment)
+  order = suggest_order(scenario, Ensemble { histories: 1, hours: 24, seed: 1 })
+  order.map(at => scenario.skimmers[at].name)
+}
+
+test "the only tank goes to the stronger skimmer while it lasts" {
+  expect suggested_names("""
+    skimmer name=Brush kind=brush arrives=0h rate=5m3/h swath=20m
+    skimmer name=Disc kind=disc arrives=1h rate=30m3/h swath=20m
+    tank name=Barge arrives=0h capacity=9000m3
+    """)
+    == ["Disc", "Brush"]
+}
+
+test "with tanks to spare, skimmers go in the order that they arrive" {
+  expect suggested_names("""
+    skimmer name=Brush kind=brush arrives=3h rate=5m3/h swath=20m
+    skimmer name=Weir kind=weir arrives=1h rate=5m3/h swath=20m
+    tank name=A arrives=0h capacity=9000m3
+    tank name=B arrives=0h capacity=9000m3
+    """)
+    == ["Weir", "Brush"]
+}
+
+test "skimmers that would each fill the only tank with water are all held back" {
+  expect suggested_names("""
+    skimmer name=A kind=suction arrives=0h rate=100m3/h swath=20m efficiency=5%
+    skimmer name=B kind=suction arrives=0h rate=90m3/h swath=20m efficiency=5%
+    skimmer name=Brush kind=brush arrives=4h rate=20m3/h swath=20m
+    tank name=Bladder arrives=0h capacity=100m3
+    """)
+    == ["Brush"]
+}
+
+test "a skimmer that's too late, or has no tank, isn't sent" {
+  late = "skimmer name=Disc kind=disc arrives=20h rate=5m3/h swath=20m"
+  expect suggested_names("{late}\ntank name=A arrives=0h capacity=99m3") == []
+  expect suggested_names(late.replace("20h", "0h")) == []
+  expect suggested_names("") == []
+}
+
+// The most that any order can recover, if it begins with `start`.
+fn best_possible(trials: Trials, start: [Size]) -> F64 {
+  var best = trials.evaluate(start).recovered
+  for at in 0..trials.scenario.skimmers.size {
+    if not start.has(at) { best = max(best, best_possible(trials, start + [Size(at)])) }
+  }
+
+  best
+}
+
+test "on the example, no order at all is clearly better" {
+  scenario = Scenario.parse(example)
+  ensemble = Ensemble { histories: 16, hours: 36, seed: 1 }
+  trials = Trials.new(scenario, ensemble)
+  expect trials.evaluate(suggest_order(scenario, ensemble)).recovered * 1.001
+    >= best_possible(trials, [])
+}
+
+test "no skimmer is sent twice, and no single change would clearly help" (seed: Int) {
+  scenario = Scenario.parse(any_scenario())
+  ensemble = Ensemble { histories: 5, hours: 14, seed }
+  trials = Trials.new(scenario, ensemble)
+  order = suggest_order(scenario, ensemble)
+  recovered = trials.evaluate(order).recovered
+  expect Set.of(order).size == order.size
+  for skimmer in 0..scenario.skimmers.size {
+    others = order.filter(other => other != skimmer)
+    is_sent = order.has(skimmer)
+    if is_sent { expect trials.evaluate(others).recovered < recovered }
+    for at in 0..=others.size {
+      moved = trials.evaluate(others[..at] + [Size(skimmer)] + others[at..]).recovered
+      expect moved <= recovered * if is_sent { 1.001 } else { 1.0 }
+    }
+  }
+}

@@ -1,0 +1,29 @@
+import ./dispatch { suggest_order }
+import ./samples { any_scenario, steady }
+
+fn report_on(text: Str, seed: Int = 1) -> Text {
+  scenario = Scenario.parse(text)
+  ensemble = Ensemble { histories: 3, hours: 24, seed }
+  report(scenario, ensemble, Forecast.new(scenario, ensemble, suggest_order(scenario, ensemble)))
+}
+
+fn says_to_hold(fields: Str, reason: Str) -> Bool {
+  report_on("{steady}skimmer name=A kind=disc rate=9m3/h swath=9m {fields}")
+    .contains("\nHold back A: {reason}.\n")
+}
+
+test "the report says why a skimmer is held back" {
+  expect says_to_hold("arrives=24h", "it arrives after the forecast ends")
+  expect says_to_hold("arrives=20h", "its window closes before it arrives")
+  expect says_to_hold("arrives=0h max_waves=0.1m", "waves or the shift leave it no hours to work")
+  expect says_to_hold("arrives=0h", "there's no tank to pump into")
+  expect says_to_hold(
+    "arrives=0h\ntank name=B arrives=20h capacity=9m3",
+    "with these tanks, sending it too recovers no more oil",
+  )
+}
+
+test "any scenario gives a report of real numbers" (seed: Int) {
+  text = report_on(any_scenario(), seed)
+  expect not text.contains("NaN") and not text.contains("Infinity") and not text.contains(" -0")
+}
