@@ -18,8 +18,10 @@ pub table Kind | max_viscosity: F64 | min_film: F64 | max_waves: F64 | efficienc
 // The viscosity is in cSt, and the film and the waves are in meters.
 pub data Limits { max_viscosity: F32, min_film: F32, max_waves: F32 }
 
+pub const max_liters = 1_000_000_000
+
 pub type Hours = i32 where 0 <= it <= 100_000
-pub type Liters = i32 where 0 <= it <= 1_000_000_000
+pub type Liters = i32 where 0 <= it <= max_liters
 
 pub data Skimmer {
   name: Text,

@@ -1,14 +1,14 @@
 // Runs every history, on all cores, and sums up what happened.
 import parallel
-import ./aging { Batch }
+import ./collected { Collected, collected_by_skimmer }
 import ./ensemble { Ensemble }
 import ./equipment { Kind }
 import ./estimate { Estimate }
 import ./ledger { Ledger, whole_spill }
-import ./response { Run, simulate_response }
-import ./rows { Counts, Floats, lanes }
+import ./response { simulate_response }
+import ./rows { Counts, Floats }
 import ./scenario { Scenario }
-import ./skimming { oil_in }
+import ./storage { Storage }
 import ./window { BatchWindows, Window }
 
 // Where the oil is at the forecast's end, in cubic meters.
@@ -29,12 +29,11 @@ pub data Haul { skimmer: Size, chance: F64, oil: Estimate, liquid: Estimate }
 pub data Forecast {
   fate: Fate,
   hauls: List<Haul>,
+  storage: Storage,
+  unlimited_storage: Storage,
   windows: List<Window>,
   kind_windows: List<Window>,
 }
-
-// What a skimmer collected in each lane of a batch, in cubic meters.
-data Collected { oil: [F64; lanes] = [0.0; lanes], liquid: [F64; lanes] = [0.0; lanes] }
 
 // What's kept of a batch once it has run.
 data Outcome {
@@ -58,6 +57,8 @@ pub fn Forecast.new(scenario: Scenario, ensemble: Ensemble, order: [Size]) -> Fo
       oil: ensemble.estimate(outcomes, (outcome, k) => outcome.collected[at].oil[k]),
       liquid: ensemble.estimate(outcomes, (outcome, k) => outcome.collected[at].liquid[k]),
     }),
+    storage: Storage.of(ensemble, outcomes.map(outcome => Collected.total(outcome.collected))),
+    unlimited_storage: Storage.unlimited(scenario, ensemble, order),
     windows: parallel.filled_by(scenario.skimmers.size, at => {
       Window.of(
         ensemble,
@@ -86,20 +87,6 @@ fn run_batch(scenario: Scenario, ensemble: Ensemble, order: [Size], index: Size)
       BatchWindows.measure(kind.limits(), 0, scenario.shift, batch, run, used)
     }),
   }
-}
-
-simd fn collected_by_skimmer(batch: Batch, run: Run) -> List<Collected> {
-  var totals = List.filled(run.roster.skimmers.size, Collected {})
-  for job in run.roster.assignments {
-    oil = oil_in(job.liters, run.roster.skimmers[job.skimmer], batch.hours[job.hour])
-    edit total = totals[job.skimmer]
-    for k in 0..lanes {
-      total.oil[k] += F64(oil[k])
-      total.liquid[k] += F64(F32(job.liters[k]) / 1000.0)
-    }
-  }
-
-  totals
 }
 
 fn estimate_fate(ensemble: Ensemble, outcomes: [Outcome]) -> Fate {

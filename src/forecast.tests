@@ -62,3 +62,24 @@ test "the skimmers' hauls add up to the oil recovered" (seed: Int) {
     .is_near(forecast.fate.recovered.mean, 1e-6 * forecast.fate.spilled.mean)
   expect forecast.hauls.all(haul => haul.oil.mean <= haul.liquid.mean)
 }
+
+test "storage counts the water too, with the tanks that are listed and without a limit" {
+  scenario = Scenario.parse(
+    steady.replace("max_water=70%", "max_water=0%") + """
+      skimmer name=Sent kind=weir arrives=2h rate=10m3/h swath=20m
+      skimmer name=Held kind=brush arrives=7h rate=5m3/h swath=20m
+      tank name=Bladder arrives=0h capacity=40m3
+      """
+  )
+  forecast = Forecast.new(scenario, Ensemble { histories: 2, hours: 12, seed: 1 }, [0])
+
+  // The weir fills the bladder, with 30% oil.
+  expect forecast.storage.liquid.typical == 40.0
+  expect forecast.storage.oil.typical.is_near(12.0, 0.001)
+  expect forecast.storage.water.typical.is_near(28.0, 0.001)
+
+  // It could have pumped 10 m3 for ten hours, and the brush 5 m3 of 80% oil for five.
+  expect forecast.unlimited_storage.liquid.typical == 125.0
+  expect forecast.unlimited_storage.oil.typical.is_near(50.0, 0.001)
+  expect forecast.unlimited_storage.water.typical.is_near(75.0, 0.001)
+}

@@ -5,6 +5,7 @@ import ./equipment { Kind, Skimmer }
 import ./estimate { Estimate }
 import ./forecast { Fate, Forecast }
 import ./scenario { Scenario }
+import ./storage { Storage }
 import ./units { Unit }
 import ./window { Window, period_hours }
 
@@ -15,6 +16,7 @@ pub fn report(scenario: Scenario, ensemble: Ensemble, forecast: Forecast) -> Tex
     sections.push(windows_section(scenario.skimmers, forecast.windows, ensemble))
     sections.push(timeline_section(scenario.skimmers, forecast.windows, ensemble))
     sections.push(dispatch_section(scenario, forecast, ensemble))
+    sections.push(storage_section(forecast, unit))
   }
 
   sections.push(kinds_section(forecast.kind_windows, ensemble))
@@ -124,6 +126,29 @@ fn reason_to_hold(skimmer: Skimmer, window: Window, scenario: Scenario, ensemble
   if window.workable_hours.mean == 0.0 { return "waves or the shift leave it no hours to work" }
   if scenario.tanks.is_empty() { return "there's no tank to pump into" }
   "with these tanks, sending it too recovers no more oil"
+}
+
+fn storage_section(forecast: Forecast, unit: Unit) -> Text {
+  var rows: List<List<Text>> = [["", "Low", "Typical", "High"]]
+  rows.append(storage_rows("This dispatch, with the listed tanks", forecast.storage, unit))
+  rows.append(
+    storage_rows("Every skimmer, never short of a tank", forecast.unlimited_storage, unit)
+  )
+  planned = volume_text(forecast.storage.liquid.high, unit)
+  unlimited = volume_text(forecast.unlimited_storage.liquid.high, unit)
+  """
+    STORAGE NEEDED, in {unit.symbol}, counting what tanks unload ashore
+    {columns(rows, "lrrr")}For nine histories in ten, find room for {planned} {unit.symbol}, or {unlimited} {unit.symbol} to keep every skimmer working.
+
+    """
+}
+
+fn storage_rows(label: Str, storage: Storage, unit: Unit) -> List<List<Text>> {
+  [
+    volume_row(label, storage.liquid, unit),
+    volume_row("  oil", storage.oil, unit),
+    volume_row("  water", storage.water, unit),
+  ]
 }
 
 fn kinds_section(windows: [Window], ensemble: Ensemble) -> Text {

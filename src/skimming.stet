@@ -1,6 +1,6 @@
 // What one skimmer can collect in an hour.
 import ./aging { Conditions }
-import ./equipment { Limits, Skimmer }
+import ./equipment { Limits, Skimmer, max_liters }
 import ./rows { Counts, Floats, lanes, zero_counts, zero_floats }
 
 // A boom loses its oil if it's towed much faster than 0.35 m/s.
@@ -38,7 +38,7 @@ pub inline fn offered_liters(
   for k in 0..lanes {
     oil = min(skimmer.swath * hourly_tow * film[k], (film[k] - limits.min_film) * area[k])
     liquid = 1000.0 * oil / oil_share(skimmer, now.water[k])
-    liters = min(i32(liquid.to_int_clamped(0, 1_000_000_000)), i32(skimmer.hourly_liters))
+    liters = min(i32(liquid.to_int_clamped(0, max_liters)), i32(skimmer.hourly_liters))
     can_work = suits_oil(limits, now.viscosity[k], film[k]) & suits_sea(limits, now.waves[k])
     offered[k] = if can_work { liters } else { 0 }
   }
