@@ -4,7 +4,7 @@
 import parallel
 import ./aging { Batch }
 import ./ensemble { Ensemble }
-import ./ledger { whole_spill }
+import ./ledger { cubic_meters }
 import ./response { simulate_response }
 import ./scenario { Scenario }
 
@@ -49,8 +49,8 @@ fn Trials.evaluate(self, order: [Size]) -> Plan {
     batch = @batches[index]
     parts = simulate_response(@scenario, order, batch).ledger.recovered
     var volume = 0.0
-    for k in 0..@ensemble.lanes_used(index) { volume += F64(parts[k]) * F64(batch.spilled[k]) }
-    volume / F64(whole_spill)
+    for k in 0..@ensemble.lanes_used(index) { volume += cubic_meters(parts[k], batch.spilled[k]) }
+    volume
   })
 
   Plan { order: copy order, recovered: volumes.sum() }

@@ -4,7 +4,7 @@ import ./collected { Collected, collected_by_skimmer }
 import ./ensemble { Ensemble }
 import ./equipment { Kind }
 import ./estimate { Estimate }
-import ./ledger { Ledger, whole_spill }
+import ./ledger { Ledger, cubic_meters }
 import ./response { simulate_response }
 import ./rows { Counts, Floats }
 import ./scenario { Scenario }
@@ -101,7 +101,5 @@ fn estimate_fate(ensemble: Ensemble, outcomes: [Outcome]) -> Fate {
 
 // Estimates a volume that's counted in the ledger's parts, in cubic meters.
 fn estimate_oil(ensemble: Ensemble, outcomes: [Outcome], parts: fn(Outcome) -> Counts) -> Estimate {
-  ensemble.estimate(outcomes, (outcome, k) => {
-    F64(parts(outcome)[k]) / F64(whole_spill) * F64(outcome.spilled[k])
-  })
+  ensemble.estimate(outcomes, (outcome, k) => cubic_meters(parts(outcome)[k], outcome.spilled[k]))
 }

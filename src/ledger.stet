@@ -17,6 +17,10 @@ pub type Ledger {
     @floating[k] >= 0 and @evaporated[k] >= 0 and @dispersed[k] >= 0 and @recovered[k] >= 0
   }
 
+pub fn cubic_meters(parts: i32, spilled: F32) -> F64 {
+  F64(parts) / F64(whole_spill) * F64(spilled)
+}
+
 pub fn Ledger.new() -> Ledger { Ledger {} }
 
 // Each of these moves the given number of parts out of the floating oil, or all that's left.

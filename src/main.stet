@@ -4,6 +4,7 @@ import system
 import ./dispatch { suggest_order }
 import ./ensemble { Ensemble, HistoryCount, HourCount }
 import ./forecast { Forecast }
+import ./logbook { logbook }
 import ./report { report }
 import ./scenario { Scenario }
 
@@ -13,7 +14,8 @@ data Options {
   hours: HourCount = 72,           // how long to follow the spill
   histories: HistoryCount = 4096,  // how many possible slicks to follow
   seed: Int = 1,                   // another number gives other histories
-}
+  show: HistoryCount?,             // print this one history hour by hour, in place of the forecast
+} where (show else 1) <= histories, "--show can't be above --histories"
 
 Options is cli.Cli { file as "SCENARIO" }
 
@@ -28,7 +30,11 @@ fn main() -> u8 {
   scenario = Scenario.parse(text) catch e { return complain(1, e.problem) }
   ensemble = Ensemble { histories: options.histories, hours: options.hours, seed: options.seed }
   order = suggest_order(scenario, ensemble)
-  output = report(scenario, ensemble, Forecast.new(scenario, ensemble, order))
+  output = match options.show {
+    some(history) => logbook(scenario, ensemble, order, history)
+    none => report(scenario, ensemble, Forecast.new(scenario, ensemble, order))
+  }
+
   io.with_stdout(add => add(output)) catch e { return complain(3, "the report is incomplete: {e}") }
   0
 }

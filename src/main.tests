@@ -1,6 +1,6 @@
 // These tests run the real main on a simulated machine.
 import server/scenarios { CommandResult, run_command }
-import ./samples { example }
+import ./samples { example, steady }
 
 fn with_tool(scene: fn()) {
   scenarios.run(main, autostart: false, files: [("bonny.txt", example)], scene)
@@ -25,8 +25,34 @@ test "a bad scenario exits with 1, and a missing one with 2" with scenarios {
 
 test "an option out of range is refused" with scenarios {
   with_tool(() => {
-    option = each("--hours 0", "--hours 8761", "--histories 0", "--histories 1000001")
+    option = each(
+      "--hours 0",
+      "--hours 8761",
+      "--histories 0",
+      "--histories 1000001",
+      "--show 0",
+      "--show 4097",
+    )
     result = run_command("bonny.txt {option}")
     expect result.exit_code == 2 and result.stdout == ""
+  })
+}
+
+test "one history is shown hour by hour" with scenarios {
+  input = steady + """
+    skimmer name=Weir kind=weir arrives=1h rate=10m3/h swath=20m
+    tank name=Bladder arrives=0h capacity=15m3
+    """
+  with_tool(() => {
+    expect run_command("- --hours 4 --histories 20 --show 18", input: input).stdout == """
+      HISTORY 18, with 1,000 m3 spilled. Volumes are in m3.
+      Hour  Wind  Waves  Viscosity  Water  Film  Floating  Evaporated  Dispersed  Recovered  Skimmer > tank, oil and water
+             m/s      m        cSt      %    mm
+       0-1   4.0   0.50         72     16  8.14       846         154      0.280          0
+       1-2   4.0   0.50        142     28  5.88       818         180      0.548        2.2  Weir > Bladder 10
+       2-3   4.0   0.50        244     38  4.82       801         195      0.792        3.1  Weir > Bladder 5.0
+       3-4   4.0   0.50        382     45  4.18       790         205        1.0        3.1
+
+      """
   })
 }
