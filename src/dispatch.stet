@@ -11,6 +11,9 @@ import ./scenario { Scenario }
 // Orders are compared on the same histories, so a few hundred are enough to tell them apart.
 const trial_histories = 512
 
+// Most places for a skimmer are ruled out on just this many batches.
+const screening_batches = 4
+
 // A reordering has to gain this share of the oil, so that the order isn't shuffled for nothing.
 const worthwhile_gain = 0.001
 
@@ -45,7 +48,11 @@ fn Trials.new(scenario: Scenario, whole: Ensemble) -> Trials {
 }
 
 fn Trials.evaluate(self, order: [Size]) -> Plan {
-  volumes = parallel.filled_by(@batches.size, index => {
+  Plan { order: copy order, recovered: @recovered(order, @batches.size) }
+}
+
+fn Trials.recovered(self, order: [Size], batch_count: Size) -> F64 {
+  volumes = parallel.filled_by(batch_count, index => {
     batch = @batches[index]
     parts = simulate_response(@scenario, order, batch).ledger.recovered
     var volume = 0.0
@@ -53,7 +60,7 @@ fn Trials.evaluate(self, order: [Size]) -> Plan {
     volume
   })
 
-  Plan { order: copy order, recovered: volumes.sum() }
+  volumes.sum()
 }
 
 // Reconsiders each skimmer in turn, until none of them moves. That has to happen, since each change
@@ -70,22 +77,28 @@ fn Trials.improve(self, start: [Size], skimmers: [Size]) -> Plan {
   plan
 }
 
-// Tries the skimmer at every place in the order, and held back.
+// Tries the skimmer at its most promising place in the order, and held back.
 fn Trials.reconsider(self, plan: Plan, skimmer: Size) -> Plan {
   others = plan.order.filter(other => other != skimmer)
   held_back = @evaluate(others)
-  placed = parallel.filled_by(others.size + 1, at => {
-    @evaluate(others[..at] + [skimmer] + others[at..])
-  })
-
-  // Where it makes no difference, it goes last.
-  var best = copy placed[others.size]
-  for candidate in reverse placed {
-    if candidate.recovered > best.recovered { best = candidate }
+  placed = @evaluate(@best_insertion(others, skimmer))
+  if held_back.recovered >= plan.recovered {
+    return if placed.recovered > held_back.recovered { placed } else { held_back }
   }
 
-  if best.recovered <= held_back.recovered { return held_back }
-  if plan.recovered <= held_back.recovered or is_clearly_better(best, plan) { best } else { plan }
+  if is_clearly_better(placed, plan) { placed } else { plan }
+}
+
+// Of places that are equally good, it takes the last.
+fn Trials.best_insertion(self, others: [Size], skimmer: Size) -> List<Size> {
+  orders = List.filled_by(others.size + 1, at => others[..at] + [skimmer] + others[at..])
+  volumes = parallel.map(orders, order => @recovered(order, min(@batches.size, screening_batches)))
+  var best = others.size
+  for at in reverse 0..others.size {
+    if volumes[at] > volumes[best] { best = at }
+  }
+
+  orders[best]
 }
 
 fn is_clearly_better(a: Plan, b: Plan) -> Bool {

@@ -54,7 +54,9 @@ fn best_possible(trials: Trials, start: [Size]) -> F64 {
 
 test "on the example, no order at all is clearly better" {
   scenario = Scenario.parse(example)
-  ensemble = Ensemble { histories: 16, hours: 36, seed: 1 }
+
+  // The second has more histories than places are screened on.
+  ensemble = Ensemble { histories: each(16, 96), hours: 36, seed: 1 }
   trials = Trials.new(scenario, ensemble)
   expect trials.evaluate(suggest_order(scenario, ensemble)).recovered * 1.001
     >= best_possible(trials, [])

@@ -125,7 +125,7 @@ fn reason_to_hold(skimmer: Skimmer, window: Window, scenario: Scenario, ensemble
   if window.in_time == 0.0 { return "its window closes before it arrives" }
   if window.workable_hours.mean == 0.0 { return "waves or the shift leave it no hours to work" }
   if scenario.tanks.is_empty() { return "there's no tank to pump into" }
-  "with these tanks, sending it too recovers no more oil"
+  "with these tanks, the search found no gain from sending it"
 }
 
 fn storage_section(forecast: Forecast, unit: Unit) -> Text {

@@ -19,7 +19,7 @@ test "the report says why a skimmer is held back" {
   expect says_to_hold("arrives=0h", "there's no tank to pump into")
   expect says_to_hold(
     "arrives=0h\ntank name=B arrives=20h capacity=9m3",
-    "with these tanks, sending it too recovers no more oil",
+    "with these tanks, the search found no gain from sending it",
   )
 }
 

@@ -10,8 +10,12 @@ pub const zero_floats: Floats = [0.0; lanes]
 pub const zero_counts: Counts = [0; lanes]
 
 pub inline fn any_nonzero(row: Counts) -> Bool {
-  var bits: i32 = 0
-  for k in 0..lanes { bits |= row[k] }
+  // A bit for each lane is one compare, where an OR of the lanes would take several shuffles.
+  var bits: u32 = 0
+  for k in 0..lanes {
+    bits |= if row[k] != 0 { u32(1) << k } else { 0 }
+  }
+
   bits != 0
 }
 
