@@ -60,6 +60,23 @@ pub spec fn clash(a: Assignment, b: Assignment) -> Bool {
     and any k in 0..lanes { a.liters[k] != 0 and b.liters[k] != 0 }
 }
 
+// The earlier assignments are kept, and any new ones are for this hour, skimmer and offer.
+pub spec fn only_adds(
+  before: [Assignment],
+  after: [Assignment],
+  hour: Int,
+  skimmer: Int,
+  offered: Counts,
+) -> Bool {
+  before.size <= after.size
+    and every at in 0..before.size { after[at] == before[at] }
+    and every at in before.size..after.size {
+      after[at].hour == hour
+        and after[at].skimmer == skimmer
+        and every k in 0..lanes { after[at].liters[k] <= max(offered[k], 0) }
+    }
+}
+
 pub fn Roster.new(skimmers: [Skimmer], tanks: [Tank]) -> Roster {
   Roster {
     skimmers,
@@ -76,9 +93,14 @@ pub fn Roster.new(skimmers: [Skimmer], tanks: [Tank]) -> Roster {
 pub inline fn Roster.assign(edit self, hour: Hours, skimmer: Size, offered: Counts) -> Counts {
   require skimmer < @skimmers.size
   claim every k in 0..lanes { 0 <= result[k] <= max(offered[k], 0) }
+  claim identical(@skimmers, old @skimmers)
+  claim only_adds(old @assignments, @assignments, hour, skimmer, offered)
 
   var stored = zero_counts
   for tank in 0..@tanks.size {
+    invariant identical(@skimmers, old @skimmers)
+    invariant only_adds(old @assignments, @assignments, hour, skimmer, offered)
+
     if not any_nonzero(when_free(offered, @skimmer_free_at[skimmer], hour)) { break }
     liters = @book(hour, skimmer, tank, offered)
     for k in 0..lanes { stored[k] = max(stored[k], liters[k]) }
@@ -96,6 +118,8 @@ inline fn Roster.book(
 ) -> Counts {
   require skimmer < @skimmers.size, tank < @tanks.size
   claim every k in 0..lanes { 0 <= result[k] <= max(offered[k], 0) }
+  claim identical(@skimmers, old @skimmers)
+  claim only_adds(old @assignments, @assignments, hour, skimmer, offered)
 
   wanted = when_free(when_free(offered, @skimmer_free_at[skimmer], hour), @tank_free_at[tank], hour)
   (liters, load) = pour(wanted, @loads[tank], @tanks[tank].capacity)
