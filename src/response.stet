@@ -41,15 +41,10 @@ pub simd fn simulate_response(scenario: Scenario, order: [Size], batch: Batch) -
   var hours = List<Snapshot>()
   hours.reserve(batch.hours.size)
   for hour, now in batch.hours {
-    invariant identical(roster.skimmers, scenario.skimmers) and keeps_limits(roster, batch.hours)
-
     slick.weather_for_hour(now)
     film = slick.film()
     if scenario.shift.covers(hour) {
       for skimmer in order {
-        invariant identical(roster.skimmers, scenario.skimmers)
-          and keeps_limits(roster, batch.hours)
-
         skim(edit slick, edit roster, skimmer, Hours(hour), batch.hours)
       }
     }

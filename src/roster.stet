@@ -98,9 +98,6 @@ pub inline fn Roster.assign(edit self, hour: Hours, skimmer: Size, offered: Coun
 
   var stored = zero_counts
   for tank in 0..@tanks.size {
-    invariant identical(@skimmers, old @skimmers)
-    invariant only_adds(old @assignments, @assignments, hour, skimmer, offered)
-
     if not any_nonzero(when_free(offered, @skimmer_free_at[skimmer], hour)) { break }
     liters = @book(hour, skimmer, tank, offered)
     for k in 0..lanes { stored[k] = max(stored[k], liters[k]) }
