@@ -35,6 +35,7 @@ spec fn keeps_limits(roster: Roster, hours: [Conditions]) -> Bool {
 pub simd fn simulate_response(scenario: Scenario, order: [Size], batch: Batch) -> Run {
   require every skimmer in order { skimmer < scenario.skimmers.size }
   claim identical(result.roster.skimmers, scenario.skimmers)
+  claim identical(result.roster.tanks, scenario.tanks)
   claim keeps_limits(result.roster, batch.hours)
 
   var slick = Slick.new(batch.spilled), roster = Roster.new(scenario.skimmers, scenario.tanks)
@@ -63,7 +64,9 @@ inline fn skim(
   hours: [Conditions],
 ) {
   proved require keeps_limits(roster, hours)
-  claim identical(roster.skimmers, old roster.skimmers) and keeps_limits(roster, hours)
+  claim identical(roster.skimmers, old roster.skimmers)
+    and identical(roster.tanks, old roster.tanks)
+  claim keeps_limits(roster, hours)
 
   now = hours[hour]
   offered = offered_liters(roster.skimmers[skimmer], now, slick.film(), slick.area)

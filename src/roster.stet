@@ -93,7 +93,7 @@ pub fn Roster.new(skimmers: [Skimmer], tanks: [Tank]) -> Roster {
 pub inline fn Roster.assign(edit self, hour: Hours, skimmer: Size, offered: Counts) -> Counts {
   require skimmer < @skimmers.size
   claim every k in 0..lanes { 0 <= result[k] <= max(offered[k], 0) }
-  claim identical(@skimmers, old @skimmers)
+  claim identical(@skimmers, old @skimmers) and identical(@tanks, old @tanks)
   claim only_adds(old @assignments, @assignments, hour, skimmer, offered)
 
   var stored = zero_counts
@@ -115,8 +115,15 @@ inline fn Roster.book(
 ) -> Counts {
   require skimmer < @skimmers.size, tank < @tanks.size
   claim every k in 0..lanes { 0 <= result[k] <= max(offered[k], 0) }
-  claim identical(@skimmers, old @skimmers)
+  claim identical(@skimmers, old @skimmers) and identical(@tanks, old @tanks)
   claim only_adds(old @assignments, @assignments, hour, skimmer, offered)
+
+  // A full tank takes nothing, and only a tank that can unload is ever emptied.
+  claim every k in 0..lanes { (old @loads)[tank][k] + result[k] <= @tanks[tank].capacity }
+  claim every k in 0..lanes {
+    @loads[tank][k] == (old @loads)[tank][k] + result[k]
+      or (@loads[tank][k] == 0 and @tanks[tank].turnaround is not none)
+  }
 
   wanted = when_free(when_free(offered, @skimmer_free_at[skimmer], hour), @tank_free_at[tank], hour)
   (liters, load) = pour(wanted, @loads[tank], @tanks[tank].capacity)
@@ -163,7 +170,9 @@ inline fn pour(wanted: Counts, before: Counts, capacity: i32) -> (Counts, Counts
 
 // Returns a mask of the lanes in which the tank is emptied after taking these liters.
 inline fn emptied_lanes(tank: Tank, liters: Counts, load: Counts) -> Counts {
-  claim every k in 0..lanes { result[k] == 0 or result[k] == liters[k] }
+  claim every k in 0..lanes {
+    result[k] == 0 or (result[k] == liters[k] and tank.turnaround is not none)
+  }
 
   turnaround = tank.turnaround else return zero_counts
   least_load: i32 = if turnaround == 0 { 0 } else { tank.capacity }
