@@ -56,3 +56,13 @@ test "one history is shown hour by hour" with scenarios {
       """
   })
 }
+
+const steady_input: Str = embed "../test/steady.txt"
+const steady_report: Str = embed "../test/steady.out"
+
+test "the whole report on a spill with nothing uncertain" with scenarios {
+  with_tool(() => {
+    expect run_command("- --hours 12 --histories 20", input: steady_input)
+      == CommandResult { stdout: steady_report }
+  })
+}

@@ -190,7 +190,7 @@ fn volume_row(label: Str, estimate: Estimate, unit: Unit) -> List<Text> {
 // Shows at least two digits of any volume that a team could measure.
 pub fn volume_text(cubic_meters: F64, unit: Unit) -> Text {
   value = cubic_meters / unit.size
-  places = if value == 0.0 or value >= 10.0 { 0 } else if value >= 1.0 { 1 } else { 3 }
+  places = if value < 0.0005 or value >= 10.0 { 0 } else if value >= 1.0 { 1 } else { 3 }
   value.to_fixed(places).with_commas()
 }
 
@@ -203,6 +203,7 @@ pub fn columns(rows: [List<Text>], alignments: Str) -> Text {
   }))
 }
 
+expect volume_text(1e-9, :cubic_meters) == "0"
 expect volume_text(1589.9, :barrels) == "10,000"
 
 expect [0.0, 0.0123, 2.46].map(volume => volume_text(volume, :cubic_meters))
