@@ -12,3 +12,17 @@
 4. No skimmer collects with full storage: a tank takes nothing before it arrives, and never more than it has room for.
 5. Each skimmer and each tank has at most one assignment per hour.
 6. The same scenario and options always give the same report.
+
+## Other rules that a user would notice
+- Arrival and turnaround times are rounded up to whole hours, and capacities and rates to the nearest liter. Skimmers pump whole liters.
+- An hour is worked only if all of it is in the shift. A shift may run past midnight. Tanks unload at any hour.
+- A skimmer is judged against the oil as it is at the hour's end. The film counts only the oil, without its water.
+- Skimmers are towed at 0.35 m/s. A slick stops spreading at 0.1 mm.
+- A tank serves one skimmer in an hour. A skimmer whose tank fills waits for the next hour, and otherwise changing tanks takes no time.
+- A window closes for good at the first hour when the oil is too thick or the slick too thin. Waves and the shift only interrupt it. Windows assume the suggested dispatch, whose skimming thins the slick, and ignore whether a tank is free.
+- The order aims at the most oil on average. It's chosen on the first 512 histories, and reported on all of them.
+- A skimmer is held back if the search finds that it adds no oil. The search starts from the order of arrival, and only reorders to gain more than 0.1%.
+- The storage for "every skimmer, never short of a tank" includes skimmers that were held back. Water is never drained off.
+- Each row's low, typical and high are separate percentiles, so only the averages add up.
+- Names are single words, and no two pieces of equipment share one. An unknown field or a repeated line is refused.
+- A forecast has at most 8,760 hours and 1,000,000 histories, and quantities have the bounds in src/units.stet. The spec gives no limits. These keep 32-bit lanes in range and memory modest.

@@ -1,3 +1,90 @@
 # Before the Oil Thickens
 
-`thickens` ages spilled oil under many weather histories, and tells responders how long each kind of skimmer will remain useful.
+`thickens` ages spilled oil under thousands of weather histories. It tells responders how long each skimmer stays useful, suggests a dispatch order, and estimates the storage that the recovered oil and water will need.
+
+It's a screening tool. Its formulas and its default skimmer limits haven't been calibrated against a real spill, and it knows nothing of currents, shorelines or mangroves.
+
+## Running it
+
+    stet build -o tmp/thickens
+    tmp/thickens examples/bonny.txt
+    tmp/thickens examples/bonny.txt --hours 120 --histories 20000 --seed 7
+    tmp/thickens examples/bonny.txt --show 3
+
+The last prints one history hour by hour, with which skimmer pumped into which tank. `-` reads the scenario from standard input. It exits with 1 for a mistake in the scenario, 2 for a wrong option or a file that it can't read, and 3 if it can't write the report.
+
+Part of the first report:
+
+    USEFUL WINDOWS, by the hour
+    Skimmer     Kind   From  Until: low  Typical  High  Usual end       In time  Workable
+    Jetty-disc  disc      2           6       13    39  oil too thick      100%       8 h
+    Jetty-weir  weir      2          26       29    33  slick too thin     100%      12 h
+    Onne-drum   drum      5          38      72+   72+  still useful       100%      28 h
+    Onne-brush  brush     8         72+      72+   72+  still useful       100%      32 h
+    Warri-disc  disc     26           6       13    39  oil too thick       19%       0 h
+
+    DISPATCH ORDER, in bbl. Each hour, give free tanks to the skimmers that can work, in this order.
+        Skimmer     Oil: low  Typical   High  Oil in its liquid  Chance it's used
+    1.  Warri-disc         0        0    299                36%               15%
+    2.  Onne-drum        372      894  1,222                31%              >99%
+    3.  Onne-brush       498      724  1,170                28%              100%
+    4.  Jetty-disc         0      167    229                51%               70%
+    5.  Jetty-weir         0       90    126                17%               68%
+
+    STORAGE NEEDED, in bbl, counting what tanks unload ashore
+                                            Low  Typical    High
+    This dispatch, with the listed tanks  6,000    6,600   6,600
+      oil                                 1,462    1,914   2,294
+      water                               3,970    4,466   4,900
+    Every skimmer, never short of a tank  7,955   10,404  13,375
+      oil                                 2,266    2,789   3,347
+      water                               5,446    7,573  10,333
+    For nine histories in ten, find room for 6,600 bbl, or 13,375 bbl to keep every skimmer working.
+
+## Writing a scenario
+
+Start from [examples/bonny.txt](examples/bonny.txt). Each line is a keyword and its fields, and `#` begins a comment. Every quantity needs its unit. On the first three lines, it may be a range, such as `4..14kn`.
+
+| Line | Fields | Optional fields |
+|-|-|-|
+| `spill` | `amount` in `bbl` or `m3`, which sets the report's unit | |
+| `oil` | `viscosity` when fresh at 25 C (`cSt`), `distilled` by 180 C (`%`), and `max_water` in its final emulsion (`%`) | `thickening`, a plain number: 10, the default, for crude, and about 1 for a light fuel |
+| `weather` | `wind` (`kn` or `m/s`), `waves` (`m`), and the water's `temperature` (`C`) | |
+| `shift`, if crews don't work around the clock | `spilled_at`, `starts` and `ends`, each as `06:30` | |
+| `skimmer`, one for each | `name`, `kind`, `arrives` (`h` after the spill), its pump's `rate` (`m3/h` or `bbl/h`), and the `swath` that it and its booms sweep (`m`) | `max_viscosity`, `min_film`, `max_waves`, `efficiency` |
+| `tank`, one for each | `name`, `arrives` (`h`), `capacity` (`bbl` or `m3`) | `turnaround` (`h`), the time that it's away to unload when full. Without it, it stays full. With `0h`, it's emptied every hour, as by a line to the shore |
+
+A skimmer has its kind's figures unless it gives its own, so enter the maker's if you have them. `efficiency` is the share of emulsion in what it pumps, and the rest is seawater.
+
+| `kind` | `max_viscosity` | `min_film` | `max_waves` | `efficiency` |
+|-|-:|-:|-:|-:|
+| `disc` | 2000cSt | 0.3mm | 1m | 85% |
+| `rope_mop` | 5000cSt | 0.1mm | 1.5m | 75% |
+| `drum` | 8000cSt | 0.3mm | 0.8m | 85% |
+| `weir` | 10000cSt | 1mm | 1m | 30% |
+| `suction` | 20000cSt | 1.5mm | 0.5m | 20% |
+| `brush` | 100000cSt | 0.2mm | 1.5m | 80% |
+| `belt` | 500000cSt | 0.5mm | 1.2m | 75% |
+
+## How it works
+
+Each history draws the amount, the oil and the temperature evenly from their ranges. Its wind wanders within its range, and the waves follow. Each hour, the slick spreads and disperses (by Mackay's formulas), evaporates (Fingas's), takes up water (Mackay's) and thickens (Mooney's). Then each skimmer that can work, in dispatch order, takes the first listed tank that's free and has room.
+
+Sixteen histories run side by side, one in each SIMD lane, and batches run on all cores. On four cores the example takes about 20 ms, or 1.5 s and 550 MB with a million histories. Finding an order takes 0.6 s for 20 skimmers and 7 s for 40, and climbs steeply from there.
+
+## What's proved
+
+For every history:
+- Oil floating, evaporated, dispersed and recovered adds up exactly to the spill, and none is negative. This is about the simulation's count, in billionths of the spill. Turning it into the report's volumes is only tested.
+- No skimmer is assigned before it arrives, or to a tank that hasn't arrived.
+- No skimmer is assigned to oil above its viscosity limit, in waves above its limit, or to pump more than its rate.
+- No assignment takes a tank above its capacity, so a full tank takes nothing. Only a tank with a turnaround is ever emptied. When it leaves and returns is only tested.
+- No skimmer or tank has two assignments in one hour.
+
+## What's only tested
+
+- Skimmers collect what they should, in dispatch order and within the shift, and the oil recovered is the oil in their assignments. Generated scenarios are replayed hour by hour in a plain model.
+- No skimmer takes a slick below its thinnest film. The function that decides is proved to offer nothing at or below that film, but working out the film is only tested.
+- The weathering formulas agree with cases worked by hand. That checks the arithmetic, and not how real oil behaves.
+- Reading scenarios, the windows, the storage estimates, the report, and that it's the same on each run.
+- The dispatch order comes from a local search, which may miss the best. On the example it's compared with every possible order.
