@@ -1,0 +1,7 @@
+#!/bin/sh
+# Runs the built program, $PROGRAM, on a large offshore spill. offshore.out was written before any
+# tuning, so this checks that speed hasn't changed an answer.
+set -eu
+
+here="$(dirname "$0")"
+"$PROGRAM" "$here/../examples/offshore.txt" --hours 168 --histories 250000 | diff - "$here/offshore.out"
