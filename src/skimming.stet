@@ -4,7 +4,7 @@ import ./equipment { Limits, Skimmer, max_liters }
 import ./rows { Counts, Floats, lanes, zero_counts, zero_floats }
 
 // A boom loses its oil if it's towed much faster than 0.35 m/s.
-const hourly_tow: F32 = 0.35 * 3600.0
+pub const hourly_tow: F32 = 0.35 * 3600.0
 
 // The conditions use & and not `and`, so that they don't branch in a vector loop.
 pub inline fn suits_oil(limits: Limits, viscosity: F32, film: F32) -> Bool {

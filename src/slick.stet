@@ -5,13 +5,13 @@ import ./rows { Floats, lanes, zero_floats }
 
 // Mackay's spreading law is dA/dt = 150 V^(4/3) / A a second. So in an hour, the square of the area
 // grows by this times V^(4/3).
-const hourly_spreading: F32 = 2.0 * 150.0 * 3600.0
+pub const hourly_spreading: F32 = 2.0 * 150.0 * 3600.0
 
 // A slick stops spreading when it's this thin, in meters.
-const final_film: F32 = 0.0001
+pub const final_film: F32 = 0.0001
 
 // Between oil and water, in dynes per centimeter.
-const surface_tension: F32 = 24.0
+pub const surface_tension: F32 = 24.0
 
 pub type Slick {
   part_volume: Floats,        // the cubic meters in one of the ledger's parts

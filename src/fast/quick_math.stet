@@ -1,6 +1,15 @@
 // Cheaper ways to get exactly the answers of `/ 1000.0` and `cbrt`. test/quick_math.stet tries them
 // on every float that the simulation can give them.
 
+// Unlike min and max, these are one instruction, since they don't look out for a NaN or -0.
+pub inline fn lesser(a: F32, b: F32) -> F32 {
+  if a < b { a } else { b }
+}
+
+pub inline fn greater(a: F32, b: F32) -> F32 {
+  if a > b { a } else { b }
+}
+
 const thousandth_head: F32 = 0.001
 const thousandth_tail = F32(0.001 - F64(thousandth_head))
 
