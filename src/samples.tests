@@ -2,6 +2,7 @@
 import sim
 
 pub const example: Str = embed "../examples/bonny.txt"
+pub const offshore: Str = embed "../examples/offshore.txt"
 
 // Nothing is uncertain here, so its results can be worked out by hand.
 pub const steady = """
@@ -30,25 +31,32 @@ pub fn any_spill() -> Text {
 }
 
 // Adds up to four skimmers and three tanks, and perhaps a shift.
-pub fn any_scenario() -> Text {
+pub fn any_scenario() -> Text { any_scenario_with(4, 3, 8) }
+
+// Adds up to 80 skimmers and 70 tanks, which all arrive early.
+pub fn any_fleet() -> Text { any_scenario_with(80, 70, 3) }
+
+pub fn any_scenario_with(most_skimmers: Int, most_tanks: Int, arrival_hours: Int) -> Text {
   var text = if Sim.below(2) == 0 { any_spill() } else { steady.replace("0.5m", "0.2..1.4m") }
   if Sim.below(3) == 0 {
     text.add("shift spilled_at={Sim.below(24)}:30 starts=06:00 ends=18:00\n")
   }
 
-  for index in 0..4 - Sim.below(5) {
+  for index in 0..most_skimmers - Sim.below(most_skimmers + 1) {
     kind = sim.one_of(["disc", "weir", "brush", "suction"])
     rate = sim.one_of(["20", "75.5", "0.001", "1000000"])
     swath = sim.one_of(["15", "100", "0.01", "10000"])
     extra = sim.one_of(["", "efficiency=1%", "efficiency=100% min_film=0mm max_waves=40m"])
-    text.add("skimmer name=S{index} kind={kind} arrives={Sim.below(8)}h ")
+    text.add("skimmer name=S{index} kind={kind} arrives={Sim.below(arrival_hours)}h ")
     text.add("rate={rate}m3/h swath={swath}m {extra}\n")
   }
 
-  for index in 0..3 - Sim.below(4) {
+  for index in 0..most_tanks - Sim.below(most_tanks + 1) {
     capacity = sim.one_of(["50", "400", "0.001", "1000000"])
     extra = sim.one_of(["", "turnaround=0h", "turnaround=3h", "turnaround=100000h"])
-    text.add("tank name=T{index} arrives={Sim.below(8)}h capacity={capacity}m3 {extra}\n")
+    text.add(
+      "tank name=T{index} arrives={Sim.below(arrival_hours)}h capacity={capacity}m3 {extra}\n"
+    )
   }
 
   text

@@ -1,0 +1,142 @@
+// Which skimmers might work in an hour, in tables that each lane can look up by itself.
+import masks
+import ../aging { Conditions }
+import ../equipment { Hours, Limits, Liters, Skimmer }
+import ../rows { Floats, lanes }
+import ../skimming { hourly_tow, suits_oil, suits_sea }
+import ./patch { Patch }
+import ./quick_math { greater, lesser }
+
+// With AVX-512, one instruction looks up a row in a table of this size.
+pub const seat_count = 32
+
+// A set of seats in each lane. Seat 0 is the top bit, so the leading zeros give the first seat.
+pub type Seats = [u32; lanes]
+
+pub inline fn seat_bit(seat: u32) -> u32 { u32(0x8000_0000) >> Int(seat & 31) }
+
+// `class` numbers its limits, so that they're tested once for all the skimmers that share them.
+pub data Member {
+  skimmer: Size,
+  class: Size,
+  arrives: Hours,
+  hourly_sweep: F32,  // m2
+  min_film: F32,
+  efficiency: F32,
+  hourly_liters: Liters,
+}
+
+// The skimmers that are sent out, in dispatch order.
+pub data Fleet { members: List<Member>, classes: List<Limits> }
+
+pub fn Fleet.new(skimmers: [Skimmer], order: [Size]) -> Fleet {
+  var classes = List<Limits>()
+  members = order.map(at => {
+    skimmer = skimmers[at]
+    classes.push_unique(skimmer.limits)
+    Member {
+      skimmer: at,
+      class: classes.find(skimmer.limits) else panic("it was just added"),
+      arrives: skimmer.arrives,
+      hourly_sweep: skimmer.swath * hourly_tow,
+      min_film: skimmer.limits.min_film,
+      efficiency: skimmer.efficiency,
+      hourly_liters: skimmer.hourly_liters,
+    }
+  })
+
+  Fleet { members, classes }
+}
+
+pub inline fn can_work(limits: Limits, viscosity: F32, waves: F32, film: F32) -> Bool {
+  suits_oil(limits, viscosity, film) & suits_sea(limits, waves)
+}
+
+// The places in the order of every skimmer that can work in this hour, and perhaps of some others.
+pub type Lineup {
+  pub readonly places: List<Size> = [],
+  is_possible: List<Bool> = [],  // for each class
+}
+
+pub simd fn Lineup.choose(
+  edit self,
+  fleet: Fleet,
+  hour: Hours,
+  patches: [Patch],
+  now: [Conditions],
+) {
+  require patches.size == now.size
+
+  // The kindest conditions that each lane has in any batch.
+  var viscosity = [F32.infinity(); lanes], waves = [F32.infinity(); lanes], film = [F32(0); lanes]
+  for at, patch in patches {
+    for k in 0..lanes {
+      viscosity[k] = lesser(viscosity[k], now[at].viscosity[k])
+      waves[k] = lesser(waves[k], now[at].waves[k])
+      film[k] = greater(film[k], patch.film[k])
+    }
+  }
+
+  @is_possible.clear()
+  for limits in fleet.classes {
+    @is_possible.push(
+      masks.bitmask_x16(k => can_work(limits, viscosity[k], waves[k], film[k])) != 0
+    )
+  }
+
+  @places.grow_to(fleet.members.size, 0)
+  var count = 0
+  for place, member in fleet.members {
+    @places[count] = place
+    count += Int(@is_possible[member.class] & (member.arrives <= hour))
+  }
+
+  @places.truncate(count)
+}
+
+// Up to `seat_count` skimmers of a lineup. A larger lineup works a bench at a time.
+pub type Bench {
+  pub readonly hourly_sweep: [F32; seat_count] = [0.0; seat_count],
+  pub readonly min_film: [F32; seat_count] = [0.0; seat_count],
+  pub readonly efficiency: [F32; seat_count] = [1.0; seat_count],
+  pub readonly hourly_liters: [Liters; seat_count] = [0; seat_count],
+  seats_by_class: List<u32> = [],
+  classes: List<(Limits, u32)> = [],  // those that have a seat
+}
+
+pub fn Bench.seat(edit self, fleet: Fleet, places: [Size]) {
+  require places.size <= seat_count
+
+  @seats_by_class.clear()
+  @seats_by_class.grow_to(fleet.classes.size, 0)
+  for seat, place in places {
+    member = fleet.members[place]
+    @hourly_sweep[seat] = member.hourly_sweep
+    @min_film[seat] = member.min_film
+    @efficiency[seat] = member.efficiency
+    @hourly_liters[seat] = member.hourly_liters
+    @seats_by_class[member.class] |= seat_bit(u32(seat))
+  }
+
+  @classes.clear()
+  for class, seats in @seats_by_class {
+    if seats != 0 { @classes.push((fleet.classes[class], seats)) }
+  }
+}
+
+// The seats whose limits suit each lane.
+pub inline fn Bench.able(self, now: Conditions, film: Floats) -> Seats {
+  var able = [u32(0); lanes]
+  for (limits, seats) in @classes {
+    for k in 0..lanes {
+      is_able = can_work(limits, now.viscosity[k], now.waves[k], film[k])
+      able[k] = if is_able { able[k] | seats } else { able[k] }
+    }
+  }
+
+  able
+}
+
+pub fn Lineup.new() -> Lineup { Lineup {} }
+
+pub fn Bench.new() -> Bench { Bench {} }

@@ -1,0 +1,46 @@
+import sim
+import ../aging { Batch }
+import ../response { simulate_response }
+import ../samples { any_fleet, any_scenario, offshore }
+import ../scenario { Scenario }
+
+fn check_operation(
+  scenario: Scenario,
+  order: [Size],
+  seed: Int,
+  batch_count: Size,
+  hour_count: Size,
+) {
+  batches = List.filled_by(batch_count, index => Batch.new(scenario, seed, index, hour_count))
+  runs = batches.map(batch => simulate_response(scenario, order, batch))
+  fleet = Fleet.new(scenario.skimmers, order)
+  var operation = Operation.new(scenario.tanks, batches.map(batch => batch.spilled))
+  for hour in 0..hour_count {
+    now = batches.map(batch => batch.hours[hour])
+    operation.weather(now)
+    if scenario.shift.covers(hour) { operation.skim(fleet, scenario.tanks, Hours(hour), now) }
+    for at, run in runs {
+      expect operation.patches[at].ledger == run.hours[hour].ledger
+    }
+  }
+}
+
+fn any_order(scenario: Scenario) -> List<Size> {
+  var order = List<Size>()
+  for index in 0..scenario.skimmers.size { order.insert(Sim.below(index + 1), index) }
+  order
+}
+
+test "any operation recovers exactly what the plain response does" (seed: Int) {
+  scenario = Scenario.parse(any_scenario())
+  check_operation(scenario, any_order(scenario), seed, 1 + Sim.below(3), 20)
+}
+
+test "so does one with more skimmers than a bench has seats" (seed: Int) {
+  scenario = Scenario.parse(any_fleet())
+  check_operation(scenario, any_order(scenario), seed, 2, 6)
+}
+
+test "so does a whole group of the offshore example" {
+  check_operation(Scenario.parse(offshore), List.filled_by(40, at => Size(at)), 1, group_size, 168)
+}
