@@ -17,10 +17,13 @@ pub data Conditions {
 pub data Batch { spilled: Floats, hours: List<Conditions> }
 
 // The properties that were drawn for each history, in the units of scenario.Oil.
-data Properties { viscosity: Floats, distilled: Floats, max_water: Floats, thickening: Floats }
+pub data Properties { viscosity: Floats, distilled: Floats, max_water: Floats, thickening: Floats }
 
-// Makes up the histories from `index * lanes` on, and ages their oil.
-pub fn Batch.new(scenario: Scenario, seed: Int, index: Size, hour_count: Size) -> Batch {
+// A batch at the moment of the spill.
+pub data Start { spilled: Floats, oil: Properties, sea: Sea }
+
+// Makes up the histories from `index * lanes` on.
+pub fn Start.draw(scenario: Scenario, seed: Int, index: Size) -> Start {
   var generators = generators_for(seed, index)
   spilled = draw(scenario.spill.amount, edit generators)
   oil = Properties {
@@ -30,7 +33,12 @@ pub fn Batch.new(scenario: Scenario, seed: Int, index: Size, hour_count: Size) -
     thickening: draw(scenario.oil.thickening, edit generators),
   }
 
-  Batch { spilled, hours: age(oil, Sea.new(scenario.weather, edit generators), hour_count) }
+  Start { spilled, oil, sea: Sea.new(scenario.weather, edit generators) }
+}
+
+pub fn Batch.new(scenario: Scenario, seed: Int, index: Size, hour_count: Size) -> Batch {
+  start = Start.draw(scenario, seed, index)
+  Batch { spilled: start.spilled, hours: age(start.oil, start.sea, hour_count) }
 }
 
 simd fn age(oil: Properties, first_sea: Sea, hour_count: Size) -> List<Conditions> {
