@@ -16,9 +16,10 @@ pub fn Estimate.of(take values: List<F64>) -> Estimate {
 }
 
 // Returns the least value that at least this percentage of them don't exceed.
-fn percentile(sorted: [F64], percent: Int) -> F64 {
-  sorted[(sorted.size * percent).ceil_div(100) - 1]
-}
+fn percentile(sorted: [F64], percent: Int) -> F64 { sorted[rank_of(percent, sorted.size)] }
+
+// Where a percentile is among `count` sorted values, counting from 0.
+pub fn rank_of(percent: Int, count: Int) -> Int { (count * percent).ceil_div(100) - 1 }
 
 expect Estimate.of([7.0]) == Estimate { low: 7.0, typical: 7.0, high: 7.0, mean: 7.0 }
 expect Estimate.of([9.0, 1.0, 2.0]) == Estimate { low: 1.0, typical: 2.0, high: 9.0, mean: 4.0 }

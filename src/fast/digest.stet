@@ -5,7 +5,7 @@
 // after all, it says so, and never guesses.
 import math
 import sorted/numbers
-import ../estimate { Estimate }
+import ../estimate { Estimate, rank_of }
 
 const percents = [10, 50, 90]
 
@@ -126,8 +126,6 @@ fn Bracket.value_at(self, sorted: [F64], rank: Int) -> F64? {
   if rank < @through_low { return @low }
   @inside(sorted).get(rank - @through_low) else @high
 }
-
-fn rank_of(percent: Int, count: Int) -> Int { (count * percent).ceil_div(100) - 1 }
 
 // Returns none if a percentile is outside its bracket.
 pub fn Digest.estimate(edit self) -> Estimate? {
