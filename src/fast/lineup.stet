@@ -55,7 +55,7 @@ pub inline fn can_work(limits: Limits, viscosity: F32, waves: F32, film: F32) ->
 // The places in the order of every skimmer that can work in this hour, and perhaps of some others.
 pub type Lineup {
   pub readonly places: List<Size> = [],
-  is_possible: List<Bool> = [],  // for each class
+  pub readonly is_possible: List<Bool> = [],  // for each class
 }
 
 pub simd fn Lineup.choose(

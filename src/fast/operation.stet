@@ -7,6 +7,7 @@ import masks
 import ../aging { Conditions }
 import ../equipment { Hours, Liters, Tank, max_liters }
 import ../rows { Counts, Floats, lanes, zero_counts, zero_floats }
+import ./hauls { Hauls, RowStart }
 import ./lineup { Bench, Fleet, Lineup, Seats, seat_bit, seat_count }
 import ./patch { Patch, weather_for_hour }
 import ./quick_math { lesser, thousandth }
@@ -25,7 +26,11 @@ data Berth { first_hold: Size, capacity: Liters, emptied_at: Liters, back_at: i3
 data Turn { batch: Size = 0, berth: Size = 0 }
 
 // What the first pass of a step leaves for the second.
-data Pour { liters: [Liters; lanes] = [0; lanes], oil_share: Floats = zero_floats }
+data Pour {
+  liters: [Liters; lanes] = [0; lanes],
+  oil_share: Floats = zero_floats,
+  rows: [RowStart; lanes] = [0; lanes],
+}
 
 pub type Operation {
   pub readonly patches: List<Patch>,
@@ -34,6 +39,7 @@ pub type Operation {
   lineup: Lineup = Lineup.new(),
   bench: Bench = Bench.new(),
   berths: List<Berth> = [],
+  able: [Seats; group_size] = [[0; lanes]; group_size],
   waiting: [Seats; group_size] = [[0; lanes]; group_size],
   turns: [Turn; group_size] = [Turn {}; group_size],
   pours: [Pour; group_size] = [Pour {}; group_size],
@@ -56,13 +62,42 @@ pub fn Operation.new(tanks: [Tank], spilled: [Floats]) -> Operation {
 pub fn Operation.weather(edit self, now: [Conditions]) { weather_for_hour(edit @patches, now) }
 
 pub simd fn Operation.skim(edit self, fleet: Fleet, tanks: [Tank], hour: Hours, now: [Conditions]) {
+  var unused = Hauls.new(fleet, 0)
+  @work(fleet, tanks, hour, now, false, edit unused)
+}
+
+// The same, but it also adds up what each skimmer collects.
+pub simd fn Operation.skim_into(
+  edit self,
+  fleet: Fleet,
+  tanks: [Tank],
+  hour: Hours,
+  now: [Conditions],
+  edit hauls: Hauls,
+) {
+  @work(fleet, tanks, hour, now, true, edit hauls)
+}
+
+inline fn Operation.work(
+  edit self,
+  fleet: Fleet,
+  tanks: [Tank],
+  hour: Hours,
+  now: [Conditions],
+  keeps_hauls: Bool,
+  edit hauls: Hauls,
+) {
   @lineup.choose(fleet, hour, @patches, now)
   if @lineup.places.is_empty() { return }
   for first in 0..@lineup.places.size by seat_count {
     @find_berths(tanks, hour)
     if @berths.is_empty() { return }
     @bench.seat(fleet, @lineup.places[first..].first_items(seat_count))
-    @work_bench(hour, now)
+    @work_bench(hour, now, keeps_hauls, edit hauls)
+    if not keeps_hauls { continue }
+    for batch in 0..@patches.size {
+      hauls.settle(fleet, @lineup.places[first..], batch, @able[batch], now[batch])
+    }
   }
 }
 
@@ -85,11 +120,18 @@ inline fn Operation.find_berths(edit self, tanks: [Tank], hour: Hours) {
   }
 }
 
-inline fn Operation.work_bench(edit self, hour: Hours, now: [Conditions]) {
+inline fn Operation.work_bench(
+  edit self,
+  hour: Hours,
+  now: [Conditions],
+  keeps_hauls: Bool,
+  edit hauls: Hauls,
+) {
   var count = 0
   for batch, patch in @patches {
     waiting = @bench.able(now[batch], patch.film)
     @waiting[batch] = waiting
+    if keeps_hauls { @able[batch] = waiting }
     @turns[count] = Turn { batch }
     count += Int(masks.bitmask_x16(k => waiting[k] != 0) != 0)
   }
@@ -98,6 +140,12 @@ inline fn Operation.work_bench(edit self, hour: Hours, now: [Conditions]) {
     var kept = 0
     for at in 0..count {
       Turn { batch, berth } = @turns[at]
+      if keeps_hauls {
+        for k in 0..lanes {
+          @pours[at].rows[k] = RowStart(min(@waiting[batch][k].leading_zeros(), seat_count) * lanes)
+        }
+      }
+
       needs_retry = pour(
         @bench,
         @berths[berth],
@@ -121,6 +169,7 @@ inline fn Operation.work_bench(edit self, hour: Hours, now: [Conditions]) {
 
       patch.recover(oil)
       patch.measure_film()
+      if keeps_hauls { hauls.note(turn.batch, @pours[at].rows, @pours[at].liters) }
       @turns[kept] = turn
       kept += Int(
         (turn.berth < @berths.size) & (masks.bitmask_x16(k => @waiting[turn.batch][k] != 0) != 0)

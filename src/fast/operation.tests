@@ -1,5 +1,6 @@
 import sim
 import ../aging { Batch }
+import ../collected { collected_by_skimmer }
 import ../response { simulate_response }
 import ../samples { any_fleet, any_scenario, offshore }
 import ../scenario { Scenario }
@@ -15,13 +16,25 @@ fn check_operation(
   runs = batches.map(batch => simulate_response(scenario, order, batch))
   fleet = Fleet.new(scenario.skimmers, order)
   var operation = Operation.new(scenario.tanks, batches.map(batch => batch.spilled))
+  var hauling = copy operation, hauls = Hauls.new(fleet, batch_count)
   for hour in 0..hour_count {
     now = batches.map(batch => batch.hours[hour])
     operation.weather(now)
-    if scenario.shift.covers(hour) { operation.skim(fleet, scenario.tanks, Hours(hour), now) }
+    hauling.weather(now)
+    if scenario.shift.covers(hour) {
+      operation.skim(fleet, scenario.tanks, Hours(hour), now)
+      hauling.skim_into(fleet, scenario.tanks, Hours(hour), now, edit hauls)
+    }
+
     for at, run in runs {
       expect operation.patches[at].ledger == run.hours[hour].ledger
+      expect hauling.patches[at].ledger == run.hours[hour].ledger
     }
+  }
+
+  for at, run in runs {
+    collected = collected_by_skimmer(batches[at], run)
+    for place, skimmer in order { expect hauls.at(place)[at] == collected[skimmer] }
   }
 }
 

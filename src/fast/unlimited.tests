@@ -1,0 +1,39 @@
+import ../aging { Batch }
+import ../collected { collected_by_skimmer }
+import ../equipment { Tank }
+import ../response { simulate_response }
+import ../samples { any_scenario, offshore }
+import ../scenario { Scenario }
+
+fn check_unlimited(text: Str, seed: Int, hour_count: Size) {
+  listed = Scenario.parse(text)
+  bottomless = Tank { name: "bottomless", arrives: 0, capacity: max_liters, turnaround: 0 }
+  scenario = Scenario { ..listed, tanks: List.filled(listed.skimmers.size, bottomless) }
+  order = List.filled_by(scenario.skimmers.size, at => Size(at)).reversed()
+  batches = List.filled_by(3, index => Batch.new(scenario, seed, index, hour_count))
+  fleet = Fleet.new(scenario.skimmers, order)
+  var unlimited = Unlimited.new(fleet, batches.map(batch => batch.spilled))
+  for hour in 0..hour_count {
+    now = batches.map(batch => batch.hours[hour])
+    unlimited.weather(now)
+    if scenario.shift.covers(hour) { unlimited.skim(fleet, Hours(hour), now) }
+  }
+
+  for at, batch in batches {
+    run = simulate_response(scenario, order, batch)
+    expect unlimited.patches[at].ledger == run.ledger
+
+    // These add the same numbers, one by the hour and the other by the skimmer.
+    plain = Collected.total(collected_by_skimmer(batch, run))
+    for k in 0..lanes {
+      expect unlimited.totals[at].oil[k].is_near(plain.oil[k], 1e-13 * plain.oil[k])
+      expect unlimited.totals[at].liquid[k].is_near(plain.liquid[k], 1e-13 * plain.liquid[k])
+    }
+  }
+}
+
+test "it collects what the plain response does with bottomless tanks" (seed: Int) {
+  check_unlimited(any_scenario(), seed, 20)
+}
+
+test "so it does on the offshore example" { check_unlimited(offshore, 1, 168) }
