@@ -1,15 +1,11 @@
 // Runs every history, on all cores, and sums up what happened.
 import parallel
-import ./collected { Collected, collected_by_skimmer }
 import ./ensemble { Ensemble }
-import ./equipment { Kind }
 import ./estimate { Estimate }
-import ./ledger { Ledger, cubic_meters }
-import ./response { simulate_response }
-import ./rows { Counts, Floats }
+import ./fast/operation { group_size }
+import ./fast/tally { Study, Tally, Volume }
 import ./scenario { Scenario }
-import ./storage { Storage }
-import ./window { BatchWindows, Window }
+import ./window { Window }
 
 // Where the oil is at the forecast's end, in cubic meters.
 pub data Fate {
@@ -20,9 +16,12 @@ pub data Fate {
   spilled: Estimate,
 }
 
-// What one skimmer that's sent out collects, in cubic meters. `liquid` is the oil and the water.
-// `chance` is the share of histories in which it collects anything.
-pub data Haul { skimmer: Size, chance: F64, oil: Estimate, liquid: Estimate }
+// What one skimmer that's sent out collects, in cubic meters. `chance` is the share of histories in
+// which it collects anything, and `oil_share` is the share of oil in all that it pumps.
+pub data Haul { skimmer: Size, chance: F64, oil: Estimate, oil_share: F64 }
+
+// Everything that's pumped during the forecast, in cubic meters.
+pub data Storage { oil: Estimate, water: Estimate, liquid: Estimate }
 
 // `hauls` is in dispatch order. `windows` follows the scenario's skimmers, and `kind_windows`
 // follows Kind.all.
@@ -35,71 +34,80 @@ pub data Forecast {
   kind_windows: List<Window>,
 }
 
-// What's kept of a batch once it has run.
-data Outcome {
-  spilled: Floats,
-  ledger: Ledger,
-  collected: List<Collected>,
-  windows: List<BatchWindows>,
-  kind_windows: List<BatchWindows>,
-}
+// Histories are run in rounds, each of which narrows down what the next has to keep.
+const first_round_groups = 16
+const round_growth = 4
+
+// A round is cut into this many parts on any machine, so that its sums are always the same.
+const round_parts = 32
+
+// In standard deviations. About one forecast in 5,000 misses a percentile, and is run again.
+const first_margin = 5.0
 
 pub fn Forecast.new(scenario: Scenario, ensemble: Ensemble, order: [Size]) -> Forecast {
-  outcomes = parallel.filled_by(ensemble.batch_count(), index => {
-    run_batch(scenario, ensemble, order, index)
-  })
+  run_until_exact(Study.new(scenario, ensemble, order), first_round_groups, first_margin)
+}
 
-  Forecast {
-    fate: estimate_fate(ensemble, outcomes),
-    hauls: parallel.map(order, at => Haul {
-      skimmer: at,
-      chance: ensemble.share(outcomes, (outcome, k) => outcome.collected[at].liquid[k] > 0.0),
-      oil: ensemble.estimate(outcomes, (outcome, k) => outcome.collected[at].oil[k]),
-      liquid: ensemble.estimate(outcomes, (outcome, k) => outcome.collected[at].liquid[k]),
-    }),
-    storage: Storage.of(ensemble, outcomes.map(outcome => Collected.total(outcome.collected))),
-    unlimited_storage: Storage.unlimited(scenario, ensemble, order),
-    windows: parallel.filled_by(scenario.skimmers.size, at => {
-      Window.of(
-        ensemble,
-        scenario.skimmers[at].arrives,
-        outcomes.map(outcome => outcome.windows[at]),
+// It ends, since with a wide enough margin every value is kept.
+fn run_until_exact(study: Study, first_groups: Size, least_margin: F64) -> Forecast {
+  var margin = least_margin
+  loop {
+    if sum_up(study, run_rounds(study, first_groups, margin)) is some(forecast) { return forecast }
+    margin *= 2.0
+  }
+}
+
+fn run_rounds(study: Study, first_groups: Size, margin: F64) -> Tally {
+  group_count = study.ensemble.batch_count().ceil_div(group_size)
+  var tally = Tally.new(study), done = 0
+  while done < group_count {
+    if done > 0 { tally.narrow(study.ensemble.histories, margin) }
+    end = min(max(first_groups, done * round_growth), group_count)
+    first = done
+    tally.merge(
+      parallel.fold(
+        end - first,
+        round_parts,
+        tally.blank(study),
+        (edit part, at) => part.run_group(study, first + at),
+        (edit part, take later) => part.merge(later),
       )
-    }),
-    kind_windows: parallel.filled_by(Kind.all.size, at => {
-      Window.of(ensemble, 0, outcomes.map(outcome => outcome.kind_windows[at]))
-    }),
+    )
+    done = end
   }
+
+  tally
 }
 
-fn run_batch(scenario: Scenario, ensemble: Ensemble, order: [Size], index: Size) -> Outcome {
-  batch = ensemble.batch(scenario, index)
-  run = simulate_response(scenario, order, batch)
-  used = ensemble.lanes_used(index)
-  Outcome {
-    spilled: batch.spilled,
-    ledger: run.ledger,
-    collected: collected_by_skimmer(batch, run),
-    windows: scenario.skimmers.map(skimmer => {
-      BatchWindows.measure(skimmer.limits, skimmer.arrives, scenario.shift, batch, run, used)
+// Returns none if the tally missed a percentile.
+fn sum_up(study: Study, tally: Tally) -> Forecast? {
+  estimates = try tally.estimates()
+  windows = tally.windows.windows(study.subjects, study.ensemble)
+  Forecast {
+    fate: Fate {
+      floating: estimates[Int(Volume.floating)],
+      evaporated: estimates[Int(Volume.evaporated)],
+      dispersed: estimates[Int(Volume.dispersed)],
+      recovered: estimates[Int(Volume.recovered)],
+      spilled: estimates[Int(Volume.spilled)],
+    },
+    hauls: List.filled_by(tally.hauls.size, place => Haul {
+      skimmer: study.fleet.members[place].skimmer,
+      chance: F64(tally.hauls[place].histories) / F64(study.ensemble.histories),
+      oil: estimates[Volume.all.size + place],
+      oil_share: tally.hauls[place].oil / tally.hauls[place].liquid,
     }),
-    kind_windows: Kind.all.map(kind => {
-      BatchWindows.measure(kind.limits(), 0, scenario.shift, batch, run, used)
-    }),
+    storage: Storage {
+      oil: estimates[Int(Volume.oil)],
+      water: estimates[Int(Volume.water)],
+      liquid: estimates[Int(Volume.liquid)],
+    },
+    unlimited_storage: Storage {
+      oil: estimates[Int(Volume.unlimited_oil)],
+      water: estimates[Int(Volume.unlimited_water)],
+      liquid: estimates[Int(Volume.unlimited_liquid)],
+    },
+    windows: copy windows[..study.scenario.skimmers.size],
+    kind_windows: copy windows[study.scenario.skimmers.size..],
   }
-}
-
-fn estimate_fate(ensemble: Ensemble, outcomes: [Outcome]) -> Fate {
-  Fate {
-    floating: estimate_oil(ensemble, outcomes, outcome => outcome.ledger.floating),
-    evaporated: estimate_oil(ensemble, outcomes, outcome => outcome.ledger.evaporated),
-    dispersed: estimate_oil(ensemble, outcomes, outcome => outcome.ledger.dispersed),
-    recovered: estimate_oil(ensemble, outcomes, outcome => outcome.ledger.recovered),
-    spilled: ensemble.estimate(outcomes, (outcome, k) => F64(outcome.spilled[k])),
-  }
-}
-
-// Estimates a volume that's counted in the ledger's parts, in cubic meters.
-fn estimate_oil(ensemble: Ensemble, outcomes: [Outcome], parts: fn(Outcome) -> Counts) -> Estimate {
-  ensemble.estimate(outcomes, (outcome, k) => cubic_meters(parts(outcome)[k], outcome.spilled[k]))
 }

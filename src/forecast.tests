@@ -1,4 +1,8 @@
-import ./samples { any_scenario, steady }
+import sim
+import ./plain_forecast { plain_forecast }
+import ./report { report }
+import ./response { simulate_response }
+import ./samples { any_fleet, any_scenario, example, offshore, steady }
 
 test "the average fates add up to the average spill" (seed: Int, extra: u8) {
   scenario = Scenario.parse(any_scenario())
@@ -60,7 +64,7 @@ test "the skimmers' hauls add up to the oil recovered" (seed: Int) {
   expect forecast.hauls
     .sum(haul => haul.oil.mean)
     .is_near(forecast.fate.recovered.mean, 1e-6 * forecast.fate.spilled.mean)
-  expect forecast.hauls.all(haul => haul.oil.mean <= haul.liquid.mean)
+  expect forecast.hauls.all(haul => haul.chance == 0.0 or haul.oil_share <= 1.0)
 }
 
 test "storage counts the water too, with the tanks that are listed and without a limit" {
@@ -82,4 +86,51 @@ test "storage counts the water too, with the tanks that are listed and without a
   expect forecast.unlimited_storage.liquid.typical == 125.0
   expect forecast.unlimited_storage.oil.typical.is_near(50.0, 0.001)
   expect forecast.unlimited_storage.water.typical.is_near(75.0, 0.001)
+}
+
+fn check_forecast(forecast: Forecast, scenario: Scenario, ensemble: Ensemble, order: [Size]) {
+  plain = plain_forecast(scenario, ensemble, order)
+  expect report(scenario, ensemble, forecast) == report(scenario, ensemble, plain)
+  expect forecast.windows == plain.windows and forecast.kind_windows == plain.kind_windows
+  expect forecast.hauls.map(haul => haul.chance) == plain.hauls.map(haul => haul.chance)
+  expected = exact_volumes(plain)
+  for at, estimate in exact_volumes(forecast) {
+    expect Estimate { ..estimate, mean: expected[at].mean } == expected[at]
+    expect estimate.mean.is_near(expected[at].mean, 1e-12 * expected[at].mean)
+  }
+}
+
+fn exact_volumes(forecast: Forecast) -> List<Estimate> {
+  Fate { floating, evaporated, dispersed, recovered, spilled } = forecast.fate
+  Storage { oil, water, liquid } = forecast.storage
+  forecast.hauls.map(haul => haul.oil)
+    + [floating, evaporated, dispersed, recovered, spilled, oil, water, liquid]
+}
+
+test "any forecast is the plain one" (seed: Int) {
+  is_large = Sim.below(4) == 0
+  scenario = Scenario.parse(if is_large { any_fleet() } else { any_scenario() })
+  ensemble = Ensemble { histories: 1 + Sim.below(40), hours: if is_large { 5 } else { 26 }, seed }
+  var order = List<Size>()
+  for at in 0..scenario.skimmers.size {
+    if Sim.below(4) > 0 { order.insert(Sim.below(order.size + 1), at) }
+  }
+
+  check_forecast(Forecast.new(scenario, ensemble, order), scenario, ensemble, order)
+}
+
+test "so is the offshore example's" {
+  scenario = Scenario.parse(offshore)
+  ensemble = Ensemble { histories: 70, hours: 168, seed: 1 }
+  order = List.filled_by(37, at => Size(at * 7 % 40))
+  check_forecast(Forecast.new(scenario, ensemble, order), scenario, ensemble, order)
+}
+
+test "so is one of several rounds, even if it has to be run again" {
+  scenario = Scenario.parse(example)
+  ensemble = Ensemble { histories: 1100, hours: 12, seed: 1 }
+  order: List<Size> = [3, 0, 1]
+  study = Study.new(scenario, ensemble, order)
+  expect sum_up(study, run_rounds(study, 1, 0.5)) is none
+  check_forecast(run_until_exact(study, 1, each(0.5, first_margin)), scenario, ensemble, order)
 }

@@ -3,9 +3,8 @@ import unicode
 import ./ensemble { Ensemble }
 import ./equipment { Kind, Skimmer }
 import ./estimate { Estimate }
-import ./forecast { Fate, Forecast }
+import ./forecast { Fate, Forecast, Storage }
 import ./scenario { Scenario }
-import ./storage { Storage }
 import ./units { Unit }
 import ./window { Window, period_hours }
 
@@ -98,7 +97,7 @@ fn dispatch_section(scenario: Scenario, forecast: Forecast, ensemble: Ensemble) 
   for at, haul in forecast.hauls {
     var row: List<Text> = ["{at + 1}."]
     row.append(volume_row(scenario.skimmers[haul.skimmer].name, haul.oil, unit))
-    row.push(percent_text(haul.oil.mean / haul.liquid.mean))
+    row.push(percent_text(haul.oil_share))
     row.push(percent_text(haul.chance))
     rows.push(row)
   }

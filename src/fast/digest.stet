@@ -144,9 +144,9 @@ fn Digest.percentile(self, at: Size) -> F64? {
   @brackets[at].value_at(@kept, rank_of(percents[at], @count))
 }
 
-// Adds from the least value up, as Estimate.of does, if every value is known. Otherwise the last
-// bits may differ. Those show only if the mean is halfway between two printed figures, as it can be
-// when every history is the same.
+// Adds from the least value up, as the plain forecast does, if every value is known. Otherwise the
+// last bits may differ. Those show only if the mean is halfway between two printed figures, as it
+// can be when every history is the same.
 fn Digest.total_in_order(self) -> F64 {
   if @kept.size == @count { return @kept.sum() }
   middle = @brackets[1]

@@ -1,5 +1,6 @@
 import random
 import sim
+import ../plain_forecast { plain_estimate }
 
 // Adds the values in rounds of `round_size`, and narrows after each.
 fn digest_of(values: [F64], round_size: Size, margin: F64) -> Digest {
@@ -27,10 +28,10 @@ test "in any order and with any ties, an estimate is exact or refused" (bytes: L
   values = bytes.map(byte => F64(Int(byte) % kinds)) + [0.0]
   round_size = 1 + Sim.below(9)
   if estimate_of(values, round_size, sim.one_of([0.0, 1.0, 3.0])) is some(estimate) {
-    expect estimate == Estimate.of(values)
+    expect estimate == plain_estimate(values)
   }
 
-  expect estimate_of(values, round_size, F64(values.size)) == Estimate.of(values)
+  expect estimate_of(values, round_size, F64(values.size)) == plain_estimate(values)
 }
 
 test "of independent values, few are kept" {
@@ -38,7 +39,7 @@ test "of independent values, few are kept" {
   floor = each(0, 30_000, 70_000)
   values = List.filled_by(20_000, _ => F64(max(floor, rng.below(100_000))))
   var digest = digest_of(values, 2000, 5.0)
-  expect digest.kept.size < 600 and digest.estimate() == Estimate.of(values)
+  expect digest.kept.size < 600 and digest.estimate() == plain_estimate(values)
 }
 
 test "values that drift out of the brackets are refused" {
@@ -46,9 +47,9 @@ test "values that drift out of the brackets are refused" {
   expect estimate_of(List.filled_by(1000, at => F64(slope * at)), 500, 5.0) is none
 }
 
-test "the mean is Estimate.of's to the last bit in one round, or if the values are all the same" {
+test "the mean is the plain one to the last bit in one round, or if the values are all the same" {
   thirds = List.filled_by(500, at => F64(at * 77 % 500) / 3.0)
-  expect estimate_of(thirds, 500, 5.0) == Estimate.of(thirds)
+  expect estimate_of(thirds, 500, 5.0) == plain_estimate(thirds)
   tenths = List.filled(500, 0.1)
-  expect estimate_of(tenths, 100, 5.0) == Estimate.of(tenths)
+  expect estimate_of(tenths, 100, 5.0) == plain_estimate(tenths)
 }

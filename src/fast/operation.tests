@@ -1,6 +1,6 @@
 import sim
 import ../aging { Batch }
-import ../collected { collected_by_skimmer }
+import ../plain_forecast { collected_by_skimmer }
 import ../response { simulate_response }
 import ../samples { any_fleet, any_scenario, offshore }
 import ../scenario { Scenario }

@@ -1,5 +1,5 @@
 import ../aging { Batch }
-import ../collected { collected_by_skimmer }
+import ../plain_forecast { collected_by_skimmer, total_collected }
 import ../equipment { Tank }
 import ../response { simulate_response }
 import ../samples { any_scenario, offshore }
@@ -24,7 +24,7 @@ fn check_unlimited(text: Str, seed: Int, hour_count: Size) {
     expect unlimited.patches[at].ledger == run.ledger
 
     // These add the same numbers, one by the hour and the other by the skimmer.
-    plain = Collected.total(collected_by_skimmer(batch, run))
+    plain = total_collected(collected_by_skimmer(batch, run))
     for k in 0..lanes {
       expect unlimited.totals[at].oil[k].is_near(plain.oil[k], 1e-13 * plain.oil[k])
       expect unlimited.totals[at].liquid[k].is_near(plain.liquid[k], 1e-13 * plain.liquid[k])

@@ -1,5 +1,5 @@
 import sim
-import ../forecast { Forecast }
+import ../plain_forecast { plain_forecast }
 import ../samples { any_scenario }
 import ../scenario { Scenario }
 import ./patch { weather_for_hour }
@@ -20,6 +20,6 @@ test "with nobody sent, the windows are exactly the plain forecast's" (seed: Int
   watch.finish(subjects, edit part)
   var tally = WindowTally.new(subjects)
   tally.merge(part)
-  plain = Forecast.new(scenario, ensemble, [])
+  plain = plain_forecast(scenario, ensemble, [])
   expect tally.windows(subjects, ensemble) == plain.windows + plain.kind_windows
 }

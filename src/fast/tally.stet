@@ -1,0 +1,218 @@
+// Runs groups of histories from the spill to the forecast's end, and keeps what the report needs.
+import math
+import parallel
+import ../aging { Start }
+import ../collected { Collected }
+import ../ensemble { Ensemble }
+import ../equipment { Hours }
+import ../estimate { Estimate }
+import ../ledger { Ledger, cubic_meters }
+import ../rows { Counts, Floats, lanes }
+import ../scenario { Scenario }
+import ./aging as fast_aging { Aging }
+import ./digest { Digest }
+import ./hauls { Hauls }
+import ./lineup { Fleet }
+import ./operation { Operation, group_size }
+import ./patch { Patch }
+import ./unlimited { Unlimited }
+import ./windows { Subjects, Watch, WindowTally }
+
+// What all the groups of a forecast share.
+pub data Study {
+  scenario: read Scenario,
+  ensemble: Ensemble,
+  fleet: Fleet,
+  // With unlimited tanks, the skimmers that were held back work too, after the others, since a
+  // shortage of tanks may be why they were.
+  whole_fleet: Fleet,
+  subjects: Subjects,
+}
+
+pub fn Study.new(scenario: Scenario, ensemble: Ensemble, order: [Size]) -> Study {
+  held_back = List.filled_by(scenario.skimmers.size, at => Size(at)).filter(at => not order.has(at))
+  Study {
+    scenario,
+    ensemble,
+    fleet: Fleet.new(scenario.skimmers, order),
+    whole_fleet: Fleet.new(scenario.skimmers, order + held_back),
+    subjects: Subjects.new(scenario.skimmers),
+  }
+}
+
+pub type Volume =
+  | floating
+  | evaporated
+  | dispersed
+  | recovered
+  | spilled
+  | oil
+  | water
+  | liquid
+  | unlimited_oil
+  | unlimited_water
+  | unlimited_liquid
+
+// One skimmer's totals, and the number of histories in which it collects anything. The two sums are
+// added in the same order, so they're equal if it pumps nothing but oil.
+pub data HaulTally { histories: Int = 0, oil: F64 = 0.0, liquid: F64 = 0.0 }
+
+pub type Tally {
+  pub readonly windows: WindowTally,
+  pub readonly hauls: List<HaulTally>,  // in dispatch order
+  volumes: List<Digest>,                // for each Volume, and then for the oil in each haul
+}
+
+pub fn Tally.new(study: Study) -> Tally {
+  Tally {
+    windows: WindowTally.new(study.subjects),
+    hauls: List.filled(study.fleet.members.size, HaulTally {}),
+    volumes: List.filled(Volume.all.size + study.fleet.members.size, Digest.new()),
+  }
+}
+
+// An empty tally, which can be merged into this one until this one is narrowed.
+pub fn Tally.blank(self, study: Study) -> Tally {
+  Tally { ..Tally.new(study), volumes: @volumes.map(digest => digest.blank()) }
+}
+
+pub fn Tally.merge(edit self, other: Tally) {
+  @windows.merge(other.windows)
+  for at, edit digest in @volumes { digest.merge(other.volumes[at]) }
+  for at, edit haul in @hauls {
+    haul.histories += other.hauls[at].histories
+    haul.oil += other.hauls[at].oil
+    haul.liquid += other.hauls[at].liquid
+  }
+}
+
+pub fn Tally.narrow(edit self, histories: Int, margin: F64) {
+  @volumes.parallel_each((_, edit digest) => digest.narrow(histories, margin))
+}
+
+// Follows `volumes`. Returns none if a percentile was missed.
+pub fn Tally.estimates(self) -> List<Estimate>? {
+  found = parallel
+    .map(@volumes, digest => {
+      var sorted = copy digest
+      sorted.estimate()
+    })
+    .filter_map(estimate => estimate)
+  if found.size == @volumes.size { found } else { none }
+}
+
+pub fn Tally.run_group(edit self, study: Study, group: Size) {
+  Study { scenario, ensemble, .. } = study
+  histories = min(group_size * lanes, ensemble.histories - group * group_size * lanes)
+  starts = List.filled_by(
+    histories.ceil_div(lanes),
+    at => Start.draw(scenario, ensemble.seed, group * group_size + at),
+  )
+  spilled = starts.map(start => start.spilled)
+  var aging = Aging.new(starts), watch = Watch.new(study.subjects, histories)
+  var operation = Operation.new(scenario.tanks, spilled)
+  var hauls = Hauls.new(study.fleet, starts.size)
+  var unlimited = Unlimited.new(study.whole_fleet, spilled)
+  for hour in 0..ensemble.hours {
+    aging.advance()
+    operation.weather(aging.now)
+    unlimited.weather(aging.now)
+    is_in_shift = scenario.shift.covers(hour)
+    watch.observe(
+      study.subjects,
+      Hours(hour),
+      is_in_shift,
+      operation.patches,
+      aging.now,
+      edit @windows,
+    )
+    if not is_in_shift { continue }
+    operation.skim_into(study.fleet, scenario.tanks, Hours(hour), aging.now, edit hauls)
+    unlimited.skim(study.whole_fleet, Hours(hour), aging.now)
+  }
+
+  watch.finish(study.subjects, edit @windows)
+  @add_fates(histories, spilled, operation.patches)
+  @add_hauls(histories, study.fleet, hauls)
+  @add_storage(histories, unlimited.totals, :unlimited_oil, :unlimited_water, :unlimited_liquid)
+}
+
+// One value for each history of a group.
+type Column = [F64; group_size * lanes]
+
+inline fn column(histories: Size, value: fn(Size, Size) -> F64) -> Column {
+  var values = [0.0; group_size * lanes]
+  for batch in 0..histories.ceil_div(lanes) {
+    edit row = values.chunk(batch, lanes)
+    for k in 0..lanes { row[k] = value(batch, k) }
+  }
+
+  values
+}
+
+inline fn Tally.add(edit self, volume: Volume, histories: Size, value: fn(Size, Size) -> F64) {
+  @volumes[Int(volume)].add(column(histories, value)[..histories])
+}
+
+simd fn Tally.add_fates(edit self, histories: Size, spilled: [Floats], patches: [Patch]) {
+  @add(
+    :floating,
+    histories,
+    (at, k) => cubic_meters(patches[at].ledger.floating[k], spilled[at][k]),
+  )
+  @add(
+    :evaporated,
+    histories,
+    (at, k) => cubic_meters(patches[at].ledger.evaporated[k], spilled[at][k]),
+  )
+  @add(
+    :dispersed,
+    histories,
+    (at, k) => cubic_meters(patches[at].ledger.dispersed[k], spilled[at][k]),
+  )
+  @add(
+    :recovered,
+    histories,
+    (at, k) => cubic_meters(patches[at].ledger.recovered[k], spilled[at][k]),
+  )
+  @add(:spilled, histories, (at, k) => F64(spilled[at][k]))
+}
+
+simd fn Tally.add_hauls(edit self, histories: Size, fleet: Fleet, hauls: Hauls) {
+  var totals = List.filled(histories.ceil_div(lanes), Collected {})
+
+  // Sums of floats depend on their order, which is the scenario's, as in the plain forecast.
+  for place in List
+      .filled_by(fleet.members.size, at => at)
+      .sorted_by(at => fleet.members[at].skimmer) {
+    batches = hauls.at(place)
+    oil = column(histories, (at, k) => batches[at].oil[k])
+    liquid = column(histories, (at, k) => batches[at].liquid[k])
+    @volumes[Volume.all.size + place].add(oil[..histories])
+    edit haul = @hauls[place]
+    haul.histories += liquid[..histories].count(volume => volume > 0.0)
+    haul.oil += math.sum(oil[..histories])
+    haul.liquid += math.sum(liquid[..histories])
+    for at, edit total in totals {
+      for k in 0..lanes {
+        total.oil[k] += batches[at].oil[k]
+        total.liquid[k] += batches[at].liquid[k]
+      }
+    }
+  }
+
+  @add_storage(histories, totals, :oil, :water, :liquid)
+}
+
+simd fn Tally.add_storage(
+  edit self,
+  histories: Size,
+  totals: [Collected],
+  oil: Volume,
+  water: Volume,
+  liquid: Volume,
+) {
+  @add(oil, histories, (at, k) => totals[at].oil[k])
+  @add(water, histories, (at, k) => totals[at].liquid[k] - totals[at].oil[k])
+  @add(liquid, histories, (at, k) => totals[at].liquid[k])
+}
