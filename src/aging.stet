@@ -1,6 +1,6 @@
 // How the oil itself changes, hour by hour. None of this depends on how much is afloat, so a batch
 // is aged once, however many responses are then tried on it.
-import ./rows { Floats, lanes, zero_floats }
+import ./rows { Floats, Picks, lanes, picked, zero_floats }
 import ./scenario { Scenario }
 import ./weather { Sea, draw, generators_for }
 
@@ -11,6 +11,16 @@ pub data Conditions {
   evaporating: Floats,  // the share of the floating oil that evaporates in this hour
   water: Floats,        // the share of the emulsion that's water
   viscosity: Floats,    // of the emulsion, in cSt
+}
+
+pub inline fn Conditions.pick(self, picks: Picks) -> Conditions {
+  Conditions {
+    wind: picked(@wind, picks),
+    waves: picked(@waves, picks),
+    evaporating: picked(@evaporating, picks),
+    water: picked(@water, picks),
+    viscosity: picked(@viscosity, picks),
+  }
 }
 
 // `spilled` is in cubic meters. `hours[0]` is the first hour after the spill.

@@ -1,6 +1,6 @@
 // Where each history's oil is. It's counted in whole billionths of the spill, called parts, so no
 // rounding can lose or invent any.
-import ./rows { Counts, Floats, lanes, zero_counts }
+import ./rows { Counts, Floats, Picks, lanes, picked, zero_counts }
 
 pub const whole_spill = 1_000_000_000
 
@@ -22,6 +22,15 @@ pub fn cubic_meters(parts: i32, spilled: F32) -> F64 {
 }
 
 pub fn Ledger.new() -> Ledger { Ledger {} }
+
+pub inline fn Ledger.pick(self, picks: Picks) -> Ledger {
+  Ledger {
+    floating: picked(@floating, picks),
+    evaporated: picked(@evaporated, picks),
+    dispersed: picked(@dispersed, picks),
+    recovered: picked(@recovered, picks),
+  }
+}
 
 // Each of these moves the given number of parts out of the floating oil, or all that's left.
 pub inline fn Ledger.evaporate(edit self, parts: Floats) {

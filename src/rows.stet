@@ -6,6 +6,9 @@ pub const lanes = 16
 pub type Floats = [F32; lanes]
 pub type Counts = [i32; lanes]
 
+pub type Lane = i32 where 0 <= it < lanes
+pub type Picks = [Lane; lanes]
+
 pub const zero_floats: Floats = [0.0; lanes]
 pub const zero_counts: Counts = [0; lanes]
 
@@ -31,4 +34,13 @@ pub inline fn overwritten(row: Counts, mask: Counts, value: i32) -> Counts {
   }
 
   changed
+}
+
+// Returns a row whose lane k is the given row's lane `picks[k]`.
+pub inline fn picked<T: Plain>(row: [T; lanes], picks: Picks) -> [T; lanes] {
+  claim every k in 0..lanes { identical(result[k], row[Int(picks[k])]) }
+
+  var chosen = copy row
+  for k in 0..lanes { chosen[k] = row[Int(picks[k])] }
+  chosen
 }

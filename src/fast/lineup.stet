@@ -13,7 +13,17 @@ pub const seat_count = 32
 // A set of seats in each lane. Seat 0 is the top bit, so the leading zeros give the first seat.
 pub type Seats = [u32; lanes]
 
-pub inline fn seat_bit(seat: u32) -> u32 { u32(0x8000_0000) >> Int(seat & 31) }
+pub type Seat = i32 where 0 <= it < seat_count
+pub type SeatRow = [Seat; lanes]
+
+pub inline fn seat_bit(seat: Seat) -> u32 { u32(0x8000_0000) >> Int(seat) }
+
+// A lane with no seats gives seat 0.
+pub inline fn first_seats(seats: Seats) -> SeatRow {
+  var first: SeatRow = [0; lanes]
+  for k in 0..lanes { first[k] = Seat(seats[k].leading_zeros() % seat_count) }
+  first
+}
 
 // `class` numbers its limits, so that they're tested once for all the skimmers that share them.
 pub data Member {
@@ -115,7 +125,7 @@ pub fn Bench.seat(edit self, fleet: Fleet, places: [Size]) {
     @min_film[seat] = member.min_film
     @efficiency[seat] = member.efficiency
     @hourly_liters[seat] = member.hourly_liters
-    @seats_by_class[member.class] |= seat_bit(u32(seat))
+    @seats_by_class[member.class] |= seat_bit(Seat(seat))
   }
 
   @classes.clear()

@@ -6,9 +6,9 @@
 import masks
 import ../aging { Conditions }
 import ../equipment { Hours, Liters, Tank, max_liters }
-import ../rows { Counts, Floats, lanes, zero_counts, zero_floats }
-import ./hauls { Hauls, RowStart }
-import ./lineup { Bench, Fleet, Lineup, Seats, seat_bit, seat_count }
+import ../rows { Counts, Floats, Picks, lanes, picked, zero_floats }
+import ./hauls { Hauls }
+import ./lineup { Bench, Fleet, Lineup, Seat, SeatRow, Seats, first_seats, seat_bit, seat_count }
 import ./patch { Patch, weather_for_hour }
 import ./quick_math { lesser, thousandth }
 
@@ -29,7 +29,7 @@ data Turn { batch: Size = 0, berth: Size = 0 }
 data Pour {
   liters: [Liters; lanes] = [0; lanes],
   oil_share: Floats = zero_floats,
-  rows: [RowStart; lanes] = [0; lanes],
+  seats: SeatRow = [0; lanes],
 }
 
 pub type Operation {
@@ -39,7 +39,6 @@ pub type Operation {
   lineup: Lineup = Lineup.new(),
   bench: Bench = Bench.new(),
   berths: List<Berth> = [],
-  able: [Seats; group_size] = [[0; lanes]; group_size],
   waiting: [Seats; group_size] = [[0; lanes]; group_size],
   turns: [Turn; group_size] = [Turn {}; group_size],
   pours: [Pour; group_size] = [Pour {}; group_size],
@@ -59,11 +58,36 @@ pub fn Operation.new(tanks: [Tank], spilled: [Floats]) -> Operation {
   Operation { patches: spilled.map(row => Patch.new(row)), holds }
 }
 
+// One batch of a new group, whose lane k is a copy of lane `picks[k]` of an old group's `batch`.
+pub data Source { batch: Size, picks: Picks }
+
+pub simd fn Operation.pick(self, sources: [Source]) -> Operation {
+  require sources.size <= group_size
+
+  var holds = List<Hold>()
+  holds.reserve(@holds.size / @patches.size * sources.size)
+  for tank in @holds.chunks(@patches.size) {
+    for source in sources {
+      hold = tank[source.batch]
+      holds.push(Hold {
+        room: picked(hold.room, source.picks),
+        free_at: picked(hold.free_at, source.picks),
+      })
+    }
+  }
+
+  Operation { patches: sources.map(source => @patches[source.batch].pick(source.picks)), holds }
+}
+
 pub fn Operation.weather(edit self, now: [Conditions]) { weather_for_hour(edit @patches, now) }
 
 pub simd fn Operation.skim(edit self, fleet: Fleet, tanks: [Tank], hour: Hours, now: [Conditions]) {
-  var unused = Hauls.new(fleet, 0)
-  @work(fleet, tanks, hour, now, false, edit unused)
+  @lineup.choose(fleet, hour, @patches, now)
+  for first in 0..@lineup.places.size by seat_count {
+    @bench.seat(fleet, @lineup.places[first..].first_items(seat_count))
+    @call_bench(tanks, hour, now)
+    @work_bench(hour, now, (_, waiting) => first_seats(waiting), (_, _, _) => {})
+  }
 }
 
 // The same, but it also adds up what each skimmer collects.
@@ -75,30 +99,81 @@ pub simd fn Operation.skim_into(
   now: [Conditions],
   edit hauls: Hauls,
 ) {
-  @work(fleet, tanks, hour, now, true, edit hauls)
+  @lineup.choose(fleet, hour, @patches, now)
+  for first in 0..@lineup.places.size by seat_count {
+    @bench.seat(fleet, @lineup.places[first..].first_items(seat_count))
+    @call_bench(tanks, hour, now)
+    hauls.expect_seats(@waiting)
+    @work_bench(
+      hour,
+      now,
+      (_, waiting) => first_seats(waiting),
+      (batch, seats, liters) => hauls.note(batch, seats, liters),
+    )
+    hauls.settle(fleet, @lineup.places[first..], now)
+  }
 }
 
-inline fn Operation.work(
+// The fleet's last skimmer is a guest, who has another place in each lane: it goes just before the
+// skimmer at `guest_places[batch][k]`. At its own place it goes last, and beyond that it's not
+// sent.
+pub simd fn Operation.skim_with_guest(
   edit self,
   fleet: Fleet,
   tanks: [Tank],
   hour: Hours,
   now: [Conditions],
-  keeps_hauls: Bool,
-  edit hauls: Hauls,
+  guest_places: [Counts],
 ) {
+  guest = fleet.members.size - 1
   @lineup.choose(fleet, hour, @patches, now)
-  if @lineup.places.is_empty() { return }
-  for first in 0..@lineup.places.size by seat_count {
-    @find_berths(tanks, hour)
-    if @berths.is_empty() { return }
-    @bench.seat(fleet, @lineup.places[first..].first_items(seat_count))
-    @work_bench(hour, now, keeps_hauls, edit hauls)
-    if not keeps_hauls { continue }
-    for batch in 0..@patches.size {
-      hauls.settle(fleet, @lineup.places[first..], batch, @able[batch], now[batch])
+  if @lineup.places.last() != guest { return @skim(fleet, tanks, hour, now) }
+
+  // The guest has the last seat of every bench, but in each lane it waits on only one of them.
+  other_count = @lineup.places.size - 1
+  var least_place: i32 = 0
+  for first in 0..max(other_count, 1) by seat_count - 1 {
+    end = min(first + seat_count - 1, other_count)
+    seated = @lineup.places[first..end] + [Size(guest)]
+    @bench.seat(fleet, seated)
+    @call_bench(tanks, hour, now)
+
+    guest_seat = Seat(end - first)
+    guest_bit = seat_bit(guest_seat)
+    most_place = i32(if end == other_count { guest } else { @lineup.places[end - 1] })
+    for batch, places in guest_places {
+      edit waiting = @waiting[batch]
+      for k in 0..lanes {
+        is_here = (least_place <= places[k]) & (places[k] <= most_place)
+        waiting[k] = if is_here { waiting[k] } else { waiting[k] & ~guest_bit }
+      }
     }
+
+    var place_of = [i32(0); seat_count]
+    for seat, place in seated { place_of[seat] = i32(place) }
+    @work_bench(
+      hour,
+      now,
+      (batch, waiting) => {
+        var seats = first_seats(waiting)
+        for k in 0..lanes {
+          is_due =
+            ((waiting[k] & guest_bit) != 0) & (guest_places[batch][k] <= place_of[Int(seats[k])])
+          seats[k] = if is_due { guest_seat } else { seats[k] }
+        }
+
+        seats
+      },
+      (_, _, _) => {},
+    )
+    least_place = most_place + 1
   }
+}
+
+// Finds the skimmers that can work, and the tanks that they might pump into.
+inline fn Operation.call_bench(edit self, tanks: [Tank], hour: Hours, now: [Conditions]) {
+  for batch, patch in @patches { @waiting[batch] = @bench.able(now[batch], patch.film) }
+  @find_berths(tanks, hour)
 }
 
 inline fn Operation.find_berths(edit self, tanks: [Tank], hour: Hours) {
@@ -120,34 +195,29 @@ inline fn Operation.find_berths(edit self, tanks: [Tank], hour: Hours) {
   }
 }
 
+// `next_seats` says whose turn it is in each lane of a batch, and `note` is told what they pump.
 inline fn Operation.work_bench(
   edit self,
   hour: Hours,
   now: [Conditions],
-  keeps_hauls: Bool,
-  edit hauls: Hauls,
+  next_seats: fn(Size, Seats) -> SeatRow,
+  note: fn(Size, SeatRow, [Liters; lanes]),
 ) {
+  if @berths.is_empty() { return }
   var count = 0
-  for batch, patch in @patches {
-    waiting = @bench.able(now[batch], patch.film)
-    @waiting[batch] = waiting
-    if keeps_hauls { @able[batch] = waiting }
+  for batch in 0..@patches.size {
     @turns[count] = Turn { batch }
-    count += Int(masks.bitmask_x16(k => waiting[k] != 0) != 0)
+    count += Int(masks.bitmask_x16(k => @waiting[batch][k] != 0) != 0)
   }
 
   while count > 0 {
     var kept = 0
     for at in 0..count {
       Turn { batch, berth } = @turns[at]
-      if keeps_hauls {
-        for k in 0..lanes {
-          @pours[at].rows[k] = RowStart(min(@waiting[batch][k].leading_zeros(), seat_count) * lanes)
-        }
-      }
-
+      seats = next_seats(batch, @waiting[batch])
       needs_retry = pour(
         @bench,
+        seats,
         @berths[berth],
         hour,
         now[batch],
@@ -169,7 +239,7 @@ inline fn Operation.work_bench(
 
       patch.recover(oil)
       patch.measure_film()
-      if keeps_hauls { hauls.note(turn.batch, @pours[at].rows, @pours[at].liters) }
+      note(turn.batch, @pours[at].seats, @pours[at].liters)
       @turns[kept] = turn
       kept += Int(
         (turn.berth < @berths.size) & (masks.bitmask_x16(k => @waiting[turn.batch][k] != 0) != 0)
@@ -184,6 +254,7 @@ inline fn Operation.work_bench(
 // if one found nothing to pump, so that the tank has to be offered to the next.
 inline fn pour(
   bench: Bench,
+  seats: SeatRow,
   berth: Berth,
   hour: Hours,
   now: Conditions,
@@ -194,7 +265,7 @@ inline fn pour(
 ) -> Bool {
   var missed: u32 = 0
   for k in 0..lanes {
-    seat = waiting[k].leading_zeros() & 31
+    seat = Int(seats[k])
     is_tried = (waiting[k] != 0) & (hold.free_at[k] <= hour)
     film = patch.film[k]
     oil = lesser(bench.hourly_sweep[seat] * film, (film - bench.min_film[seat]) * patch.area[k])
@@ -218,7 +289,8 @@ inline fn pour(
       hold.free_at[k]
     }
 
-    waiting[k] = if is_tried { waiting[k] ^ seat_bit(u32(seat)) } else { waiting[k] }
+    waiting[k] = if is_tried { waiting[k] ^ seat_bit(seats[k]) } else { waiting[k] }
+    poured.seats[k] = seats[k]
     poured.liters[k] = liters
     poured.oil_share[k] = oil_share
     missed |= if is_tried & (not is_used) { u32(1) << k } else { 0 }

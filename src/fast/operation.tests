@@ -2,6 +2,7 @@ import sim
 import ../aging { Batch }
 import ../plain_forecast { collected_by_skimmer }
 import ../response { simulate_response }
+import ../rows { Lane }
 import ../samples { any_fleet, any_scenario, offshore }
 import ../scenario { Scenario }
 
@@ -56,4 +57,38 @@ test "so does one with more skimmers than a bench has seats" (seed: Int) {
 
 test "so does a whole group of the offshore example" {
   check_operation(Scenario.parse(offshore), List.filled_by(40, at => Size(at)), 1, group_size, 168)
+}
+
+// Lane k of the copy follows another history, with the guest at a place of its own.
+test "a guest works as if it had been put at its place in the order" (seed: Int) {
+  is_large = Sim.below(2) == 0
+  scenario = Scenario.parse(if is_large { any_fleet() } else { any_scenario() })
+  order = any_order(scenario)
+  [.., guest] = order else return
+  others = order[..order.size - 1]
+  batch = Batch.new(scenario, seed, 0, if is_large { 5 } else { 14 })
+  var picks: Picks = [0; lanes], places = [i32(0); lanes]
+  for k in 0..lanes {
+    (picks[k], places[k]) = (Lane(Sim.below(lanes)), i32(Sim.below(order.size + 1)))
+  }
+
+  fleet = Fleet.new(scenario.skimmers, order)
+  var operation = Operation.new(scenario.tanks, [batch.spilled]).pick([Source { batch: 0, picks }])
+  for hour, now in batch.hours {
+    conditions = [now.pick(picks)]
+    operation.weather(conditions)
+    if not scenario.shift.covers(hour) { continue }
+    operation.skim_with_guest(fleet, scenario.tanks, Hours(hour), conditions, [places])
+  }
+
+  for k, place in places {
+    sent = if place > others.size {
+      copy others
+    } else {
+      others[..Int(place)] + [guest] + others[Int(place)..]
+    }
+
+    recovered = simulate_response(scenario, sent, batch).ledger.recovered
+    expect operation.patches[0].ledger.recovered[k] == recovered[Int(picks[k])]
+  }
 }

@@ -5,7 +5,7 @@
 import hint
 import ../aging { Conditions }
 import ../ledger { Ledger, whole_spill }
-import ../rows { Floats, lanes, zero_floats }
+import ../rows { Floats, Picks, lanes, picked, zero_floats }
 import ../slick { final_film, hourly_spreading, surface_tension }
 import ./quick_math { cube_root_bounds, greater, inverse_cube_root, lesser }
 
@@ -22,6 +22,15 @@ pub fn Patch.new(spilled: Floats) -> Patch {
   var part_volume = zero_floats
   for k in 0..lanes { part_volume[k] = spilled[k] / F32(whole_spill) }
   Patch { part_volume, ledger: Ledger.new() }
+}
+
+pub inline fn Patch.pick(self, picks: Picks) -> Patch {
+  Patch {
+    part_volume: picked(@part_volume, picks),
+    area: picked(@area, picks),
+    film: picked(@film, picks),
+    ledger: @ledger.pick(picks),
+  }
 }
 
 pub simd fn weather_for_hour(edit patches: [Patch], now: [Conditions]) {
