@@ -2,10 +2,11 @@
 // in the order has first call on the tanks. One that would fill them with water, which a better
 // skimmer could have filled with oil, may be held back.
 import parallel
-import ./aging { Batch }
 import ./ensemble { Ensemble }
-import ./ledger { cubic_meters }
-import ./response { simulate_response }
+import ./fast/lineup { Fleet }
+import ./fast/operation { group_size }
+import ./fast/screening { screen }
+import ./fast/trial_group { Fork, TrialGroup }
 import ./scenario { Scenario }
 
 // Orders are compared on the same histories, so a few hundred are enough to tell them apart.
@@ -17,7 +18,8 @@ const screening_batches = 4
 // A reordering has to gain this share of the oil, so that the order isn't shuffled for nothing.
 const worthwhile_gain = 0.001
 
-type Trials { scenario: read Scenario, ensemble: Ensemble, batches: List<Batch> }
+// `screened` has the first batches, and `rest` the others.
+type Trials { scenario: read Scenario, screened: TrialGroup, rest: List<TrialGroup> }
 
 // `recovered` is the total over the trials, in cubic meters.
 data Plan { order: List<Size>, recovered: F64 }
@@ -26,14 +28,16 @@ data Plan { order: List<Size>, recovered: F64 }
 // starts. Starting from nobody finds the cases where several skimmers are only worth holding back
 // together.
 pub fn suggest_order(scenario: Scenario, ensemble: Ensemble) -> List<Size> {
-  trials = Trials.new(scenario, ensemble)
   skimmers = scenario.skimmers
+  if skimmers.is_empty() { return [] }
+  trials = Trials.new(scenario, ensemble)
   everyone = List.filled_by(skimmers.size, at => Size(at))
   by_urgency = everyone.sorted_by(at => (skimmers[at].arrives, skimmers[at].limits.max_viscosity))
   by_efficiency = by_urgency.sorted_by(at => -skimmers[at].efficiency)
 
-  from_everyone = trials.improve(by_urgency, by_efficiency)
-  from_nobody = trials.improve([], by_efficiency)
+  starts: List<List<Size>> = [by_urgency, []]
+  plans = parallel.map(starts, start => trials.improve(start, by_efficiency))
+  (from_everyone, from_nobody) = (plans[0], plans[1])
   if is_clearly_better(from_nobody, from_everyone) {
     from_nobody.order
   } else {
@@ -43,24 +47,34 @@ pub fn suggest_order(scenario: Scenario, ensemble: Ensemble) -> List<Size> {
 
 fn Trials.new(scenario: Scenario, whole: Ensemble) -> Trials {
   ensemble = Ensemble { ..whole, histories: min(whole.histories, trial_histories) }
-  batches = parallel.filled_by(ensemble.batch_count(), index => ensemble.batch(scenario, index))
-  Trials { scenario, ensemble, batches }
+  screened_count = min(ensemble.batch_count(), screening_batches)
+  rest_count = ensemble.batch_count() - screened_count
+  rest_groups = rest_count.ceil_div(group_size)
+  var ends: List<Size> = [0, screened_count]
+  for at in 1..=rest_groups { ends.push(screened_count + rest_count * at / rest_groups) }
+  var groups = parallel.filled_by(
+    1 + rest_groups,
+    at => TrialGroup.new(scenario, ensemble, ends[at], ends[at + 1]),
+  )
+  Trials { scenario, screened: groups.remove(0), rest: groups }
 }
 
 fn Trials.evaluate(self, order: [Size]) -> Plan {
-  Plan { order: copy order, recovered: @recovered(order, @batches.size) }
+  fleet = Fleet.new(@scenario.skimmers, order)
+  screened = @screened.finish(@scenario, fleet, @screened.fork(@scenario, fleet, 0)).sum()
+  @complete(order, screened, @fork_rest(order, 0))
 }
 
-fn Trials.recovered(self, order: [Size], batch_count: Size) -> F64 {
-  volumes = parallel.filled_by(batch_count, index => {
-    batch = @batches[index]
-    parts = simulate_response(@scenario, order, batch).ledger.recovered
-    var volume = 0.0
-    for k in 0..@ensemble.lanes_used(index) { volume += cubic_meters(parts[k], batch.spilled[k]) }
-    volume
-  })
+fn Trials.fork_rest(self, order: [Size], hour: Size) -> List<Fork> {
+  fleet = Fleet.new(@scenario.skimmers, order)
+  parallel.map(@rest, group => group.fork(@scenario, fleet, hour))
+}
 
-  volumes.sum()
+// Tries the order on the rest of the batches. `screened` is what it recovers in the first ones.
+fn Trials.complete(self, order: [Size], screened: F64, forks: [Fork]) -> Plan {
+  fleet = Fleet.new(@scenario.skimmers, order)
+  volumes = parallel.filled_by(@rest.size, at => @rest[at].finish(@scenario, fleet, forks[at]))
+  Plan { order: copy order, recovered: ([screened] + volumes.flatten()).sum() }
 }
 
 // Reconsiders each skimmer in turn, until none of them moves. That has to happen, since each change
@@ -80,8 +94,18 @@ fn Trials.improve(self, start: [Size], skimmers: [Size]) -> Plan {
 // Tries the skimmer at its most promising place in the order, and held back.
 fn Trials.reconsider(self, plan: Plan, skimmer: Size) -> Plan {
   others = plan.order.filter(other => other != skimmer)
-  held_back = @evaluate(others)
-  placed = @evaluate(@best_insertion(others, skimmer))
+  volumes = screen(@scenario, @screened, Fleet.new(@scenario.skimmers, others + [skimmer]))
+  place = best_place(volumes[..=others.size])
+  forks = @fork_rest(others, @scenario.skimmers[skimmer].arrives)
+  candidates = [
+    (others, volumes[others.size + 1]),
+    (others[..place] + [skimmer] + others[place..], volumes[place]),
+  ]
+  plans = parallel.map(candidates, ((order, screened)) => {
+    if order == plan.order { copy plan } else { @complete(order, screened, forks) }
+  })
+
+  (held_back, placed) = (plans[0], plans[1])
   if held_back.recovered >= plan.recovered {
     return if placed.recovered > held_back.recovered { placed } else { held_back }
   }
@@ -90,15 +114,13 @@ fn Trials.reconsider(self, plan: Plan, skimmer: Size) -> Plan {
 }
 
 // Of places that are equally good, it takes the last.
-fn Trials.best_insertion(self, others: [Size], skimmer: Size) -> List<Size> {
-  orders = List.filled_by(others.size + 1, at => others[..at] + [skimmer] + others[at..])
-  volumes = parallel.map(orders, order => @recovered(order, min(@batches.size, screening_batches)))
-  var best = others.size
-  for at in reverse 0..others.size {
+fn best_place(volumes: [F64]) -> Size {
+  var best = volumes.size - 1
+  for at in reverse 0..volumes.size {
     if volumes[at] > volumes[best] { best = at }
   }
 
-  orders[best]
+  best
 }
 
 fn is_clearly_better(a: Plan, b: Plan) -> Bool {

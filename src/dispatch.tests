@@ -1,3 +1,5 @@
+import sim
+import ./plain_dispatch { PlainTrials, plain_order }
 import ./samples { any_scenario, example, steady }
 
 fn suggested_names(equipment: Str) -> List<Text> {
@@ -78,4 +80,19 @@ test "no skimmer is sent twice, and no single change would clearly help" (seed: 
       expect moved <= recovered * if is_sent { 1.001 } else { 1.0 }
     }
   }
+}
+
+test "any scenario gets the plain search's order, and the same volume for it" (seed: Int) {
+  scenario = Scenario.parse(any_scenario())
+  ensemble = Ensemble { histories: sim.one_of([1, 20, 70]), hours: 1 + Sim.below(14), seed }
+  order = suggest_order(scenario, ensemble)
+  expect order == plain_order(scenario, ensemble)
+  expect Trials.new(scenario, ensemble).evaluate(order).recovered
+    == PlainTrials.new(scenario, ensemble).recovered(order, ensemble.batch_count())
+}
+
+test "so does the example, with all its trial histories" {
+  scenario = Scenario.parse(example)
+  ensemble = Ensemble { histories: 600, hours: 30, seed: 1 }
+  expect suggest_order(scenario, ensemble) == plain_order(scenario, ensemble)
 }

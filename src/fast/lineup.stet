@@ -58,6 +58,13 @@ pub fn Fleet.new(skimmers: [Skimmer], order: [Size]) -> Fleet {
   Fleet { members, classes }
 }
 
+// A film only gets thinner, so once this is true, nothing more is collected.
+pub simd fn Fleet.is_done_with(self, patches: [Patch]) -> Bool {
+  var least_film = F32.infinity()
+  for limits in @classes { least_film = lesser(least_film, limits.min_film) }
+  patches.all(patch => masks.bitmask_x16(k => patch.film[k] > least_film) == 0)
+}
+
 pub inline fn can_work(limits: Limits, viscosity: F32, waves: F32, film: F32) -> Bool {
   suits_oil(limits, viscosity, film) & suits_sea(limits, waves)
 }

@@ -1,0 +1,27 @@
+import sim
+import ../ensemble { Ensemble }
+import ../plain_dispatch { PlainTrials }
+import ../samples { any_fleet, any_scenario, offshore }
+
+fn check_screening(scenario: Scenario, ensemble: Ensemble, guest: Size) {
+  others = List.filled_by(scenario.skimmers.size, at => Size(at)).filter(at => at != guest)
+  orders = List.filled_by(others.size + 1, at => others[..at] + [guest] + others[at..]) + [others]
+  group = TrialGroup.new(scenario, ensemble, 0, ensemble.batch_count())
+  plain = PlainTrials.new(scenario, ensemble)
+  expect screen(scenario, group, Fleet.new(scenario.skimmers, others + [guest]))
+    == orders.map(order => plain.recovered(order, ensemble.batch_count()))
+}
+
+test "every place recovers exactly what it does in the plain search" (seed: Int) {
+  is_large = Sim.below(8) == 0
+  scenario = Scenario.parse(if is_large { any_fleet() } else { any_scenario() })
+  if scenario.skimmers.is_empty() { return }
+  histories = 1 + Sim.below(if is_large { 4 } else { 64 })
+  hours = 1 + Sim.below(if is_large { 3 } else { 20 })
+  check_screening(scenario, Ensemble { histories, hours, seed }, Sim.below(scenario.skimmers.size))
+}
+
+test "so it does for a disc, a weir and a brush of the offshore example" {
+  ensemble = Ensemble { histories: 18, hours: 80, seed: 1 }
+  check_screening(Scenario.parse(offshore), ensemble, each(0, 3, 5))
+}

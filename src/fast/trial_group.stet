@@ -1,0 +1,80 @@
+// A group of histories that's aged once, so that many orders can be tried on it.
+import ../aging { Conditions, Start }
+import ../ensemble { Ensemble }
+import ../equipment { Hours }
+import ../ledger { cubic_meters }
+import ../rows { Floats, lanes }
+import ../scenario { Scenario }
+import ./aging as fast_aging { Aging }
+import ./lineup { Fleet }
+import ./operation { Operation }
+
+pub type TrialGroup {
+  pub readonly histories: Size,
+  pub readonly hour_count: Size,
+  pub readonly spilled: List<Floats>,
+  conditions: List<Conditions>,  // every batch's first hour, then every batch's second, and so on
+}
+
+// Has the ensemble's batches from `first` up to `end`.
+pub fn TrialGroup.new(
+  scenario: Scenario,
+  ensemble: Ensemble,
+  first: Size,
+  end: Size,
+) -> TrialGroup {
+  starts = List.filled_by(end - first, at => Start.draw(scenario, ensemble.seed, first + at))
+  var aging = Aging.new(starts), conditions = List<Conditions>()
+  conditions.reserve(ensemble.hours * starts.size)
+  for _ in 0..ensemble.hours {
+    aging.advance()
+    conditions.extend(aging.now)
+  }
+
+  TrialGroup {
+    histories: min(ensemble.histories, end * lanes) - first * lanes,
+    hour_count: ensemble.hours,
+    spilled: starts.map(start => start.spilled),
+    conditions,
+  }
+}
+
+pub fn TrialGroup.at(self, hour: Size) -> [Conditions] { @conditions.chunk(hour, @spilled.size) }
+
+// An operation that has weathered for `hour`, but not yet skimmed in it. Orders that differ only in
+// skimmers that haven't arrived can all go on from there.
+pub data Fork { hour: Size, operation: Operation }
+
+pub fn TrialGroup.fork(self, scenario: Scenario, fleet: Fleet, latest: Size) -> Fork {
+  hour = min(latest, @hour_count - 1)
+  var operation = Operation.new(scenario.tanks, @spilled)
+  for earlier in 0..hour {
+    operation.weather(@at(earlier))
+    if not scenario.shift.covers(earlier) { continue }
+    operation.skim(fleet, scenario.tanks, Hours(earlier), @at(earlier))
+  }
+
+  operation.weather(@at(hour))
+  Fork { hour, operation }
+}
+
+// Runs on to the end, and returns the cubic meters recovered in each batch.
+pub fn TrialGroup.finish(self, scenario: Scenario, fleet: Fleet, fork: Fork) -> List<F64> {
+  var operation = copy fork.operation
+  for hour in fork.hour..@hour_count {
+    if hour > fork.hour { operation.weather(@at(hour)) }
+    if not scenario.shift.covers(hour) { continue }
+    if fleet.is_done_with(operation.patches) { break }
+    operation.skim(fleet, scenario.tanks, Hours(hour), @at(hour))
+  }
+
+  List.filled_by(@spilled.size, batch => {
+    parts = operation.patches[batch].ledger.recovered
+    var volume = 0.0
+    for k in 0..min(lanes, @histories - batch * lanes) {
+      volume += cubic_meters(parts[k], @spilled[batch][k])
+    }
+
+    volume
+  })
+}

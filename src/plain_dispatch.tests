@@ -1,0 +1,104 @@
+// The search as it was before it was tuned, which runs the plain response for every order that it
+// tries. Tests hold dispatch.stet to it.
+import ./aging { Batch }
+import ./ensemble { Ensemble }
+import ./ledger { cubic_meters }
+import ./response { simulate_response }
+import ./scenario { Scenario }
+
+// Orders are compared on the same histories, so a few hundred are enough to tell them apart.
+const trial_histories = 512
+
+// Most places for a skimmer are ruled out on just this many batches.
+const screening_batches = 4
+
+// A reordering has to gain this share of the oil, so that the order isn't shuffled for nothing.
+const worthwhile_gain = 0.001
+
+pub type PlainTrials { scenario: read Scenario, ensemble: Ensemble, batches: List<Batch> }
+
+// `recovered` is the total over the trials, in cubic meters.
+data Plan { order: List<Size>, recovered: F64 }
+
+// Returns the skimmers to send, by their positions in the scenario. It's a local search from two
+// starts. Starting from nobody finds the cases where several skimmers are only worth holding back
+// together.
+pub fn plain_order(scenario: Scenario, ensemble: Ensemble) -> List<Size> {
+  trials = PlainTrials.new(scenario, ensemble)
+  skimmers = scenario.skimmers
+  everyone = List.filled_by(skimmers.size, at => Size(at))
+  by_urgency = everyone.sorted_by(at => (skimmers[at].arrives, skimmers[at].limits.max_viscosity))
+  by_efficiency = by_urgency.sorted_by(at => -skimmers[at].efficiency)
+
+  from_everyone = trials.improve(by_urgency, by_efficiency)
+  from_nobody = trials.improve([], by_efficiency)
+  if is_clearly_better(from_nobody, from_everyone) {
+    from_nobody.order
+  } else {
+    from_everyone.order
+  }
+}
+
+pub fn PlainTrials.new(scenario: Scenario, whole: Ensemble) -> PlainTrials {
+  ensemble = Ensemble { ..whole, histories: min(whole.histories, trial_histories) }
+  batches = List.filled_by(ensemble.batch_count(), index => ensemble.batch(scenario, index))
+  PlainTrials { scenario, ensemble, batches }
+}
+
+fn PlainTrials.evaluate(self, order: [Size]) -> Plan {
+  Plan { order: copy order, recovered: @recovered(order, @batches.size) }
+}
+
+pub fn PlainTrials.recovered(self, order: [Size], batch_count: Size) -> F64 {
+  volumes = List.filled_by(batch_count, index => {
+    batch = @batches[index]
+    parts = simulate_response(@scenario, order, batch).ledger.recovered
+    var volume = 0.0
+    for k in 0..@ensemble.lanes_used(index) { volume += cubic_meters(parts[k], batch.spilled[k]) }
+    volume
+  })
+
+  volumes.sum()
+}
+
+// Reconsiders each skimmer in turn, until none of them moves. That has to happen, since each change
+// recovers more oil, or the same oil with fewer skimmers.
+fn PlainTrials.improve(self, start: [Size], skimmers: [Size]) -> Plan {
+  var plan = @evaluate(start), turn = 0, turns_unchanged = 0
+  while turns_unchanged < skimmers.size {
+    next = @reconsider(plan, skimmers[turn % skimmers.size])
+    turns_unchanged = if next.order == plan.order { turns_unchanged + 1 } else { 1 }
+    plan = next
+    turn += 1
+  }
+
+  plan
+}
+
+// Tries the skimmer at its most promising place in the order, and held back.
+fn PlainTrials.reconsider(self, plan: Plan, skimmer: Size) -> Plan {
+  others = plan.order.filter(other => other != skimmer)
+  held_back = @evaluate(others)
+  placed = @evaluate(@best_insertion(others, skimmer))
+  if held_back.recovered >= plan.recovered {
+    return if placed.recovered > held_back.recovered { placed } else { held_back }
+  }
+
+  if is_clearly_better(placed, plan) { placed } else { plan }
+}
+
+// Of places that are equally good, it takes the last.
+fn PlainTrials.best_insertion(self, others: [Size], skimmer: Size) -> List<Size> {
+  orders = List.filled_by(others.size + 1, at => others[..at] + [skimmer] + others[at..])
+  volumes = orders.map(order => @recovered(order, min(@batches.size, screening_batches)))
+  var best = others.size
+  for at in reverse 0..others.size {
+    if volumes[at] > volumes[best] { best = at }
+  }
+
+  orders[best]
+}
+
+fn is_clearly_better(a: Plan, b: Plan) -> Bool {
+  a.recovered > b.recovered * (1.0 + worthwhile_gain)
+}
