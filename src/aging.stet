@@ -46,6 +46,15 @@ pub fn Start.draw(scenario: Scenario, seed: Int, index: Size) -> Start {
   Start { spilled, oil, sea: Sea.new(scenario.weather, edit generators) }
 }
 
+pub inline fn Start.copy_lane(edit self, to: Size, other: Start, from: Size) {
+  @spilled[to] = other.spilled[from]
+  @oil.viscosity[to] = other.oil.viscosity[from]
+  @oil.distilled[to] = other.oil.distilled[from]
+  @oil.max_water[to] = other.oil.max_water[from]
+  @oil.thickening[to] = other.oil.thickening[from]
+  @sea.copy_lane(to, other.sea, from)
+}
+
 pub fn Batch.new(scenario: Scenario, seed: Int, index: Size, hour_count: Size) -> Batch {
   start = Start.draw(scenario, seed, index)
   Batch { spilled: start.spilled, hours: age(start.oil, start.sea, hour_count) }

@@ -2,11 +2,14 @@
 // in the order has first call on the tanks. One that would fill them with water, which a better
 // skimmer could have filled with oil, may be held back.
 import parallel
+import ./aging { Start }
 import ./ensemble { Ensemble }
 import ./fast/lineup { Fleet }
-import ./fast/operation { group_size }
+import ./fast/operation { even_group_size }
+import ./fast/pool { Pool }
 import ./fast/screening { screen }
 import ./fast/trial_group { Fork, TrialGroup }
+import ./rows { lanes }
 import ./scenario { Scenario }
 
 // Orders are compared on the same histories, so a few hundred are enough to tell them apart.
@@ -18,8 +21,13 @@ const screening_batches = 4
 // A reordering has to gain this share of the oil, so that the order isn't shuffled for nothing.
 const worthwhile_gain = 0.001
 
-// `screened` has the first batches, and `rest` the others.
-type Trials { scenario: read Scenario, screened: TrialGroup, rest: List<TrialGroup> }
+// `screened` has the first batches. `rest` has the other histories, sorted as `origins` says.
+type Trials {
+  scenario: read Scenario,
+  screened: TrialGroup,
+  rest: List<TrialGroup>,
+  origins: List<Size>,
+}
 
 // `recovered` is the total over the trials, in cubic meters.
 data Plan { order: List<Size>, recovered: F64 }
@@ -48,21 +56,29 @@ pub fn suggest_order(scenario: Scenario, ensemble: Ensemble) -> List<Size> {
 fn Trials.new(scenario: Scenario, whole: Ensemble) -> Trials {
   ensemble = Ensemble { ..whole, histories: min(whole.histories, trial_histories) }
   screened_count = min(ensemble.batch_count(), screening_batches)
-  rest_count = ensemble.batch_count() - screened_count
-  rest_groups = rest_count.ceil_div(group_size)
-  var ends: List<Size> = [0, screened_count]
-  for at in 1..=rest_groups { ends.push(screened_count + rest_count * at / rest_groups) }
-  var groups = parallel.filled_by(
-    1 + rest_groups,
-    at => TrialGroup.new(scenario, ensemble, ends[at], ends[at + 1]),
+  screened = TrialGroup.new(
+    List.filled_by(screened_count, index => Start.draw(scenario, ensemble.seed, index)),
+    min(ensemble.histories, screened_count * lanes),
+    ensemble.hours,
   )
-  Trials { scenario, screened: groups.remove(0), rest: groups }
+  if screened_count == ensemble.batch_count() {
+    return Trials { scenario, screened, rest: [], origins: [] }
+  }
+
+  Pool { starts, origins } = Pool.draw(scenario, ensemble, screened_count, ensemble.batch_count())
+  size = even_group_size(starts.size)
+  rest = parallel.filled_by(starts.size.ceil_div(size), at => {
+    histories = min(size * lanes, origins.size - at * size * lanes)
+    TrialGroup.new(starts[at * size..].first_items(size), histories, ensemble.hours)
+  })
+
+  Trials { scenario, screened, rest, origins }
 }
 
 fn Trials.evaluate(self, order: [Size]) -> Plan {
   fleet = Fleet.new(@scenario.skimmers, order)
-  screened = @screened.finish(@scenario, fleet, @screened.fork(@scenario, fleet, 0)).sum()
-  @complete(order, screened, @fork_rest(order, 0))
+  screened = @screened.finish(@scenario, fleet, @screened.fork(@scenario, fleet, 0))
+  @complete(order, add_by_batch(0.0, screened), @fork_rest(order, 0))
 }
 
 fn Trials.fork_rest(self, order: [Size], hour: Size) -> List<Fork> {
@@ -73,8 +89,17 @@ fn Trials.fork_rest(self, order: [Size], hour: Size) -> List<Fork> {
 // Tries the order on the rest of the batches. `screened` is what it recovers in the first ones.
 fn Trials.complete(self, order: [Size], screened: F64, forks: [Fork]) -> Plan {
   fleet = Fleet.new(@scenario.skimmers, order)
-  volumes = parallel.filled_by(@rest.size, at => @rest[at].finish(@scenario, fleet, forks[at]))
-  Plan { order: copy order, recovered: ([screened] + volumes.flatten()).sum() }
+  sorted = parallel.filled_by(@rest.size, at => @rest[at].finish(@scenario, fleet, forks[at]))
+  var volumes = List.filled(@origins.size, 0.0)
+  for at, volume in sorted.flatten() { volumes[@origins[at]] = volume }
+  Plan { order: copy order, recovered: add_by_batch(screened, volumes) }
+}
+
+// Plans that recover the same have to tie exactly, so histories are always added up this way.
+fn add_by_batch(start: F64, volumes: [F64]) -> F64 {
+  var total = start
+  for batch in volumes.chunks(lanes) { total += batch.sum() }
+  total
 }
 
 // Reconsiders each skimmer in turn, until none of them moves. That has to happen, since each change

@@ -2,7 +2,7 @@
 import parallel
 import ./ensemble { Ensemble }
 import ./estimate { Estimate }
-import ./fast/operation { group_size }
+import ./fast/pool { pool_batches }
 import ./fast/tally { Study, Tally, Volume }
 import ./scenario { Scenario }
 import ./window { Window }
@@ -35,7 +35,7 @@ pub data Forecast {
 }
 
 // Histories are run in rounds, each of which narrows down what the next has to keep.
-const first_round_groups = 16
+const first_round_pools = 4
 const round_growth = 4
 
 // A round is cut into this many parts on any machine, so that its sums are always the same.
@@ -45,31 +45,31 @@ const round_parts = 32
 const first_margin = 5.0
 
 pub fn Forecast.new(scenario: Scenario, ensemble: Ensemble, order: [Size]) -> Forecast {
-  run_until_exact(Study.new(scenario, ensemble, order), first_round_groups, first_margin)
+  run_until_exact(Study.new(scenario, ensemble, order), first_round_pools, first_margin)
 }
 
 // It ends, since with a wide enough margin every value is kept.
-fn run_until_exact(study: Study, first_groups: Size, least_margin: F64) -> Forecast {
+fn run_until_exact(study: Study, first_pools: Size, least_margin: F64) -> Forecast {
   var margin = least_margin
   loop {
-    if sum_up(study, run_rounds(study, first_groups, margin)) is some(forecast) { return forecast }
+    if sum_up(study, run_rounds(study, first_pools, margin)) is some(forecast) { return forecast }
     margin *= 2.0
   }
 }
 
-fn run_rounds(study: Study, first_groups: Size, margin: F64) -> Tally {
-  group_count = study.ensemble.batch_count().ceil_div(group_size)
+fn run_rounds(study: Study, first_pools: Size, margin: F64) -> Tally {
+  pool_count = study.ensemble.batch_count().ceil_div(pool_batches)
   var tally = Tally.new(study), done = 0
-  while done < group_count {
+  while done < pool_count {
     if done > 0 { tally.narrow(study.ensemble.histories, margin) }
-    end = min(max(first_groups, done * round_growth), group_count)
+    end = min(max(first_pools, done * round_growth), pool_count)
     first = done
     tally.merge(
       parallel.fold(
         end - first,
         round_parts,
         tally.blank(study),
-        (edit part, at) => part.run_group(study, first + at),
+        (edit part, at) => part.run_pool(study, first + at),
         (edit part, take later) => part.merge(later),
       )
     )

@@ -128,7 +128,7 @@ test "so is the offshore example's" {
 
 test "so is one of several rounds, even if it has to be run again" {
   scenario = Scenario.parse(example)
-  ensemble = Ensemble { histories: 1100, hours: 12, seed: 1 }
+  ensemble = Ensemble { histories: 2100, hours: 12, seed: 1 }
   order: List<Size> = [3, 0, 1]
   study = Study.new(scenario, ensemble, order)
   expect sum_up(study, run_rounds(study, 1, 0.5)) is none

@@ -16,7 +16,7 @@ pub type Sea {
   ranges: Weather,
   noise: [u32; lanes],
   wind_level: Floats,
-  wave_level: Floats,
+  pub readonly wave_level: Floats,
   pub readonly temperature: Floats,
 }
 
@@ -36,6 +36,13 @@ pub fn Sea.new(ranges: Weather, edit generators: [random.Rng; lanes]) -> Sea {
   level = draw(Span { low: 0.0, high: 1.0 }, edit generators)
   temperature = draw(ranges.temperature, edit generators)
   Sea { ranges, noise, wind_level: level, wave_level: level, temperature }
+}
+
+pub inline fn Sea.copy_lane(edit self, to: Size, other: Sea, from: Size) {
+  @noise[to] = other.noise[from]
+  @wind_level[to] = other.wind_level[from]
+  @wave_level[to] = other.wave_level[from]
+  @temperature[to] = other.temperature[from]
 }
 
 // The wind takes a random walk that bounces off the ends of its range, which keeps every part of

@@ -15,6 +15,11 @@ import ./quick_math { lesser, thousandth }
 // The most batches in a group. They take their steps in turn, so that the steps overlap.
 pub const group_size = 16
 
+// The size that cuts these batches into the fewest groups, as evenly as it can.
+pub fn even_group_size(batch_count: Size) -> Size {
+  batch_count.ceil_div(batch_count.ceil_div(group_size))
+}
+
 // One tank, in one batch. It has room whenever it's free.
 data Hold { room: [Liters; lanes], free_at: Counts }
 

@@ -11,7 +11,7 @@ import ../ledger { cubic_meters }
 import ../rows { Counts, Lane, lanes }
 import ../scenario { Scenario }
 import ./lineup { Fleet, can_work }
-import ./operation { Source, group_size }
+import ./operation { Source, even_group_size }
 import ./trial_group { Fork, TrialGroup }
 
 // A set of these histories fits in a u64.
@@ -44,9 +44,10 @@ pub fn screen(scenario: Scenario, group: TrialGroup, fleet: Fleet) -> List<F64> 
     for some_trials in same_batch.chunks(lanes) { batches.push(TrialBatch.of(some_trials)) }
   }
 
-  even_size = batches.size.ceil_div(batches.size.ceil_div(group_size))
-  volumes =
-    parallel.map(batches.chunks(even_size).list(), part => run(scenario, group, fleet, fork, part))
+  volumes = parallel.map(
+    batches.chunks(even_group_size(batches.size)).list(),
+    part => run(scenario, group, fleet, fork, part),
+  )
   totals_by_place(trials, volumes.flatten(), fleet.members.size + 1)
 }
 

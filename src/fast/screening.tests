@@ -1,4 +1,5 @@
 import sim
+import ../aging { Start }
 import ../ensemble { Ensemble }
 import ../plain_dispatch { PlainTrials }
 import ../samples { any_fleet, any_scenario, offshore }
@@ -6,7 +7,8 @@ import ../samples { any_fleet, any_scenario, offshore }
 fn check_screening(scenario: Scenario, ensemble: Ensemble, guest: Size) {
   others = List.filled_by(scenario.skimmers.size, at => Size(at)).filter(at => at != guest)
   orders = List.filled_by(others.size + 1, at => others[..at] + [guest] + others[at..]) + [others]
-  group = TrialGroup.new(scenario, ensemble, 0, ensemble.batch_count())
+  starts = List.filled_by(ensemble.batch_count(), at => Start.draw(scenario, ensemble.seed, at))
+  group = TrialGroup.new(starts, ensemble.histories, ensemble.hours)
   plain = PlainTrials.new(scenario, ensemble)
   expect screen(scenario, group, Fleet.new(scenario.skimmers, others + [guest]))
     == orders.map(order => plain.recovered(order, ensemble.batch_count()))

@@ -1,4 +1,4 @@
-// Runs groups of histories from the spill to the forecast's end, and keeps what the report needs.
+// Runs pools of histories from the spill to the forecast's end, and keeps what the report needs.
 import math
 import parallel
 import ../aging { Start }
@@ -15,6 +15,7 @@ import ./hauls { Hauls }
 import ./lineup { Fleet }
 import ./operation { Operation, group_size }
 import ./patch { Patch }
+import ./pool { Pool, pool_batches }
 import ./unlimited { Unlimited }
 import ./windows { Subjects, Watch, WindowTally }
 
@@ -101,13 +102,18 @@ pub fn Tally.estimates(self) -> List<Estimate>? {
   if found.size == @volumes.size { found } else { none }
 }
 
-pub fn Tally.run_group(edit self, study: Study, group: Size) {
+pub fn Tally.run_pool(edit self, study: Study, index: Size) {
+  first = index * pool_batches
+  end = min(first + pool_batches, study.ensemble.batch_count())
+  pool = Pool.draw(study.scenario, study.ensemble, first, end)
+  for at in 0..pool.starts.size by group_size {
+    histories = min(group_size * lanes, pool.origins.size - at * lanes)
+    @run_group(study, pool.starts[at..].first_items(group_size), histories)
+  }
+}
+
+fn Tally.run_group(edit self, study: Study, starts: [Start], histories: Size) {
   Study { scenario, ensemble, .. } = study
-  histories = min(group_size * lanes, ensemble.histories - group * group_size * lanes)
-  starts = List.filled_by(
-    histories.ceil_div(lanes),
-    at => Start.draw(scenario, ensemble.seed, group * group_size + at),
-  )
   spilled = starts.map(start => start.spilled)
   var aging = Aging.new(starts), watch = Watch.new(study.subjects, histories)
   var operation = Operation.new(scenario.tanks, spilled)

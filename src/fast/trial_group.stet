@@ -1,6 +1,5 @@
 // A group of histories that's aged once, so that many orders can be tried on it.
 import ../aging { Conditions, Start }
-import ../ensemble { Ensemble }
 import ../equipment { Hours }
 import ../ledger { cubic_meters }
 import ../rows { Floats, lanes }
@@ -16,27 +15,16 @@ pub type TrialGroup {
   conditions: List<Conditions>,  // every batch's first hour, then every batch's second, and so on
 }
 
-// Has the ensemble's batches from `first` up to `end`.
-pub fn TrialGroup.new(
-  scenario: Scenario,
-  ensemble: Ensemble,
-  first: Size,
-  end: Size,
-) -> TrialGroup {
-  starts = List.filled_by(end - first, at => Start.draw(scenario, ensemble.seed, first + at))
+// The last batch's lanes beyond `histories` are spare.
+pub fn TrialGroup.new(starts: [Start], histories: Size, hour_count: Size) -> TrialGroup {
   var aging = Aging.new(starts), conditions = List<Conditions>()
-  conditions.reserve(ensemble.hours * starts.size)
-  for _ in 0..ensemble.hours {
+  conditions.reserve(hour_count * starts.size)
+  for _ in 0..hour_count {
     aging.advance()
     conditions.extend(aging.now)
   }
 
-  TrialGroup {
-    histories: min(ensemble.histories, end * lanes) - first * lanes,
-    hour_count: ensemble.hours,
-    spilled: starts.map(start => start.spilled),
-    conditions,
-  }
+  TrialGroup { histories, hour_count, spilled: starts.map(start => start.spilled), conditions }
 }
 
 pub fn TrialGroup.at(self, hour: Size) -> [Conditions] { @conditions.chunk(hour, @spilled.size) }
@@ -58,7 +46,7 @@ pub fn TrialGroup.fork(self, scenario: Scenario, fleet: Fleet, latest: Size) -> 
   Fork { hour, operation }
 }
 
-// Runs on to the end, and returns the cubic meters recovered in each batch.
+// Runs on to the end, and returns the cubic meters recovered in each history.
 pub fn TrialGroup.finish(self, scenario: Scenario, fleet: Fleet, fork: Fork) -> List<F64> {
   var operation = copy fork.operation
   for hour in fork.hour..@hour_count {
@@ -68,13 +56,8 @@ pub fn TrialGroup.finish(self, scenario: Scenario, fleet: Fleet, fork: Fork) -> 
     operation.skim(fleet, scenario.tanks, Hours(hour), @at(hour))
   }
 
-  List.filled_by(@spilled.size, batch => {
-    parts = operation.patches[batch].ledger.recovered
-    var volume = 0.0
-    for k in 0..min(lanes, @histories - batch * lanes) {
-      volume += cubic_meters(parts[k], @spilled[batch][k])
-    }
-
-    volume
+  List.filled_by(@histories, at => {
+    (batch, k) = (at / lanes, at % lanes)
+    cubic_meters(operation.patches[batch].ledger.recovered[k], @spilled[batch][k])
   })
 }
