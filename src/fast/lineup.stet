@@ -1,8 +1,8 @@
 // Which skimmers might work in an hour, in tables that each lane can look up by itself.
 import masks
 import ../aging { Conditions }
-import ../equipment { Hours, Limits, Liters, Skimmer }
-import ../rows { Floats, lanes }
+import ../equipment { Hours, Limits, Liters, Skimmer, max_liters }
+import ../rows { Counts, Floats, lanes, zero_counts, zero_floats }
 import ../skimming { hourly_tow, suits_oil, suits_sea }
 import ./patch { Patch }
 import ./quick_math { greater, lesser }
@@ -113,10 +113,10 @@ pub simd fn Lineup.choose(
 
 // Up to `seat_count` skimmers of a lineup. A larger lineup works a bench at a time.
 pub type Bench {
-  pub readonly hourly_sweep: [F32; seat_count] = [0.0; seat_count],
-  pub readonly min_film: [F32; seat_count] = [0.0; seat_count],
-  pub readonly efficiency: [F32; seat_count] = [1.0; seat_count],
-  pub readonly hourly_liters: [Liters; seat_count] = [0; seat_count],
+  hourly_sweep: [F32; seat_count] = [0.0; seat_count],
+  min_film: [F32; seat_count] = [0.0; seat_count],
+  efficiency: [F32; seat_count] = [1.0; seat_count],
+  hourly_liters: [u32; seat_count] = [0; seat_count],  // a table of Liters is slower
   seats_by_class: List<u32> = [],
   classes: List<(Limits, u32)> = [],  // those that have a seat
 }
@@ -131,7 +131,7 @@ pub fn Bench.seat(edit self, fleet: Fleet, places: [Size]) {
     @hourly_sweep[seat] = member.hourly_sweep
     @min_film[seat] = member.min_film
     @efficiency[seat] = member.efficiency
-    @hourly_liters[seat] = member.hourly_liters
+    @hourly_liters[seat] = u32(member.hourly_liters)
     @seats_by_class[member.class] |= seat_bit(Seat(seat))
   }
 
@@ -152,6 +152,26 @@ pub inline fn Bench.able(self, now: Conditions, film: Floats) -> Seats {
   }
 
   able
+}
+
+// The liters that the skimmer in each lane's seat would pump, given room, and their share of oil.
+pub inline fn Bench.offers(
+  self,
+  seats: SeatRow,
+  now: Conditions,
+  patch: Patch,
+) -> ([Liters; lanes], Floats) {
+  var offered: [Liters; lanes] = [0; lanes], oil_share = zero_floats
+  for k in 0..lanes {
+    seat = Int(seats[k])
+    film = patch.film[k]
+    oil = lesser(@hourly_sweep[seat] * film, (film - @min_film[seat]) * patch.area[k])
+    oil_share[k] = @efficiency[seat] * (1.0 - now.water[k])
+    liters = i32((1000.0 * oil / oil_share[k]).to_int_clamped(0, max_liters))
+    offered[k] = Liters(min(u32(liters), @hourly_liters[seat]))
+  }
+
+  (offered, oil_share)
 }
 
 pub fn Lineup.new() -> Lineup { Lineup {} }

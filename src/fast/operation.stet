@@ -7,7 +7,9 @@ import masks
 import ../aging { Conditions }
 import ../equipment { Hours, Liters, Tank, max_liters }
 import ../rows { Counts, Floats, Picks, lanes, picked, zero_floats }
-import ./hauls { Hauls }
+import ./guest { Guest }
+import ./hauls { Hauls, Step, max_steps }
+import ./hold { Berth, Hold }
 import ./lineup { Bench, Fleet, Lineup, Seat, SeatRow, Seats, first_seats, seat_bit, seat_count }
 import ./patch { Patch, weather_for_hour }
 import ./quick_math { lesser, thousandth }
@@ -20,22 +22,10 @@ pub fn even_group_size(batch_count: Size) -> Size {
   batch_count.ceil_div(batch_count.ceil_div(group_size))
 }
 
-// One tank, in one batch. It has room whenever it's free.
-data Hold { room: [Liters; lanes], free_at: Counts }
-
-// A tank that's free somewhere in this hour. If filling leaves it with `emptied_at` liters of room
-// or less, it's emptied, and is free again at `back_at`.
-data Berth { first_hold: Size, capacity: Liters, emptied_at: Liters, back_at: i32 }
+type BatchIndex = i32 where 0 <= it < group_size
 
 // A batch that has skimmers waiting, and the berth that it has reached.
-data Turn { batch: Size = 0, berth: Size = 0 }
-
-// What the first pass of a step leaves for the second.
-data Pour {
-  liters: [Liters; lanes] = [0; lanes],
-  oil_share: Floats = zero_floats,
-  seats: SeatRow = [0; lanes],
-}
+data Turn { batch: BatchIndex = 0, berth: Size = 0 }
 
 pub type Operation {
   pub readonly patches: List<Patch>,
@@ -46,20 +36,15 @@ pub type Operation {
   berths: List<Berth> = [],
   waiting: [Seats; group_size] = [[0; lanes]; group_size],
   turns: [Turn; group_size] = [Turn {}; group_size],
-  pours: [Pour; group_size] = [Pour {}; group_size],
+  turn_count: Size = 0,
+  oil: [Floats; group_size] = [zero_floats; group_size],  // in liters, from one pass to the next
 }
 
 pub fn Operation.new(tanks: [Tank], spilled: [Floats]) -> Operation {
   require spilled.size <= group_size
 
   var holds = List<Hold>()
-  for tank in tanks {
-    holds.grow_by(spilled.size, Hold {
-      room: [tank.capacity; lanes],
-      free_at: [i32(tank.arrives); lanes],
-    })
-  }
-
+  for tank in tanks { holds.grow_by(spilled.size, Hold.new(tank)) }
   Operation { patches: spilled.map(row => Patch.new(row)), holds }
 }
 
@@ -72,13 +57,7 @@ pub simd fn Operation.pick(self, sources: [Source]) -> Operation {
   var holds = List<Hold>()
   holds.reserve(@holds.size / @patches.size * sources.size)
   for tank in @holds.chunks(@patches.size) {
-    for source in sources {
-      hold = tank[source.batch]
-      holds.push(Hold {
-        room: picked(hold.room, source.picks),
-        free_at: picked(hold.free_at, source.picks),
-      })
-    }
+    for source in sources { holds.push(tank[source.batch].pick(source.picks)) }
   }
 
   Operation { patches: sources.map(source => @patches[source.batch].pick(source.picks)), holds }
@@ -91,7 +70,10 @@ pub simd fn Operation.skim(edit self, fleet: Fleet, tanks: [Tank], hour: Hours, 
   for first in 0..@lineup.places.size by seat_count {
     @bench.seat(fleet, @lineup.places[first..].first_items(seat_count))
     @call_bench(tanks, hour, now)
-    @work_bench(hour, now, (_, waiting) => first_seats(waiting), (_, _, _) => {})
+    @queue_batches()
+    while @turn_count > 0 {
+      @step(hour, now, (_, waiting) => first_seats(waiting), (_, _, _) => {})
+    }
   }
 }
 
@@ -108,20 +90,26 @@ pub simd fn Operation.skim_into(
   for first in 0..@lineup.places.size by seat_count {
     @bench.seat(fleet, @lineup.places[first..].first_items(seat_count))
     @call_bench(tanks, hour, now)
-    hauls.expect_seats(@waiting)
-    @work_bench(
-      hour,
-      now,
-      (_, waiting) => first_seats(waiting),
-      (batch, seats, liters) => hauls.note(batch, seats, liters),
-    )
-    hauls.settle(fleet, @lineup.places[first..], now)
+    @queue_batches()
+    while @turn_count > 0 {
+      hauls.begin(@waiting)
+      var step = 0
+      while @turn_count > 0 and step < max_steps {
+        @step(
+          hour,
+          now,
+          (_, waiting) => first_seats(waiting),
+          (batch, served, liters) => hauls.note(batch, Step(step), served, liters),
+        )
+        step += 1
+      }
+
+      hauls.settle(fleet, @lineup.places[first..], now, @waiting)
+    }
   }
 }
 
-// The fleet's last skimmer is a guest, who has another place in each lane: it goes just before the
-// skimmer at `guest_places[batch][k]`. At its own place it goes last, and beyond that it's not
-// sent.
+// The same as `skim`, but the fleet's last skimmer is a guest at these places, for each batch.
 pub simd fn Operation.skim_with_guest(
   edit self,
   fleet: Fleet,
@@ -130,176 +118,107 @@ pub simd fn Operation.skim_with_guest(
   now: [Conditions],
   guest_places: [Counts],
 ) {
-  guest = fleet.members.size - 1
+  last_place = Size(fleet.members.size - 1)
   @lineup.choose(fleet, hour, @patches, now)
-  if @lineup.places.last() != guest { return @skim(fleet, tanks, hour, now) }
-
-  // The guest has the last seat of every bench, but in each lane it waits on only one of them.
+  if @lineup.places.last() != last_place { return @skim(fleet, tanks, hour, now) }
   other_count = @lineup.places.size - 1
-  var least_place: i32 = 0
   for first in 0..max(other_count, 1) by seat_count - 1 {
     end = min(first + seat_count - 1, other_count)
-    seated = @lineup.places[first..end] + [Size(guest)]
+    seated = @lineup.places[first..end] + [last_place]
+    guest = Guest.new(
+      seated,
+      least: if first == 0 { 0 } else { @lineup.places[first - 1] + 1 },
+      most: if end == other_count { last_place } else { @lineup.places[end - 1] },
+    )
     @bench.seat(fleet, seated)
     @call_bench(tanks, hour, now)
-
-    guest_seat = Seat(end - first)
-    guest_bit = seat_bit(guest_seat)
-    most_place = i32(if end == other_count { guest } else { @lineup.places[end - 1] })
-    for batch, places in guest_places {
-      edit waiting = @waiting[batch]
-      for k in 0..lanes {
-        is_here = (least_place <= places[k]) & (places[k] <= most_place)
-        waiting[k] = if is_here { waiting[k] } else { waiting[k] & ~guest_bit }
-      }
+    for batch, places in guest_places { guest.leave_if_elsewhere(places, edit @waiting[batch]) }
+    @queue_batches()
+    while @turn_count > 0 {
+      @step(
+        hour,
+        now,
+        (batch, waiting) => guest.next_seats(guest_places[batch], waiting),
+        (_, _, _) => {},
+      )
     }
-
-    var place_of = [i32(0); seat_count]
-    for seat, place in seated { place_of[seat] = i32(place) }
-    @work_bench(
-      hour,
-      now,
-      (batch, waiting) => {
-        var seats = first_seats(waiting)
-        for k in 0..lanes {
-          is_due =
-            ((waiting[k] & guest_bit) != 0) & (guest_places[batch][k] <= place_of[Int(seats[k])])
-          seats[k] = if is_due { guest_seat } else { seats[k] }
-        }
-
-        seats
-      },
-      (_, _, _) => {},
-    )
-    least_place = most_place + 1
   }
 }
 
 // Finds the skimmers that can work, and the tanks that they might pump into.
 inline fn Operation.call_bench(edit self, tanks: [Tank], hour: Hours, now: [Conditions]) {
   for batch, patch in @patches { @waiting[batch] = @bench.able(now[batch], patch.film) }
-  @find_berths(tanks, hour)
-}
-
-inline fn Operation.find_berths(edit self, tanks: [Tank], hour: Hours) {
   @berths.clear()
   for at, tank in tanks {
-    first_hold = at * @patches.size
-    holds = @holds[first_hold..first_hold + @patches.size]
-    if tank.arrives > hour
-        or not holds.any(hold => masks.bitmask_x16(k => hold.free_at[k] <= hour) != 0) {
-      continue
-    }
-
-    @berths.push(Berth {
-      first_hold,
-      capacity: tank.capacity,
-      emptied_at: if tank.turnaround == 0 { tank.capacity } else { 0 },
-      back_at: if tank.turnaround is some(away) { i32(hour) + 1 + away } else { i32.max_value() },
-    })
+    if tank.arrives > hour { continue }
+    holds = @holds.chunk(at, @patches.size)
+    if not holds.any(hold => hold.is_free_anywhere(hour)) { continue }
+    @berths.push(Berth.new(tank, at * @patches.size, hour))
   }
 }
 
-// `next_seats` says whose turn it is in each lane of a batch, and `note` is told what they pump.
-inline fn Operation.work_bench(
+inline fn Operation.queue_batches(edit self) {
+  var count = 0
+  for batch in 0..@patches.size {
+    @turns[count] = Turn { batch: BatchIndex(batch) }
+    count += Int(is_anyone_waiting(@waiting[batch]))
+  }
+
+  @turn_count = if @berths.is_empty() { 0 } else { count }
+}
+
+inline fn is_anyone_waiting(waiting: Seats) -> Bool { masks.bitmask_x16(k => waiting[k] != 0) != 0 }
+
+// Offers each batch in the queue a tank. `next_seats` says whose turn it is in each lane of a
+// batch, and `note` is told who was served, and their liters.
+inline fn Operation.step(
   edit self,
   hour: Hours,
   now: [Conditions],
   next_seats: fn(Size, Seats) -> SeatRow,
-  note: fn(Size, SeatRow, [Liters; lanes]),
+  note: fn(Size, Seats, Floats),
 ) {
-  if @berths.is_empty() { return }
-  var count = 0
-  for batch in 0..@patches.size {
-    @turns[count] = Turn { batch }
-    count += Int(masks.bitmask_x16(k => @waiting[batch][k] != 0) != 0)
+  edit turns = @turns[..@turn_count]
+  for edit turn in turns {
+    batch = Int(turn.batch)
+    berth = @berths[turn.berth]
+    edit waiting = @waiting[batch]
+    edit hold = @holds[berth.first_hold + batch]
+    seats = next_seats(batch, waiting)
+    (offered, oil_share) = @bench.offers(seats, now[batch], @patches[batch])
+    var served = [u32(0); lanes]
+    for k in 0..lanes {
+      is_served = (waiting[k] != 0) & hold.is_free(k, hour)
+      served[k] = if is_served { seat_bit(seats[k]) } else { 0 }
+    }
+
+    poured = hold.fill(berth, hour, waiting, offered)
+    for k in 0..lanes { waiting[k] ^= served[k] }
+    var liters = zero_floats
+    for k in 0..lanes {
+      liters[k] = F32(poured[k])
+      @oil[batch][k] = liters[k] * oil_share[k]
+    }
+
+    note(batch, served, liters)
+
+    // If a skimmer found nothing to pump, its tank has to be offered to the next.
+    turn.berth += Int(masks.bitmask_x16(k => (served[k] != 0) & (poured[k] == 0)) == 0)
   }
 
-  while count > 0 {
-    var kept = 0
-    for at in 0..count {
-      Turn { batch, berth } = @turns[at]
-      seats = next_seats(batch, @waiting[batch])
-      needs_retry = pour(
-        @bench,
-        seats,
-        @berths[berth],
-        hour,
-        now[batch],
-        @patches[batch],
-        edit @waiting[batch],
-        edit @holds[@berths[berth].first_hold + batch],
-        edit @pours[at],
-      )
-      @turns[at].berth = berth + Int(not needs_retry)
-    }
-
-    for at in 0..count {
-      turn = @turns[at]
-      edit patch = @patches[turn.batch]
-      var oil = zero_floats
-      for k in 0..lanes {
-        oil[k] = thousandth(F32(@pours[at].liters[k]) * @pours[at].oil_share[k])
-      }
-
-      patch.recover(oil)
-      patch.measure_film()
-      note(turn.batch, @pours[at].seats, @pours[at].liters)
-      @turns[kept] = turn
-      kept += Int(
-        (turn.berth < @berths.size) & (masks.bitmask_x16(k => @waiting[turn.batch][k] != 0) != 0)
-      )
-    }
-
-    count = kept
-  }
-}
-
-// In each lane where the tank is free, the first skimmer that's waiting pumps into it. Returns true
-// if one found nothing to pump, so that the tank has to be offered to the next.
-inline fn pour(
-  bench: Bench,
-  seats: SeatRow,
-  berth: Berth,
-  hour: Hours,
-  now: Conditions,
-  patch: Patch,
-  edit waiting: Seats,
-  edit hold: Hold,
-  edit poured: Pour,
-) -> Bool {
-  var missed: u32 = 0
-  for k in 0..lanes {
-    seat = Int(seats[k])
-    is_tried = (waiting[k] != 0) & (hold.free_at[k] <= hour)
-    film = patch.film[k]
-    oil = lesser(bench.hourly_sweep[seat] * film, (film - bench.min_film[seat]) * patch.area[k])
-    oil_share = bench.efficiency[seat] * (1.0 - now.water[k])
-    offered = i32((1000.0 * oil / oil_share).to_int_clamped(0, max_liters))
-    liters = if is_tried {
-      min(offered, min(i32(bench.hourly_liters[seat]), i32(hold.room[k])))
-    } else {
-      0
-    }
-
-    room = hold.room[k] - liters
-    is_used = liters != 0
-    is_emptied = is_used & (room <= berth.emptied_at)
-    hold.room[k] = if is_emptied { berth.capacity } else { room }
-    hold.free_at[k] = if is_emptied {
-      berth.back_at
-    } else if is_used {
-      hour + 1
-    } else {
-      hold.free_at[k]
-    }
-
-    waiting[k] = if is_tried { waiting[k] ^ seat_bit(seats[k]) } else { waiting[k] }
-    poured.seats[k] = seats[k]
-    poured.liters[k] = liters
-    poured.oil_share[k] = oil_share
-    missed |= if is_tried & (not is_used) { u32(1) << k } else { 0 }
+  // The rest of the step is a pass of its own, so that the processor can overlap the batches.
+  var kept = 0
+  for at in 0..turns.size {
+    turn = turns[at]
+    batch = Int(turn.batch)
+    var oil = zero_floats
+    for k in 0..lanes { oil[k] = thousandth(@oil[batch][k]) }
+    edit patch = @patches[batch]
+    patch.recover(oil)
+    patch.measure_film()
+    turns[kept] = turn
+    kept += Int((turn.berth < @berths.size) & is_anyone_waiting(@waiting[batch]))
   }
 
-  missed != 0
+  @turn_count = kept
 }

@@ -35,7 +35,7 @@ fn check_operation(
 
   for at, run in runs {
     collected = collected_by_skimmer(batches[at], run)
-    for place, skimmer in order { expect hauls.at(place)[at] == collected[skimmer] }
+    for place, skimmer in order { expect hauls.at(at, place) == collected[skimmer] }
   }
 }
 

@@ -191,9 +191,8 @@ simd fn Tally.add_hauls(edit self, histories: Size, fleet: Fleet, hauls: Hauls) 
   for place in List
       .filled_by(fleet.members.size, at => at)
       .sorted_by(at => fleet.members[at].skimmer) {
-    batches = hauls.at(place)
-    oil = column(histories, (at, k) => batches[at].oil[k])
-    liquid = column(histories, (at, k) => batches[at].liquid[k])
+    oil = column(histories, (at, k) => hauls.at(at, place).oil[k])
+    liquid = column(histories, (at, k) => hauls.at(at, place).liquid[k])
     @volumes[Volume.all.size + place].add(oil[..histories])
     edit haul = @hauls[place]
     haul.histories += liquid[..histories].count(volume => volume > 0.0)
@@ -201,8 +200,8 @@ simd fn Tally.add_hauls(edit self, histories: Size, fleet: Fleet, hauls: Hauls) 
     haul.liquid += math.sum(liquid[..histories])
     for at, edit total in totals {
       for k in 0..lanes {
-        total.oil[k] += batches[at].oil[k]
-        total.liquid[k] += batches[at].liquid[k]
+        total.oil[k] += hauls.at(at, place).oil[k]
+        total.liquid[k] += hauls.at(at, place).liquid[k]
       }
     }
   }

@@ -1,0 +1,63 @@
+// The tanks' side of an operation.
+import masks
+import ../equipment { Hours, Liters, Tank }
+import ../rows { Counts, Picks, lanes, picked, zero_counts }
+
+// One tank, in one batch. It has room whenever it's free.
+pub type Hold { room: [Liters; lanes], free_at: Counts }
+
+pub fn Hold.new(tank: Tank) -> Hold {
+  Hold { room: [tank.capacity; lanes], free_at: [i32(tank.arrives); lanes] }
+}
+
+pub inline fn Hold.pick(self, picks: Picks) -> Hold {
+  Hold { room: picked(@room, picks), free_at: picked(@free_at, picks) }
+}
+
+pub inline fn Hold.is_free(self, k: Size, hour: Hours) -> Bool { @free_at[k] <= hour }
+
+pub inline fn Hold.is_free_anywhere(self, hour: Hours) -> Bool {
+  masks.bitmask_x16(k => @is_free(k, hour)) != 0
+}
+
+// A tank's rules in one hour. If filling leaves it with `emptied_at` liters of room or less, it's
+// emptied, and is free again at `back_at`. One that can't unload never comes back.
+pub data Berth { first_hold: Size, capacity: Liters, emptied_at: i32, back_at: i32 }
+
+pub fn Berth.new(tank: Tank, first_hold: Size, hour: Hours) -> Berth {
+  Berth {
+    first_hold,
+    capacity: tank.capacity,
+    emptied_at: if tank.turnaround == 0 { tank.capacity - 1 } else { 0 },
+    back_at: if tank.turnaround is some(away) { i32(hour) + 1 + away } else { i32.max_value() },
+  }
+}
+
+// Takes as much of what's offered as fits, in the lanes where it's free and somebody is waiting.
+// Returns the liters.
+pub inline fn Hold.fill(
+  edit self,
+  berth: Berth,
+  hour: Hours,
+  waiting: [u32; lanes],
+  offered: [Liters; lanes],
+) -> Counts {
+  var liters = zero_counts
+  for k in 0..lanes {
+    poured = if (waiting[k] != 0) & @is_free(k, hour) { min(offered[k], @room[k]) } else { 0 }
+    room = @room[k] - poured
+    is_emptied = room <= berth.emptied_at
+    @room[k] = if is_emptied { berth.capacity } else { room }
+    @free_at[k] = if is_emptied {
+      berth.back_at
+    } else if poured != 0 {
+      hour + 1
+    } else {
+      @free_at[k]
+    }
+
+    liters[k] = poured
+  }
+
+  liters
+}
