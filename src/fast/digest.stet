@@ -3,6 +3,7 @@
 // Histories are independent, so those seen so far say roughly where each percentile will end up. A
 // digest keeps the values near there, and only counts the rest. If a percentile lands elsewhere
 // after all, it says so, and never guesses.
+import masks
 import math
 import sorted/numbers
 import ../estimate { Estimate, rank_of }
@@ -38,33 +39,41 @@ pub fn Digest.blank(self) -> Digest {
   blank
 }
 
+const block_size = 64
+
 pub simd fn Digest.add(edit self, values: [F64]) {
   @count += values.size
   @total += math.sum(values)
-  for edit bracket in @brackets {
-    var below_low = 0, through_low = 0, through_high = 0
-    for value in values {
-      below_low += Int(value < bracket.low)
-      through_low += Int(value <= bracket.low)
-      through_high += Int(value <= bracket.high)
+  for block in values.chunks(block_size) {
+    if block.size == block_size {
+      @add_block(block)
+      continue
     }
 
-    bracket.below_low += below_low
-    bracket.through_low += through_low
-    bracket.through_high += through_high
-  }
-
-  brackets = @brackets
-  for value in values {
-    if is_inside(brackets, value) { @kept.push(value) }
+    // No comparison counts a NaN.
+    var padded = [F64.nan(); block_size]
+    padded[..block.size].copy_from(block)
+    @add_block(padded)
   }
 }
 
-inline fn is_inside(brackets: [Bracket; 3], value: F64) -> Bool {
-  brackets[0].holds(value) | brackets[1].holds(value) | brackets[2].holds(value)
-}
+inline fn Digest.add_block(edit self, values: [F64]) {
+  require values.size == block_size
 
-inline fn Bracket.holds(self, value: F64) -> Bool { (@low < value) & (value < @high) }
+  var to_keep: u64 = 0
+  for edit bracket in @brackets {
+    through_low = masks.bitmask_x64(k => values[k] <= bracket.low)
+    bracket.below_low += masks.bitmask_x64(k => values[k] < bracket.low).count_ones()
+    bracket.through_low += through_low.count_ones()
+    bracket.through_high += masks.bitmask_x64(k => values[k] <= bracket.high).count_ones()
+    to_keep |= masks.bitmask_x64(k => values[k] < bracket.high) & ~through_low
+  }
+
+  while to_keep != 0 {
+    @kept.push(values[masks.first_set_bit(to_keep)])
+    to_keep = masks.clear_first_set_bit(to_keep)
+  }
+}
 
 pub fn Digest.merge(edit self, other: Digest) {
   for at, edit bracket in @brackets {
@@ -94,7 +103,7 @@ pub fn Digest.narrow(edit self, final_count: Int, margin: F64) {
   }
 
   brackets = @brackets
-  @kept.retain(value => is_inside(brackets, value))
+  @kept.retain(value => brackets.any(bracket => bracket.low < value < bracket.high))
 }
 
 // Moves each end in to the value of that rank, if it's known.

@@ -130,7 +130,13 @@ pub simd fn Watch.observe(
 
   for at, edit class in @classes {
     if not class.is_open { continue }
-    class.observe(subjects.classes[at], hour, is_in_shift, patches, now, edit tally.classes[at])
+
+    // With a literal, the loop for hours off shift leaves out the waves.
+    if is_in_shift {
+      class.observe(subjects.classes[at], hour, true, patches, now, edit tally.classes[at])
+    } else {
+      class.observe(subjects.classes[at], hour, false, patches, now, edit tally.classes[at])
+    }
   }
 }
 
