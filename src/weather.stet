@@ -11,9 +11,16 @@ const max_wind_step: F32 = 0.15
 // In an hour, the waves close this share of their gap to the wind.
 const wave_response: F32 = 0.33
 
+data Range { low: F32, width: F32 }
+
+fn Range.of(span: Span) -> Range {
+  Range { low: F32(span.low), width: F32(span.high - span.low) }
+}
+
 // A level says where a quantity is in its range, from 0 to 1.
 pub type Sea {
-  ranges: Weather,
+  wind_range: Range,
+  wave_range: Range,
   noise: [u32; lanes],
   wind_level: Floats,
   pub readonly wave_level: Floats,
@@ -35,7 +42,14 @@ pub fn Sea.new(ranges: Weather, edit generators: [random.Rng; lanes]) -> Sea {
   for k in 0..lanes { noise[k] = u32.wrap(generators[k].next()) }
   level = draw(Span { low: 0.0, high: 1.0 }, edit generators)
   temperature = draw(ranges.temperature, edit generators)
-  Sea { ranges, noise, wind_level: level, wave_level: level, temperature }
+  Sea {
+    wind_range: Range.of(ranges.wind),
+    wave_range: Range.of(ranges.waves),
+    noise,
+    wind_level: level,
+    wave_level: level,
+    temperature,
+  }
 }
 
 pub inline fn Sea.copy_lane(edit self, to: Size, other: Sea, from: Size) {
@@ -56,15 +70,13 @@ pub inline fn Sea.advance(edit self) {
   }
 }
 
-pub inline fn Sea.wind(self) -> Floats { at_levels(@ranges.wind, @wind_level) }
+pub inline fn Sea.wind(self) -> Floats { at_levels(@wind_range, @wind_level) }
 
-pub inline fn Sea.waves(self) -> Floats { at_levels(@ranges.waves, @wave_level) }
+pub inline fn Sea.waves(self) -> Floats { at_levels(@wave_range, @wave_level) }
 
-inline fn at_levels(span: Span, levels: Floats) -> Floats {
-  low = F32(span.low)
-  width = F32(span.high - span.low)
+inline fn at_levels(range: Range, levels: Floats) -> Floats {
   var row = zero_floats
-  for k in 0..lanes { row[k] = low + levels[k] * width }
+  for k in 0..lanes { row[k] = range.low + levels[k] * range.width }
   row
 }
 

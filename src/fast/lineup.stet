@@ -58,11 +58,23 @@ pub fn Fleet.new(skimmers: [Skimmer], order: [Size]) -> Fleet {
   Fleet { members, classes }
 }
 
-// A film only gets thinner, so once this is true, nothing more is collected.
-pub simd fn Fleet.is_done_with(self, patches: [Patch]) -> Bool {
-  var least_film = F32.infinity()
-  for limits in @classes { least_film = lesser(least_film, limits.min_film) }
-  patches.all(patch => masks.bitmask_x16(k => patch.film[k] > least_film) == 0)
+// Oil only thickens, apart from rounding in its last digits, which this more than covers.
+const viscosity_margin: F32 = 1.01
+
+// Says that nothing more will be collected, since the oil is too thick or the slick too thin for
+// everyone. A film only gets thinner.
+pub simd fn Fleet.is_done_with(self, patches: [Patch], now: [Conditions]) -> Bool {
+  for batch, patch in patches {
+    viscosity = now[batch].viscosity
+    for limits in @classes {
+      most = limits.max_viscosity * viscosity_margin
+      if masks.bitmask_x16(k => (viscosity[k] <= most) & (patch.film[k] > limits.min_film)) != 0 {
+        return false
+      }
+    }
+  }
+
+  true
 }
 
 pub inline fn can_work(limits: Limits, viscosity: F32, waves: F32, film: F32) -> Bool {

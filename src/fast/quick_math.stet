@@ -23,7 +23,7 @@ const root_margin: F32 = 6e-10
 // Estimates 1 / x.cbrt(), to about three parts in a million.
 pub inline fn inverse_cube_root(x: F32) -> F32 {
   // This takes a third of the exponent, and is within 5%. The cubic is fitted to what's left.
-  guess = F32.from_bits(0x54a0_0000 - (x.bits() >> 16) * 21_845)
+  guess = F32.from_bits(u32.wrap(0x54a0_0000 - i32(x.bits() >> 16) * 21_845))
   cube = (x * guess) * (guess * guess)
   guess * cube.mul_add(-0.18913058, 0.79055245).mul_add(cube, -1.3469782).mul_add(cube, 1.7455553)
 }

@@ -115,7 +115,7 @@ simd fn run(
     for source in sources { now.push(conditions[source.batch].pick(source.picks)) }
     if hour > fork.hour { operation.weather(now) }
     if not scenario.shift.covers(hour) { continue }
-    if fleet.is_done_with(operation.patches) { break }
+    if fleet.is_done_with(operation.patches, now) { break }
     operation.skim_with_guest(fleet, scenario.tanks, Hours(hour), now, places)
   }
 

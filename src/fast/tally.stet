@@ -122,7 +122,6 @@ fn Tally.run_group(edit self, study: Study, starts: [Start], histories: Size) {
   for hour in 0..ensemble.hours {
     aging.advance()
     operation.weather(aging.now)
-    unlimited.weather(aging.now)
     is_in_shift = scenario.shift.covers(hour)
     watch.observe(
       study.subjects,
@@ -132,9 +131,9 @@ fn Tally.run_group(edit self, study: Study, starts: [Start], histories: Size) {
       aging.now,
       edit @windows,
     )
+    unlimited.advance(study.whole_fleet, Hours(hour), is_in_shift, aging.now)
     if not is_in_shift { continue }
     operation.skim_into(study.fleet, scenario.tanks, Hours(hour), aging.now, edit hauls)
-    unlimited.skim(study.whole_fleet, Hours(hour), aging.now)
   }
 
   watch.finish(study.subjects, edit @windows)

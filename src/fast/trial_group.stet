@@ -52,7 +52,7 @@ pub fn TrialGroup.finish(self, scenario: Scenario, fleet: Fleet, fork: Fork) -> 
   for hour in fork.hour..@hour_count {
     if hour > fork.hour { operation.weather(@at(hour)) }
     if not scenario.shift.covers(hour) { continue }
-    if fleet.is_done_with(operation.patches) { break }
+    if fleet.is_done_with(operation.patches, @at(hour)) { break }
     operation.skim(fleet, scenario.tanks, Hours(hour), @at(hour))
   }
 

@@ -12,6 +12,7 @@ import ./quick_math { lesser, thousandth }
 pub type Unlimited {
   patches: List<Patch>,
   pub readonly totals: List<Collected>,  // for each batch
+  is_done: Bool = false,
   // The rest is scratch space.
   lineup: Lineup = Lineup.new(),
   suited: List<List<Size>>,  // for each class, the batches that it can work on in this hour
@@ -27,9 +28,21 @@ pub fn Unlimited.new(fleet: Fleet, spilled: [Floats]) -> Unlimited {
   }
 }
 
-pub fn Unlimited.weather(edit self, now: [Conditions]) { weather_for_hour(edit @patches, now) }
+// Only the totals matter here, so the slicks are left as they are once nothing more can be skimmed.
+pub fn Unlimited.advance(
+  edit self,
+  fleet: Fleet,
+  hour: Hours,
+  is_in_shift: Bool,
+  now: [Conditions],
+) {
+  if @is_done { return }
+  weather_for_hour(edit @patches, now)
+  @is_done = fleet.is_done_with(@patches, now)
+  if is_in_shift { @skim(fleet, hour, now) }
+}
 
-pub simd fn Unlimited.skim(edit self, fleet: Fleet, hour: Hours, now: [Conditions]) {
+simd fn Unlimited.skim(edit self, fleet: Fleet, hour: Hours, now: [Conditions]) {
   require now.size == @patches.size
 
   @lineup.choose(fleet, hour, @patches, now)

@@ -15,13 +15,12 @@ fn check_unlimited(text: Str, seed: Int, hour_count: Size) {
   var unlimited = Unlimited.new(fleet, batches.map(batch => batch.spilled))
   for hour in 0..hour_count {
     now = batches.map(batch => batch.hours[hour])
-    unlimited.weather(now)
-    if scenario.shift.covers(hour) { unlimited.skim(fleet, Hours(hour), now) }
+    unlimited.advance(fleet, Hours(hour), scenario.shift.covers(hour), now)
   }
 
   for at, batch in batches {
     run = simulate_response(scenario, order, batch)
-    expect unlimited.patches[at].ledger == run.ledger
+    expect unlimited.patches[at].ledger.recovered == run.ledger.recovered
 
     // These add the same numbers, one by the hour and the other by the skimmer.
     plain = total_collected(collected_by_skimmer(batch, run))
