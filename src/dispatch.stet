@@ -119,9 +119,11 @@ fn Trials.improve(self, start: [Size], skimmers: [Size]) -> Plan {
 // Tries the skimmer at its most promising place in the order, and held back.
 fn Trials.reconsider(self, plan: Plan, skimmer: Size) -> Plan {
   others = plan.order.filter(other => other != skimmer)
-  volumes = screen(@scenario, @screened, Fleet.new(@scenario.skimmers, others + [skimmer]))
+  (volumes, forks) = parallel.both_complete(
+    () => screen(@scenario, @screened, Fleet.new(@scenario.skimmers, others + [skimmer])),
+    () => @fork_rest(others, @scenario.skimmers[skimmer].arrives),
+  )
   place = best_place(volumes[..=others.size])
-  forks = @fork_rest(others, @scenario.skimmers[skimmer].arrives)
   candidates = [
     (others, volumes[others.size + 1]),
     (others[..place] + [skimmer] + others[place..], volumes[place]),

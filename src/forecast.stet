@@ -38,9 +38,6 @@ pub data Forecast {
 const first_round_pools = 4
 const round_growth = 4
 
-// A round is cut into this many parts on any machine, so that its sums are always the same.
-const round_parts = 32
-
 // In standard deviations. About one forecast in 5,000 misses a percentile, and is run again.
 const first_margin = 5.0
 
@@ -63,20 +60,45 @@ fn run_rounds(study: Study, first_pools: Size, margin: F64) -> Tally {
   while done < pool_count {
     if done > 0 { tally.narrow(study.ensemble.histories, margin) }
     end = min(max(first_pools, done * round_growth), pool_count)
-    first = done
-    tally.merge(
-      parallel.fold(
-        end - first,
-        round_parts,
-        tally.blank(study),
-        (edit part, at) => part.run_pool(study, first + at),
-        (edit part, take later) => part.merge(later),
-      )
-    )
+    tally = run_round(study, tally, done, end)
     done = end
   }
 
   tally
+}
+
+// Pools are merged as they finish, so that few are held at once, but always in order, so that the
+// sums are the same on every run. `early` has those that finished before their turn.
+data Round { tally: Tally, started: Size, merged: Size, early: Map<Int, Tally> = Map() }
+
+// It's more than most machines have cores.
+const most_pools_at_once = 256
+
+fn run_round(study: Study, take tally: Tally, first: Size, end: Size) -> Tally {
+  blank = tally.blank(study)
+  round = parallel.work_through(
+    Round { tally, started: first, merged: first },
+    at_once: most_pools_at_once,
+    next: (edit round) => if round.started < end {
+      replace(edit round.started, round.started + 1)
+    } else {
+      none
+    },
+    run: (take index) => {
+      var part = copy blank
+      part.run_pool(study, index)
+      (index, part)
+    },
+    finish: (edit round, take finished) => {
+      round.early[finished.0] = take finished.1
+      while round.early.swap_remove(round.merged) is some(part) {
+        round.tally.merge(part)
+        round.merged += 1
+      }
+    },
+  )
+
+  take round.tally
 }
 
 // Returns none if the tally missed a percentile.
