@@ -21,6 +21,8 @@ const screening_batches = 4
 // A reordering has to gain this share of the oil, so that the order isn't shuffled for nothing.
 const worthwhile_gain = 0.001
 
+const most_turns_at_once = 2
+
 // `screened` has the first batches. `rest` has the other histories, sorted as `origins` says.
 type Trials {
   scenario: read Scenario,
@@ -107,10 +109,19 @@ fn add_by_batch(start: F64, volumes: [F64]) -> F64 {
 fn Trials.improve(self, start: [Size], skimmers: [Size]) -> Plan {
   var plan = @evaluate(start), turn = 0, turns_unchanged = 0
   while turns_unchanged < skimmers.size {
-    next = @reconsider(plan, skimmers[turn % skimmers.size])
-    turns_unchanged = if next.order == plan.order { turns_unchanged + 1 } else { 1 }
-    plan = next
-    turn += 1
+    // The longer a plan has stood, the likelier it is to stand, so several turns are tried at once.
+    ahead = min((turns_unchanged / 4).clamp(1, most_turns_at_once), skimmers.size - turns_unchanged)
+    nexts =
+      parallel.filled_by(ahead, at => @reconsider(plan, skimmers[(turn + at) % skimmers.size]))
+    for next in take nexts {
+      turn += 1
+      if next.order != plan.order {
+        (plan, turns_unchanged) = (next, 1)
+        break
+      }
+
+      turns_unchanged += 1
+    }
   }
 
   plan
