@@ -4,6 +4,7 @@ import ./ensemble { Ensemble }
 import ./estimate { Estimate }
 import ./fast/pool { pool_batches }
 import ./fast/tally { Study, Tally, Volume }
+import ./rows { lanes }
 import ./scenario { Scenario }
 import ./window { Window }
 
@@ -60,6 +61,7 @@ fn run_rounds(study: Study, first_pools: Size, margin: F64) -> Tally {
   while done < pool_count {
     if done > 0 { tally.narrow(study.ensemble.histories, margin) }
     end = min(max(first_pools, done * round_growth), pool_count)
+    tally.make_room(min(end * pool_batches * lanes, study.ensemble.histories))
     tally = run_round(study, tally, done, end)
     done = end
   }
@@ -102,7 +104,7 @@ fn run_round(study: Study, take tally: Tally, first: Size, end: Size) -> Tally {
 }
 
 // Returns none if the tally missed a percentile.
-fn sum_up(study: Study, tally: Tally) -> Forecast? {
+fn sum_up(study: Study, take tally: Tally) -> Forecast? {
   estimates = try tally.estimates()
   windows = tally.windows.windows(study.subjects, study.ensemble)
   Forecast {

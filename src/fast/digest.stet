@@ -106,6 +106,13 @@ pub fn Digest.narrow(edit self, final_count: Int, margin: F64) {
   @kept.retain(value => brackets.any(bracket => bracket.low < value < bracket.high))
 }
 
+// Reserves what it's likely to keep of `count` values in all, and a tenth more. Growing by doubling
+// would leave several old copies of the list on the heap.
+pub fn Digest.make_room(edit self, count: Int) {
+  likely = if @count == 0 { count } else { @kept.size * count / @count * 11 / 10 }
+  @kept.reserve_exact(likely - @kept.size)
+}
+
 // Moves each end in to the value of that rank, if it's known.
 fn Bracket.narrowed(self, sorted: [F64], low_rank: Int, high_rank: Int) -> Bracket {
   inside = @inside(sorted)

@@ -87,19 +87,21 @@ pub fn Tally.merge(edit self, other: Tally) {
   }
 }
 
+// Call it before a round, after which the tally will have `histories`.
+pub fn Tally.make_room(edit self, histories: Int) {
+  for edit digest in @volumes { digest.make_room(histories) }
+}
+
 pub fn Tally.narrow(edit self, histories: Int, margin: F64) {
   @volumes.parallel_each((_, edit digest) => digest.narrow(histories, margin))
 }
 
 // Follows `volumes`. Returns none if a percentile was missed.
-pub fn Tally.estimates(self) -> List<Estimate>? {
-  found = parallel
-    .map(@volumes, digest => {
-      var sorted = copy digest
-      sorted.estimate()
-    })
-    .filter_map(estimate => estimate)
-  if found.size == @volumes.size { found } else { none }
+pub fn Tally.estimates(edit self) -> List<Estimate>? {
+  var found = List<Estimate?>.filled(@volumes.size, none)
+  edit volumes = @volumes[..]
+  parallel.each_index(volumes.size, at => { found[at] = volumes[at].estimate() })
+  if found.has(none) { none } else { found.filter_map(estimate => estimate) }
 }
 
 pub fn Tally.run_pool(edit self, study: Study, index: Size) {
