@@ -79,22 +79,27 @@ fn Trials.new(scenario: Scenario, whole: Ensemble) -> Trials {
 
 fn Trials.evaluate(self, order: [Size]) -> Plan {
   fleet = Fleet.new(@scenario.skimmers, order)
-  screened = @screened.finish(@scenario, fleet, @screened.fork(@scenario, fleet, 0))
-  @complete(order, add_by_batch(0.0, screened), @fork_rest(order, 0))
+  volumes = @screened.finish(@scenario, fleet, @screened.fork(@scenario, fleet, 0))
+  @complete([Plan { order: copy order, recovered: add_by_batch(0.0, volumes) }], 0)[0]
 }
 
-fn Trials.fork_rest(self, order: [Size], hour: Size) -> List<Fork> {
-  fleet = Fleet.new(@scenario.skimmers, order)
-  parallel.map(@rest, group => group.fork(@scenario, fleet, hour))
-}
+// Adds the rest of the histories to plans that count only the screened ones. Their orders differ
+// only in skimmers that haven't arrived before `fork_hour`.
+fn Trials.complete(self, plans: [Plan], fork_hour: Size) -> List<Plan> {
+  fleets = plans.map(plan => Fleet.new(@scenario.skimmers, plan.order))
+  by_group = parallel.map(@rest, group => {
+    fork = group.fork(@scenario, fleets[0], fork_hour)
+    parallel.map(fleets, fleet => group.finish(@scenario, fleet, fork))
+  })
 
-// Tries the order on the rest of the batches. `screened` is what it recovers in the first ones.
-fn Trials.complete(self, order: [Size], screened: F64, forks: [Fork]) -> Plan {
-  fleet = Fleet.new(@scenario.skimmers, order)
-  sorted = parallel.filled_by(@rest.size, at => @rest[at].finish(@scenario, fleet, forks[at]))
-  var volumes = List.filled(@origins.size, 0.0)
-  for at, volume in sorted.flatten() { volumes[@origins[at]] = volume }
-  Plan { order: copy order, recovered: add_by_batch(screened, volumes) }
+  List.filled_by(plans.size, index => {
+    var volumes = List.filled(@origins.size, 0.0)
+    for at, volume in by_group.flat_map(by_plan => by_plan[index]) {
+      volumes[@origins[at]] = volume
+    }
+
+    Plan { ..plans[index], recovered: add_by_batch(plans[index].recovered, volumes) }
+  })
 }
 
 // Plans that recover the same have to tie exactly, so histories are always added up this way.
@@ -130,20 +135,20 @@ fn Trials.improve(self, start: [Size], skimmers: [Size]) -> Plan {
 // Tries the skimmer at its most promising place in the order, and held back.
 fn Trials.reconsider(self, plan: Plan, skimmer: Size) -> Plan {
   others = plan.order.filter(other => other != skimmer)
-  (volumes, forks) = parallel.both_complete(
-    () => screen(@scenario, @screened, Fleet.new(@scenario.skimmers, others + [skimmer])),
-    () => @fork_rest(others, @scenario.skimmers[skimmer].arrives),
-  )
+  volumes = screen(@scenario, @screened, Fleet.new(@scenario.skimmers, others + [skimmer]))
   place = best_place(volumes[..=others.size])
   candidates = [
-    (others, volumes[others.size + 1]),
-    (others[..place] + [skimmer] + others[place..], volumes[place]),
+    Plan { order: others, recovered: volumes[others.size + 1] },
+    Plan { order: others[..place] + [skimmer] + others[place..], recovered: volumes[place] },
   ]
-  plans = parallel.map(candidates, ((order, screened)) => {
-    if order == plan.order { copy plan } else { @complete(order, screened, forks) }
-  })
 
-  (held_back, placed) = (plans[0], plans[1])
+  // One of them may be the plan itself, which needn't be tried again.
+  tried = @complete(
+    candidates.filter(other => other.order != plan.order),
+    @scenario.skimmers[skimmer].arrives,
+  )
+  held_back = tried.first_where(other => other.order == candidates[0].order) else plan
+  placed = tried.first_where(other => other.order == candidates[1].order) else plan
   if held_back.recovered >= plan.recovered {
     return if placed.recovered > held_back.recovered { placed } else { held_back }
   }
