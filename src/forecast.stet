@@ -106,6 +106,7 @@ fn run_round(study: Study, take tally: Tally, first: Size, end: Size) -> Tally {
 // Returns none if the tally missed a percentile.
 fn sum_up(study: Study, take tally: Tally) -> Forecast? {
   estimates = try tally.estimates()
+  histories = F64(study.ensemble.histories)
   windows = tally.windows.windows(study.subjects, study.ensemble)
   Forecast {
     fate: Fate {
@@ -117,9 +118,10 @@ fn sum_up(study: Study, take tally: Tally) -> Forecast? {
     },
     hauls: List.filled_by(tally.hauls.size, place => Haul {
       skimmer: study.fleet.members[place].skimmer,
-      chance: F64(tally.hauls[place].histories) / F64(study.ensemble.histories),
+      chance: F64(tally.hauls[place].histories) / histories,
       oil: estimates[Volume.all.size + place],
-      oil_share: tally.hauls[place].oil / tally.hauls[place].liquid,
+      // A ratio of the sums could differ from this ratio of the means in its last bit.
+      oil_share: (tally.hauls[place].oil / histories) / (tally.hauls[place].liquid / histories),
     }),
     storage: Storage {
       oil: estimates[Int(Volume.oil)],

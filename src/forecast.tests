@@ -134,3 +134,17 @@ test "so is one of several rounds, even if it has to be run again" {
   expect sum_up(study, run_rounds(study, 1, 0.5)) is none
   check_forecast(run_until_exact(study, 1, each(0.5, first_margin)), scenario, ensemble, order)
 }
+
+// It pumps a liter an hour of 22.5% oil, which prints as 22% or 23% by the share's last bit.
+test "a share of oil that's halfway between two percentages is the plain one to the last bit" {
+  scenario = Scenario.parse("""
+    spill amount=1000m3
+    oil viscosity=10cSt distilled=0% max_water=70% thickening=0
+    weather wind=100m/s waves=0..3m temperature=25C
+    skimmer name=A kind=belt arrives=0h rate=0.001m3/h swath=20m min_film=0mm
+    tank name=B arrives=0h capacity=9m3
+    """)
+  ensemble = Ensemble { histories: each(20..40), hours: 3, seed: 1 }
+  expect Forecast.new(scenario, ensemble, [0]).hauls
+    == plain_forecast(scenario, ensemble, [0]).hauls
+}
