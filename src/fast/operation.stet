@@ -29,23 +29,22 @@ data Turn { batch: BatchIndex = 0, berth: Size = 0 }
 
 pub type Operation {
   pub readonly patches: List<Patch>,
-  holds: List<Hold>,  // every batch's first tank, then every batch's second, and so on
+  holds: List<Hold> = [],  // every batch's first tank, then every batch's second, and so on
   // The rest is scratch space.
   lineup: Lineup = Lineup.new(),
   bench: Bench = Bench.new(),
   berths: List<Berth> = [],
+  tanks_checked: Size = 0,
   waiting: [Seats; group_size] = [[0; lanes]; group_size],
   turns: [Turn; group_size] = [Turn {}; group_size],
   turn_count: Size = 0,
   oil: [Floats; group_size] = [zero_floats; group_size],  // in liters, from one pass to the next
 }
 
-pub fn Operation.new(tanks: [Tank], spilled: [Floats]) -> Operation {
+pub fn Operation.new(spilled: [Floats]) -> Operation {
   require spilled.size <= group_size
 
-  var holds = List<Hold>()
-  for tank in tanks { holds.grow_by(spilled.size, Hold.new(tank)) }
-  Operation { patches: spilled.map(row => Patch.new(row)), holds }
+  Operation { patches: spilled.map(row => Patch.new(row)) }
 }
 
 // One batch of a new group, whose lane k is a copy of lane `picks[k]` of an old group's `batch`.
@@ -72,7 +71,7 @@ pub simd fn Operation.skim(edit self, fleet: Fleet, tanks: [Tank], hour: Hours, 
     @call_bench(tanks, hour, now)
     @queue_batches()
     while @turn_count > 0 {
-      @step(hour, now, (_, waiting) => first_seats(waiting), (_, _, _) => {})
+      @step(tanks, hour, now, (_, waiting) => first_seats(waiting), (_, _, _) => {})
     }
   }
 }
@@ -96,6 +95,7 @@ pub simd fn Operation.skim_into(
       var step = 0
       while @turn_count > 0 and step < max_steps {
         @step(
+          tanks,
           hour,
           now,
           (_, waiting) => first_seats(waiting),
@@ -136,6 +136,7 @@ pub simd fn Operation.skim_with_guest(
     @queue_batches()
     while @turn_count > 0 {
       @step(
+        tanks,
         hour,
         now,
         (batch, waiting) => guest.next_seats(guest_places[batch], waiting),
@@ -145,15 +146,25 @@ pub simd fn Operation.skim_with_guest(
   }
 }
 
-// Finds the skimmers that can work, and the tanks that they might pump into.
+// Finds the skimmers that can work, and the first tank that they might pump into.
 inline fn Operation.call_bench(edit self, tanks: [Tank], hour: Hours, now: [Conditions]) {
   for batch, patch in @patches { @waiting[batch] = @bench.able(now[batch], patch.film) }
   @berths.clear()
-  for at, tank in tanks {
-    if tank.arrives > hour { continue }
-    holds = @holds.chunk(at, @patches.size)
-    if not holds.any(hold => hold.is_free_anywhere(hour)) { continue }
-    @berths.push(Berth.new(tank, at * @patches.size, hour))
+  @tanks_checked = 0
+  @add_berth(tanks, hour)
+}
+
+// Finds the next tank that's free in any lane. There may be far more tanks than are ever needed, so
+// this is done a step at a time, and a tank gets its holds when it's first reached.
+inline fn Operation.add_berth(edit self, tanks: [Tank], hour: Hours) {
+  for at in @tanks_checked..tanks.size {
+    @tanks_checked = at + 1
+    first_hold = at * @patches.size
+    if @holds.size == first_hold { @holds.grow_by(@patches.size, Hold.new(tanks[at])) }
+    if tanks[at].arrives > hour { continue }
+    if @holds.chunk(at, @patches.size).any(hold => hold.is_free_anywhere(hour)) {
+      return @berths.push(Berth.new(tanks[at], first_hold, hour))
+    }
   }
 }
 
@@ -173,11 +184,14 @@ inline fn is_anyone_waiting(waiting: Seats) -> Bool { masks.bitmask_x16(k => wai
 // batch, and `note` is told who was served, and their liters.
 inline fn Operation.step(
   edit self,
+  tanks: [Tank],
   hour: Hours,
   now: [Conditions],
   next_seats: fn(Size, Seats) -> SeatRow,
   note: fn(Size, Seats, Floats),
 ) {
+  // A batch moves on by at most one berth, so this stays ahead of them all.
+  @add_berth(tanks, hour)
   edit turns = @turns[..@turn_count]
   for edit turn in turns {
     batch = Int(turn.batch)

@@ -118,7 +118,7 @@ fn Tally.run_group(edit self, study: Study, starts: [Start], histories: Size) {
   Study { scenario, ensemble, .. } = study
   spilled = starts.map(start => start.spilled)
   var aging = Aging.new(starts), watch = Watch.new(study.subjects, histories)
-  var operation = Operation.new(scenario.tanks, spilled)
+  var operation = Operation.new(spilled)
   var hauls = Hauls.new(study.fleet, starts.size)
   var unlimited = Unlimited.new(study.whole_fleet, spilled)
   for hour in 0..ensemble.hours {

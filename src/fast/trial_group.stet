@@ -35,7 +35,7 @@ pub data Fork { hour: Size, operation: Operation }
 
 pub fn TrialGroup.fork(self, scenario: Scenario, fleet: Fleet, latest: Size) -> Fork {
   hour = min(latest, @hour_count - 1)
-  var operation = Operation.new(scenario.tanks, @spilled)
+  var operation = Operation.new(@spilled)
   for earlier in 0..hour {
     operation.weather(@at(earlier))
     if not scenario.shift.covers(earlier) { continue }
