@@ -39,7 +39,8 @@ pub data Forecast {
 const first_round_pools = 4
 const round_growth = 4
 
-// In standard deviations. About one forecast in 5,000 misses a percentile, and is run again.
+// In standard deviations. Fewer than one forecast in a thousand should miss a percentile, and have
+// to be run again.
 const first_margin = 5.0
 
 pub fn Forecast.new(scenario: Scenario, ensemble: Ensemble, order: [Size]) -> Forecast {

@@ -1,4 +1,5 @@
-// Follows a batch of slicks, and the equipment that works on them, to the forecast's end.
+// Follows a batch of slicks, and the equipment that works on them, to the forecast's end. This is
+// the plain way, which keeps every assignment. The logbook shows it, and tests hold ./fast to it.
 import ./aging { Batch, Conditions }
 import ./equipment { Hours, Skimmer }
 import ./ledger { Ledger }

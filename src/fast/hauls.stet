@@ -101,10 +101,11 @@ pub simd fn Hauls.settle(
   }
 }
 
-// Takes each lane from its own step, or 0 for `max_steps`.
+// Takes each lane from its own step, or 0 for `max_steps`. It's a tree of blends over each block of
+// eight steps, which is much quicker than moving the lanes one at a time.
 inline fn Notes.liters_at(self, steps: [u32; lanes]) -> Floats {
   var liters = zero_floats
-  for eighth, rows in @liters[..=@last_step / 8] {
+  for block, rows in @liters[..=@last_step / 8] {
     for k in 0..lanes {
       step = steps[k]
       a = if (step & 1) != 0 { rows[1][k] } else { rows[0][k] }
@@ -114,7 +115,7 @@ inline fn Notes.liters_at(self, steps: [u32; lanes]) -> Floats {
       low = if (step & 2) != 0 { b } else { a }
       high = if (step & 2) != 0 { d } else { c }
       found = if (step & 4) != 0 { high } else { low }
-      liters[k] = if step / 8 == u32(eighth) { found } else { liters[k] }
+      liters[k] = if step / 8 == u32(block) { found } else { liters[k] }
     }
   }
 

@@ -25,6 +25,9 @@ pub inline fn Hold.is_free_anywhere(self, hour: Hours) -> Bool {
 pub data Berth { first_hold: Size, capacity: Liters, emptied_at: i32, back_at: i32 }
 
 pub fn Berth.new(tank: Tank, first_hold: Size, hour: Hours) -> Berth {
+  claim result.back_at > hour and result.capacity == tank.capacity
+  claim if tank.turnaround is none { result.back_at == i32.max_value() }
+
   Berth {
     first_hold,
     capacity: tank.capacity,
@@ -42,6 +45,23 @@ pub inline fn Hold.fill(
   waiting: [u32; lanes],
   offered: [Liters; lanes],
 ) -> Counts {
+  // It takes only what it has room for, only when it's free, and then no more in this hour.
+  claim every k in 0..lanes { 0 <= result[k] <= min(offered[k], old @room[k]) }
+  claim every k in 0..lanes {
+    if result[k] != 0 {
+      old @free_at[k] <= hour and @free_at[k] >= min(hour + 1, berth.back_at)
+    }
+  }
+
+  claim every k in 0..lanes {
+    if waiting[k] != 0 and old @free_at[k] <= hour { result[k] == min(offered[k], old @room[k]) }
+  }
+
+  claim every k in 0..lanes {
+    @room[k] == old @room[k] - result[k]
+      or (@room[k] == berth.capacity and @free_at[k] == berth.back_at)
+  }
+
   var liters = zero_counts
   for k in 0..lanes {
     poured = if (waiting[k] != 0) & @is_free(k, hour) { min(offered[k], @room[k]) } else { 0 }

@@ -173,6 +173,8 @@ pub inline fn Bench.offers(
   now: Conditions,
   patch: Patch,
 ) -> ([Liters; lanes], Floats) {
+  claim every k in 0..lanes { result.0[k] <= @hourly_liters[Int(seats[k])] }
+
   var offered: [Liters; lanes] = [0; lanes], oil_share = zero_floats
   for k in 0..lanes {
     seat = Int(seats[k])

@@ -2,7 +2,6 @@
 //
 // An hour of one batch is a chain of about 180 cycles in which each step waits for the last. So the
 // hour is cut into short passes over all the batches, which the processor can overlap.
-import hint
 import ../aging { Conditions }
 import ../ledger { Ledger, whole_spill }
 import ../rows { Floats, Picks, lanes, picked, zero_floats }
@@ -84,7 +83,6 @@ inline fn Patch.spread_area_squared(self, inverse_roots: Floats) -> Floats {
   }
 
   if unsure != 0 {
-    hint.cold_path()
     for k in 0..lanes {
       squared[k] = spread_from(@area[k], volume[k], volume[k].cbrt())
     }
