@@ -11,7 +11,8 @@
 3. No skimmer collects oil that's too thick for it, or from a slick that's too thin for it.
 4. No skimmer collects with full storage: a tank takes nothing before it arrives, and never more than it has room for.
 5. Each skimmer and each tank has at most one assignment per hour.
-6. The same scenario and options always give the same report.
+6. The same scenario and options always give the same report, on any number of cores.
+7. The forecast counts the same histories that `--show` prints, so src/fast has to follow any change to the plain simulation, to the last bit.
 
 ## Other rules that a user would notice
 - Arrival and turnaround times are rounded up to whole hours, and capacities and rates to the nearest liter. Skimmers pump whole liters.

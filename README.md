@@ -70,19 +70,37 @@ A skimmer has its kind's figures unless it gives its own, so enter the maker's i
 
 Each history draws the amount, the oil and the temperature evenly from their ranges. Its wind wanders within its range, and the waves follow. Each hour, the slick spreads and disperses (by Mackay's formulas), evaporates (Fingas's), takes up water (Mackay's) and thickens (Mooney's). Then each skimmer that can work, in dispatch order, takes the first listed tank that's free and has room.
 
-Sixteen histories run side by side, one in each SIMD lane, and batches run on all cores. On four cores the example takes about 20 ms, or 1.5 s and 550 MB with a million histories. Finding an order takes 0.6 s for 20 skimmers and 7 s for 40, and climbs steeply from there.
+Sixteen histories run side by side, one in each SIMD lane, and batches run on all cores. There are two simulations:
+- The plain one, in src/response.stet, keeps every assignment. `--show` prints it.
+- The fast one, in src/fast/, makes the forecast and tries the orders. It sorts like histories into the same batch, passes over the tanks once an hour, and keeps only the values near each percentile. The percentiles are still exact.
+
+These times are for four cores with AVX-512. With only AVX2, they're about twice as long.
+
+| Scenario | Options | Time | Memory |
+|-|-|-:|-:|
+| bonny.txt | | 4 ms | 5 MB |
+| bonny.txt | `--histories 1000000` | 0.16 s | 8 MB |
+| bonny.txt | `--histories 1000000 --hours 8760` | 4.4 s | 90 MB |
+| [offshore.txt](examples/offshore.txt), with 40 skimmers and 25 tanks | `--histories 250000 --hours 168` | 0.17 s | 12 MB |
+
+Finding the offshore example's order takes 50 ms of that. It climbs steeply with the fleet, to 1.4 s for 70 skimmers and 100 tanks that all arrive early.
 
 ## What's proved
 
-For every history:
+In both simulations, for every history:
 - Oil floating, evaporated, dispersed and recovered adds up exactly to the spill, and none is negative. This is about the simulation's count, in billionths of the spill. Turning it into the report's volumes is only tested.
+
+In the plain simulation, which `--show` prints:
 - No skimmer is assigned before it arrives, or to a tank that hasn't arrived.
 - No skimmer is assigned to oil above its viscosity limit, in waves above its limit, or to pump more than its rate.
 - No assignment takes a tank above its capacity, so a full tank takes nothing. Only a tank with a turnaround is ever emptied. When it leaves and returns is only tested.
 - No skimmer or tank has two assignments in one hour.
 
+In the fast simulation, which the forecast comes from, one filling of a tank is proved to take no more than the tank's room, and nothing unless the tank is free. That it keeps the four rules above through a whole response is only tested.
+
 ## What's only tested
 
+- The fast simulation agrees with the plain one. On generated scenarios and the examples, tests compare the oil's count in every hour and each skimmer's haul to the last bit, and also the order and the whole report. Averages, and the totals with unlimited tanks, are added up in another order, so digits far beyond those printed may differ.
 - Skimmers collect what they should, in dispatch order and within the shift, and the oil recovered is the oil in their assignments. Generated scenarios are replayed hour by hour in a plain model.
 - No skimmer takes a slick below its thinnest film. The function that decides is proved to offer nothing at or below that film, but working out the film is only tested.
 - The weathering formulas agree with cases worked by hand. That checks the arithmetic, and not how real oil behaves.

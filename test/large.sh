@@ -35,3 +35,4 @@ expect_balance fleet
 
 # However the work falls among the cores, the report is the same.
 "$PROGRAM" fleet.txt | cmp - fleet
+STET_CORES=1 "$PROGRAM" "$example" --histories 1000000 | cmp - many
