@@ -102,7 +102,7 @@ In the fast simulation, which the forecast comes from, one filling of a tank is 
 
 - The fast simulation agrees with the plain one. On generated scenarios and the examples, tests compare the oil's count in every hour and each skimmer's haul to the last bit, and also the order and the whole report. Averages, and the totals with unlimited tanks, are added up in another order, so digits far beyond those printed may differ.
 - Skimmers collect what they should, in dispatch order and within the shift, and the oil recovered is the oil in their assignments. Generated scenarios are replayed hour by hour in a plain model.
-- No skimmer takes a slick below its thinnest film. The function that decides is proved to offer nothing at or below that film, but working out the film is only tested.
+- No skimmer takes a slick below its thinnest film. The plain simulation's function that decides is proved to offer nothing at or below that film, but working out the film is only tested.
 - The weathering formulas agree with cases worked by hand. That checks the arithmetic, and not how real oil behaves.
 - Reading scenarios, the windows, the storage estimates, the report, and that it's the same on each run.
 - The dispatch order comes from a local search, which may miss the best. On the example it's compared with every possible order.
