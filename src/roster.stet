@@ -2,6 +2,7 @@
 // by booking it here, so the rules about arrivals, storage and double booking are this type's.
 import ./equipment { Hours, Skimmer, Tank }
 import ./rows { Counts, any_nonzero, lanes, overwritten, zero_counts }
+import ./tank_rules { Job, TankState, keeps_tank_rules, tank_state }
 
 // It's made only in the lanes where `liters` isn't 0. There, `load` is what the tank then holds.
 pub data Assignment { hour: Hours, skimmer: Size, tank: Size, liters: Counts, load: Counts }
@@ -27,7 +28,16 @@ pub type Roster {
     every earlier in 0..later { not clash(@assignments[earlier], @assignments[later]) }
   }
 
+  // A tank takes only what it has room for, and nothing while it's away to unload.
+  claim every k in 0..lanes { keeps_tank_rules(@tanks, jobs_in(@assignments, k)) }
+
   // These are why the rules above go on holding.
+  claim every at in 0..@tanks.size {
+    every k in 0..lanes {
+      tank_state(@tanks[at], at, jobs_in(@assignments, k))
+        == TankState { load: @loads[at][k], free_at: @tank_free_at[at][k] }
+    }
+  }
   claim every at in 0..@skimmers.size {
     every k in 0..lanes { @skimmer_free_at[at][k] >= @skimmers[at].arrives }
   }
@@ -43,6 +53,16 @@ pub type Roster {
       }
     }
   }
+
+// The assignments that were made in one lane.
+pub spec fn jobs_in(assignments: [Assignment], k: Int) -> [Job] {
+  require 0 <= k < lanes
+
+  last = assignments.last() else return []
+  earlier = jobs_in(assignments[..assignments.size - 1], k)
+  job = Job { hour: last.hour, skimmer: last.skimmer, tank: last.tank, liters: last.liters[k] }
+  if job.liters == 0 { earlier } else { earlier + [job] }
+}
 
 pub spec fn is_possible(job: Assignment, skimmer: Skimmer, tank: Tank) -> Bool {
   every k in 0..lanes {
@@ -170,8 +190,14 @@ inline fn pour(wanted: Counts, before: Counts, capacity: i32) -> (Counts, Counts
 
 // Returns a mask of the lanes in which the tank is emptied after taking these liters.
 inline fn emptied_lanes(tank: Tank, liters: Counts, load: Counts) -> Counts {
+  proved require every k in 0..lanes { 0 <= load[k] <= tank.capacity }
   claim every k in 0..lanes {
-    result[k] == 0 or (result[k] == liters[k] and tank.turnaround is not none)
+    result[k]
+      == if tank.turnaround is some(away) and (away == 0 or load[k] == tank.capacity) {
+        liters[k]
+      } else {
+        0
+      }
   }
 
   turnaround = tank.turnaround else return zero_counts
