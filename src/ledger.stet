@@ -53,6 +53,9 @@ inline fn move(parts: Floats, edit from: Counts, edit to: Counts) {
 
   claim every k in 0..lanes { from[k] + to[k] == old from[k] + old to[k] }
   claim every k in 0..lanes { 0 <= from[k] <= old from[k] }
+  claim every k in 0..lanes {
+    to[k] == old to[k] + min(parts[k].to_int_clamped(0, whole_spill), old from[k])
+  }
 
   for k in 0..lanes {
     moved = min(i32(parts[k].to_int_clamped(0, whole_spill)), from[k])

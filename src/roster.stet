@@ -38,6 +38,11 @@ pub type Roster {
         == TankState { load: @loads[at][k], free_at: @tank_free_at[at][k] }
     }
   }
+  claim every k in 0..lanes {
+    every job in jobs_in(@assignments, k) {
+      0 <= job.skimmer < @skimmers.size and @skimmer_free_at[job.skimmer][k] > job.hour
+    }
+  }
   claim every at in 0..@skimmers.size {
     every k in 0..lanes { @skimmer_free_at[at][k] >= @skimmers[at].arrives }
   }
@@ -97,6 +102,18 @@ pub spec fn only_adds(
     }
 }
 
+// There's one more job, into some tank, unless `liters` is 0.
+pub spec fn adds_job(before: [Job], after: [Job], hour: Int, skimmer: Int, liters: Int) -> Bool {
+  if liters == 0 { return after == before }
+  after.last() is some(job) and after == before + [Job { hour, skimmer, tank: job.tank, liters }]
+}
+
+spec fn is_busy_if_used(was_free_at: Counts, free_at: Counts, hour: Int, liters: Counts) -> Bool {
+  every k in 0..lanes {
+    if liters[k] == 0 { free_at[k] == was_free_at[k] } else { was_free_at[k] <= hour < free_at[k] }
+  }
+}
+
 pub fn Roster.new(skimmers: [Skimmer], tanks: [Tank]) -> Roster {
   Roster {
     skimmers,
@@ -116,8 +133,31 @@ pub inline fn Roster.assign(edit self, hour: Hours, skimmer: Size, offered: Coun
   claim identical(@skimmers, old @skimmers) and identical(@tanks, old @tanks)
   claim only_adds(old @assignments, @assignments, hour, skimmer, offered)
 
+  // What's stored is one assignment, for a skimmer that had none in this hour.
+  claim every k in 0..lanes {
+    adds_job(jobs_in(old @assignments, k), jobs_in(@assignments, k), hour, skimmer, result[k])
+  }
+
+  claim every k in 0..lanes {
+    if result[k] != 0 {
+      @skimmers[skimmer].arrives <= hour
+        and every job in jobs_in(old @assignments, k) { job.skimmer != skimmer or job.hour < hour }
+    }
+  }
+
   var stored = zero_counts
   for tank in 0..@tanks.size {
+    invariant every k in 0..lanes {
+      adds_job(jobs_in(old @assignments, k), jobs_in(@assignments, k), hour, skimmer, stored[k])
+    }
+
+    invariant is_busy_if_used(
+      (old @skimmer_free_at)[skimmer],
+      @skimmer_free_at[skimmer],
+      hour,
+      stored,
+    )
+
     if not any_nonzero(when_free(offered, @skimmer_free_at[skimmer], hour)) { break }
     liters = @book(hour, skimmer, tank, offered)
     for k in 0..lanes { stored[k] = max(stored[k], liters[k]) }
@@ -137,6 +177,12 @@ inline fn Roster.book(
   claim every k in 0..lanes { 0 <= result[k] <= max(offered[k], 0) }
   claim identical(@skimmers, old @skimmers) and identical(@tanks, old @tanks)
   claim only_adds(old @assignments, @assignments, hour, skimmer, offered)
+
+  claim every k in 0..lanes {
+    adds_job(jobs_in(old @assignments, k), jobs_in(@assignments, k), hour, skimmer, result[k])
+  }
+
+  claim is_busy_if_used((old @skimmer_free_at)[skimmer], @skimmer_free_at[skimmer], hour, result)
 
   // A full tank takes nothing, and only a tank that can unload is ever emptied.
   claim every k in 0..lanes { (old @loads)[tank][k] + result[k] <= @tanks[tank].capacity }

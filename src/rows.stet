@@ -13,6 +13,10 @@ pub const zero_floats: Floats = [0.0; lanes]
 pub const zero_counts: Counts = [0; lanes]
 
 pub inline fn any_nonzero(row: Counts) -> Bool {
+  claim if not result {
+    every k in 0..lanes { row[k] == 0 }
+  }
+
   // A bit for each lane is one compare, where an OR of the lanes would take several shuffles.
   var bits: u32 = 0
   for k in 0..lanes {

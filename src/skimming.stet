@@ -48,6 +48,10 @@ pub inline fn offered_liters(
 
 // The cubic meters of oil in what was pumped.
 pub inline fn oil_in(liters: Counts, skimmer: Skimmer, now: Conditions) -> Floats {
+  claim every k in 0..lanes {
+    identical(result[k], F32(liters[k]) * (skimmer.efficiency * (1.0 - now.water[k])) / 1000.0)
+  }
+
   var oil = zero_floats
   for k in 0..lanes {
     oil[k] = F32(liters[k]) * oil_share(skimmer, now.water[k]) / 1000.0

@@ -1,5 +1,6 @@
 // A batch of slicks on the water. Each is one well-mixed patch, of even thickness.
 import ./aging { Conditions }
+import ./history { has_recovered }
 import ./ledger { Ledger, whole_spill }
 import ./rows { Floats, lanes, zero_floats }
 
@@ -14,8 +15,8 @@ pub const final_film: F32 = 0.0001
 pub const surface_tension: F32 = 24.0
 
 pub type Slick {
-  part_volume: Floats,        // the cubic meters in one of the ledger's parts
-  pub readonly area: Floats,  // m2
+  pub readonly part_volume: Floats,  // the cubic meters in one of the ledger's parts
+  pub readonly area: Floats,         // m2
   pub readonly ledger: Ledger,
 }
 
@@ -27,6 +28,10 @@ pub fn Slick.new(spilled: Floats) -> Slick {
 
 // The thickness in meters, counting only the oil. A slick has none until its first hour has passed.
 pub inline fn Slick.film(self) -> Floats {
+  claim every k in 0..lanes {
+    identical(result[k], F32(@ledger.floating[k]) * @part_volume[k] / @area[k])
+  }
+
   var film = zero_floats
   for k in 0..lanes {
     film[k] = F32(@ledger.floating[k]) * @part_volume[k] / @area[k]
@@ -42,6 +47,9 @@ pub inline fn Slick.weather_for_hour(edit self, now: Conditions) {
 }
 
 pub inline fn Slick.recover(edit self, cubic_meters: Floats) {
+  claim identical(@part_volume, old @part_volume) and identical(@area, old @area)
+  claim has_recovered(old @ledger, @ledger, cubic_meters, @part_volume)
+
   var parts = zero_floats
   for k in 0..lanes { parts[k] = cubic_meters[k] / @part_volume[k] }
   @ledger.recover(parts)
