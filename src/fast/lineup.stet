@@ -37,14 +37,48 @@ pub data Member {
 }
 
 // The skimmers that are sent out, in dispatch order.
-pub data Fleet { members: List<Member>, classes: List<Limits> }
+pub type Fleet {
+  pub readonly members: List<Member>,
+  pub readonly classes: List<Limits>,
+  pub readonly skimmers: ProofOnly<List<Skimmer>>,  // the scenario's
+}
+  claim every member in @members { is_true_copy(member, @classes, @skimmers) }
+
+  // No skimmer is sent twice.
+  claim every later in 0..@members.size {
+    every earlier in 0..later { @members[earlier].skimmer != @members[later].skimmer }
+  }
+
+pub spec fn is_true_copy(member: Member, classes: [Limits], skimmers: [Skimmer]) -> Bool {
+  if member.skimmer >= skimmers.size or member.class >= classes.size { return false }
+  skimmer = skimmers[member.skimmer]
+  classes[member.class] == skimmer.limits
+    and member.arrives == skimmer.arrives
+    and member.hourly_liters == skimmer.hourly_liters
+    and identical(member.min_film, skimmer.limits.min_film)
+    and identical(member.efficiency, skimmer.efficiency)
+}
 
 pub fn Fleet.new(skimmers: [Skimmer], order: [Size]) -> Fleet {
-  var classes = List<Limits>()
-  members = order.map(at => {
+  require every later in 0..order.size {
+    every earlier in 0..later { order[earlier] != order[later] }
+  }
+
+  claim identical(result.skimmers, skimmers)
+  claim result.members.size == order.size
+  claim every place, member in result.members { member.skimmer == order[place] }
+
+  var classes = List<Limits>(), members = List<Member>()
+  members.reserve(order.size)
+  for place, at in order {
+    invariant members.size == place
+    invariant every earlier, member in members {
+      member.skimmer == order[earlier] and is_true_copy(member, classes, skimmers)
+    }
+
     skimmer = skimmers[at]
     classes.push_unique(skimmer.limits)
-    Member {
+    members.push(Member {
       skimmer: at,
       class: classes.find(skimmer.limits) else panic("it was just added"),
       arrives: skimmer.arrives,
@@ -52,10 +86,10 @@ pub fn Fleet.new(skimmers: [Skimmer], order: [Size]) -> Fleet {
       min_film: skimmer.limits.min_film,
       efficiency: skimmer.efficiency,
       hourly_liters: skimmer.hourly_liters,
-    }
-  })
+    })
+  }
 
-  Fleet { members, classes }
+  Fleet { members, classes, skimmers: proof_only(skimmers) }
 }
 
 // Oil only thickens, apart from rounding in its last digits, which this more than covers.
@@ -87,6 +121,16 @@ pub type Lineup {
   pub readonly is_possible: List<Bool> = [],  // for each class
 }
 
+pub spec fn is_rising(numbers: [Size]) -> Bool {
+  every later in 0..numbers.size {
+    every earlier in 0..later { numbers[earlier] < numbers[later] }
+  }
+}
+
+pub spec fn has_arrived(fleet: Fleet, place: Int, hour: Int) -> Bool {
+  0 <= place < fleet.members.size and fleet.members[place].arrives <= hour
+}
+
 pub simd fn Lineup.choose(
   edit self,
   fleet: Fleet,
@@ -95,6 +139,7 @@ pub simd fn Lineup.choose(
   now: [Conditions],
 ) {
   require patches.size == now.size
+  claim is_rising(@places) and every place in @places { has_arrived(fleet, place, hour) }
 
   // The kindest conditions that each lane has in any batch.
   var viscosity = [F32.infinity(); lanes], waves = [F32.infinity(); lanes], film = [F32(0); lanes]
@@ -116,6 +161,11 @@ pub simd fn Lineup.choose(
   @places.grow_to(fleet.members.size, 0)
   var count = 0
   for place, member in fleet.members {
+    invariant count <= place and is_rising(@places[..count])
+    invariant every at in 0..count {
+      @places[at] < place and has_arrived(fleet, @places[at], hour)
+    }
+
     @places[count] = place
     count += Int(@is_possible[member.class] & (member.arrives <= hour))
   }

@@ -227,9 +227,7 @@ inline fn Operation.step(
     batch = Int(turn.batch)
     var oil = zero_floats
     for k in 0..lanes { oil[k] = thousandth(@oil[batch][k]) }
-    edit patch = @patches[batch]
-    patch.recover(oil)
-    patch.measure_film()
+    @patches[batch].recover(oil)
     turns[kept] = turn
     kept += Int((turn.berth < @berths.size) & is_anyone_waiting(@waiting[batch]))
   }

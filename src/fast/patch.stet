@@ -3,21 +3,41 @@
 // An hour of one batch is a chain of about 180 cycles in which each step waits for the last. So the
 // hour is cut into short passes over all the batches, which the processor can overlap.
 import ../aging { Conditions }
+import ../history { Journal, has_recovered }
 import ../ledger { Ledger, whole_spill }
-import ../rows { Floats, Picks, lanes, picked, zero_floats }
+import ../rows { Floats, Picks, lanes, picked, zero_counts, zero_floats }
 import ../slick { final_film, hourly_spreading, surface_tension }
 import ./quick_math { cube_root_bounds, greater, inverse_cube_root, lesser }
 
 // One batch of slicks. `film` follows every change to the ledger.
 pub type Patch {
-  part_volume: Floats,
+  pub readonly part_volume: Floats,
   pub readonly area: Floats = zero_floats,
   pub readonly film: Floats = zero_floats,
   pub readonly ledger: Ledger,
   carried: Floats = zero_floats,  // from one pass to the next
 }
 
+pub spec fn Patch.is_measured(self) -> Bool {
+  every k in 0..lanes {
+    identical(@film[k], F32(@ledger.floating[k]) * @part_volume[k] / @area[k])
+  }
+}
+
+// The journal accounts for its recovered oil, and `film` is the one that a job would be judged on.
+pub spec fn Patch.follows(self, journal: Journal) -> Bool {
+  journal.accounts_for(@ledger, @part_volume, @area) and (journal.hours.size == 0 or @is_measured())
+}
+
+// Weathering recovers nothing.
+pub spec fn has_only_weathered(before: Patch, after: Patch) -> Bool {
+  after.ledger.recovered == before.ledger.recovered
+    and identical(after.part_volume, before.part_volume)
+}
+
 pub fn Patch.new(spilled: Floats) -> Patch {
+  claim result.ledger.recovered == zero_counts
+
   var part_volume = zero_floats
   for k in 0..lanes { part_volume[k] = spilled[k] / F32(whole_spill) }
   Patch { part_volume, ledger: Ledger.new() }
@@ -34,6 +54,9 @@ pub inline fn Patch.pick(self, picks: Picks) -> Patch {
 
 pub simd fn weather_for_hour(edit patches: [Patch], now: [Conditions]) {
   require patches.size == now.size
+  claim every at, patch in patches {
+    has_only_weathered((old patches)[at], patch) and patch.is_measured()
+  }
 
   for edit patch in patches {
     volume = patch.volume()
@@ -54,12 +77,18 @@ pub simd fn weather_for_hour(edit patches: [Patch], now: [Conditions]) {
 }
 
 pub inline fn Patch.recover(edit self, cubic_meters: Floats) {
+  claim identical(@part_volume, old @part_volume) and identical(@area, old @area)
+  claim has_recovered(old @ledger, @ledger, cubic_meters, @part_volume) and @is_measured()
+
   var parts = zero_floats
   for k in 0..lanes { parts[k] = cubic_meters[k] / @part_volume[k] }
   @ledger.recover(parts)
+  @measure_film()
 }
 
-pub inline fn Patch.measure_film(edit self) {
+inline fn Patch.measure_film(edit self) {
+  claim @is_measured() and identical(self, Patch { ..old self, film: @film })
+
   volume = @volume()
   for k in 0..lanes { @film[k] = volume[k] / @area[k] }
 }

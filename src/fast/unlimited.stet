@@ -67,7 +67,6 @@ simd fn Unlimited.skim(edit self, fleet: Fleet, hour: Hours, now: [Conditions]) 
 
       collect(edit @totals[batch], oil, liters)
       @patches[batch].recover(oil)
-      @patches[batch].measure_film()
     }
   }
 }
