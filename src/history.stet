@@ -179,8 +179,29 @@ pub spec fn Journal.accounts_for(self, ledger: Ledger, part_volume: Floats, area
   }
 }
 
+// It has got to this hour, whose conditions are `now`.
+pub spec fn Journal.is_at(self, hour: Int, now: Conditions) -> Bool {
+  0 <= hour == @hours.size - 1 and identical(@hours[hour], now)
+}
+
+pub spec fn Journal.is_idle(self, skimmer: Int) -> Bool {
+  every history in @histories { not history.has_worked(skimmer) }
+}
+
 // The ledger and the area are as the hour's weathering left them.
 pub spec fn Journal.after_hour(self, now: Conditions, ledger: Ledger, area: Floats) -> Journal {
+  opaque
+
+  claim identical(result.scenario, @scenario) and identical(result.hours, @hours + [now])
+  claim every skimmer: Int { result.is_idle(skimmer) }
+  claim every k, history in result.histories {
+    history.jobs == @histories[k].jobs
+      and identical(history.catches, @histories[k].catches)
+      and identical(history.part_volume, @histories[k].part_volume)
+      and identical(history.hours[@hours.size].area, area[k])
+      and history.hours[@hours.size].parts_left == ledger.floating[k] + ledger.recovered[k]
+  }
+
   histories = range_list(0, lanes).map(k => @histories[k].after_hour(Hour {
     viscosity: now.viscosity[k],
     waves: now.waves[k],

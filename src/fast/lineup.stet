@@ -42,17 +42,19 @@ pub type Fleet {
   pub readonly classes: List<Limits>,
   pub readonly skimmers: ProofOnly<List<Skimmer>>,  // the scenario's
 }
-  claim every member in @members { is_true_copy(member, @classes, @skimmers) }
+  claim every member in @members {
+    member.class < @classes.size and is_true_copy(member, @classes[member.class], @skimmers)
+  }
 
   // No skimmer is sent twice.
   claim every later in 0..@members.size {
     every earlier in 0..later { @members[earlier].skimmer != @members[later].skimmer }
   }
 
-pub spec fn is_true_copy(member: Member, classes: [Limits], skimmers: [Skimmer]) -> Bool {
-  if member.skimmer >= skimmers.size or member.class >= classes.size { return false }
+pub spec fn is_true_copy(member: Member, limits: Limits, skimmers: [Skimmer]) -> Bool {
+  if member.skimmer >= skimmers.size { return false }
   skimmer = skimmers[member.skimmer]
-  classes[member.class] == skimmer.limits
+  limits == skimmer.limits
     and member.arrives == skimmer.arrives
     and member.hourly_liters == skimmer.hourly_liters
     and identical(member.min_film, skimmer.limits.min_film)
@@ -73,7 +75,9 @@ pub fn Fleet.new(skimmers: [Skimmer], order: [Size]) -> Fleet {
   for place, at in order {
     invariant members.size == place
     invariant every earlier, member in members {
-      member.skimmer == order[earlier] and is_true_copy(member, classes, skimmers)
+      member.skimmer == order[earlier]
+        and member.class < classes.size
+        and is_true_copy(member, classes[member.class], skimmers)
     }
 
     skimmer = skimmers[at]

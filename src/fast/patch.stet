@@ -6,6 +6,7 @@ import ../aging { Conditions }
 import ../history { Journal, has_recovered }
 import ../ledger { Ledger, whole_spill }
 import ../rows { Floats, Picks, lanes, picked, zero_counts, zero_floats }
+import ../scenario { Scenario }
 import ../slick { final_film, hourly_spreading, surface_tension }
 import ./quick_math { cube_root_bounds, greater, inverse_cube_root, lesser }
 
@@ -27,6 +28,26 @@ pub spec fn Patch.is_measured(self) -> Bool {
 // The journal accounts for its recovered oil, and `film` is the one that a job would be judged on.
 pub spec fn Patch.follows(self, journal: Journal) -> Bool {
   journal.accounts_for(@ledger, @part_volume, @area) and (journal.hours.size == 0 or @is_measured())
+}
+
+pub spec fn all_follow(patches: [Patch], journals: [Journal]) -> Bool {
+  patches.size == journals.size and every at, patch in patches { patch.follows(journals[at]) }
+}
+
+pub spec fn new_journals(scenario: Scenario, patches: [Patch]) -> [Journal] {
+  patches.map(patch => Journal.new(scenario, patch.part_volume))
+}
+
+// Takes the patches as `weather_for_hour` left them.
+pub spec fn weathered_journals(
+  journals: [Journal],
+  patches: [Patch],
+  now: [Conditions],
+) -> [Journal] {
+  require journals.size == patches.size and now.size == patches.size
+
+  range_list(0, patches.size)
+    .map(at => journals[at].after_hour(now[at], patches[at].ledger, patches[at].area))
 }
 
 // Weathering recovers nothing.

@@ -17,6 +17,15 @@ const thousandth_tail = F32(0.001 - F64(thousandth_head))
 // busy.
 pub inline fn thousandth(x: F32) -> F32 { x.mul_add(thousandth_head, x * thousandth_tail) }
 
+pub proof fn thousandth_of_nothing(x: F32) {
+  claim if x == 0.0 { thousandth(x) == 0.0 }
+  claim if x.is_nan() { thousandth(x).is_nan() }
+
+  prove thousandth(F32.nan()).is_nan()
+  prove if x.is_nan() { identical(x, F32.nan()) }
+  prove if x.is_nan() { identical(thousandth(x), thousandth(F32.nan())) }
+}
+
 // Covers the error of both `cube_root_bounds` and `cbrt`, as a share of the cube.
 const root_margin: F32 = 6e-10
 

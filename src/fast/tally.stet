@@ -20,15 +20,17 @@ import ./unlimited { Unlimited }
 import ./windows { Subjects, Watch, WindowTally }
 
 // What all the groups of a forecast share.
-pub data Study {
-  scenario: read Scenario,
-  ensemble: Ensemble,
-  fleet: Fleet,
+pub type Study {
+  pub readonly scenario: read Scenario,
+  pub readonly ensemble: Ensemble,
+  pub readonly fleet: Fleet,
   // With unlimited tanks, the skimmers that were held back work too, after the others, since a
   // shortage of tanks may be why they were.
   whole_fleet: Fleet,
-  subjects: Subjects,
+  pub readonly subjects: Subjects,
 }
+  claim identical(@fleet.skimmers, @scenario.skimmers)
+  claim identical(@whole_fleet.skimmers, @scenario.skimmers)
 
 pub fn Study.new(scenario: Scenario, ensemble: Ensemble, order: [Size]) -> Study {
   held_back = List.filled_by(scenario.skimmers.size, at => Size(at)).filter(at => not order.has(at))
@@ -120,8 +122,10 @@ fn Tally.run_group(edit self, study: Study, starts: [Start], histories: Size) {
   var aging = Aging.new(starts), watch = Watch.new(study.subjects, histories)
   var operation = Operation.new(spilled)
   var hauls = Hauls.new(study.fleet, starts.size)
-  var unlimited = Unlimited.new(study.whole_fleet, spilled)
+  var unlimited = Unlimited.new(scenario, study.whole_fleet, spilled)
   for hour in 0..ensemble.hours {
+    invariant identical(unlimited.scenario, scenario) and unlimited.hours_passed == hour
+
     aging.advance()
     operation.weather(aging.now)
     is_in_shift = scenario.shift.covers(hour)

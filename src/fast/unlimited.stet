@@ -3,28 +3,45 @@ import masks
 import ../aging { Conditions }
 import ../collected { Collected }
 import ../equipment { Hours, Limits, max_liters }
-import ../rows { Floats, lanes, zero_floats }
+import ../history { Journal, is_in_shift, is_no_oil, jobs_account_for_their_oil }
+import ../rows { Counts, Floats, lanes, zero_counts, zero_floats }
+import ../scenario { Scenario }
+import ../tank_rules { Job }
 import ./hauls { collect }
-import ./lineup { Fleet, Lineup, Member, can_work }
-import ./patch { Patch, weather_for_hour }
-import ./quick_math { lesser, thousandth }
+import ./lineup { Fleet, Lineup, Member, can_work, has_arrived, is_rising, is_true_copy }
+import ./patch { Patch, all_follow, new_journals, weather_for_hour, weathered_journals }
+import ./quick_math { lesser, thousandth, thousandth_of_nothing }
 
 pub type Unlimited {
   patches: List<Patch>,
   pub readonly totals: List<Collected>,  // for each batch
   is_done: Bool = false,
+  pub readonly scenario: ProofOnly<Scenario>,
+  pub readonly hours_passed: ProofOnly<Int> = proof_only(0),
+  journals: ProofOnly<List<Journal>>,
   // The rest is scratch space.
   lineup: Lineup = Lineup.new(),
   suited: List<List<Size>>,  // for each class, the batches that it can work on in this hour
-  liters: List<Floats>,
+  liters: List<Counts>,
 }
+  // All the oil that's recovered was caught by jobs that keep a History's rules.
+  claim all_follow(@patches, @journals)
+  claim every journal in @journals {
+    identical(journal.scenario, @scenario) and (@is_done or journal.hours.size == @hours_passed)
+  }
+  claim every batches in @suited { is_rising(batches) }
 
-pub fn Unlimited.new(fleet: Fleet, spilled: [Floats]) -> Unlimited {
+pub fn Unlimited.new(scenario: Scenario, fleet: Fleet, spilled: [Floats]) -> Unlimited {
+  claim identical(result.scenario, scenario) and result.hours_passed == 0
+
+  patches = spilled.map(row => Patch.new(row))
   Unlimited {
-    patches: spilled.map(row => Patch.new(row)),
+    scenario: proof_only(scenario),
+    journals: proof_only(new_journals(scenario, patches)),
+    patches,
     totals: List.filled(spilled.size, Collected {}),
     suited: List.filled(fleet.classes.size, []),
-    liters: List.filled(spilled.size, zero_floats),
+    liters: List.filled(spilled.size, zero_counts),
   }
 }
 
@@ -33,17 +50,29 @@ pub fn Unlimited.advance(
   edit self,
   fleet: Fleet,
   hour: Hours,
-  is_in_shift: Bool,
+  is_working_time: Bool,
   now: [Conditions],
 ) {
+  proved require identical(fleet.skimmers, @scenario.skimmers) and hour == @hours_passed
+  proved require if is_working_time { is_in_shift(@scenario, hour) }
+  claim identical(@scenario, old @scenario) and @hours_passed == hour + 1
+
+  @hours_passed = proof_only(hour + 1)
   if @is_done { return }
   weather_for_hour(edit @patches, now)
+  @journals = proof_only(weathered_journals(@journals, @patches, now))
   @is_done = fleet.is_done_with(@patches, now)
-  if is_in_shift { @skim(fleet, hour, now) }
+  if is_working_time { @skim(fleet, hour, now) }
 }
 
 simd fn Unlimited.skim(edit self, fleet: Fleet, hour: Hours, now: [Conditions]) {
   require now.size == @patches.size
+  proved require identical(fleet.skimmers, @scenario.skimmers) and is_in_shift(@scenario, hour)
+  proved require every batch, journal in @journals {
+    journal.is_at(hour, now[batch]) and every skimmer: Int { journal.is_idle(skimmer) }
+  }
+
+  claim identical(@scenario, old @scenario) and @hours_passed == old @hours_passed
 
   @lineup.choose(fleet, hour, @patches, now)
   for class, edit batches in @suited {
@@ -51,24 +80,130 @@ simd fn Unlimited.skim(edit self, fleet: Fleet, hour: Hours, now: [Conditions]) 
     find_suited(fleet.classes[class], @patches, now, edit batches)
   }
 
-  for place in @lineup.places {
+  for turn, place in @lineup.places {
+    invariant all_follow(@patches, @journals) and are_at(@journals, @scenario, hour, now)
+    invariant every later in turn..@lineup.places.size {
+      every journal in @journals {
+        journal.is_idle(fleet.members[@lineup.places[later]].skimmer)
+      }
+    }
+
     member = fleet.members[place]
     limits = fleet.classes[member.class]
-    for batch in @suited[member.class] {
+    batches = @suited[member.class]
+    for at, batch in batches {
+      invariant every done in 0..at {
+        batches[done] < @liters.size
+          and batches[done] < now.size
+          and is_offer(
+            @liters[batches[done]],
+            member,
+            limits,
+            now[batches[done]],
+            @patches[batches[done]],
+          )
+      }
+
       @liters[batch] = offered_liters(member, limits, now[batch], @patches[batch])
     }
 
-    for batch in @suited[member.class] {
-      liters = @liters[batch]
-      var oil = zero_floats
-      for k in 0..lanes {
-        oil[k] = thousandth(liters[k] * (member.efficiency * (1.0 - now[batch].water[k])))
+    spec (patches_before, journals_before) = (@patches, @journals)
+    for at, batch in batches {
+      invariant all_follow(@patches, @journals) and are_at(@journals, @scenario, hour, now)
+      invariant every left in at..batches.size {
+        identical(@patches[batches[left]], patches_before[batches[left]])
+          and identical(@journals[batches[left]], journals_before[batches[left]])
       }
 
-      collect(edit @totals[batch], oil, liters)
-      @patches[batch].recover(oil)
+      invariant every later in turn + 1..@lineup.places.size {
+        every journal in @journals {
+          journal.is_idle(fleet.members[@lineup.places[later]].skimmer)
+        }
+      }
+
+      var journal: ProofOnly<Journal> = proof_only(@journals[batch])
+      pump(
+        member,
+        proof_only(limits),
+        proof_only(hour),
+        @liters[batch],
+        now[batch],
+        edit @patches[batch],
+        edit @totals[batch],
+        edit journal,
+      )
+      @journals = proof_only(@journals.with_item_at(batch, journal))
     }
   }
+}
+
+spec fn are_at(journals: [Journal], scenario: Scenario, hour: Int, now: [Conditions]) -> Bool {
+  journals.size == now.size and every batch, journal in journals {
+    identical(journal.scenario, scenario) and journal.is_at(hour, now[batch])
+  }
+}
+
+spec fn is_offer(
+  liters: Counts,
+  member: Member,
+  limits: Limits,
+  now: Conditions,
+  patch: Patch,
+) -> Bool {
+  every k in 0..lanes {
+    0 <= liters[k] <= member.hourly_liters
+      and (liters[k] == 0
+        or (now.viscosity[k] <= limits.max_viscosity
+          and now.waves[k] <= limits.max_waves
+          and patch.film[k] > limits.min_film))
+  }
+}
+
+inline fn pump(
+  member: Member,
+  limits: ProofOnly<Limits>,
+  hour: ProofOnly<Int>,
+  offered: Counts,
+  now: Conditions,
+  edit patch: Patch,
+  edit total: Collected,
+  edit journal: ProofOnly<Journal>,
+) {
+  proved require patch.follows(journal)
+    and journal.is_at(hour, now)
+    and is_in_shift(journal.scenario, hour)
+  proved require is_true_copy(member, limits, journal.scenario.skimmers) and member.arrives <= hour
+  proved require is_offer(offered, member, limits, now, patch) and journal.is_idle(member.skimmer)
+  claim patch.follows(journal)
+  claim identical(journal.scenario, old journal.scenario)
+    and identical(journal.hours, old journal.hours)
+  claim every other: Int {
+    if other != member.skimmer and (old journal).is_idle(other) { journal.is_idle(other) }
+  }
+
+  var liters = zero_floats, oil = zero_floats
+  for k in 0..lanes {
+    liters[k] = F32(offered[k])
+    oil[k] = thousandth(liters[k] * (member.efficiency * (1.0 - now.water[k])))
+  }
+
+  // It's as if each skimmer had a tank of its own.
+  spec jobs = range_list(0, lanes)
+    .map(k => Job { hour, skimmer: member.skimmer, tank: member.skimmer, liters: offered[k] })
+  prove every k in 0..lanes {
+    if offered[k] == 0 { is_no_oil(oil[k]) }
+  } by {
+    thousandth_of_nothing(liters[k] * (member.efficiency * (1.0 - now.water[k])))
+  }
+
+  prove journal.allows(jobs, oil)
+  spec before = patch.ledger
+  collect(edit total, oil, liters)
+  patch.recover(oil)
+  proof jobs_account_for_their_oil(
+    journal, jobs, oil, before, patch.ledger, patch.part_volume, patch.area,
+  )
+  journal = proof_only(journal.after_jobs(jobs, oil))
 }
 
 inline fn find_suited(
@@ -77,9 +212,14 @@ inline fn find_suited(
   now: [Conditions],
   edit batches: List<Size>,
 ) {
+  claim is_rising(batches)
+
   batches.grow_to(patches.size, 0)
   var count = 0
   for batch, patch in patches {
+    invariant count <= batch and is_rising(batches[..count])
+    invariant every at in 0..count { batches[at] < batch }
+
     batches[count] = batch
     hour = now[batch]
     count += Int(
@@ -90,18 +230,16 @@ inline fn find_suited(
   batches.truncate(count)
 }
 
-inline fn offered_liters(member: Member, limits: Limits, now: Conditions, patch: Patch) -> Floats {
-  var offered = zero_floats
+inline fn offered_liters(member: Member, limits: Limits, now: Conditions, patch: Patch) -> Counts {
+  claim is_offer(result, member, limits, now, patch)
+
+  var offered = zero_counts
   for k in 0..lanes {
     film = patch.film[k]
     oil = lesser(member.hourly_sweep * film, (film - member.min_film) * patch.area[k])
     liquid = 1000.0 * oil / (member.efficiency * (1.0 - now.water[k]))
     liters = min(i32(liquid.to_int_clamped(0, max_liters)), i32(member.hourly_liters))
-    offered[k] = if can_work(limits, now.viscosity[k], now.waves[k], film) {
-      F32(liters)
-    } else {
-      0.0
-    }
+    offered[k] = if can_work(limits, now.viscosity[k], now.waves[k], film) { liters } else { 0 }
   }
 
   offered

@@ -12,7 +12,7 @@ fn check_unlimited(text: Str, seed: Int, hour_count: Size) {
   order = List.filled_by(scenario.skimmers.size, at => Size(at)).reversed()
   batches = List.filled_by(3, index => Batch.new(scenario, seed, index, hour_count))
   fleet = Fleet.new(scenario.skimmers, order)
-  var unlimited = Unlimited.new(fleet, batches.map(batch => batch.spilled))
+  var unlimited = Unlimited.new(scenario, fleet, batches.map(batch => batch.spilled))
   for hour in 0..hour_count {
     now = batches.map(batch => batch.hours[hour])
     unlimited.advance(fleet, Hours(hour), scenario.shift.covers(hour), now)
