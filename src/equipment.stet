@@ -36,6 +36,7 @@ pub data Skimmer {
 // A full tank leaves for `turnaround` hours and comes back empty. With none, it stays full. With 0,
 // it's emptied where it is after every hour, as by a line to the shore.
 pub data Tank { name: Text, arrives: Hours, capacity: Liters, turnaround: Hours? }
+  where capacity > 0
 
 pub fn Kind.limits(self) -> Limits { limits_of(@max_viscosity, @min_film, @max_waves) }
 

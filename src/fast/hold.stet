@@ -2,9 +2,24 @@
 import masks
 import ../equipment { Hours, Liters, Tank }
 import ../rows { Counts, Picks, lanes, picked, zero_counts }
+import ../tank_rules { TankState }
 
 // One tank, in one batch. It has room whenever it's free.
 pub type Hold { room: [Liters; lanes], free_at: Counts }
+
+// One lane is in this state. A tank that's full for good is kept as one that never comes back.
+pub spec fn Hold.is_in(self, k: Int, tank: Tank, state: TankState) -> Bool {
+  require 0 <= k < lanes
+
+  if state.load == tank.capacity {
+    return @room[k] == tank.capacity and @free_at[k] == i32.max_value() and tank.turnaround is none
+  }
+
+  0 <= state.load < tank.capacity
+    and (tank.turnaround != 0 or state.load == 0)
+    and @room[k] == tank.capacity - state.load
+    and @free_at[k] == state.free_at
+}
 
 pub fn Hold.new(tank: Tank) -> Hold {
   Hold { room: [tank.capacity; lanes], free_at: [i32(tank.arrives); lanes] }
@@ -24,7 +39,14 @@ pub inline fn Hold.is_free_anywhere(self, hour: Hours) -> Bool {
 // emptied, and is free again at `back_at`. One that can't unload never comes back.
 pub data Berth { first_hold: Size, capacity: Liters, emptied_at: i32, back_at: i32 }
 
+pub spec fn Berth.is_for(self, tank: Tank, hour: Int) -> Bool {
+  @capacity == tank.capacity
+    and @emptied_at == (if tank.turnaround == 0 { tank.capacity - 1 } else { 0 })
+    and @back_at == if tank.turnaround is some(away) { hour + 1 + away } else { i32.max_value() }
+}
+
 pub fn Berth.new(tank: Tank, first_hold: Size, hour: Hours) -> Berth {
+  claim result.is_for(tank, hour) and result.first_hold == first_hold
   claim result.back_at > hour and result.capacity == tank.capacity
   claim if tank.turnaround is none { result.back_at == i32.max_value() }
 
@@ -33,6 +55,30 @@ pub fn Berth.new(tank: Tank, first_hold: Size, hour: Hours) -> Berth {
     capacity: tank.capacity,
     emptied_at: if tank.turnaround == 0 { tank.capacity - 1 } else { 0 },
     back_at: if tank.turnaround is some(away) { i32(hour) + 1 + away } else { i32.max_value() },
+  }
+}
+
+pub spec fn keeps_state(
+  before: Hold,
+  after: Hold,
+  k: Int,
+  berth: Berth,
+  hour: Int,
+  liters: Int,
+) -> Bool {
+  require 0 <= k < lanes
+
+  every tank: Tank {
+    every state: TankState {
+      if berth.is_for(tank, hour) and before.is_in(k, tank, state) {
+        if liters == 0 {
+          after.is_in(k, tank, state)
+        } else {
+          state.can_take(tank, hour, liters)
+            and after.is_in(k, tank, state.after(tank, hour, liters))
+        }
+      }
+    }
   }
 }
 
@@ -61,6 +107,9 @@ pub inline fn Hold.fill(
     @room[k] == old @room[k] - result[k]
       or (@room[k] == berth.capacity and @free_at[k] == berth.back_at)
   }
+
+  // Those are the tank rules, so it's away for its whole turnaround, and only then.
+  claim every k in 0..lanes { keeps_state(old self, self, k, berth, hour, result[k]) }
 
   var liters = zero_counts
   for k in 0..lanes {

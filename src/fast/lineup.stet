@@ -18,6 +18,24 @@ pub type SeatRow = [Seat; lanes]
 
 pub inline fn seat_bit(seat: Seat) -> u32 { u32(0x8000_0000) >> Int(seat) }
 
+pub spec fn has_seat(seats: u32, seat: Int) -> Bool {
+  0 <= seat < seat_count and (seats >> (31 - seat)) & 1 == 1
+}
+
+// Proofs know sets of seats by these facts, and not by their bits.
+pub proof fn seat_sets(a: u32, b: u32, seat: Int) {
+  claim has_seat(a | b, seat) == (has_seat(a, seat) or has_seat(b, seat))
+  claim has_seat(a & b, seat) == (has_seat(a, seat) and has_seat(b, seat))
+  claim has_seat(a ^ b, seat) == (has_seat(a, seat) != has_seat(b, seat))
+  claim has_seat(~a, seat) == (0 <= seat < seat_count and not has_seat(a, seat))
+}
+
+pub proof fn single_seat(seats: u32, seat: Seat) {
+  claim every other in 0..seat_count { has_seat(seat_bit(seat), other) == (other == seat) }
+  claim seats & seat_bit(seat) == if has_seat(seats, seat) { seat_bit(seat) } else { 0 }
+  claim seat_bit(seat) != 0
+}
+
 // A lane with no seats gives seat 0.
 pub inline fn first_seats(seats: Seats) -> SeatRow {
   var first: SeatRow = [0; lanes]
@@ -184,40 +202,112 @@ pub type Bench {
   efficiency: [F32; seat_count] = [1.0; seat_count],
   hourly_liters: [u32; seat_count] = [0; seat_count],  // a table of Liters is slower
   seats_by_class: List<u32> = [],
-  classes: List<(Limits, u32)> = [],  // those that have a seat
+  classes: List<(Limits, u32)> = [],                                 // those that have a seat
+  pub readonly skimmers: ProofOnly<List<Skimmer>> = proof_only([]),  // the scenario's
+  pub readonly seated: ProofOnly<List<Size>> = proof_only([]),       // who has each seat
+}
+  claim @seated.size <= seat_count and every skimmer in @seated { skimmer < @skimmers.size }
+  claim every later in 0..@seated.size {
+    every earlier in 0..later { @seated[earlier] != @seated[later] }
+  }
+  claim every seat, skimmer in @seated {
+    @hourly_liters[seat] == @skimmers[skimmer].hourly_liters
+      and identical(@min_film[seat], @skimmers[skimmer].limits.min_film)
+      and identical(@efficiency[seat], @skimmers[skimmer].efficiency)
+  }
+  claim every class in @classes { all_have_limits(class.1, class.0, @seated, @skimmers) }
+
+spec fn all_have_limits(seats: u32, limits: Limits, seated: [Size], skimmers: [Skimmer]) -> Bool {
+  every seat in 0..seat_count {
+    if has_seat(seats, seat) {
+      seat < seated.size
+        and seated[seat] < skimmers.size
+        and limits == skimmers[seated[seat]].limits
+    }
+  }
+}
+
+// Each of these seats has a skimmer, which can stand the oil and the waves in its lane.
+pub spec fn Bench.are_able(self, seats: Seats, now: Conditions) -> Bool {
+  every k in 0..lanes {
+    every seat in 0..seat_count {
+      if has_seat(seats[k], seat) {
+        seat < @seated.size
+          and now.viscosity[k] <= @skimmers[@seated[seat]].limits.max_viscosity
+          and now.waves[k] <= @skimmers[@seated[seat]].limits.max_waves
+      }
+    }
+  }
 }
 
 pub fn Bench.seat(edit self, fleet: Fleet, places: [Size]) {
   require places.size <= seat_count
+  proved require is_rising(places) and every place in places { place < fleet.members.size }
+  claim identical(@skimmers, fleet.skimmers) and @seated.size == places.size
+  claim every seat, place in places { @seated[seat] == fleet.members[place].skimmer }
 
+  @skimmers = proof_only(fleet.skimmers)
+  @seated = proof_only(places.map(place => fleet.members[place].skimmer))
   @seats_by_class.clear()
   @seats_by_class.grow_to(fleet.classes.size, 0)
   for seat, place in places {
+    invariant @seats_by_class.size == fleet.classes.size
+    invariant every class, seats in @seats_by_class {
+      all_have_limits(seats, fleet.classes[class], @seated, @skimmers)
+    }
+
+    invariant every done in 0..seat {
+      @hourly_liters[done] == fleet.members[places[done]].hourly_liters
+        and identical(@min_film[done], fleet.members[places[done]].min_film)
+        and identical(@efficiency[done], fleet.members[places[done]].efficiency)
+    }
+
     member = fleet.members[place]
     @hourly_sweep[seat] = member.hourly_sweep
     @min_film[seat] = member.min_film
     @efficiency[seat] = member.efficiency
     @hourly_liters[seat] = u32(member.hourly_liters)
+    proof single_seat(0, Seat(seat))
     @seats_by_class[member.class] |= seat_bit(Seat(seat))
   }
 
   @classes.clear()
   for class, seats in @seats_by_class {
+    invariant every done in @classes { all_have_limits(done.1, done.0, @seated, @skimmers) }
+
     if seats != 0 { @classes.push((fleet.classes[class], seats)) }
   }
 }
 
 // The seats whose limits suit each lane.
 pub inline fn Bench.able(self, now: Conditions, film: Floats) -> Seats {
+  claim @are_able(result, now)
+
   var able = [u32(0); lanes]
   for (limits, seats) in @classes {
+    invariant @are_able(able, now)
+
     for k in 0..lanes {
+      invariant @are_able(able, now)
+
       is_able = can_work(limits, now.viscosity[k], now.waves[k], film[k])
       able[k] = if is_able { able[k] | seats } else { able[k] }
     }
   }
 
   able
+}
+
+pub spec fn is_fair_offer(
+  skimmer: Skimmer,
+  liters: Int,
+  oil_share: F32,
+  water: F32,
+  film: F32,
+) -> Bool {
+  liters <= skimmer.hourly_liters
+    and (liters == 0 or film > skimmer.limits.min_film)
+    and identical(oil_share, skimmer.efficiency * (1.0 - water))
 }
 
 // The liters that the skimmer in each lane's seat would pump, given room, and their share of oil.
@@ -227,7 +317,17 @@ pub inline fn Bench.offers(
   now: Conditions,
   patch: Patch,
 ) -> ([Liters; lanes], Floats) {
-  claim every k in 0..lanes { result.0[k] <= @hourly_liters[Int(seats[k])] }
+  claim every k in 0..lanes {
+    if seats[k] < @seated.size {
+      is_fair_offer(
+        @skimmers[@seated[seats[k]]],
+        result.0[k],
+        result.1[k],
+        now.water[k],
+        patch.film[k],
+      )
+    }
+  }
 
   var offered: [Liters; lanes] = [0; lanes], oil_share = zero_floats
   for k in 0..lanes {
@@ -236,7 +336,10 @@ pub inline fn Bench.offers(
     oil = lesser(@hourly_sweep[seat] * film, (film - @min_film[seat]) * patch.area[k])
     oil_share[k] = @efficiency[seat] * (1.0 - now.water[k])
     liters = i32((1000.0 * oil / oil_share[k]).to_int_clamped(0, max_liters))
-    offered[k] = Liters(min(u32(liters), @hourly_liters[seat]))
+
+    // An earlier skimmer may have thinned the slick since `able` was asked.
+    most = if film > @min_film[seat] { @hourly_liters[seat] } else { 0 }
+    offered[k] = Liters(min(u32(liters), most))
   }
 
   (offered, oil_share)
