@@ -109,6 +109,7 @@ pub spec fn History.catch_of(self, oil: F32) -> Catch {
 }
 
 pub spec fn History.allows(self, job: Job, oil: F32) -> Bool {
+  opaque
   0 <= job.hour == @hours.size - 1
     and not @has_worked(job.skimmer)
     and is_allowed(
@@ -123,6 +124,8 @@ pub spec fn History.allows(self, job: Job, oil: F32) -> Bool {
 
 // A job of 0 liters stands for none.
 pub spec fn History.after_job(self, job: Job, oil: F32) -> History {
+  opaque
+
   require job.liters == 0 or @allows(job, oil)
   claim every other: Int {
     result.has_worked(other) == (@has_worked(other) or (other == job.skimmer and job.liters != 0))
@@ -230,6 +233,18 @@ pub spec fn Journal.after_jobs(self, jobs: [Job], oil: Floats) -> Journal {
   claim identical(result.scenario, @scenario) and identical(result.hours, @hours)
   claim every k in 0..lanes {
     identical(result.histories[k], @histories[k].after_job(jobs[k], oil[k]))
+  }
+
+  claim every k in 0..lanes {
+    result.histories[k].jobs
+      == if jobs[k].liters == 0 { @histories[k].jobs } else { @histories[k].jobs + [jobs[k]] }
+  }
+
+  claim every k in 0..lanes {
+    every other: Int {
+      result.histories[k].has_worked(other)
+        == (@histories[k].has_worked(other) or (other == jobs[k].skimmer and jobs[k].liters != 0))
+    }
   }
 
   Journal {

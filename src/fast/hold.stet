@@ -1,8 +1,9 @@
 // The tanks' side of an operation.
 import masks
 import ../equipment { Hours, Liters, Tank }
-import ../rows { Counts, Picks, lanes, picked, zero_counts }
-import ../tank_rules { TankState }
+import ../history { Journal }
+import ../rows { Counts, Floats, Picks, lanes, picked, zero_counts }
+import ../tank_rules { Job, TankState, keeps_tank_rules, tank_state }
 
 // One tank, in one batch. It has room whenever it's free.
 pub type Hold { room: [Liters; lanes], free_at: Counts }
@@ -19,6 +20,29 @@ pub spec fn Hold.is_in(self, k: Int, tank: Tank, state: TankState) -> Bool {
     and (tank.turnaround != 0 or state.load == 0)
     and @room[k] == tank.capacity - state.load
     and @free_at[k] == state.free_at
+}
+
+// In every lane, it's in the state that the journal's jobs left the tank at position `at` in.
+pub spec fn Hold.follows(self, journal: Journal, at: Int) -> Bool {
+  opaque
+  tanks = journal.scenario.tanks
+  0 <= at < tanks.size and every k in 0..lanes {
+    @is_in(k, tanks[at], tank_state(tanks[at], at, journal.histories[k].jobs))
+  }
+}
+
+pub spec fn fits_tanks(journal: Journal) -> Bool {
+  opaque
+  every history in journal.histories { keeps_tank_rules(journal.scenario.tanks, history.jobs) }
+}
+
+pub spec fn leaves_other_tanks(before: Journal, after: Journal, tank: Int) -> Bool {
+  opaque
+  every other: Hold {
+    every at: Int {
+      if at != tank and other.follows(before, at) { other.follows(after, at) }
+    }
+  }
 }
 
 pub fn Hold.new(tank: Tank) -> Hold {
@@ -82,6 +106,50 @@ pub spec fn keeps_state(
   }
 }
 
+pub proof fn filling_follows_jobs(
+  before: Hold,
+  after: Hold,
+  berth: Berth,
+  tank: Int,
+  hour: Int,
+  journal: Journal,
+  jobs: [Job],
+  oil: Floats,
+) {
+  require 0 <= tank < journal.scenario.tanks.size
+    and berth.is_for(journal.scenario.tanks[tank], hour)
+  require before.follows(journal, tank), fits_tanks(journal)
+  require jobs.size == lanes and every k in 0..lanes {
+    jobs[k].tank == tank
+      and jobs[k].hour == hour
+      and keeps_state(before, after, k, berth, hour, jobs[k].liters)
+  }
+
+  require journal.allows(jobs, oil)
+
+  spec next = journal.after_jobs(jobs, oil)
+  claim after.follows(next, tank) and fits_tanks(next) and leaves_other_tanks(journal, next, tank)
+
+  spec tanks = journal.scenario.tanks
+  prove every k in 0..lanes {
+    before.is_in(k, tanks[tank], tank_state(tanks[tank], tank, journal.histories[k].jobs))
+  }
+
+  prove every k in 0..lanes {
+    every at in 0..tanks.size {
+      tank_state(tanks[at], at, next.histories[k].jobs)
+        == if at == tank and jobs[k].liters != 0 {
+          tank_state(tanks[at], at, journal.histories[k].jobs)
+            .after(tanks[at], hour, jobs[k].liters)
+        } else {
+          tank_state(tanks[at], at, journal.histories[k].jobs)
+        }
+    }
+  }
+
+  prove every k in 0..lanes { keeps_tank_rules(tanks, next.histories[k].jobs) }
+}
+
 // Takes as much of what's offered as fits, in the lanes where it's free and somebody is waiting.
 // Returns the liters.
 pub inline fn Hold.fill(
@@ -103,6 +171,7 @@ pub inline fn Hold.fill(
     if waiting[k] != 0 and old @free_at[k] <= hour { result[k] == min(offered[k], old @room[k]) }
   }
 
+  claim every k in 0..lanes { waiting[k] != 0 or result[k] == 0 }
   claim every k in 0..lanes {
     @room[k] == old @room[k] - result[k]
       or (@room[k] == berth.capacity and @free_at[k] == berth.back_at)
