@@ -4,7 +4,7 @@
 import ./aging { Conditions }
 import ./fast/quick_math { thousandth }
 import ./ledger { Ledger, whole_spill }
-import ./rows { Floats, lanes }
+import ./rows { Floats, Picks, lanes }
 import ./scenario { Scenario }
 import ./tank_rules { Job }
 
@@ -216,6 +216,21 @@ pub spec fn Journal.after_hour(self, now: Conditions, ledger: Ledger, area: Floa
   Journal { scenario: @scenario, hours: @hours + [now], histories }
 }
 
+// Lane k of the result is a copy of lane `picks[k]`.
+pub spec fn Journal.pick(self, picks: Picks) -> Journal {
+  opaque
+
+  claim identical(result.scenario, @scenario) and result.hours.size == @hours.size
+  claim every at, now in @hours { identical(result.hours[at], now.pick(picks)) }
+  claim every k in 0..lanes { identical(result.histories[k], @histories[picks[k]]) }
+
+  Journal {
+    scenario: @scenario,
+    hours: @hours.map(now => now.pick(picks)),
+    histories: range_list(0, lanes).map(k => @histories[picks[k]]),
+  }
+}
+
 pub spec fn Journal.allows(self, jobs: [Job], oil: Floats) -> Bool {
   jobs.size == lanes and every k in 0..lanes {
     if jobs[k].liters == 0 { is_no_oil(oil[k]) } else { @histories[k].allows(jobs[k], oil[k]) }
@@ -268,5 +283,12 @@ pub proof fn jobs_account_for_their_oil(
 
   prove every k in 0..lanes {
     if jobs[k].liters == 0 { parts_for(oil[k], part_volume[k], before.floating[k]) == 0 }
+  }
+}
+
+// A group has a journal for each batch.
+pub spec fn are_at(journals: [Journal], scenario: Scenario, hour: Int, now: [Conditions]) -> Bool {
+  journals.size == now.size and every batch, journal in journals {
+    identical(journal.scenario, scenario) and journal.is_at(hour, now[batch])
   }
 }

@@ -61,7 +61,13 @@ pub inline fn Hold.is_free_anywhere(self, hour: Hours) -> Bool {
 
 // A tank's rules in one hour. If filling leaves it with `emptied_at` liters of room or less, it's
 // emptied, and is free again at `back_at`. One that can't unload never comes back.
-pub data Berth { first_hold: Size, capacity: Liters, emptied_at: i32, back_at: i32 }
+pub data Berth {
+  tank: ProofOnly<Int>,
+  first_hold: Size,
+  capacity: Liters,
+  emptied_at: i32,
+  back_at: i32,
+}
 
 pub spec fn Berth.is_for(self, tank: Tank, hour: Int) -> Bool {
   @capacity == tank.capacity
@@ -69,12 +75,13 @@ pub spec fn Berth.is_for(self, tank: Tank, hour: Int) -> Bool {
     and @back_at == if tank.turnaround is some(away) { hour + 1 + away } else { i32.max_value() }
 }
 
-pub fn Berth.new(tank: Tank, first_hold: Size, hour: Hours) -> Berth {
-  claim result.is_for(tank, hour) and result.first_hold == first_hold
+pub fn Berth.new(tank: Tank, at: ProofOnly<Int>, first_hold: Size, hour: Hours) -> Berth {
+  claim result.is_for(tank, hour) and result.tank == at and result.first_hold == first_hold
   claim result.back_at > hour and result.capacity == tank.capacity
   claim if tank.turnaround is none { result.back_at == i32.max_value() }
 
   Berth {
+    tank: at,
     first_hold,
     capacity: tank.capacity,
     emptied_at: if tank.turnaround == 0 { tank.capacity - 1 } else { 0 },

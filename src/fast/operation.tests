@@ -16,7 +16,7 @@ fn check_operation(
   batches = List.filled_by(batch_count, index => Batch.new(scenario, seed, index, hour_count))
   runs = batches.map(batch => simulate_response(scenario, order, batch))
   fleet = Fleet.new(scenario.skimmers, order)
-  var operation = Operation.new(batches.map(batch => batch.spilled))
+  var operation = Operation.new(scenario, batches.map(batch => batch.spilled))
   var hauling = copy operation, hauls = Hauls.new(fleet, batch_count)
   for hour in 0..hour_count {
     now = batches.map(batch => batch.hours[hour])
@@ -73,7 +73,7 @@ test "a guest works as if it had been put at its place in the order" (seed: Int)
   }
 
   fleet = Fleet.new(scenario.skimmers, order)
-  var operation = Operation.new([batch.spilled]).pick([Source { batch: 0, picks }])
+  var operation = Operation.new(scenario, [batch.spilled]).pick([Source { batch: 0, picks }])
   for hour, now in batch.hours {
     conditions = [now.pick(picks)]
     operation.weather(conditions)

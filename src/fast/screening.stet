@@ -27,6 +27,7 @@ data TrialBatch { source: Source, places: Counts, trial_count: Size }
 // and then with it held back.
 pub fn screen(scenario: Scenario, group: TrialGroup, fleet: Fleet) -> List<F64> {
   require group.spilled.size <= max_screened_batches
+  proved require identical(fleet.skimmers, scenario.skimmers)
 
   guest = fleet.members.last() else panic("there's a guest")
   fork = group.fork(scenario, fleet, guest.arrives)
@@ -106,13 +107,29 @@ simd fn run(
   fork: Fork,
   batches: [TrialBatch],
 ) -> List<F64> {
+  proved require identical(fleet.skimmers, scenario.skimmers) and fork.is_of(group, scenario)
+
   sources = batches.map(batch => batch.source)
   places = batches.map(batch => batch.places)
   var operation = fork.operation.pick(sources), now = List<Conditions>()
+  spec picked = operation
   for hour in fork.hour..group.hour_count {
+    invariant identical(operation.scenario, scenario)
+    invariant if hour == fork.hour {
+      identical(operation, picked)
+    } else {
+      operation.hours_passed == hour
+    }
+
     conditions = group.at(hour)
     now.clear()
     for source in sources { now.push(conditions[source.batch].pick(source.picks)) }
+    prove now.size == sources.size and every at, source in sources {
+      source.batch < conditions.size
+        and identical(now[at], conditions[source.batch].pick(source.picks))
+    }
+
+    prove hour > fork.hour or operation.is_ready(hour, now)
     if hour > fork.hour { operation.weather(now) }
     if not scenario.shift.covers(hour) { continue }
     if fleet.is_done_with(operation.patches, now) { break }

@@ -74,7 +74,6 @@ pub inline fn serve(
   bench: Bench,
   seats: SeatRow,
   berth: Berth,
-  tank: ProofOnly<Int>,
   hour: Hours,
   now: Conditions,
   patch: Patch,
@@ -82,6 +81,7 @@ pub inline fn serve(
   edit hold: Hold,
   edit journal: ProofOnly<Journal>,
 ) -> Serving {
+  spec tank = berth.tank
   proved require patch.follows(journal) and may_wait(journal, bench, waiting, hour, now)
   proved require 0 <= tank < journal.scenario.tanks.size
     and berth.is_for(journal.scenario.tanks[tank], hour)

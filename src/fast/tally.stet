@@ -120,11 +120,12 @@ fn Tally.run_group(edit self, study: Study, starts: [Start], histories: Size) {
   Study { scenario, ensemble, .. } = study
   spilled = starts.map(start => start.spilled)
   var aging = Aging.new(starts), watch = Watch.new(study.subjects, histories)
-  var operation = Operation.new(spilled)
+  var operation = Operation.new(scenario, spilled)
   var hauls = Hauls.new(study.fleet, starts.size)
   var unlimited = Unlimited.new(scenario, study.whole_fleet, spilled)
   for hour in 0..ensemble.hours {
     invariant identical(unlimited.scenario, scenario) and unlimited.hours_passed == hour
+    invariant identical(operation.scenario, scenario) and operation.hours_passed == hour
 
     aging.advance()
     operation.weather(aging.now)

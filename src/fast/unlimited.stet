@@ -3,7 +3,7 @@ import masks
 import ../aging { Conditions }
 import ../collected { Collected }
 import ../equipment { Hours, Limits, max_liters }
-import ../history { Journal, is_in_shift, is_no_oil, jobs_account_for_their_oil }
+import ../history { Journal, are_at, is_in_shift, is_no_oil, jobs_account_for_their_oil }
 import ../rows { Counts, Floats, lanes, zero_counts, zero_floats }
 import ../scenario { Scenario }
 import ../tank_rules { Job }
@@ -134,12 +134,6 @@ simd fn Unlimited.skim(edit self, fleet: Fleet, hour: Hours, now: [Conditions]) 
       )
       @journals = proof_only(@journals.with_item_at(batch, journal))
     }
-  }
-}
-
-spec fn are_at(journals: [Journal], scenario: Scenario, hour: Int, now: [Conditions]) -> Bool {
-  journals.size == now.size and every batch, journal in journals {
-    identical(journal.scenario, scenario) and journal.is_at(hour, now[batch])
   }
 }
 
