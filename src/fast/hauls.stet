@@ -8,6 +8,7 @@ import ../collected { Collected }
 import ../rows { Floats, lanes, zero_floats }
 import ./lineup { Fleet, Seat, Seats, seat_bit }
 import ./quick_math { thousandth }
+import ./totals { collect }
 
 // The most steps that can be noted before they're settled.
 pub const max_steps = 32
@@ -120,11 +121,4 @@ inline fn Notes.liters_at(self, steps: [u32; lanes]) -> Floats {
   }
 
   liters
-}
-
-pub inline fn collect(edit total: Collected, oil: Floats, liters: Floats) {
-  for k in 0..lanes {
-    total.oil[k] += F64(oil[k])
-    total.liquid[k] += F64(thousandth(liters[k]))
-  }
 }

@@ -7,10 +7,12 @@ import ../history { Journal, are_at, is_in_shift, is_no_oil, jobs_account_for_th
 import ../rows { Counts, Floats, lanes, zero_counts, zero_floats }
 import ../scenario { Scenario }
 import ../tank_rules { Job }
-import ./hauls { collect }
 import ./lineup { Fleet, Lineup, Member, can_work, has_arrived, is_rising, is_true_copy }
 import ./patch { Patch, all_follow, new_journals, weather_for_hour, weathered_journals }
 import ./quick_math { lesser, thousandth, thousandth_of_nothing }
+import ./totals {
+  collect, collecting_is_exact, haul_of, have_same_hauls, jobs_add_to_hauls, stays_exact, total_in,
+}
 
 pub type Unlimited {
   patches: List<Patch>,
@@ -29,7 +31,20 @@ pub type Unlimited {
   claim every journal in @journals {
     identical(journal.scenario, @scenario) and (@is_done or journal.hours.size == @hours_passed)
   }
+  // The totals, which are all that the report uses, are the sums of those jobs.
+  claim are_all_counted(@totals, @journals)
   claim every batches in @suited { is_rising(batches) }
+
+spec fn are_all_counted(totals: [Collected], journals: [Journal]) -> Bool {
+  totals.size == journals.size
+    and every batch, total in totals { is_counted(total, journals[batch]) }
+}
+
+spec fn is_counted(total: Collected, journal: Journal) -> Bool {
+  every k in 0..lanes {
+    total_in(total, k).is_exactly(haul_of(journal.histories[k], none))
+  }
+}
 
 pub fn Unlimited.new(scenario: Scenario, fleet: Fleet, spilled: [Floats]) -> Unlimited {
   claim identical(result.scenario, scenario) and result.hours_passed == 0
@@ -60,6 +75,7 @@ pub fn Unlimited.advance(
   @hours_passed = proof_only(hour + 1)
   if @is_done { return }
   weather_for_hour(edit @patches, now)
+  prove have_same_hauls(@journals, weathered_journals(@journals, @patches, now))
   @journals = proof_only(weathered_journals(@journals, @patches, now))
   @is_done = fleet.is_done_with(@patches, now)
   if is_working_time { @skim(fleet, hour, now) }
@@ -82,6 +98,7 @@ simd fn Unlimited.skim(edit self, fleet: Fleet, hour: Hours, now: [Conditions]) 
 
   for turn, place in @lineup.places {
     invariant all_follow(@patches, @journals) and are_at(@journals, @scenario, hour, now)
+    invariant are_all_counted(@totals, @journals)
     invariant every later in turn..@lineup.places.size {
       every journal in @journals {
         journal.is_idle(fleet.members[@lineup.places[later]].skimmer)
@@ -110,6 +127,7 @@ simd fn Unlimited.skim(edit self, fleet: Fleet, hour: Hours, now: [Conditions]) 
     spec (patches_before, journals_before) = (@patches, @journals)
     for at, batch in batches {
       invariant all_follow(@patches, @journals) and are_at(@journals, @scenario, hour, now)
+      invariant are_all_counted(@totals, @journals)
       invariant every left in at..batches.size {
         identical(@patches[batches[left]], patches_before[batches[left]])
           and identical(@journals[batches[left]], journals_before[batches[left]])
@@ -168,7 +186,8 @@ inline fn pump(
     and is_in_shift(journal.scenario, hour)
   proved require is_true_copy(member, limits, journal.scenario.skimmers) and member.arrives <= hour
   proved require is_offer(offered, member, limits, now, patch) and journal.is_idle(member.skimmer)
-  claim patch.follows(journal)
+  proved require is_counted(total, journal)
+  claim patch.follows(journal) and is_counted(total, journal)
   claim identical(journal.scenario, old journal.scenario)
     and identical(journal.hours, old journal.hours)
   claim every other: Int {
@@ -193,6 +212,24 @@ inline fn pump(
   prove journal.allows(jobs, oil)
   spec before = patch.ledger
   collect(edit total, oil, liters)
+  prove is_counted(total, journal.after_jobs(jobs, oil)) by {
+    prove every k in 0..lanes {
+      total_in(total, k).is_exactly(haul_of(journal.after_jobs(jobs, oil).histories[k], none))
+    } by {
+      spec exact = haul_of(journal.histories[k], none)
+      jobs_add_to_hauls(journal, jobs, oil, k, none)
+      stays_exact(total_in(old total, k), exact, offered[k], oil[k])
+      collecting_is_exact(
+        total_in(old total, k),
+        total_in(total, k),
+        exact.plus(offered[k], oil[k]),
+        offered[k],
+        member.efficiency,
+        now.water[k],
+      )
+    }
+  }
+
   patch.recover(oil)
   proof jobs_account_for_their_oil(
     journal, jobs, oil, before, patch.ledger, patch.part_volume, patch.area,
