@@ -36,10 +36,27 @@ pub proof fn single_seat(seats: u32, seat: Seat) {
   claim seat_bit(seat) != 0
 }
 
+pub spec fn is_first_seat(seats: u32, first: Int) -> Bool {
+  (seats == 0 or has_seat(seats, first)) and every seat in 0..first { not has_seat(seats, seat) }
+}
+
+pub proof fn leading_zeros_give_first_seat(seats: u32) {
+  claim is_first_seat(seats, seats.leading_zeros())
+  claim if seats == 0 {
+    every seat in 0..seat_count { not has_seat(seats, seat) }
+  }
+}
+
 // A lane with no seats gives seat 0.
 pub inline fn first_seats(seats: Seats) -> SeatRow {
+  claim every k in 0..lanes { is_first_seat(seats[k], result[k]) }
+
   var first: SeatRow = [0; lanes]
-  for k in 0..lanes { first[k] = Seat(seats[k].leading_zeros() % seat_count) }
+  for k in 0..lanes {
+    proof leading_zeros_give_first_seat(seats[k])
+    first[k] = Seat(seats[k].leading_zeros() % seat_count)
+  }
+
   first
 }
 
@@ -225,6 +242,14 @@ spec fn all_have_limits(seats: u32, limits: Limits, seated: [Size], skimmers: [S
         and limits == skimmers[seated[seat]].limits
     }
   }
+}
+
+pub spec fn Bench.has_seated(self, fleet: Fleet, places: [Size]) -> Bool {
+  identical(@skimmers, fleet.skimmers)
+    and @seated.size == places.size
+    and every seat, place in places {
+      place < fleet.members.size and @seated[seat] == fleet.members[place].skimmer
+    }
 }
 
 // Each of these seats has a skimmer, which can stand the oil and the waves in its lane.

@@ -12,14 +12,16 @@ import ../history { Journal, are_at, is_in_shift }
 import ../rows { Counts, Floats, Picks, lanes, zero_floats }
 import ../scenario { Scenario }
 import ./guest { Guest }
-import ./hauls { Hauls, Step, max_steps }
+import ./hauls { Hauls, Step, max_steps, noting_begins, noting_goes_on, step_is_noted }
 import ./hold { Berth, Hold, fits_tanks, leaves_other_tanks }
 import ./lineup {
-  Bench, Fleet, Lineup, SeatRow, Seats, first_seats, has_arrived, has_seat, is_rising, seat_count,
+  Bench, Fleet, Lineup, SeatRow, Seats, first_seats, has_arrived, has_seat, is_first_seat,
+  is_rising, seat_count,
 }
 import ./patch { Patch, all_follow, new_journals, weather_for_hour, weathered_journals }
 import ./quick_math { thousandth }
 import ./serving { cubic_meters_in, is_spare, keeps_spares, may_wait, serve }
+import ./totals { have_same_hauls }
 
 // The most batches in a group. They take their steps in turn, so that the steps overlap.
 pub const group_size = 16
@@ -89,7 +91,7 @@ pub spec fn Operation.can_skim(
 pub fn Operation.new(scenario: Scenario, spilled: [Floats]) -> Operation {
   require spilled.size <= group_size
   claim identical(result.scenario, scenario) and result.hours_passed == 0
-  claim result.patches.size == spilled.size
+  claim result.journals.size == spilled.size
 
   patches = spilled.map(row => Patch.new(row))
   proof new_holds_follow(scenario, patches)
@@ -141,6 +143,7 @@ pub simd fn Operation.pick(self, sources: [Source]) -> Operation {
 pub fn Operation.weather(edit self, now: [Conditions]) {
   proved require @hours_passed <= Size.largest()
   claim identical(@scenario, old @scenario) and @is_ready(old @hours_passed, now)
+  claim have_same_hauls(old @journals, @journals)
 
   weather_for_hour(edit @patches, now)
   proof weathering_leaves_tanks(@holds, @tanks_reached, @journals, @patches, now)
@@ -152,6 +155,7 @@ pub simd fn Operation.skim(edit self, fleet: Fleet, tanks: [Tank], hour: Hours, 
   proved require @can_skim(fleet, tanks, hour, now)
   claim identical(@scenario, old @scenario) and @hours_passed == old @hours_passed
 
+  var no_hauls = Hauls.new(fleet, 0)
   @lineup.choose(fleet, hour, @patches, now)
   spec places = @lineup.places
   for first in 0..@lineup.places.size by seat_count {
@@ -174,7 +178,7 @@ pub simd fn Operation.skim(edit self, fleet: Fleet, tanks: [Tank], hour: Hours, 
     while @turn_count > 0 {
       invariant is_under_way(self, called, hour, now)
 
-      @step(tanks, hour, now, (_, waiting) => first_seats(waiting), (_, _, _) => {})
+      @step(tanks, hour, now, (_, waiting) => first_seats(waiting), edit no_hauls, none)
     }
 
     proof later_places_stay_idle(
@@ -199,14 +203,16 @@ pub simd fn Operation.skim_into(
   now: [Conditions],
   edit hauls: Hauls,
 ) {
-  proved require @can_skim(fleet, tanks, hour, now)
+  proved require @can_skim(fleet, tanks, hour, now) and hauls.are_counted(fleet, @journals)
   claim identical(@scenario, old @scenario) and @hours_passed == old @hours_passed
+  claim hauls.are_counted(fleet, @journals)
 
   @lineup.choose(fleet, hour, @patches, now)
   spec places = @lineup.places
   for first in 0..@lineup.places.size by seat_count {
     invariant is_in_hour(self, old @scenario, hour, now) and @lineup.places == places
     invariant are_idle(@journals, fleet, places[min(first, places.size)..])
+    invariant hauls.are_counted(fleet, @journals)
 
     @bench.seat(fleet, @lineup.places[first..].first_items(seat_count))
     @call_bench(tanks, hour, now)
@@ -223,23 +229,43 @@ pub simd fn Operation.skim_into(
     )
     while @turn_count > 0 {
       invariant is_under_way(self, called, hour, now)
+      invariant hauls.are_counted(fleet, @journals)
 
+      spec counted = hauls
       hauls.begin(@waiting)
+      spec seating = Seating { fleet, places: places[first..min(first + seat_count, places.size)] }
+      prove are_noted(hauls, seating, @journals, now, @waiting, 0) by {
+        prove every batch, notes in hauls.batches {
+          notes.is_noting(fleet, seating.places, @journals[batch], now[batch], @waiting[batch], 0)
+        } by {
+          noting_begins(
+            counted.batches[batch],
+            notes,
+            fleet,
+            seating.places,
+            @journals[batch],
+            now[batch],
+            @waiting[batch],
+          )
+        }
+      }
+
       var step = 0
       while @turn_count > 0 and step < max_steps {
         invariant is_under_way(self, called, hour, now)
+        invariant 0 <= step <= max_steps
+          and are_noted(hauls, seating, @journals, now, @waiting, step)
 
-        @step(
-          tanks,
-          hour,
-          now,
-          (_, waiting) => first_seats(waiting),
-          (batch, served, liters) => hauls.note(batch, Step(step), served, liters),
-        )
+        @step(tanks, hour, now, (_, waiting) => first_seats(waiting), edit hauls, Noting {
+          step: Step(step),
+          seating: proof_only(seating),
+        })
+
         step += 1
       }
 
-      hauls.settle(fleet, @lineup.places[first..], now, @waiting)
+      proof all_go_on(hauls, seating, @journals, now, @waiting, step, max_steps)
+      hauls.settle(fleet, @lineup.places[first..].first_items(seat_count), now, @waiting, @journals)
     }
 
     proof later_places_stay_idle(
@@ -271,6 +297,7 @@ pub simd fn Operation.skim_with_guest(
   last_place = Size(fleet.members.size - 1)
   @lineup.choose(fleet, hour, @patches, now)
   if @lineup.places.last() != last_place { return @skim(fleet, tanks, hour, now) }
+  var no_hauls = Hauls.new(fleet, 0)
   other_count = @lineup.places.size - 1
   spec places = @lineup.places
   spec guest_skimmer = fleet.members[last_place].skimmer
@@ -314,7 +341,8 @@ pub simd fn Operation.skim_with_guest(
         hour,
         now,
         (batch, waiting) => guest.next_seats(guest_places[batch], waiting),
-        (_, _, _) => {},
+        edit no_hauls,
+        none,
       )
     }
 
@@ -398,18 +426,32 @@ inline fn Operation.queue_batches(edit self) {
 
 inline fn is_anyone_waiting(waiting: Seats) -> Bool { masks.bitmask_x16(k => waiting[k] != 0) != 0 }
 
+data Noting { step: Step, seating: ProofOnly<Seating> }
+
 // Offers each batch in the queue a tank. `next_seats` says whose turn it is in each lane of a
-// batch, and `note` is told who was served, and their liters.
+// batch. With `noting`, who was served and their liters are noted in `hauls`.
 inline fn Operation.step(
   edit self,
   tanks: [Tank],
   hour: Hours,
   now: [Conditions],
   next_seats: fn(Size, Seats) -> SeatRow,
-  note: fn(Size, Seats, Floats),
+  edit hauls: Hauls,
+  noting: Noting?,
 ) {
   proved require identical(tanks, @scenario.tanks) and is_called(self, hour, now)
+  proved require if noting is some(note) {
+    @bench.has_seated(note.seating.fleet, note.seating.places)
+      and are_noted(hauls, note.seating, @journals, now, @waiting, note.step)
+      and every batch: Size {
+        every waiting: Seats { next_seats(batch, waiting) == first_seats(waiting) }
+      }
+  }
+
   claim is_under_way(self, old self, hour, now)
+  claim if noting is some(note) {
+    are_noted(hauls, note.seating, @journals, now, @waiting, note.step + 1)
+  }
 
   // A batch moves on by at most one berth, so this stays ahead of them all.
   @add_berth(tanks, hour)
@@ -422,10 +464,13 @@ inline fn Operation.step(
     invariant @holds.size == start.holds.size and holds_follow(@holds, @tanks_reached, @journals)
     invariant are_called(start, @journals, @waiting, hour, now)
     invariant are_owed(@patches, @journals, @oil, turn_of, 0)
+    invariant if noting is some(note) {
+      are_partly_noted(hauls, note, @journals, now, @waiting, turn_of)
+    }
 
     batch = Int(turn.batch)
     berth = @berths[turn.berth]
-    spec (holds, journals) = (@holds, @journals)
+    spec (holds, journals, waited) = (@holds, @journals, @waiting[batch])
     proof hold_is_found(@holds, @tanks_reached, @journals, berth.tank, batch)
     edit waiting = @waiting[batch]
     var journal: ProofOnly<Journal> = proof_only(@journals[batch])
@@ -445,12 +490,33 @@ inline fn Operation.step(
     @oil[batch] = served.oil
     proof filled_hold_follows(holds, @holds, @tanks_reached, journals, journal, berth.tank, batch)
     spec turn_of = turn_of.with_item_at(batch, at)
-    var liters = zero_floats
-    for k in 0..lanes { liters[k] = F32(served.liters[k]) }
-    note(batch, served.seats, liters)
+    if noting is some(note) {
+      spec notes = hauls.batches[batch]
+      hauls.note(batch, note.step, served.seats, proof_only(seats), served.liters)
+      proof step_is_noted(
+        notes,
+        hauls.batches[batch],
+        note.seating.fleet,
+        note.seating.places,
+        @bench,
+        now[batch],
+        note.step,
+        journals[batch],
+        journal,
+        waited,
+        waiting,
+        seats,
+        served.seats,
+        served.liters,
+      )
+    }
 
     // If a skimmer found nothing to pump, its tank has to be offered to the next.
     turn.berth += Int(masks.bitmask_x16(k => (served.seats[k] != 0) & (served.liters[k] == 0)) == 0)
+  }
+
+  proof if noting is some(note) {
+    step_is_all_noted(hauls, note, @journals, now, @waiting, turn_of)
   }
 
   // The rest of the step is a pass of its own, so that the processor can overlap the batches.

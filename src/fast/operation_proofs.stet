@@ -460,3 +460,123 @@ proof fn guest_stays_idle(
     }
   }
 }
+
+// The places in the fleet's order of those on the bench.
+spec data Seating { fleet: Fleet, places: List<Size> }
+
+spec fn are_noted(
+  hauls: Hauls,
+  seating: Seating,
+  journals: [Journal],
+  now: [Conditions],
+  waiting: [Seats],
+  end: Int,
+) -> Bool {
+  hauls.batches.size == journals.size and every batch, notes in hauls.batches {
+    batch < now.size
+      and batch < waiting.size
+      and notes.is_noting(
+        seating.fleet,
+        seating.places,
+        journals[batch],
+        now[batch],
+        waiting[batch],
+        end,
+      )
+  }
+}
+
+// Only the batches that have been served have noted this step.
+spec fn are_partly_noted(
+  hauls: Hauls,
+  note: Noting,
+  journals: [Journal],
+  now: [Conditions],
+  waiting: [Seats],
+  turn_of: [Int],
+) -> Bool {
+  hauls.batches.size == journals.size and every batch, notes in hauls.batches {
+    batch < now.size
+      and batch < waiting.size
+      and batch < turn_of.size
+      and notes.is_noting(
+        note.seating.fleet,
+        note.seating.places,
+        journals[batch],
+        now[batch],
+        waiting[batch],
+        if turn_of[batch] < 0 { note.step } else { note.step + 1 },
+      )
+  }
+}
+
+proof fn step_is_all_noted(
+  hauls: Hauls,
+  note: Noting,
+  journals: [Journal],
+  now: [Conditions],
+  waiting: [Seats],
+  turn_of: [Int],
+) {
+  require are_partly_noted(hauls, note, journals, now, waiting, turn_of)
+  claim are_noted(hauls, note.seating, journals, now, waiting, note.step + 1)
+
+  prove every batch, notes in hauls.batches {
+    notes.is_noting(
+      note.seating.fleet,
+      note.seating.places,
+      journals[batch],
+      now[batch],
+      waiting[batch],
+      note.step + 1,
+    )
+  } by {
+    if turn_of[batch] < 0 {
+      noting_goes_on(
+        notes,
+        note.seating.fleet,
+        note.seating.places,
+        journals[batch],
+        now[batch],
+        waiting[batch],
+        note.step,
+        note.step + 1,
+      )
+    }
+  }
+}
+
+proof fn all_go_on(
+  hauls: Hauls,
+  seating: Seating,
+  journals: [Journal],
+  now: [Conditions],
+  waiting: [Seats],
+  end: Int,
+  later_end: Int,
+) {
+  require are_noted(hauls, seating, journals, now, waiting, end), end <= later_end
+  claim are_noted(hauls, seating, journals, now, waiting, later_end)
+
+  prove every batch, notes in hauls.batches {
+    notes.is_noting(
+      seating.fleet,
+      seating.places,
+      journals[batch],
+      now[batch],
+      waiting[batch],
+      later_end,
+    )
+  } by {
+    noting_goes_on(
+      notes,
+      seating.fleet,
+      seating.places,
+      journals[batch],
+      now[batch],
+      waiting[batch],
+      end,
+      later_end,
+    )
+  }
+}

@@ -12,6 +12,7 @@ import ./lineup {
 }
 import ./patch { Patch, job_is_allowed, will_follow_jobs }
 import ./quick_math { thousandth, thousandth_of_nothing }
+import ./totals { haul_of, jobs_add_to_hauls, oil_in }
 
 // `seats` has the seat that had its turn in each lane, if any. `oil` is in liters too.
 pub data Serving { seats: Seats, liters: Counts, oil: Floats }
@@ -62,6 +63,48 @@ pub spec fn keeps_spares(
   }
 }
 
+// In each lane, either the proposed seat had its turn and stopped waiting, or nothing happened.
+pub spec fn has_served(
+  before: Seats,
+  after: Seats,
+  seats: SeatRow,
+  served: Seats,
+  liters: Counts,
+) -> Bool {
+  every k in 0..lanes {
+    (if served[k] == 0 { liters[k] == 0 } else { has_seat(before[k], seats[k]) })
+      and every seat in 0..seat_count {
+        has_seat(after[k], seat)
+          == (has_seat(before[k], seat) and (served[k] == 0 or seat != seats[k]))
+      }
+  }
+}
+
+// The liters went to the haul of the skimmer in each lane's seat, and to no other.
+pub spec fn has_hauled(
+  before: Journal,
+  after: Journal,
+  bench: Bench,
+  seats: SeatRow,
+  liters: Counts,
+  now: Conditions,
+) -> Bool {
+  opaque
+  every k in 0..lanes {
+    every at, skimmer in bench.skimmers {
+      identical(
+        haul_of(after.histories[k], at),
+        if bench.seated.get(seats[k]) == at {
+          haul_of(before.histories[k], at)
+            .plus(liters[k], oil_in(liters[k], skimmer.efficiency, now.water[k]))
+        } else {
+          haul_of(before.histories[k], at)
+        },
+      )
+    }
+  }
+}
+
 pub spec fn cubic_meters_in(liters: Floats) -> Floats {
   claim every k in 0..lanes { identical(result[k], thousandth(liters[k])) }
 
@@ -93,6 +136,8 @@ pub inline fn serve(
   claim hold.follows(journal, tank) and fits_tanks(journal)
   claim leaves_other_tanks(old journal, journal, tank)
   claim keeps_spares(bench, old journal, old waiting, journal, waiting)
+  claim has_served(old waiting, waiting, seats, result.seats, result.liters)
+  claim has_hauled(old journal, journal, bench, seats, result.liters, now)
 
   (offered, oil_share) = bench.offers(seats, now, patch)
   served = take_turns(seats, hold, hour, edit waiting)
@@ -198,6 +243,14 @@ proof fn served_jobs_are_allowed(
 
   spec jobs = jobs_for(bench, seats, tank, hour, liters)
   claim journal.allows(jobs, cubic_meters_in(oil))
+    and has_hauled(
+      journal,
+      journal.after_jobs(jobs, cubic_meters_in(oil)),
+      bench,
+      seats,
+      liters,
+      now,
+    )
 
   unfold may_wait(journal, bench, before, hour, now)
   prove every k in 0..lanes { liters[k] != 0 or is_no_oil(thousandth(oil[k])) } by {
@@ -211,6 +264,24 @@ proof fn served_jobs_are_allowed(
       prove has_seat(before[k], seats[k]) and seats[k] < bench.seated.size
       job_is_allowed(patch, journal, now, k, jobs[k], thousandth(oil[k]))
     }
+  }
+
+  prove journal.allows(jobs, cubic_meters_in(oil))
+  spec next = journal.after_jobs(jobs, cubic_meters_in(oil))
+  prove every k in 0..lanes {
+    every at, skimmer in bench.skimmers {
+      identical(
+        haul_of(next.histories[k], at),
+        if bench.seated.get(seats[k]) == at {
+          haul_of(journal.histories[k], at)
+            .plus(liters[k], oil_in(liters[k], skimmer.efficiency, now.water[k]))
+        } else {
+          haul_of(journal.histories[k], at)
+        },
+      )
+    }
+  } by {
+    jobs_add_to_hauls(journal, jobs, cubic_meters_in(oil), k, at)
   }
 }
 

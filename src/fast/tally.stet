@@ -126,6 +126,7 @@ fn Tally.run_group(edit self, study: Study, starts: [Start], histories: Size) {
   for hour in 0..ensemble.hours {
     invariant identical(unlimited.scenario, scenario) and unlimited.hours_passed == hour
     invariant identical(operation.scenario, scenario) and operation.hours_passed == hour
+    invariant hauls.are_counted(study.fleet, operation.journals)
 
     aging.advance()
     operation.weather(aging.now)
