@@ -4,7 +4,7 @@
 import parallel
 import ./aging { Start }
 import ./ensemble { Ensemble }
-import ./fast/lineup { Fleet }
+import ./fast/lineup { Fleet, has_no_repeats }
 import ./fast/operation { even_group_size }
 import ./fast/pool { Pool }
 import ./fast/screening { screen }
@@ -32,12 +32,15 @@ type Trials {
 }
 
 // `recovered` is the total over the trials, in cubic meters.
-data Plan { order: List<Size>, recovered: F64 }
+type Plan { order: List<Size>, recovered: F64 }
+  claim has_no_repeats(@order)
 
 // Returns the skimmers to send, by their positions in the scenario. It's a local search from two
 // starts. Starting from nobody finds the cases where several skimmers are only worth holding back
 // together.
 pub fn suggest_order(scenario: Scenario, ensemble: Ensemble) -> List<Size> {
+  claim has_no_repeats(result)
+
   skimmers = scenario.skimmers
   if skimmers.is_empty() { return [] }
   trials = Trials.new(scenario, ensemble)
@@ -78,6 +81,8 @@ fn Trials.new(scenario: Scenario, whole: Ensemble) -> Trials {
 }
 
 fn Trials.evaluate(self, order: [Size]) -> Plan {
+  proved require has_no_repeats(order)
+
   fleet = Fleet.new(@scenario.skimmers, order)
   volumes = @screened.finish(@scenario, fleet, @screened.fork(@scenario, fleet, 0))
   @complete([Plan { order: copy order, recovered: add_by_batch(0.0, volumes) }], 0)[0]
@@ -112,6 +117,8 @@ fn add_by_batch(start: F64, volumes: [F64]) -> F64 {
 // Reconsiders each skimmer in turn, until none of them moves. That has to happen, since each change
 // recovers more oil, or the same oil with fewer skimmers.
 fn Trials.improve(self, start: [Size], skimmers: [Size]) -> Plan {
+  proved require has_no_repeats(start)
+
   var plan = @evaluate(start), turn = 0, turns_unchanged = 0
   while turns_unchanged < skimmers.size {
     // The longer a plan has stood, the likelier it is to stand, so several turns are tried at once.

@@ -2,6 +2,7 @@
 import parallel
 import ./ensemble { Ensemble }
 import ./estimate { Estimate }
+import ./fast/lineup { has_no_repeats }
 import ./fast/pool { pool_batches }
 import ./fast/tally { Study, Tally, Volume }
 import ./rows { lanes }
@@ -44,6 +45,8 @@ const round_growth = 4
 const first_margin = 5.0
 
 pub fn Forecast.new(scenario: Scenario, ensemble: Ensemble, order: [Size]) -> Forecast {
+  proved require has_no_repeats(order)
+
   run_until_exact(Study.new(scenario, ensemble, order), first_round_pools, first_margin)
 }
 

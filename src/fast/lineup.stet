@@ -96,10 +96,14 @@ pub spec fn is_true_copy(member: Member, limits: Limits, skimmers: [Skimmer]) ->
     and identical(member.efficiency, skimmer.efficiency)
 }
 
-pub fn Fleet.new(skimmers: [Skimmer], order: [Size]) -> Fleet {
-  require every later in 0..order.size {
+pub spec fn has_no_repeats(order: [Size]) -> Bool {
+  every later in 0..order.size {
     every earlier in 0..later { order[earlier] != order[later] }
   }
+}
+
+pub fn Fleet.new(skimmers: [Skimmer], order: [Size]) -> Fleet {
+  proved require has_no_repeats(order)
 
   claim identical(result.skimmers, skimmers)
   claim result.members.size == order.size

@@ -12,7 +12,7 @@ import ../scenario { Scenario }
 import ./aging as fast_aging { Aging }
 import ./digest { Digest }
 import ./hauls { Hauls }
-import ./lineup { Fleet }
+import ./lineup { Fleet, has_no_repeats }
 import ./operation { Operation, group_size }
 import ./patch { Patch }
 import ./pool { Pool, pool_batches }
@@ -33,6 +33,8 @@ pub type Study {
   claim identical(@whole_fleet.skimmers, @scenario.skimmers)
 
 pub fn Study.new(scenario: Scenario, ensemble: Ensemble, order: [Size]) -> Study {
+  proved require has_no_repeats(order)
+
   held_back = List.filled_by(scenario.skimmers.size, at => Size(at)).filter(at => not order.has(at))
   Study {
     scenario,
