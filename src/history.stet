@@ -2,7 +2,7 @@
 // costs nothing. Every simulation proves that a Journal accounts for all the oil that it has
 // recovered, and can only add a job to one by proving that the rules allow it.
 import ./aging { Conditions }
-import ./fast/quick_math { thousandth }
+import ./fast/quick_math { thousandth, thousandth_is_close }
 import ./ledger { Ledger, whole_spill }
 import ./rows { Floats, Picks, lanes }
 import ./scenario { Scenario }
@@ -291,4 +291,32 @@ pub spec fn are_at(journals: [Journal], scenario: Scenario, hour: Int, now: [Con
   journals.size == now.size and every batch, journal in journals {
     identical(journal.scenario, scenario) and journal.is_at(hour, now[batch])
   }
+}
+
+// Whatever the formulas say, a job recovers no more oil than the liquid that went into its tank,
+// apart from rounding. These are the ranges that a scenario can give.
+pub proof fn no_job_recovers_more_than_it_pumps(
+  scenario: Scenario,
+  job: Job,
+  now: Hour,
+  part_volume: F32,
+  recovered: Int,
+  caught: Catch,
+) {
+  require is_allowed(scenario, job, now, part_volume, recovered, caught)
+  require 0 <= job.skimmer < scenario.skimmers.size
+    and 0.0 <= scenario.skimmers[job.skimmer].efficiency <= 1.0
+  require 0.0 <= now.water <= 1.0, 1e-13 <= part_volume <= 1.0
+  claim caught.parts >= 0
+    and F64(caught.parts) * F64(part_volume) <= F64(job.liters) / 1000.0 * 1.00001
+
+  spec liters = F32(i32(job.liters))
+  spec share = scenario.skimmers[job.skimmer].efficiency * (1.0 - now.water)
+  prove 0.0 <= share <= 1.0
+  prove 1.0 <= liters <= 1.1e9 and F64(liters) <= F64(job.liters) * 1.000001
+  prove 0.0 <= liters * share <= 1.2e9 and F64(liters * share) <= F64(job.liters) * 1.000002
+  thousandth_is_close(liters * share)
+  prove -1e-20 <= caught.oil <= 2e6 and F64(caught.oil) <= F64(job.liters) / 1000.0 * 1.000004
+  prove F64(caught.oil / part_volume) * F64(part_volume) <= F64(job.liters) / 1000.0 * 1.000006
+  prove F64(caught.parts) <= max(F64(caught.oil / part_volume), 0.0)
 }

@@ -8,8 +8,21 @@ pub type TimeOfDay = Int where 0 <= it < day_minutes
 
 pub type Shift = around_the_clock | daily(spilled_at: TimeOfDay, starts: TimeOfDay, ends: TimeOfDay)
 
+// A shift may run past midnight.
+spec fn is_between(starts: Int, ends: Int, time: Int) -> Bool {
+  if starts <= ends { starts <= time < ends } else { time >= starts or time < ends }
+}
+
 // Says whether all of the hour that begins `hour` hours after the spill is working time.
 pub fn Shift.covers(self, hour: Size) -> Bool {
+  claim if self is :daily(spilled_at, starts, ends) {
+    result == every minute in 0..60 {
+      is_between(starts, ends, (spilled_at + 60 * hour + minute) % day_minutes)
+    }
+  } else {
+    result
+  }
+
   :daily(spilled_at, starts, ends) = self else return true
   into_shift = (spilled_at + 60 * (hour % 24) - starts).floor_mod(day_minutes)
   into_shift + 60 <= (ends - starts).floor_mod(day_minutes)

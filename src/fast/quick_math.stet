@@ -17,6 +17,12 @@ const thousandth_tail = F32(0.001 - F64(thousandth_head))
 // busy.
 pub inline fn thousandth(x: F32) -> F32 { x.mul_add(thousandth_head, x * thousandth_tail) }
 
+// That it rounds exactly as dividing does is only tested.
+pub proof fn thousandth_is_close(x: F32) {
+  require 0.0 <= x <= 2e9
+  claim (F64(thousandth(x)) - F64(x) / 1000.0).abs() <= F64(x) * 1e-9 + 1e-30
+}
+
 pub proof fn thousandth_of_nothing(x: F32) {
   claim if x == 0.0 { thousandth(x) == 0.0 }
   claim if x.is_nan() { thousandth(x).is_nan() }
