@@ -148,3 +148,67 @@ test "a share of oil that's halfway between two percentages is the plain one to 
   expect Forecast.new(scenario, ensemble, [0]).hauls
     == plain_forecast(scenario, ensemble, [0]).hauls
 }
+
+// The proofs would also allow a forecast in which nobody ever worked, so these are worked by hand.
+// The oil stays as it was spilled, so a weir's liquid is 30% oil.
+fn lasting_forecast(equipment: Str, order: [Size], hours: Int) -> Forecast {
+  scenario =
+    Scenario.parse(steady.replace("max_water=70%", "max_water=0% thickening=0") + equipment)
+  Forecast.new(scenario, Ensemble { histories: 17, hours, seed: 1 }, order)
+}
+
+// What each forecast from one to eight hours long has stored, in cubic meters.
+fn stored_so_far(tank_fields: Str) -> List<F64> {
+  equipment = "skimmer name=A kind=weir arrives=1h rate=4m3/h swath=20m\ntank name=B {tank_fields}"
+  List.filled_by(8, at => lasting_forecast(equipment, [0], at + 1).storage.liquid.typical)
+}
+
+test "a forecast's tank takes nothing before it arrives, while it's full or while it's away" {
+  expect stored_so_far("arrives=3h capacity=99m3") == [0.0, 0.0, 0.0, 4.0, 8.0, 12.0, 16.0, 20.0]
+  expect stored_so_far("arrives=0h capacity=6m3") == [0.0, 4.0, 6.0, 6.0, 6.0, 6.0, 6.0, 6.0]
+  expect stored_so_far("arrives=0h capacity=6m3 turnaround=3h")
+    == [0.0, 4.0, 6.0, 6.0, 6.0, 6.0, 10.0, 12.0]
+  expect stored_so_far("arrives=0h capacity=3m3 turnaround=0h")
+    == [0.0, 3.0, 6.0, 9.0, 12.0, 15.0, 18.0, 21.0]
+}
+
+// The film starts the hour at 8.142 mm, over 103,923 m2. The first takes it down to 4 mm.
+test "a skimmer gets nothing from a slick that an earlier one has just made too thin for it" {
+  forecast = lasting_forecast(
+    """
+      skimmer name=First kind=weir arrives=0h rate=9000m3/h swath=900m min_film=4mm
+      skimmer name=Fussy kind=weir arrives=0h rate=10m3/h swath=20m min_film=5mm
+      skimmer name=Last kind=weir arrives=0h rate=10m3/h swath=20m min_film=3mm
+      tank name=A arrives=0h capacity=9000m3
+      tank name=B arrives=0h capacity=9000m3
+      """,
+    [0, 1, 2],
+    1,
+  )
+  expect forecast.hauls[0].oil.typical.is_near(430.4, 0.5)
+  expect forecast.hauls[1].chance == 0.0
+
+  // Its tank goes to the next in the same hour.
+  expect forecast.hauls[2].oil.typical.is_near(3.0, 0.001)
+  expect forecast.unlimited_storage.oil.typical.is_near(433.4, 0.5)
+}
+
+fn unlimited_liquid(fields: Str) -> F64 {
+  skimmer = "skimmer name=A kind=weir rate=1m3/h swath=20m {fields}"
+  forecast = Forecast.new(
+    Scenario.parse(steady + skimmer),
+    Ensemble { histories: 3, hours: 12, seed: 1 },
+    [],
+  )
+  forecast.unlimited_storage.liquid.typical
+}
+
+test "a skimmer that's never short of a tank still waits to arrive, and stops at its limits" {
+  expect unlimited_liquid("arrives=2h") == 10.0
+  expect unlimited_liquid("arrives=12h") == 0.0
+  expect unlimited_liquid("arrives=2h max_viscosity=500cSt") == 2.0
+  expect unlimited_liquid("arrives=2h min_film=4mm") == 2.0
+  expect unlimited_liquid("arrives=2h max_waves=0.4m") == 0.0
+  expect unlimited_liquid("arrives=2h max_waves=0.5m") == 10.0
+  expect unlimited_liquid("arrives=2h\nshift spilled_at=00:00 starts=01:00 ends=05:30") == 3.0
+}

@@ -66,3 +66,29 @@ test "the whole report on a spill with nothing uncertain" with scenarios {
       == CommandResult { stdout: steady_report }
   })
 }
+
+// The words of the first line that begins with `label`, with the figures as plain numbers.
+fn words_of(output: Str, label: Str) -> List<Text> {
+  line =
+    output.lines().first_where(line => line.trim().starts_with(label)) else panic("no such line")
+  line.words().map(word => word.replace(",", ""))
+}
+
+test "the forecast's percentiles are of the histories that --show prints" with scenarios {
+  command = "bonny.txt --hours 12 --histories 20 --seed 3"
+  with_tool(() => {
+    var last_hours = List<List<Text>>()
+    for history in 1..=20 {
+      last_hours.push(words_of(run_command("{command} --show {history}").stdout, "11-12"))
+    }
+
+    forecast = run_command(command).stdout
+    for at, label in ["Floating", "Evaporated", "Dispersed", "Recovered"] {
+      shown = last_hours
+        .map(words => words[6 + at])
+        .sorted_by(text => text.to_float() else panic("no number"))
+      expect shown[1] != shown[17]
+      expect words_of(forecast, label)[1..4] == [shown[1], shown[9], shown[17]]
+    }
+  })
+}

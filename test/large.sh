@@ -35,4 +35,5 @@ expect_balance fleet
 
 # However the work falls among the cores, the report is the same.
 "$PROGRAM" fleet.txt | cmp - fleet
+for cores in 1 3; do STET_CORES=$cores "$PROGRAM" fleet.txt | cmp - fleet; done
 STET_CORES=1 "$PROGRAM" "$example" --histories 1000000 | cmp - many
