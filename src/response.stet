@@ -2,7 +2,7 @@
 // the plain way, which keeps every assignment. The logbook shows it, and tests hold ./fast to it.
 import ./aging { Batch, Conditions }
 import ./equipment { Hours, Skimmer }
-import ./history { Journal, is_in_shift, jobs_account_for_their_oil, parts_in }
+import ./history { Journal, is_in_shift, job_is_allowed, jobs_account_for_their_oil, parts_in }
 import ./ledger { Ledger }
 import ./roster { Assignment, Roster, jobs_in }
 import ./rows { Floats, any_nonzero, lanes }
@@ -117,8 +117,16 @@ inline fn skim(
     liters: stored[k],
   })
 
+  // The offer kept the limits, and the roster the rest.
+  prove every k in 0..lanes {
+    stored[k] == 0 or journal.histories[k].allows(jobs[k], oil[k])
+  } by {
+    if stored[k] != 0 {
+      job_is_allowed(journal, slick.ledger, slick.part_volume, slick.area, now, k, jobs[k], oil[k])
+    }
+  }
+
   spec before = slick.ledger
-  prove journal.allows(jobs, oil)
   slick.recover(oil)
   proof jobs_account_for_their_oil(
     journal, jobs, oil, before, slick.ledger, slick.part_volume, slick.area,

@@ -1,6 +1,7 @@
 // What one skimmer can collect in an hour.
 import ./aging { Conditions }
 import ./equipment { Limits, Skimmer, max_liters }
+import ./history { is_no_oil }
 import ./rows { Counts, Floats, lanes, zero_counts, zero_floats }
 
 // A boom loses its oil if it's towed much faster than 0.35 m/s.
@@ -51,6 +52,8 @@ pub inline fn oil_in(liters: Counts, skimmer: Skimmer, now: Conditions) -> Float
   claim every k in 0..lanes {
     identical(result[k], F32(liters[k]) * (skimmer.efficiency * (1.0 - now.water[k])) / 1000.0)
   }
+
+  claim every k in 0..lanes { liters[k] != 0 or is_no_oil(result[k]) }
 
   var oil = zero_floats
   for k in 0..lanes {

@@ -22,14 +22,6 @@ pub spec fn has_seat(seats: u32, seat: Int) -> Bool {
   0 <= seat < seat_count and (seats >> (31 - seat)) & 1 == 1
 }
 
-// Proofs know sets of seats by these facts, and not by their bits.
-pub proof fn seat_sets(a: u32, b: u32, seat: Int) {
-  claim has_seat(a | b, seat) == (has_seat(a, seat) or has_seat(b, seat))
-  claim has_seat(a & b, seat) == (has_seat(a, seat) and has_seat(b, seat))
-  claim has_seat(a ^ b, seat) == (has_seat(a, seat) != has_seat(b, seat))
-  claim has_seat(~a, seat) == (0 <= seat < seat_count and not has_seat(a, seat))
-}
-
 pub proof fn single_seat(seats: u32, seat: Seat) {
   claim every other in 0..seat_count { has_seat(seat_bit(seat), other) == (other == seat) }
   claim seats & seat_bit(seat) == if has_seat(seats, seat) { seat_bit(seat) } else { 0 }

@@ -165,32 +165,15 @@ pub simd fn Operation.skim(edit self, fleet: Fleet, tanks: [Tank], hour: Hours, 
     @bench.seat(fleet, @lineup.places[first..].first_items(seat_count))
     @call_bench(tanks, hour, now)
     @queue_batches()
-    spec called = self
-    proof bench_may_wait(
-      self,
-      fleet,
-      places,
-      first,
-      min(first + seat_count, places.size),
-      hour,
-      now,
-    )
+    spec (called, end) = (self, min(first + seat_count, places.size))
+    proof bench_may_wait(self, fleet, places, first, end, hour, now)
     while @turn_count > 0 {
       invariant is_under_way(self, called, hour, now)
 
       @step(tanks, hour, now, (_, waiting) => first_seats(waiting), edit no_hauls, none)
     }
 
-    proof later_places_stay_idle(
-      self,
-      called,
-      fleet,
-      places,
-      first,
-      min(first + seat_count, places.size),
-      hour,
-      now,
-    )
+    proof later_places_stay_idle(self, called, fleet, places, first, end, hour, now)
   }
 }
 
@@ -217,23 +200,15 @@ pub simd fn Operation.skim_into(
     @bench.seat(fleet, @lineup.places[first..].first_items(seat_count))
     @call_bench(tanks, hour, now)
     @queue_batches()
-    spec called = self
-    proof bench_may_wait(
-      self,
-      fleet,
-      places,
-      first,
-      min(first + seat_count, places.size),
-      hour,
-      now,
-    )
+    spec (called, end) = (self, min(first + seat_count, places.size))
+    proof bench_may_wait(self, fleet, places, first, end, hour, now)
     while @turn_count > 0 {
       invariant is_under_way(self, called, hour, now)
       invariant hauls.are_counted(fleet, @journals)
 
       spec counted = hauls
       hauls.begin(@waiting)
-      spec seating = Seating { fleet, places: places[first..min(first + seat_count, places.size)] }
+      spec seating = Seating { fleet, places: places[first..end] }
       prove are_noted(hauls, seating, @journals, now, @waiting, 0) by {
         prove every batch, notes in hauls.batches {
           notes.is_noting(fleet, seating.places, @journals[batch], now[batch], @waiting[batch], 0)
@@ -268,16 +243,7 @@ pub simd fn Operation.skim_into(
       hauls.settle(fleet, @lineup.places[first..].first_items(seat_count), now, @waiting, @journals)
     }
 
-    proof later_places_stay_idle(
-      self,
-      called,
-      fleet,
-      places,
-      first,
-      min(first + seat_count, places.size),
-      hour,
-      now,
-    )
+    proof later_places_stay_idle(self, called, fleet, places, first, end, hour, now)
   }
 }
 

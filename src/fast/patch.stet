@@ -2,14 +2,16 @@
 //
 // An hour of one batch is a chain of about 180 cycles in which each step waits for the last. So the
 // hour is cut into short passes over all the batches, which the processor can overlap.
+part patch_proofs
+
 import ../aging { Conditions }
-import ../history { Journal, has_recovered, is_in_shift, jobs_account_for_their_oil }
+import ../history { Journal, has_recovered, jobs_account_for_their_oil }
 import ../ledger { Ledger, whole_spill }
 import ../rows { Floats, Picks, lanes, picked, zero_counts, zero_floats }
 import ../scenario { Scenario }
 import ../slick { final_film, hourly_spreading, surface_tension }
 import ../tank_rules { Job }
-import ./quick_math { cube_root_bounds, greater, inverse_cube_root, lesser, thousandth }
+import ./quick_math { cube_root_bounds, greater, inverse_cube_root, lesser }
 
 // One batch of slicks. `film` follows every change to the ledger.
 pub type Patch {
@@ -29,79 +31,6 @@ pub spec fn Patch.is_measured(self) -> Bool {
 // The journal accounts for its recovered oil, and `film` is the one that a job would be judged on.
 pub spec fn Patch.follows(self, journal: Journal) -> Bool {
   journal.accounts_for(@ledger, @part_volume, @area) and (journal.hours.size == 0 or @is_measured())
-}
-
-// A job that keeps the rules by the patch's figures keeps them by the journal's.
-pub proof fn job_is_allowed(
-  patch: Patch,
-  journal: Journal,
-  now: Conditions,
-  k: Int,
-  job: Job,
-  oil: F32,
-) {
-  require 0 <= k < lanes and 0 <= job.skimmer < journal.scenario.skimmers.size
-
-  spec skimmer = journal.scenario.skimmers[job.skimmer]
-
-  require patch.follows(journal),
-    journal.is_at(job.hour, now),
-    is_in_shift(journal.scenario, job.hour)
-  require skimmer.arrives <= job.hour, not journal.histories[k].has_worked(job.skimmer)
-  require now.viscosity[k] <= skimmer.limits.max_viscosity, now.waves[k] <= skimmer.limits.max_waves
-  require patch.film[k] > skimmer.limits.min_film
-  require 0 < job.liters <= skimmer.hourly_liters
-    and identical(
-      oil,
-      thousandth(F32(i32(job.liters)) * (skimmer.efficiency * (1.0 - now.water[k]))),
-    )
-
-  claim journal.histories[k].allows(job, oil)
-}
-
-// It will follow the journal once this oil has been recovered.
-pub spec fn Patch.will_follow(self, journal: Journal, oil: Floats) -> Bool {
-  opaque
-  every after: Ledger {
-    if has_recovered(@ledger, after, oil, @part_volume) {
-      journal.accounts_for(after, @part_volume, @area)
-    }
-  }
-}
-
-pub proof fn will_follow_jobs(patch: Patch, journal: Journal, jobs: [Job], oil: Floats) {
-  require patch.follows(journal), journal.allows(jobs, oil)
-  claim patch.will_follow(journal.after_jobs(jobs, oil), oil)
-
-  prove every after: Ledger {
-    if has_recovered(patch.ledger, after, oil, patch.part_volume) {
-      journal.after_jobs(jobs, oil).accounts_for(after, patch.part_volume, patch.area)
-    }
-  } by {
-    jobs_account_for_their_oil(
-      journal, jobs, oil, patch.ledger, after, patch.part_volume, patch.area,
-    )
-  }
-}
-
-pub spec fn all_follow(patches: [Patch], journals: [Journal]) -> Bool {
-  patches.size == journals.size and every at, patch in patches { patch.follows(journals[at]) }
-}
-
-pub spec fn new_journals(scenario: Scenario, patches: [Patch]) -> [Journal] {
-  patches.map(patch => Journal.new(scenario, patch.part_volume))
-}
-
-// Takes the patches as `weather_for_hour` left them.
-pub spec fn weathered_journals(
-  journals: [Journal],
-  patches: [Patch],
-  now: [Conditions],
-) -> [Journal] {
-  require journals.size == patches.size and now.size == patches.size
-
-  range_list(0, patches.size)
-    .map(at => journals[at].after_hour(now[at], patches[at].ledger, patches[at].area))
 }
 
 // Weathering recovers nothing.

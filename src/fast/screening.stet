@@ -108,6 +108,7 @@ simd fn run(
   batches: [TrialBatch],
 ) -> List<F64> {
   proved require identical(fleet.skimmers, scenario.skimmers) and fork.is_of(group, scenario)
+  claim result.size == batches.sum(batch => batch.trial_count)
 
   sources = batches.map(batch => batch.source)
   places = batches.map(batch => batch.places)
@@ -138,6 +139,8 @@ simd fn run(
 
   var volumes = List<F64>()
   for at, batch in batches {
+    invariant volumes.size == batches[..at].sum(done => done.trial_count)
+
     for k in 0..batch.trial_count {
       spilled = group.spilled[batch.source.batch][Int(batch.source.picks[k])]
       volumes.push(cubic_meters(operation.patches[at].ledger.recovered[k], spilled))

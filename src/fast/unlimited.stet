@@ -3,7 +3,9 @@ import masks
 import ../aging { Conditions }
 import ../collected { Collected }
 import ../equipment { Hours, Limits, max_liters }
-import ../history { Journal, are_at, is_in_shift, is_no_oil, jobs_account_for_their_oil }
+import ../history {
+  Journal, are_at, is_in_shift, is_no_oil, job_is_allowed, jobs_account_for_their_oil,
+}
 import ../rows { Counts, Floats, lanes, zero_counts, zero_floats }
 import ../scenario { Scenario }
 import ../tank_rules { Job }
@@ -209,7 +211,15 @@ inline fn pump(
     thousandth_of_nothing(liters[k] * (member.efficiency * (1.0 - now.water[k])))
   }
 
-  prove journal.allows(jobs, oil)
+  // The offer kept the limits, and the lineup the rest.
+  prove every k in 0..lanes {
+    offered[k] == 0 or journal.histories[k].allows(jobs[k], oil[k])
+  } by {
+    if offered[k] != 0 {
+      job_is_allowed(journal, patch.ledger, patch.part_volume, patch.area, now, k, jobs[k], oil[k])
+    }
+  }
+
   spec before = patch.ledger
   collect(edit total, oil, liters)
   prove is_counted(total, journal.after_jobs(jobs, oil)) by {
