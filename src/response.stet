@@ -59,8 +59,6 @@ pub simd fn simulate_response(scenario: Scenario, order: [Size], batch: Batch) -
   var journal: ProofOnly<Journal> = proof_only(Journal.new(scenario, slick.part_volume))
   hours.reserve(batch.hours.size)
   for hour, now in batch.hours {
-    invariant identical(journal.scenario, scenario)
-      and identical(journal.hours, batch.hours[..hour])
     invariant follows(journal, slick, roster)
 
     slick.weather_for_hour(now)

@@ -147,17 +147,6 @@ pub inline fn Roster.assign(edit self, hour: Hours, skimmer: Size, offered: Coun
 
   var stored = zero_counts
   for tank in 0..@tanks.size {
-    invariant every k in 0..lanes {
-      adds_job(jobs_in(old @assignments, k), jobs_in(@assignments, k), hour, skimmer, stored[k])
-    }
-
-    invariant is_busy_if_used(
-      (old @skimmer_free_at)[skimmer],
-      @skimmer_free_at[skimmer],
-      hour,
-      stored,
-    )
-
     if not any_nonzero(when_free(offered, @skimmer_free_at[skimmer], hour)) { break }
     liters = @book(hour, skimmer, tank, offered)
     for k in 0..lanes { stored[k] = max(stored[k], liters[k]) }

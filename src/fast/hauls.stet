@@ -152,7 +152,6 @@ pub simd fn Hauls.settle(
 
   for batch, edit notes in @batches {
     invariant every done in 0..batch { @batches[done].is_counted(fleet, journals[done]) }
-    invariant every left in batch..@batches.size { identical(@batches[left], (old @batches)[left]) }
 
     notes.settle(fleet, places, now[batch], waiting[batch], proof_only(journals[batch]))
   }
@@ -187,8 +186,9 @@ inline fn Notes.settle(
   var taken = copy @taken
   proof settling_begins(noted, fleet, places, journal, now, waiting, any_served)
   while any_served != 0 {
-    invariant identical(self, Notes { ..noted, totals: @totals })
     invariant every k in 0..lanes { has_steps_left(noted, k, taken[k], any_served) }
+
+    // The totals lack just the liters of the seats that are left.
     invariant are_left(@totals, noted, any_served, fleet, places, journal, now)
 
     spec (seats_left, steps_left, totals) = (any_served, taken, @totals)

@@ -132,10 +132,6 @@ pub proof fn noting_goes_on(
 ) {
   require notes.is_noting(fleet, places, journal, now, waiting, end), end <= later_end
   claim notes.is_noting(fleet, places, journal, now, waiting, later_end)
-
-  prove every k in 0..lanes { is_in_order(notes, k, waiting[k], later_end) } by {
-    prove is_in_order(notes, k, waiting[k], end)
-  }
 }
 
 pub spec fn has_noted(
@@ -194,7 +190,6 @@ pub proof fn step_is_noted(
     is_owed(after.totals, k, after.tabs[k].poured, fleet, places, next.histories[k], now.water[k])
   } by {
     prove is_in_order(before, k, waited[k], step)
-    prove served[k] == 0 or before.tabs[k].poured[seats[k]] == 0
     debt_is_kept(
       before.totals,
       k,
@@ -229,12 +224,6 @@ proof fn order_is_kept(
   require has_served(waited, waiting, seats, served, liters),
     has_noted(before, after, step, served, seats, liters)
   claim is_in_order(after, k, waiting[k], step + 1)
-
-  unfold is_in_order(before, k, waited[k], step)
-  prove every other in 0..max_steps {
-    has_seat(after.taken[k], other)
-      == (has_seat(before.taken[k], other) or (served[k] != 0 and other == step))
-  }
 }
 
 proof fn debt_is_kept(
@@ -267,16 +256,6 @@ proof fn debt_is_kept(
 
   claim is_owed(totals, k, after, fleet, places, next.histories[k], now.water[k])
 
-  unfold is_owed(totals, k, before, fleet, places, journal.histories[k], now.water[k])
-  unfold has_hauled(journal, next, bench, seats, liters, now)
-  prove every place, member in fleet.members {
-    (liters[k] != 0 and places.get(seats[k]) == place)
-      or identical(
-        haul_of(next.histories[k], member.skimmer),
-        haul_of(journal.histories[k], member.skimmer),
-      )
-  }
-
   if liters[k] != 0 and seats[k] < places.size {
     spec member = fleet.members[places[seats[k]]]
     spec oil = oil_in(liters[k], member.efficiency, now.water[k])
@@ -285,10 +264,6 @@ proof fn debt_is_kept(
       haul_of(journal.histories[k], member.skimmer),
       liters[k],
       oil,
-    )
-    prove identical(
-      haul_of(next.histories[k], member.skimmer),
-      haul_of(journal.histories[k], member.skimmer).plus(liters[k], oil),
     )
   }
 }
@@ -360,18 +335,10 @@ proof fn settling_begins(
 
   claim are_left(notes.totals, notes, seats, fleet, places, journal, now)
 
-  prove every k in 0..lanes { is_in_order(notes, k, waiting[k], max_steps) }
   prove every k in 0..lanes {
     every seat in 0..seat_count {
       has_seat(seats, seat) or not is_served(notes, k, waiting[k], seat)
     }
-  }
-
-  prove every k in 0..lanes {
-    poured_left(notes, k, seats) == notes.tabs[k].poured
-      and has_steps_left(notes, k, notes.taken[k], seats)
-  } by {
-    unfold is_in_order(notes, k, waiting[k], max_steps)
   }
 }
 
@@ -408,15 +375,9 @@ proof fn first_step_is_the_seats(
   unfold has_steps_left(notes, k, before, seats)
   leading_zeros_give_first_seat(before)
   prove has_seat(notes.waited[k] ^ waiting, seat) == is_served(notes, k, waiting, seat)
-  prove every other in 0..seat_count {
-    has_seat(seats ^ seat_bit(seat), other) == (has_seat(seats, other) and other != seat)
-  }
 
   if is_served(notes, k, waiting, seat) {
-    prove has_seat(before, notes.tabs[k].step_of[seat])
     prove has_seat(before, step)
-    prove notes.tabs[k].seat_of[step] >= seat
-    prove step == notes.tabs[k].step_of[seat]
     prove every other in 0..max_steps {
       has_seat(after, other) == (has_seat(before, other) and other != step)
     }
@@ -459,9 +420,6 @@ proof fn seat_is_settled(
   claim are_left(after, notes, seats ^ seat_bit(seat), fleet, places, journal, now)
 
   spec place = places[seat]
-  prove every other in 0..seat_count {
-    has_seat(seats ^ seat_bit(seat), other) == (has_seat(seats, other) and other != seat)
-  }
 
   prove every k in 0..lanes {
     is_owed(
@@ -474,24 +432,6 @@ proof fn seat_is_settled(
       now.water[k],
     )
   } by {
-    prove is_owed(
-      before,
-      k,
-      poured_left(notes, k, seats),
-      fleet,
-      places,
-      journal.histories[k],
-      now.water[k],
-    )
-    unfold is_owed(
-      before,
-      k,
-      poured_left(notes, k, seats),
-      fleet,
-      places,
-      journal.histories[k],
-      now.water[k],
-    )
     collecting_is_exact(
       total_in(before[place], k),
       total_in(after[place], k),
@@ -530,15 +470,6 @@ proof fn settling_ends(
     }
   } by {
     prove is_owed(
-      notes.totals,
-      k,
-      poured_left(noted, k, 0),
-      fleet,
-      places,
-      journal.histories[k],
-      now.water[k],
-    )
-    unfold is_owed(
       notes.totals,
       k,
       poured_left(noted, k, 0),

@@ -33,23 +33,4 @@ pub proof fn filling_follows_jobs(
 
   spec next = journal.after_jobs(jobs, oil)
   claim after.follows(next, tank) and fits_tanks(next) and leaves_other_tanks(journal, next, tank)
-
-  spec tanks = journal.scenario.tanks
-  prove every k in 0..lanes {
-    before.is_in(k, tanks[tank], tank_state(tanks[tank], tank, journal.histories[k].jobs))
-  }
-
-  prove every k in 0..lanes {
-    every at in 0..tanks.size {
-      tank_state(tanks[at], at, next.histories[k].jobs)
-        == if at == tank and jobs[k].liters != 0 {
-          tank_state(tanks[at], at, journal.histories[k].jobs)
-            .after(tanks[at], hour, jobs[k].liters)
-        } else {
-          tank_state(tanks[at], at, journal.histories[k].jobs)
-        }
-    }
-  }
-
-  prove every k in 0..lanes { keeps_tank_rules(tanks, next.histories[k].jobs) }
 }

@@ -44,10 +44,7 @@ pub inline fn first_seats(seats: Seats) -> SeatRow {
   claim every k in 0..lanes { is_first_seat(seats[k], result[k]) }
 
   var first: SeatRow = [0; lanes]
-  for k in 0..lanes {
-    proof leading_zeros_give_first_seat(seats[k])
-    first[k] = Seat(seats[k].leading_zeros() % seat_count)
-  }
+  for k in 0..lanes { first[k] = Seat(seats[k].leading_zeros() % seat_count) }
 
   first
 }
@@ -103,14 +100,7 @@ pub fn Fleet.new(skimmers: [Skimmer], order: [Size]) -> Fleet {
 
   var classes = List<Limits>(), members = List<Member>()
   members.reserve(order.size)
-  for place, at in order {
-    invariant members.size == place
-    invariant every earlier, member in members {
-      member.skimmer == order[earlier]
-        and member.class < classes.size
-        and is_true_copy(member, classes[member.class], skimmers)
-    }
-
+  for at in order {
     skimmer = skimmers[at]
     classes.push_unique(skimmer.limits)
     members.push(Member {
@@ -196,7 +186,6 @@ pub simd fn Lineup.choose(
   @places.grow_to(fleet.members.size, 0)
   var count = 0
   for place, member in fleet.members {
-    invariant count <= place and is_rising(@places[..count])
     invariant every at in 0..count {
       @places[at] < place and has_arrived(fleet, @places[at], hour)
     }
@@ -272,15 +261,8 @@ pub fn Bench.seat(edit self, fleet: Fleet, places: [Size]) {
   @seats_by_class.clear()
   @seats_by_class.grow_to(fleet.classes.size, 0)
   for seat, place in places {
-    invariant @seats_by_class.size == fleet.classes.size
     invariant every class, seats in @seats_by_class {
       all_have_limits(seats, fleet.classes[class], @seated, @skimmers)
-    }
-
-    invariant every done in 0..seat {
-      @hourly_liters[done] == fleet.members[places[done]].hourly_liters
-        and identical(@min_film[done], fleet.members[places[done]].min_film)
-        and identical(@efficiency[done], fleet.members[places[done]].efficiency)
     }
 
     member = fleet.members[place]
@@ -288,14 +270,11 @@ pub fn Bench.seat(edit self, fleet: Fleet, places: [Size]) {
     @min_film[seat] = member.min_film
     @efficiency[seat] = member.efficiency
     @hourly_liters[seat] = u32(member.hourly_liters)
-    proof single_seat(0, Seat(seat))
     @seats_by_class[member.class] |= seat_bit(Seat(seat))
   }
 
   @classes.clear()
   for class, seats in @seats_by_class {
-    invariant every done in @classes { all_have_limits(done.1, done.0, @seated, @skimmers) }
-
     if seats != 0 { @classes.push((fleet.classes[class], seats)) }
   }
 }
@@ -309,8 +288,6 @@ pub inline fn Bench.able(self, now: Conditions, film: Floats) -> Seats {
     invariant @are_able(able, now)
 
     for k in 0..lanes {
-      invariant @are_able(able, now)
-
       is_able = can_work(limits, now.viscosity[k], now.waves[k], film[k])
       able[k] = if is_able { able[k] | seats } else { able[k] }
     }

@@ -94,7 +94,6 @@ pub fn Operation.new(scenario: Scenario, spilled: [Floats]) -> Operation {
   claim result.journals.size == spilled.size
 
   patches = spilled.map(row => Patch.new(row))
-  proof new_holds_follow(scenario, patches)
   Operation {
     scenario: proof_only(scenario),
     journals: proof_only(new_journals(scenario, patches)),
@@ -124,7 +123,6 @@ pub simd fn Operation.pick(self, sources: [Source]) -> Operation {
       invariant holds.size == tank * sources.size + at
         and are_picked(holds, @holds, @patches.size, sources)
 
-      proof one_place_each(sources.size, tank, at)
       holds.push(@holds[tank * @patches.size + source.batch].pick(source.picks))
     }
   }
@@ -159,7 +157,7 @@ pub simd fn Operation.skim(edit self, fleet: Fleet, tanks: [Tank], hour: Hours, 
   @lineup.choose(fleet, hour, @patches, now)
   spec places = @lineup.places
   for first in 0..@lineup.places.size by seat_count {
-    invariant is_in_hour(self, old @scenario, hour, now) and @lineup.places == places
+    // Each skimmer sits on just one bench, so those still to come haven't worked in this hour.
     invariant are_idle(@journals, fleet, places[min(first, places.size)..])
 
     @bench.seat(fleet, @lineup.places[first..].first_items(seat_count))
@@ -168,6 +166,7 @@ pub simd fn Operation.skim(edit self, fleet: Fleet, tanks: [Tank], hour: Hours, 
     spec (called, end) = (self, min(first + seat_count, places.size))
     proof bench_may_wait(self, fleet, places, first, end, hour, now)
     while @turn_count > 0 {
+      // Only those who were called to this bench have worked, and they've stopped waiting.
       invariant is_under_way(self, called, hour, now)
 
       @step(tanks, hour, now, (_, waiting) => first_seats(waiting), edit no_hauls, none)
@@ -193,17 +192,12 @@ pub simd fn Operation.skim_into(
   @lineup.choose(fleet, hour, @patches, now)
   spec places = @lineup.places
   for first in 0..@lineup.places.size by seat_count {
-    invariant is_in_hour(self, old @scenario, hour, now) and @lineup.places == places
-    invariant are_idle(@journals, fleet, places[min(first, places.size)..])
-    invariant hauls.are_counted(fleet, @journals)
-
     @bench.seat(fleet, @lineup.places[first..].first_items(seat_count))
     @call_bench(tanks, hour, now)
     @queue_batches()
     spec (called, end) = (self, min(first + seat_count, places.size))
     proof bench_may_wait(self, fleet, places, first, end, hour, now)
     while @turn_count > 0 {
-      invariant is_under_way(self, called, hour, now)
       invariant hauls.are_counted(fleet, @journals)
 
       spec counted = hauls
@@ -227,10 +221,6 @@ pub simd fn Operation.skim_into(
 
       var step = 0
       while @turn_count > 0 and step < max_steps {
-        invariant is_under_way(self, called, hour, now)
-        invariant 0 <= step <= max_steps
-          and are_noted(hauls, seating, @journals, now, @waiting, step)
-
         @step(tanks, hour, now, (_, waiting) => first_seats(waiting), edit hauls, Noting {
           step: Step(step),
           seating: proof_only(seating),
@@ -268,8 +258,9 @@ pub simd fn Operation.skim_with_guest(
   spec places = @lineup.places
   spec guest_skimmer = fleet.members[last_place].skimmer
   for first in 0..max(other_count, 1) by seat_count - 1 {
-    invariant is_in_hour(self, old @scenario, hour, now) and @lineup.places == places
     invariant are_idle(@journals, fleet, places[min(first, other_count)..other_count])
+
+    // The guest sits on every bench, but each has a later range of its places than the last.
     invariant guest_is_idle(
       @journals,
       guest_skimmer,
@@ -287,10 +278,6 @@ pub simd fn Operation.skim_with_guest(
     @bench.seat(fleet, seated)
     @call_bench(tanks, hour, now)
     for batch, row in guest_places {
-      invariant every at in 0..guest_places.size {
-        at < group_size and at < now.size and @bench.are_able(@waiting[at], now[at])
-      }
-
       invariant every at in 0..batch { guest.waits_only_here(guest_places[at], @waiting[at]) }
 
       guest.leave_if_elsewhere(row, edit @waiting[batch])
@@ -326,13 +313,7 @@ inline fn Operation.call_bench(edit self, tanks: [Tank], hour: Hours, now: [Cond
     batch < group_size and batch < now.size and @bench.are_able(@waiting[batch], now[batch])
   }
 
-  for batch, patch in @patches {
-    invariant every done in 0..batch {
-      done < group_size and done < now.size and @bench.are_able(@waiting[done], now[done])
-    }
-
-    @waiting[batch] = @bench.able(now[batch], patch.film)
-  }
+  for batch, patch in @patches { @waiting[batch] = @bench.able(now[batch], patch.film) }
 
   @berths.clear()
   @tanks_checked = 0
@@ -353,18 +334,10 @@ inline fn Operation.add_berth(edit self, tanks: [Tank], hour: Hours) {
   })
 
   for at in @tanks_checked..tanks.size {
-    invariant @holds.size == @tanks_reached * @patches.size and @tanks_reached <= tanks.size
-    invariant holds_follow(@holds, @tanks_reached, @journals)
-    invariant at <= @tanks_reached
-      and @tanks_checked <= @tanks_reached
-      and @tanks_reached >= old @tanks_reached
-
     @tanks_checked = at + 1
     first_hold = at * @patches.size
     if at == @tanks_reached {
-      spec before = @holds
       @holds.grow_by(@patches.size, Hold.new(tanks[at]))
-      proof reached_tank_follows(before, @holds, @tanks_reached, @journals, @scenario)
       @tanks_reached += 1
     }
 

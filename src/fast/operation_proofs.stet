@@ -16,18 +16,6 @@ spec fn holds_follow(holds: [Hold], reached: Int, journals: [Journal]) -> Bool {
   }
 }
 
-// No other tank and batch share this one's place in the holds.
-proof fn one_place_each(batch_count: Int, tank: Int, batch: Int) {
-  require tank >= 0, 0 <= batch < batch_count
-  claim (tank * batch_count + batch) / batch_count == tank
-  claim (tank * batch_count + batch) % batch_count == batch
-}
-
-proof fn new_holds_follow(scenario: Scenario, patches: [Patch]) {
-  claim holds_follow([], 0, new_journals(scenario, patches))
-  claim every journal in new_journals(scenario, patches) { fits_tanks(journal) }
-}
-
 proof fn hold_is_found(holds: [Hold], reached: Int, journals: [Journal], tank: Int, batch: Int) {
   require holds_follow(holds, reached, journals)
   require 0 <= batch < journals.size
@@ -35,23 +23,6 @@ proof fn hold_is_found(holds: [Hold], reached: Int, journals: [Journal], tank: I
 
   spec at = tank * journals.size + batch
   claim at < holds.size and holds[at].follows(journals[batch], tank)
-}
-
-proof fn reached_tank_follows(
-  before: [Hold],
-  after: [Hold],
-  reached: Int,
-  journals: [Journal],
-  scenario: Scenario,
-) {
-  require holds_follow(before, reached, journals), 0 <= reached < scenario.tanks.size
-  require every journal in journals { identical(journal.scenario, scenario) }
-  require before.size == reached * journals.size
-    and after.size == before.size + journals.size
-    and after[..before.size] == before
-  require 0 <= reached < scenario.tanks.size
-    and every at in before.size..after.size { after[at] == Hold.new(scenario.tanks[reached]) }
-  claim holds_follow(after, reached + 1, journals)
 }
 
 proof fn filled_hold_follows(
@@ -74,15 +45,6 @@ proof fn filled_hold_follows(
     and leaves_other_tanks(journals[batch], next, tank)
 
   claim holds_follow(after, reached, journals.with_item_at(batch, next))
-
-  one_place_each(journals.size, tank, batch)
-  prove every other in 0..journals.size {
-    every at in 0..reached {
-      at * journals.size + other != place or (at == tank and other == batch)
-    }
-  } by {
-    one_place_each(journals.size, at, other)
-  }
 }
 
 proof fn weathering_leaves_tanks(
@@ -134,7 +96,6 @@ proof fn picks_follow(operation: Operation, sources: [Source], holds: [Hold]) {
         and holds[at * sources.size + batch].follows(journals[batch], at)
     }
   } by {
-    one_place_each(sources.size, at, batch)
     hold_is_found(operation.holds, operation.tanks_reached, operation.journals, at, source.batch)
     picked_hold_follows(
       operation.holds[at * operation.patches.size + source.batch],
@@ -156,12 +117,6 @@ proof fn picks_follow(operation: Operation, sources: [Source], holds: [Hold]) {
 proof fn picked_hold_follows(hold: Hold, journal: Journal, at: Int, picks: Picks) {
   require hold.follows(journal, at)
   claim hold.pick(picks).follows(journal.pick(picks), at)
-}
-
-spec fn is_in_hour(operation: Operation, scenario: Scenario, hour: Int, now: [Conditions]) -> Bool {
-  identical(operation.scenario, scenario)
-    and operation.hours_passed == hour + 1
-    and are_at(operation.journals, scenario, hour, now)
 }
 
 spec fn is_same_response(after: Operation, before: Operation) -> Bool {
@@ -399,10 +354,6 @@ proof fn guest_bench_may_wait(
   claim every batch, journal in operation.journals {
     may_wait(journal, operation.bench, operation.waiting[batch], hour, now[batch])
   }
-
-  prove every seat in 0..end - first {
-    operation.bench.seated[seat] == fleet.members[places[first + seat]].skimmer
-  }
 }
 
 proof fn guest_stays_idle(
@@ -520,30 +471,6 @@ proof fn step_is_all_noted(
 ) {
   require are_partly_noted(hauls, note, journals, now, waiting, turn_of)
   claim are_noted(hauls, note.seating, journals, now, waiting, note.step + 1)
-
-  prove every batch, notes in hauls.batches {
-    notes.is_noting(
-      note.seating.fleet,
-      note.seating.places,
-      journals[batch],
-      now[batch],
-      waiting[batch],
-      note.step + 1,
-    )
-  } by {
-    if turn_of[batch] < 0 {
-      noting_goes_on(
-        notes,
-        note.seating.fleet,
-        note.seating.places,
-        journals[batch],
-        now[batch],
-        waiting[batch],
-        note.step,
-        note.step + 1,
-      )
-    }
-  }
 }
 
 proof fn all_go_on(
@@ -557,26 +484,4 @@ proof fn all_go_on(
 ) {
   require are_noted(hauls, seating, journals, now, waiting, end), end <= later_end
   claim are_noted(hauls, seating, journals, now, waiting, later_end)
-
-  prove every batch, notes in hauls.batches {
-    notes.is_noting(
-      seating.fleet,
-      seating.places,
-      journals[batch],
-      now[batch],
-      waiting[batch],
-      later_end,
-    )
-  } by {
-    noting_goes_on(
-      notes,
-      seating.fleet,
-      seating.places,
-      journals[batch],
-      now[batch],
-      waiting[batch],
-      end,
-      later_end,
-    )
-  }
 }

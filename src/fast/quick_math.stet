@@ -28,8 +28,6 @@ pub proof fn thousandth_of_nothing(x: F32) {
   claim if x.is_nan() { thousandth(x).is_nan() }
 
   prove thousandth(F32.nan()).is_nan()
-  prove if x.is_nan() { identical(x, F32.nan()) }
-  prove if x.is_nan() { identical(thousandth(x), thousandth(F32.nan())) }
 }
 
 // Covers the error of both `cube_root_bounds` and `cbrt`, as a share of the cube.

@@ -115,7 +115,6 @@ simd fn run(
   var operation = fork.operation.pick(sources), now = List<Conditions>()
   spec picked = operation
   for hour in fork.hour..group.hour_count {
-    invariant identical(operation.scenario, scenario)
     invariant if hour == fork.hour {
       identical(operation, picked)
     } else {
@@ -139,8 +138,6 @@ simd fn run(
 
   var volumes = List<F64>()
   for at, batch in batches {
-    invariant volumes.size == batches[..at].sum(done => done.trial_count)
-
     for k in 0..batch.trial_count {
       spilled = group.spilled[batch.source.batch][Int(batch.source.picks[k])]
       volumes.push(cubic_meters(operation.patches[at].ledger.recovered[k], spilled))

@@ -51,7 +51,6 @@ pub inline fn serve(
   for k in 0..lanes { oil[k] = F32(liters[k]) * oil_share[k] }
 
   spec jobs = jobs_for(bench, seats, tank, hour, liters)
-  prove took_turns(old waiting, waiting, seats, liters)
   proof served_jobs_are_allowed(
     journal,
     bench,

@@ -213,11 +213,6 @@ proof fn nobody_is_served_twice(
   claim may_wait(next, bench, after, hour, now)
     and keeps_spares(bench, journal, before, next, after)
 
-  unfold may_wait(journal, bench, before, hour, now)
-  prove every k in 0..lanes {
-    liters[k] == 0 or (seats[k] < bench.seated.size and jobs[k].skimmer == bench.seated[seats[k]])
-  }
-
   prove every k in 0..lanes {
     every seat, skimmer in bench.seated {
       if has_seat(after[k], seat) { not next.histories[k].has_worked(skimmer) }

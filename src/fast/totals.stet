@@ -72,8 +72,6 @@ pub proof fn collecting_is_exact(
   claim after.is_exactly(exact)
 
   thousandth_of_nothing(F32(liters) * (efficiency * (1.0 - water)))
-  thousandth_of_nothing(F32(liters))
-  adding(before.oil, oil)
   adding(before.liquid, thousandth(F32(liters)))
 }
 

@@ -59,8 +59,6 @@ pub fn TrialGroup.fork(self, scenario: Scenario, fleet: Fleet, latest: Size) -> 
   hour = min(latest, @hour_count - 1)
   var operation = Operation.new(scenario, @spilled)
   for earlier in 0..hour {
-    invariant identical(operation.scenario, scenario) and operation.hours_passed == earlier
-
     operation.weather(@at(earlier))
     if not scenario.shift.covers(earlier) { continue }
     operation.skim(fleet, scenario.tanks, Hours(earlier), @at(earlier))
@@ -76,7 +74,6 @@ pub fn TrialGroup.finish(self, scenario: Scenario, fleet: Fleet, fork: Fork) -> 
 
   var operation = copy fork.operation
   for hour in fork.hour..@hour_count {
-    invariant identical(operation.scenario, scenario)
     invariant if hour == fork.hour {
       operation.is_ready(hour, @conditions_in(hour))
     } else {

@@ -100,7 +100,6 @@ simd fn Unlimited.skim(edit self, fleet: Fleet, hour: Hours, now: [Conditions]) 
 
   for turn, place in @lineup.places {
     invariant all_follow(@patches, @journals) and are_at(@journals, @scenario, hour, now)
-    invariant are_all_counted(@totals, @journals)
     invariant every later in turn..@lineup.places.size {
       every journal in @journals {
         journal.is_idle(fleet.members[@lineup.places[later]].skimmer)
@@ -128,17 +127,9 @@ simd fn Unlimited.skim(edit self, fleet: Fleet, hour: Hours, now: [Conditions]) 
 
     spec (patches_before, journals_before) = (@patches, @journals)
     for at, batch in batches {
-      invariant all_follow(@patches, @journals) and are_at(@journals, @scenario, hour, now)
-      invariant are_all_counted(@totals, @journals)
       invariant every left in at..batches.size {
         identical(@patches[batches[left]], patches_before[batches[left]])
           and identical(@journals[batches[left]], journals_before[batches[left]])
-      }
-
-      invariant every later in turn + 1..@lineup.places.size {
-        every journal in @journals {
-          journal.is_idle(fleet.members[@lineup.places[later]].skimmer)
-        }
       }
 
       var journal: ProofOnly<Journal> = proof_only(@journals[batch])
@@ -258,7 +249,6 @@ inline fn find_suited(
   batches.grow_to(patches.size, 0)
   var count = 0
   for batch, patch in patches {
-    invariant count <= batch and is_rising(batches[..count])
     invariant every at in 0..count { batches[at] < batch }
 
     batches[count] = batch
