@@ -7,17 +7,19 @@
 
 ## Rules that must always hold
 1. Oil floating, evaporated, dispersed and recovered adds up to the amount spilled, and none of them is negative.
-2. No skimmer collects before it arrives.
-3. No skimmer collects oil that's too thick for it, or from a slick that's too thin for it.
-4. No skimmer collects with full storage: a tank takes nothing before it arrives, and never more than it has room for.
+2. No skimmer collects before it arrives, or off shift.
+3. No skimmer collects oil that's too thick for it, from a slick that's too thin for it, in waves that are too high for it, or faster than its pump.
+4. No skimmer collects with full storage: a tank takes nothing before it arrives or while it's away to unload, and never more than it has room for.
 5. Each skimmer and each tank has at most one assignment per hour.
 6. The same scenario and options always give the same report, on any number of cores.
 7. The forecast counts the same histories that `--show` prints, so src/fast has to follow any change to the plain simulation, to the last bit.
+8. Oil is recovered only through an assignment, and a skimmer is credited only with its own.
+9. The figures for "every skimmer, never short of a tank" keep all of these rules but the tanks'.
 
 ## Other rules that a user would notice
 - Arrival and turnaround times are rounded up to whole hours, and capacities and rates to the nearest liter. Skimmers pump whole liters.
 - An hour is worked only if all of it is in the shift. A shift may run past midnight. Tanks unload at any hour.
-- A skimmer is judged against the oil as it is at the hour's end. The film counts only the oil, without its water.
+- A skimmer is judged against the oil as it is at the hour's end. The film counts only the oil, without its water, and is what the skimmers before it in that hour have left.
 - Skimmers are towed at 0.35 m/s. A slick stops spreading at 0.1 mm.
 - A tank serves one skimmer in an hour. A skimmer whose tank fills waits for the next hour, and otherwise changing tanks takes no time.
 - A window closes for good at the first hour when the oil is too thick or the slick too thin. Waves and the shift only interrupt it. Windows assume the suggested dispatch, whose skimming thins the slick, and ignore whether a tank is free.

@@ -87,22 +87,35 @@ Finding the offshore example's order takes 50 ms of that. It climbs steeply with
 
 ## What's proved
 
-In both simulations, for every history:
-- Oil floating, evaporated, dispersed and recovered adds up exactly to the spill, and none is negative. This is about the simulation's count, in billionths of the spill. Turning it into the report's volumes is only tested.
+These hold for every history, in the forecast, in the search for the order and in `--show`:
+- Oil floating, evaporated, dispersed and recovered adds up exactly to the spill, and none is negative.
+- Oil is recovered only through assignments. Each recovers the oil in the liters that it pumped, or all that's floating if that's less.
+- No skimmer works before it arrives, off shift, or faster than its pump.
+- No skimmer works on oil above its viscosity limit, in waves above its limit, or on a film at or below its thinnest. That's the film as it finds it, after those before it in the hour.
+- A tank takes nothing before it arrives, and never more than it has room for. One without a turnaround takes at most its capacity in all. A full one takes nothing until its whole turnaround has passed.
+- No skimmer or tank has two assignments in one hour, and the suggested order never lists a skimmer twice.
 
-In the plain simulation, which `--show` prints:
-- No skimmer is assigned before it arrives, or to a tank that hasn't arrived.
-- No skimmer is assigned to oil above its viscosity limit, in waves above its limit, or to pump more than its rate.
-- No assignment takes a tank above its capacity, so a full tank takes nothing. Only a tank with a turnaround is ever emptied. When it leaves and returns is only tested.
-- No skimmer or tank has two assignments in one hour.
+The response behind "every skimmer, never short of a tank" has no tanks, and keeps all the other rules.
 
-In the fast simulation, which the forecast comes from, one filling of a tank is proved to take no more than the tank's room, and nothing unless the tank is free. That it keeps the four rules above through a whole response is only tested.
+In each history, a skimmer's oil and liquid in the forecast are the sums of its own assignments, and the totals with unlimited tanks are the sums of everyone's.
+
+The skimmers' rules are stated once, in [src/history.stet](src/history.stet), and the tanks' in [src/tank_rules.stet](src/tank_rules.stet). The fast simulation stores no assignments, so its proofs keep a list of them that's never built and costs no time.
+
+### Where the proofs stop
+
+- They start from the scenario as it was read, and from each hour's viscosity, waves, water and area as the formulas gave them.
+- They end at each history's figures, with the oil counted in billionths of the spill. Converting those, adding the skimmers' hauls into the storage estimate, taking percentiles and printing are only tested.
+- They say what never happens. A response in which nobody worked would pass them, so that skimmers collect all that they should is only tested.
+- They're about runs that finish. That the program doesn't crash or loop is only tested, and any index or conversion that isn't proved safe is checked as it runs.
+- A sum of oil is proved to be exact or NaN. That no NaN reaches a report is only tested.
+- The fast simulation has its own way to divide by 1,000. It's proved to be within a millionth, and tested to be exact on every float that it can meet.
 
 ## What's only tested
 
 - The fast simulation agrees with the plain one. On generated scenarios and the examples, tests compare the oil's count in every hour and each skimmer's haul to the last bit, and also the order and the whole report. Averages, and the totals with unlimited tanks, are added up in another order, so digits far beyond those printed may differ.
-- Skimmers collect what they should, in dispatch order and within the shift, and the oil recovered is the oil in their assignments. Generated scenarios are replayed hour by hour in a plain model.
-- No skimmer takes a slick below its thinnest film. The plain simulation's function that decides is proved to offer nothing at or below that film, but working out the film is only tested.
+- The forecast's percentiles are of the histories that `--show` prints.
+- Skimmers collect what they should, in dispatch order, and a tank works again as soon as it's back. Generated scenarios are replayed hour by hour in a plain model, and some forecasts are worked by hand.
+- A skimmer stops when the slick is down to its thinnest film. The proof is only about the film that it starts on.
 - The weathering formulas agree with cases worked by hand. That checks the arithmetic, and not how real oil behaves.
-- Reading scenarios, the windows, the storage estimates, the report, and that it's the same on each run.
+- Reading scenarios, the windows, the report, and that it's the same on each run and on any number of cores.
 - The dispatch order comes from a local search, which may miss the best. On the example it's compared with every possible order.
