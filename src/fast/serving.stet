@@ -1,7 +1,6 @@
 // One step of one batch: a tank is offered to a waiting skimmer in each lane.
 part serving_proofs
 
-import arrays
 import ../aging { Conditions }
 import ../equipment { Hours }
 import ../history { Journal, is_in_shift, is_no_oil, job_is_allowed }

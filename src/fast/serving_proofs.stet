@@ -92,7 +92,9 @@ pub spec fn has_hauled(
 pub spec fn cubic_meters_in(liters: Floats) -> Floats {
   claim every k in 0..lanes { identical(result[k], thousandth(liters[k])) }
 
-  arrays.map(liters, x => thousandth(x))
+  var cubic_meters = zero_floats
+  for k in 0..lanes { cubic_meters[k] = thousandth(liters[k]) }
+  cubic_meters
 }
 
 spec fn jobs_for(bench: Bench, seats: SeatRow, tank: Int, hour: Int, liters: Counts) -> [Job] {
