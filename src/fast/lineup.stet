@@ -315,6 +315,7 @@ pub inline fn Bench.offers(
   now: Conditions,
   patch: Patch,
 ) -> ([Liters; lanes], Floats) {
+  claim every k in 0..lanes { result.0[k] <= @hourly_liters[Int(seats[k])] }
   claim every k in 0..lanes {
     if seats[k] < @seated.size {
       is_fair_offer(
