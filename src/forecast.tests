@@ -3,6 +3,7 @@ import ./plain_forecast { plain_forecast }
 import ./report { report }
 import ./response { simulate_response }
 import ./samples { any_fleet, any_scenario, example, offshore, steady }
+import ./units { Unit }
 
 test "the average fates add up to the average spill" (seed: Int, extra: u8) {
   scenario = Scenario.parse(any_scenario())
@@ -170,6 +171,18 @@ test "a forecast's tank takes nothing before it arrives, while it's full or whil
     == [0.0, 4.0, 6.0, 6.0, 6.0, 6.0, 10.0, 12.0]
   expect stored_so_far("arrives=0h capacity=3m3 turnaround=0h")
     == [0.0, 3.0, 6.0, 9.0, 12.0, 15.0, 18.0, 21.0]
+}
+
+test "a tank of 400 bbl is full after two hours at 200 bbl/h, and leaves then" {
+  forecast = lasting_forecast(
+    """
+      skimmer name=A kind=weir arrives=0h rate=200bbl/h swath=20m
+      tank name=B arrives=0h capacity=400bbl turnaround=1h
+      """,
+    [0],
+    5,
+  )
+  expect (forecast.storage.liquid.typical / Unit.barrels.size).is_near(800.0, 0.1)
 }
 
 // The film starts the hour at 8.142 mm, over 103,923 m2. The first takes it down to 4 mm.
