@@ -1,3 +1,4 @@
+import random
 import sim
 import ./plain_forecast { plain_forecast }
 import ./report { report }
@@ -183,6 +184,26 @@ test "a tank of 400 bbl is full after two hours at 200 bbl/h, and leaves then" {
     5,
   )
   expect (forecast.storage.liquid.typical / Unit.barrels.size).is_near(800.0, 0.1)
+}
+
+// It's worked from the figures as the team wrote them, in hundredths of their unit, since the other
+// models start from the scenario as it was read. Some tanks are full just as an hour ends.
+test "a tank fills in the hours that its figures say, in either unit" (seed: Int) {
+  var rng = random.new(seed)
+  unit = each(Unit.barrels, Unit.cubic_meters)
+  (rate, hours_to_fill, away) = (100 + rng.below(4000), 1 + rng.below(4), 1 + rng.below(2))
+  capacity = rate * hours_to_fill - each(0, rng.below(rate - 20))
+  equipment = """
+    skimmer name=A kind=weir arrives=0h rate={rate}e-2{unit.symbol}/h swath=20m
+    tank name=B arrives=0h capacity={capacity}e-2{unit.symbol} turnaround={away}h
+    """
+  hours = 8 + rng.below(5)
+  cycle = hours_to_fill + away
+  hundredths = hours / cycle * capacity + min(hours % cycle * rate, capacity)
+
+  // Rounding may cost or gain a liter an hour, but never an hour's work.
+  expect lasting_forecast(equipment, [0], hours).storage.liquid.typical
+    .is_near(F64(hundredths) / 100.0 * unit.size, 0.001 * F64(hours))
 }
 
 // The film starts the hour at 8.142 mm, over 103,923 m2. The first takes it down to 4 mm.
