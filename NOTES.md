@@ -17,7 +17,7 @@
 9. The figures for "every skimmer, never short of a tank" keep all of these rules but the tanks'.
 
 ## Other rules that a user would notice
-- Arrival and turnaround times are rounded up to whole hours, and capacities and rates to the nearest liter. Skimmers pump whole liters.
+- Arrival and turnaround times are rounded up to whole hours. Skimmers pump whole liters. A rate is rounded up to the liter and a capacity down, so a tank is never left just short of full by rounding.
 - An hour is worked only if all of it is in the shift. A shift may run past midnight. Tanks unload at any hour.
 - A skimmer is judged against the oil as it is at the hour's end. The film counts only the oil, without its water, and is what the skimmers before it in that hour have left.
 - Skimmers are towed at 0.35 m/s. A slick stops spreading at 0.1 mm.

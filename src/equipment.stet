@@ -1,6 +1,5 @@
 // Skimmers and storage tanks.
 import ./entry { Entry }
-import ./units { Measure }
 
 // Typical figures for each kind, which a scenario can override. The viscosity is in cSt, the film
 // in mm and the waves in m. The efficiency is the percentage of emulsion in what it pumps, and the
@@ -56,7 +55,7 @@ pub fn Skimmer.read(edit entry: Entry) -> Skimmer {
     name,
     kind,
     arrives: read_hours(edit entry, "arrives"),
-    hourly_liters: read_liters(edit entry, "rate", :pump_rate),
+    hourly_liters: read_rate(edit entry),
     swath: F32(entry.value("swath", :swath)),
     efficiency: F32(entry.value("efficiency", :efficiency, kind.efficiency) / 100.0),
     limits: limits_of(
@@ -71,7 +70,7 @@ pub fn Tank.read(edit entry: Entry) -> Tank {
   Tank {
     name: read_name(edit entry),
     arrives: read_hours(edit entry, "arrives"),
-    capacity: read_liters(edit entry, "capacity", :tank_volume),
+    capacity: read_capacity(edit entry),
     turnaround: if entry.has("turnaround") { read_hours(edit entry, "turnaround") } else { none },
   }
 }
@@ -90,6 +89,19 @@ fn read_hours(edit entry: Entry, key: Str) -> Hours {
   Hours(entry.value(key, :hours).ceil().to_int() else panic("the measure is bounded"))
 }
 
-fn read_liters(edit entry: Entry, key: Str, measure: Measure) -> Liters {
-  Liters((entry.value(key, measure) * 1000.0).round().to_int() else panic("the measure is bounded"))
+const microliters_per_liter = 1_000_000
+
+// A rate is rounded up and a capacity down, so that hours of pumping that would fill a tank still
+// do. A liter of room left over would keep the tank, and a skimmer, for another whole hour.
+fn read_rate(edit entry: Entry) -> Liters {
+  Liters(microliters(entry.value("rate", :pump_rate)).ceil_div(microliters_per_liter))
+}
+
+fn read_capacity(edit entry: Entry) -> Liters {
+  Liters(microliters(entry.value("capacity", :tank_volume)) / microliters_per_liter)
+}
+
+// A float can be a hair off a whole number of liters, and that mustn't be rounded up or down.
+fn microliters(cubic_meters: F64) -> Int {
+  (cubic_meters * 1e9).round().to_int() else panic("the measure is bounded")
 }

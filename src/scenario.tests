@@ -1,4 +1,4 @@
-import ./equipment { Limits }
+import ./equipment { Limits, max_liters }
 
 const basics = """
   spill amount=100..200m3  # A comment.
@@ -61,6 +61,13 @@ test "equipment takes its kind's figures unless it has its own, and a late start
     efficiency: 0.3,
     limits: Limits { max_viscosity: 10_000.0, min_film: 0.001, max_waves: 2.0 },
   }
+}
+
+test "a rate or a capacity that's a whole number of liters isn't rounded" (drawn: u32) {
+  liters = each(1, 1 + Int(drawn) % max_liters, max_liters)
+  volume = "{liters}e-3m3"
+  scenario = Scenario.parse(basics + fleet.replace("0.3m3", volume).replace("100bbl", volume))
+  expect scenario.skimmers[0].hourly_liters == liters and scenario.tanks[0].capacity == liters
 }
 
 test "a mistake in the equipment is named" {

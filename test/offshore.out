@@ -92,19 +92,19 @@ Suction-6  .........---............................................
 DISPATCH ORDER, in bbl. Each hour, give free tanks to the skimmers that can work, in this order.
      Skimmer    Oil: low  Typical   High  Oil in its liquid  Chance it's used
  1.  Belt-4        1,440    2,381  3,020                25%              >99%
- 2.  Belt-5          389    1,119  1,911                24%               97%
- 3.  Mop-1             0    2,054  3,084                28%               73%
+ 2.  Belt-5          389    1,119  1,910                24%               97%
+ 3.  Mop-1             0    2,054  3,083                28%               73%
  4.  Mop-2           317      995  1,251                30%              100%
  5.  Weir-3            0        0     82                 9%               16%
- 6.  Mop-5           723    3,323  4,371                29%              >99%
- 7.  Drum-6            0      243    612                30%               72%
+ 6.  Mop-5           723    3,322  4,371                29%              >99%
+ 7.  Drum-6            0      243    611                30%               72%
  8.  Disc-3            0        0    569                36%               16%
- 9.  Mop-3             0      733  1,572                28%               60%
-10.  Disc-1            0      461  1,653                37%               62%
-11.  Drum-4            0      729  1,858                30%               72%
-12.  Drum-1            0       25    547                29%               50%
-13.  Drum-2            0       47    552                28%               53%
-14.  Mop-6            98    1,354  1,936                28%               97%
+ 9.  Disc-1            0      461  1,657                37%               62%
+10.  Mop-3             0      733  1,572                28%               60%
+11.  Drum-4            0      729  1,859                30%               72%
+12.  Drum-1            0       25    546                29%               50%
+13.  Drum-2            0       47    553                28%               53%
+14.  Mop-6            98    1,353  1,936                28%               97%
 15.  Belt-1          246      954  1,959                24%               96%
 16.  Belt-2          706    1,327  2,007                25%              >99%
 17.  Belt-3          211      574  1,077                24%               96%
@@ -113,19 +113,19 @@ DISPATCH ORDER, in bbl. Each hour, give free tanks to the skimmers that can work
 20.  Brush-5         465      725  1,149                26%              100%
 21.  Disc-5            0        0    619                36%               16%
 22.  Disc-6            0        0      0                36%                5%
-23.  Brush-4         918    1,525  2,538                26%              100%
+23.  Brush-4         917    1,525  2,537                26%              100%
 24.  Disc-2            0        0      0                36%                5%
 25.  Weir-1            0       44     95                10%               76%
-26.  Brush-3         368      850  1,914                25%              100%
-27.  Brush-2         561    1,142  2,158                26%              100%
-28.  Brush-1         504    1,154  2,706                25%              >99%
+26.  Brush-3         368      850  1,915                25%              100%
+27.  Brush-2         562    1,142  2,158                26%              100%
+28.  Brush-1         505    1,154  2,708                25%              >99%
 29.  Mop-4             0      110    455                28%               55%
 30.  Weir-5            0       85    236                10%               66%
 31.  Weir-6            0       63    253                10%               61%
 32.  Suction-3         0        0    119                 8%               41%
-33.  Suction-1         0        0    117                 6%               22%
-34.  Suction-4         0        0    108                 6%               27%
-35.  Suction-6         0        0     67                 6%               26%
+33.  Suction-1         0        0    118                 6%               22%
+34.  Suction-6         0        0     98                 6%               27%
+35.  Suction-4         0        0     73                 6%               26%
 36.  Suction-2         0        0      0                 6%                9%
 Hold back Weir-2: with these tanks, the search found no gain from sending it.
 Hold back Disc-4: with these tanks, the search found no gain from sending it.
@@ -134,13 +134,13 @@ Hold back Suction-5: with these tanks, the search found no gain from sending it.
 
 STORAGE NEEDED, in bbl, counting what tanks unload ashore
                                          Low  Typical     High
-This dispatch, with the listed tanks  64,915   85,609  113,327
+This dispatch, with the listed tanks  64,910   85,601  113,320
   oil                                 18,243   22,689   27,494
-  water                               44,690   62,366   88,644
-Every skimmer, never short of a tank  66,185   88,222  118,318
+  water                               44,687   62,359   88,638
+Every skimmer, never short of a tank  66,183   88,222  118,318
   oil                                 18,334   22,830   27,723
-  water                               45,921   64,969   93,415
-For nine histories in ten, find room for 113,327 bbl, or 118,318 bbl to keep every skimmer working.
+  water                               45,920   64,969   93,415
+For nine histories in ten, find room for 113,320 bbl, or 118,318 bbl to keep every skimmer working.
 
 EVERY KIND OF SKIMMER, at its usual limits
 Kind      Until: low  Typical  High  Usual end

@@ -1,6 +1,6 @@
 #!/bin/sh
-# Runs the built program, $PROGRAM, on a large offshore spill. offshore.out was written before any
-# tuning, so this checks that speed hasn't changed an answer.
+# Runs the built program, $PROGRAM, on a large offshore spill. offshore.out is a saved report, so
+# this checks that a change made for speed hasn't changed an answer.
 set -eu
 
 here="$(dirname "$0")"
