@@ -95,3 +95,7 @@ test "a value out of bounds, or a backward range, is refused" {
 
   expect Measure.share.read("9..3%") fails BadQuantity { problem: "must have its lower end first" }
 }
+
+test "a range with three dots is refused, and isn't read as ending at a fraction" {
+  expect Measure.wind.read("0...14kn") fails BadQuantity { .. }
+}
