@@ -46,6 +46,11 @@ pub data Reading { span: Span, unit: Unit }
 pub data BadQuantity { problem: Text }
 
 pub fn Measure.read(self, text: Str) -> Reading {
+  // A third dot would pass for a decimal point, and 0...14 would end at 0.14.
+  if text.contains("...") {
+    fail BadQuantity { problem: "must have just two dots in a range" }
+  }
+
   for unit in @units {
     numbers = text.strip_suffix(unit.symbol) else continue
     (first, second) = numbers.cut_text("..")
@@ -97,5 +102,7 @@ test "a value out of bounds, or a backward range, is refused" {
 }
 
 test "a range with three dots is refused, and isn't read as ending at a fraction" {
-  expect Measure.wind.read("0...14kn") fails BadQuantity { .. }
+  expect Measure.wind.read("0...14kn") fails BadQuantity {
+    problem: "must have just two dots in a range",
+  }
 }
