@@ -27,3 +27,19 @@ test "any scenario gives a report of real numbers" (seed: Int) {
   text = report_on(any_scenario(), seed)
   expect not text.contains("NaN") and not text.contains("Infinity") and not text.contains(" -0")
 }
+
+// The oil still suits it at hour 40 in a few histories, none of which the search looks at.
+test "a skimmer that can work only rarely isn't said to be unable to" {
+  scenario = Scenario.parse("""
+    spill amount=5000bbl
+    oil viscosity=7.5..30cSt distilled=22..28% max_water=55..75%
+    weather wind=4..14kn waves=0.3..1m temperature=26..30C
+    skimmer name=A kind=disc arrives=40h rate=20m3/h swath=20m
+    tank name=B arrives=0h capacity=4000bbl
+    """)
+  ensemble = Ensemble { histories: 2000, hours: 41, seed: 1 }
+  order = suggest_order(scenario, ensemble)
+  expect order == [] and Forecast.new(scenario, ensemble, [0]).hauls[0].chance > 0.0
+  expect not report(scenario, ensemble, Forecast.new(scenario, ensemble, order))
+    .contains("No skimmer can collect anything")
+}
