@@ -1,3 +1,4 @@
+import sim
 import ./dispatch { suggest_order }
 import ./samples { any_scenario, steady }
 
@@ -42,4 +43,21 @@ test "a skimmer that can work only rarely isn't said to be unable to" {
   expect order == [] and Forecast.new(scenario, ensemble, [0]).hauls[0].chance > 0.0
   expect not report(scenario, ensemble, Forecast.new(scenario, ensemble, order))
     .contains("No skimmer can collect anything")
+}
+
+// The search can miss a skimmer that's of use, so here it's taken to have missed them all.
+test "the report says that a skimmer can't work only if it can't" (seed: Int) {
+  scenario = Scenario.parse(any_scenario())
+  ensemble = Ensemble { histories: 5, hours: 1 + Sim.below(12), seed }
+  text = report(scenario, ensemble, Forecast.new(scenario, ensemble, []))
+  for at, skimmer in scenario.skimmers {
+    if Forecast.new(scenario, ensemble, [at]).hauls[0].chance == 0.0 { continue }
+
+    // All that may be said against it is what the search found.
+    for line in text.lines() {
+      if line.starts_with("DISPATCH") or line.starts_with("Hold back {skimmer.name}:") {
+        expect line.contains("search found")
+      }
+    }
+  }
 }
