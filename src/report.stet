@@ -104,7 +104,7 @@ fn dispatch_section(scenario: Scenario, forecast: Forecast, ensemble: Ensemble) 
 
   var text = "DISPATCH ORDER, in {unit.symbol}. "
   if forecast.hauls.is_empty() {
-    text.add("No skimmer can collect anything.\n")
+    text.add("The search found no skimmer worth sending.\n")
   } else {
     text.add("Each hour, give free tanks to the skimmers that can work, in this order.\n")
     text.add(columns(rows, "rlrrrrr"))

@@ -41,8 +41,8 @@ test "a skimmer that can work only rarely isn't said to be unable to" {
   ensemble = Ensemble { histories: 2000, hours: 41, seed: 1 }
   order = suggest_order(scenario, ensemble)
   expect order == [] and Forecast.new(scenario, ensemble, [0]).hauls[0].chance > 0.0
-  expect not report(scenario, ensemble, Forecast.new(scenario, ensemble, order))
-    .contains("No skimmer can collect anything")
+  expect report(scenario, ensemble, Forecast.new(scenario, ensemble, order))
+    .contains("\nDISPATCH ORDER, in bbl. The search found no skimmer worth sending.\n")
 }
 
 // The search can miss a skimmer that's of use, so here it's taken to have missed them all.
