@@ -103,8 +103,9 @@ The skimmers' rules are stated once, in [src/history.stet](src/history.stet), an
 
 ### Where the proofs stop
 
-- They start from the scenario as it was read, and from each hour's viscosity, waves, water and area as the formulas gave them.
-- They end at each history's figures, with the oil counted in billionths of the spill. Converting those, adding the skimmers' hauls into the storage estimate, taking percentiles and printing are only tested.
+- They start from the scenario as it was read, with rates and capacities rounded to liters, and from each hour's viscosity, waves, water and area as the formulas gave them.
+- They end at each history's figures, with the oil counted in billionths of the spill. How much oil a billionth is, adding the skimmers' hauls into the storage estimate, taking percentiles and printing are only tested.
+- A skimmer's haul is the oil in what it pumped, even if less than that was floating. That the hauls add up to the oil recovered is only tested.
 - They say what never happens. A response in which nobody worked would pass them, so that skimmers collect all that they should is only tested.
 - They're about runs that finish. That the program doesn't crash or loop is only tested, and any index or conversion that isn't proved safe is checked as it runs.
 - A sum of oil is proved to be exact or NaN. That no NaN reaches a report is only tested.
