@@ -41,9 +41,11 @@ Part of the first report:
       water                               5,446    7,573  10,333
     For nine histories in ten, find room for 6,600 bbl, or 13,375 bbl to keep every skimmer working.
 
+The report's table of every kind of skimmer judges only the oil. A kind is "still useful" there even if the waves are always too high for it, so list a skimmer to see its workable hours.
+
 ## Writing a scenario
 
-Start from [examples/bonny.txt](examples/bonny.txt). Each line is a keyword and its fields, and `#` begins a comment. Every quantity needs its unit. On the first three lines, it may be a range, such as `4..14kn`.
+Start from [examples/bonny.txt](examples/bonny.txt). Each line is a keyword and its fields, and `#` begins a comment, even inside a name. Every quantity needs its unit. On the first three lines, it may be a range, such as `4..14kn`.
 
 | Line | Fields | Optional fields |
 |-|-|-|
@@ -53,6 +55,8 @@ Start from [examples/bonny.txt](examples/bonny.txt). Each line is a keyword and 
 | `shift`, if crews don't work around the clock | `spilled_at`, `starts` and `ends`, each as `06:30` | |
 | `skimmer`, one for each | `name`, `kind`, `arrives` (`h` after the spill), its pump's `rate` (`m3/h` or `bbl/h`), and the `swath` that it and its booms sweep (`m`) | `max_viscosity`, `min_film`, `max_waves`, `efficiency` |
 | `tank`, one for each | `name`, `arrives` (`h`), `capacity` (`bbl` or `m3`) | `turnaround` (`h`), the time that it's away to unload when full. Without it, it stays full. With `0h`, it's emptied every hour, as by a line to the shore |
+
+The order of the tanks matters. A skimmer takes the first listed one that's free, and stops for the hour when it's full, so a small tank that's listed before a large one holds skimmers up.
 
 A skimmer has its kind's figures unless it gives its own, so enter the maker's if you have them. `efficiency` is the share of emulsion in what it pumps, and the rest is seawater.
 
