@@ -87,3 +87,31 @@ test "a damaged file is read or refused, and never crashes" (position: u16, inse
   at = Int(position) % whole.size
   _ = problem_with(concat([whole[..at], inserted, whole[at + 1..]]).utf8_lossy())
 }
+
+// Any of these might be taken to end a line.
+const marks = "#!\"$%&'()*+,-./:;<=>?@[\\]^_`\{|}~"
+
+fn scenario_in(text: Str) -> Scenario? {
+  some(Scenario.parse(text)) catch _ { none }
+}
+
+test "nothing on a line is ignored, unless it follows a # that begins a word" {
+  whole = basics.replace("# A comment.", "") + fleet.replace("Ọ̀kpọ̀ ", "Weir\t")
+  mark = each(marks.char_list())
+  for at in 0..whole.size {
+    (before, (rest, after)) = (whole[..at], whole[at..].cut('\n'))
+
+    // No line has this field, so a line that's read to its end is refused.
+    found = scenario_in("{before}{mark}{rest} unknown=1\n{after else ""}")
+    begins_comment = mark == '#' and (at == 0 or whole[at - 1].is_space())
+    expected = if begins_comment { scenario_in("{before}\n{after else ""}") } else { none }
+    expect (before, found) == (before, expected)
+  }
+}
+
+test "a name is kept whole, and so are the fields after it" {
+  mark = each(marks.char_list())
+  name = each("{mark}", "{mark}1", "Barge{mark}2", "Barge{mark}")
+  expect Scenario.parse(basics + fleet.replace("Barge", name)).tanks
+    == [Tank { name, arrives: 0, capacity: 300, turnaround: 4 }]
+}
