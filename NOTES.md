@@ -7,7 +7,6 @@
 - **Should the search choose tanks too?** A skimmer takes the first listed tank that's free, however small. Listing a 5 m3 tank with `turnaround=0h` before an empty barge can cut a 100 m3/h skimmer's oil by 95%, and the report doesn't say why. It could take the tank with the most room instead.
 - **Should waves count in the table of every kind?** It judges only the oil, so in 2 to 3 m waves, where no kind can work, it still says "still useful". It could have the skimmers' "Workable" column.
 - **Should part of an hour be worked?** Hours count from the spill, and only whole ones in the shift are worked. A spill at 05:01 gets 12 hours a day from a shift of 06:00 to 19:00, and one at 05:00 gets 13.
-- **May a name have a `#`?** It begins a comment, so a line that ends `name=Barge#2 turnaround=4h` silently loses its turnaround. A `#` could need a space before it.
 
 ## Rules that must always hold
 1. Oil floating, evaporated, dispersed and recovered adds up to the amount spilled, and none of them is negative.
@@ -19,6 +18,7 @@
 7. The forecast counts the same histories that `--show` prints, so src/fast has to follow any change to the plain simulation, to the last bit.
 8. Oil is recovered only through an assignment, and a skimmer is credited only with its own.
 9. The figures for "every skimmer, never short of a tank" keep all of these rules but the tanks'.
+10. Nothing on a scenario's line is ignored unless it follows a `#` that begins a word.
 
 ## Other rules that a user would notice
 - Arrival and turnaround times are rounded up to whole hours. Skimmers pump whole liters. A rate is rounded up to the liter and a capacity down, so a tank is never left just short of full by rounding.
@@ -31,5 +31,6 @@
 - A skimmer is held back if the search finds that it adds no oil. The search starts from the order of arrival, and only reorders to gain more than 0.1%.
 - The storage for "every skimmer, never short of a tank" includes skimmers that were held back. Water is never drained off.
 - Each row's low, typical and high are separate percentiles, so only the averages add up.
+- Words are parted by ASCII white space, so a no-break space is part of its word, and a `#` after one begins no comment.
 - Names are single words, and no two pieces of equipment share one. An unknown field, a repeated line or a range with three dots is refused.
 - A forecast has at most 8,760 hours and 1,000,000 histories, and quantities have the bounds in src/units.stet. The spec gives no limits. These keep 32-bit lanes in range and memory modest.

@@ -45,7 +45,9 @@ The report's table of every kind of skimmer judges only the oil. A kind is "stil
 
 ## Writing a scenario
 
-Start from [examples/bonny.txt](examples/bonny.txt). Each line is a keyword and its fields, and `#` begins a comment, even inside a name. Every quantity needs its unit. On the first three lines, it may be a range, such as `4..14kn`.
+Start from [examples/bonny.txt](examples/bonny.txt). Each line is a keyword and its fields. Every quantity needs its unit. On the first three lines, it may be a range, such as `4..14kn`.
+
+A `#` begins a comment only at the start of a line or after white space. So `name=Barge#2` and `name=#1` are good names, but `name=Barge #2` still begins a comment, and any fields after it are ignored.
 
 | Line | Fields | Optional fields |
 |-|-|-|

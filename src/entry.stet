@@ -6,9 +6,11 @@ pub data BadScenario { problem: Text }
 // Reading a field removes it, so that `finish` can refuse a misspelled one.
 pub type Entry { line_number: Int, pub readonly keyword: Text, fields: Map<Text, Text> }
 
-// Returns none for a line that's blank or only a comment.
+// Returns none for a line that's blank or only a comment. A comment begins at a word that starts
+// with #, so that a name can have one.
 pub fn Entry.parse(line_number: Int, line: Str) -> Entry? {
-  words = line.cut('#').0.words().list()
+  var words = line.words().list()
+  if words.find_where(word => word.starts_with("#")) is some(comment) { words.truncate(comment) }
   var entry = Entry { line_number, keyword: try words.first(), fields: Map() }
   for word in words[1..] {
     (key, some(value)) = word.cut('=') else fail entry.error("expected name=value, not {word}")
