@@ -133,3 +133,63 @@ test "a # in a capacity is refused" with scenarios {
     }
   })
 }
+
+test "in seas where nothing can work, no kind has a workable hour" with scenarios {
+  input = steady.replace("waves=0.5m", "waves=2.5m")
+  with_tool(() => {
+    expect run_command("- --hours 12 --histories 20", input: input).stdout == """
+      Forecast from 20 histories of 12 hours. Hours count from the spill.
+      One history in ten is below "low", half are below "typical", and one in ten is above "high".
+
+      EVERY KIND OF SKIMMER, at its usual limits
+      Kind      Until: low  Typical  High  Usual end      Workable
+      disc              10       10    10  oil too thick       0 h
+      rope_mop         12+      12+   12+  still useful        0 h
+      drum             12+      12+   12+  still useful        0 h
+      weir             12+      12+   12+  still useful        0 h
+      suction          12+      12+   12+  still useful        0 h
+      brush            12+      12+   12+  still useful        0 h
+      belt             12+      12+   12+  still useful        0 h
+
+      WHERE THE OIL IS AT HOUR 12, in m3
+                    Low  Typical   High  Average   Share
+      Floating      751      751    751      751   75.1%
+      Evaporated    247      247    247      247   24.7%
+      Dispersed     2.4      2.4    2.4      2.4    0.2%
+      Recovered       0        0      0        0    0.0%
+      Spilled     1,000    1,000  1,000    1,000  100.0%
+
+      """
+  })
+}
+
+test "a kind's workable hours are whole hours of the shift, in waves up to its limit"
+    with scenarios {
+  input =
+    steady.replace("waves=0.5m", "waves=1m") + "shift spilled_at=05:01 starts=06:00 ends=19:00"
+  with_tool(() => {
+    expect run_command("- --hours 24 --histories 20", input: input).stdout == """
+      Forecast from 20 histories of 24 hours. Hours count from the spill.
+      One history in ten is below "low", half are below "typical", and one in ten is above "high".
+
+      EVERY KIND OF SKIMMER, at its usual limits
+      Kind      Until: low  Typical  High  Usual end      Workable
+      disc              10       10    10  oil too thick       9 h
+      rope_mop         24+      24+   24+  still useful       12 h
+      drum             24+      24+   24+  still useful        0 h
+      weir             24+      24+   24+  still useful       12 h
+      suction          24+      24+   24+  still useful        0 h
+      brush            24+      24+   24+  still useful       12 h
+      belt             24+      24+   24+  still useful       12 h
+
+      WHERE THE OIL IS AT HOUR 24, in m3
+                    Low  Typical   High  Average   Share
+      Floating      723      723    723      723   72.3%
+      Evaporated    273      273    273      273   27.3%
+      Dispersed     4.2      4.2    4.2      4.2    0.4%
+      Recovered       0        0      0        0    0.0%
+      Spilled     1,000    1,000  1,000    1,000  100.0%
+
+      """
+  })
+}
