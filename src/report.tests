@@ -1,5 +1,6 @@
 import sim
 import ./dispatch { suggest_order }
+import ./response { simulate_response }
 import ./samples { any_scenario, steady }
 
 fn report_on(text: Str, seed: Int = 1) -> Text {
@@ -59,5 +60,29 @@ test "the report says that a skimmer can't work only if it can't" (seed: Int) {
         expect line.contains("search found")
       }
     }
+  }
+}
+
+// It's counted from the hours that --show would print, without the windows' own code.
+test "each kind's row ends with the typical number of hours in which it could work" (seed: Int) {
+  scenario = Scenario.parse(any_scenario())
+  ensemble = Ensemble { histories: 5, hours: 1 + Sim.below(30), seed }
+  order = List.filled_by(scenario.skimmers.size, at => Size(at))
+  batch = ensemble.batch(scenario, 0)
+  run = simulate_response(scenario, order, batch)
+  text = report(scenario, ensemble, Forecast.new(scenario, ensemble, order))
+  lines = text.lines()
+  for kind in Kind.all {
+    var counts = List.filled(ensemble.histories, 0)
+    for k, edit count in counts {
+      for hour, now in batch.hours {
+        if now.viscosity[k] > F32(kind.max_viscosity) { break }
+        if run.hours[hour].film[k] <= F32(kind.min_film / 1000.0) { break }
+        count += Int(scenario.shift.covers(hour) and now.waves[k] <= F32(kind.max_waves))
+      }
+    }
+
+    row = lines.first_where(line => line.starts_with("{kind.name} ")) else panic("it has no row")
+    expect row.ends_with(" {counts.sorted()[2]} h")
   }
 }
