@@ -5,7 +5,6 @@
 - **What is dispatched, if arrival times are given?** We take the order to be who gets storage first. An assignment is one skimmer pumping into one tank for one hour. Crews and boats aren't modeled.
 - **Which weathering model, and which skimmer limits?** The spec names none. We use published screening formulas and typical limits. Neither has been calibrated against a real spill, so a responder should review them before relying on the answers.
 - **Should the search choose tanks too?** A skimmer takes the first listed tank that's free, however small. Listing a 5 m3 tank with `turnaround=0h` before an empty barge can cut a 100 m3/h skimmer's oil by 95%, and the report doesn't say why. It could take the tank with the most room instead.
-- **Should waves count in the table of every kind?** It judges only the oil, so in 2 to 3 m waves, where no kind can work, it still says "still useful". It could have the skimmers' "Workable" column.
 - **Should part of an hour be worked?** Hours count from the spill, and only whole ones in the shift are worked. A spill at 05:01 gets 12 hours a day from a shift of 06:00 to 19:00, and one at 05:00 gets 13.
 
 ## Rules that must always hold

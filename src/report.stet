@@ -43,7 +43,7 @@ fn windows_section(skimmers: [Skimmer], windows: [Window], ensemble: Ensemble) -
     var row: List<Text> = [skimmer.name, skimmer.kind.name, "{skimmer.arrives}"]
     row.append(closing_cells(window, ensemble))
     row.push(if skimmer.arrives < ensemble.hours { percent_text(window.in_time) } else { "-" })
-    row.push("{window.workable_hours.typical} h")
+    row.push(workable_cell(window))
     rows.push(row)
   }
 
@@ -61,6 +61,8 @@ fn closing_cells(window: Window, ensemble: Ensemble) -> List<Text> {
   cells.push(window.usual_ending.text)
   cells
 }
+
+fn workable_cell(window: Window) -> Text { "{window.workable_hours.typical} h" }
 
 fn timeline_section(skimmers: [Skimmer], windows: [Window], ensemble: Ensemble) -> Text {
   period = period_hours(ensemble.hours)
@@ -151,14 +153,15 @@ fn storage_rows(label: Str, storage: Storage, unit: Unit) -> List<List<Text>> {
 }
 
 fn kinds_section(windows: [Window], ensemble: Ensemble) -> Text {
-  var rows: List<List<Text>> = [["Kind", "Until: low", "Typical", "High", "Usual end"]]
+  var rows: List<List<Text>> = [["Kind", "Until: low", "Typical", "High", "Usual end", "Workable"]]
   for at, kind in Kind.all {
     var row: List<Text> = [kind.name]
     row.append(closing_cells(windows[at], ensemble))
+    row.push(workable_cell(windows[at]))
     rows.push(row)
   }
 
-  "EVERY KIND OF SKIMMER, at its usual limits\n{columns(rows, "lrrrl")}"
+  "EVERY KIND OF SKIMMER, at its usual limits\n{columns(rows, "lrrrlr")}"
 }
 
 fn fate_section(fate: Fate, ensemble: Ensemble, unit: Unit) -> Text {

@@ -143,14 +143,14 @@ Every skimmer, never short of a tank  66,183   88,222  118,318
 For nine histories in ten, find room for 113,320 bbl, or 118,318 bbl to keep every skimmer working.
 
 EVERY KIND OF SKIMMER, at its usual limits
-Kind      Until: low  Typical  High  Usual end
-disc               6       14    40  oil too thick
-rope_mop          18       60    81  oil too thick
-drum              41       59    80  slick too thin
-weir              45       53    59  slick too thin
-suction           35       50    54  slick too thin
-brush             57       77   108  slick too thin
-belt              53       59    81  slick too thin
+Kind      Until: low  Typical  High  Usual end       Workable
+disc               6       14    40  oil too thick        9 h
+rope_mop          18       60    81  oil too thick       35 h
+drum              41       59    80  slick too thin      13 h
+weir              45       53    59  slick too thin      19 h
+suction           35       50    54  slick too thin       0 h
+brush             57       77   108  slick too thin      40 h
+belt              53       59    81  slick too thin      29 h
 
 WHERE THE OIL IS AT HOUR 168, in bbl
                Low  Typical    High  Average   Share

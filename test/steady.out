@@ -32,14 +32,14 @@ Every skimmer, never short of a tank   65       65    65
 For nine histories in ten, find room for 45 m3, or 65 m3 to keep every skimmer working.
 
 EVERY KIND OF SKIMMER, at its usual limits
-Kind      Until: low  Typical  High  Usual end
-disc              10       10    10  oil too thick
-rope_mop         12+      12+   12+  still useful
-drum             12+      12+   12+  still useful
-weir             12+      12+   12+  still useful
-suction          12+      12+   12+  still useful
-brush            12+      12+   12+  still useful
-belt             12+      12+   12+  still useful
+Kind      Until: low  Typical  High  Usual end      Workable
+disc              10       10    10  oil too thick      10 h
+rope_mop         12+      12+   12+  still useful       12 h
+drum             12+      12+   12+  still useful       12 h
+weir             12+      12+   12+  still useful       12 h
+suction          12+      12+   12+  still useful       12 h
+brush            12+      12+   12+  still useful       12 h
+belt             12+      12+   12+  still useful       12 h
 
 WHERE THE OIL IS AT HOUR 12, in m3
               Low  Typical   High  Average   Share
