@@ -193,3 +193,22 @@ test "a kind's workable hours are whole hours of the shift, in waves up to its l
       """
   })
 }
+
+// With a tank from the start, the skimmer would be done before the oil took up much water.
+const late_tanks = """
+  spill amount=100m3
+  oil viscosity=10cSt distilled=20% max_water=70%
+  weather wind=6m/s waves=0.5m temperature=25C
+  skimmer name=Brush kind=brush arrives=0h rate=100m3/h swath=60m
+  tank name=Barge arrives=6h capacity=500m3
+  tank name=Tanker arrives=6h capacity=4000m3
+  """
+
+test "less room isn't offered as the way to keep every skimmer working" with scenarios {
+  with_tool(() => {
+    output = run_command("- --hours 12 --histories 20", input: late_tanks).stdout
+    expect words_of(output, "Every skimmer").last() == "147"
+    expect output.lines().first_where(line => line.starts_with("For nine"))
+      == "For nine histories in ten, find room for 260 m3."
+  })
+}
