@@ -86,3 +86,41 @@ test "each kind's row ends with the typical number of hours in which it could wo
     expect row.ends_with(" {counts.sorted()[2]} h")
   }
 }
+
+// Each list has volumes that a reader would take for the same, with how they're printed, and the
+// lists rise. They stand on both sides of each place where the form of a figure changes.
+const rising_figures: List<List<(F64, Text)>> = [
+  [(0.0, "0"), (0.0004, "0")],
+  [(0.0006, "0.001")],
+  [(0.9996, "1.000"), (1.04, "1.0")],
+  [(1.06, "1.1")],
+  [(9.96, "10.0"), (10.4, "10")],
+  [(10.6, "11")],
+  [(998.6, "999"), (999.4, "999")],
+  [(999.6, "1,000"), (1000.4, "1,000")],
+  [(2_000_000.0, "2,000,000")],
+]
+
+fn Storage.with_high(self, high: F64) -> Storage {
+  Storage { ..self, liquid: Estimate { ..@liquid, high } }
+}
+
+test "the storage advice has a second figure just when it reads as more room" {
+  unit = each(Unit.barrels, Unit.cubic_meters)
+  blank = Forecast.new(Scenario.parse(steady), Ensemble { histories: 1, hours: 1, seed: 1 }, [])
+  (first_rank, second_rank) = (each(0..rising_figures.size), each(0..rising_figures.size))
+  for (planned, first) in rising_figures[first_rank] {
+    for (unlimited, second) in rising_figures[second_rank] {
+      forecast = Forecast {
+        ..blank,
+        storage: blank.storage.with_high(planned * unit.size),
+        unlimited_storage: blank.storage.with_high(unlimited * unit.size),
+      }
+
+      more = ", or {second} {unit.symbol} to keep every skimmer working"
+      ending = if second_rank > first_rank { more } else { "" }
+      expect storage_section(forecast, unit).lines().last()
+        == "For nine histories in ten, find room for {first} {unit.symbol}{ending}."
+    }
+  }
+}
