@@ -41,6 +41,8 @@ Part of the first report:
       water                               5,446    7,573  10,333
     For nine histories in ten, find room for 6,600 bbl, or 13,375 bbl to keep every skimmer working.
 
+The last sentence has its second figure only if, as printed, that's the larger.
+
 The report also has a table of every kind of skimmer, at its usual limits. Its "Workable" column is the typical number of hours, from hour 0, that are in the kind's window, in the shift, and in waves that it can stand. The other columns judge only the oil, so a kind can be "still useful" and have 0 h.
 
 ## Writing a scenario

@@ -135,13 +135,25 @@ fn storage_section(forecast: Forecast, unit: Unit) -> Text {
   rows.append(
     storage_rows("Every skimmer, never short of a tank", forecast.unlimited_storage, unit)
   )
-  planned = volume_text(forecast.storage.liquid.high, unit)
-  unlimited = volume_text(forecast.unlimited_storage.liquid.high, unit)
   """
     STORAGE NEEDED, in {unit.symbol}, counting what tanks unload ashore
-    {columns(rows, "lrrr")}For nine histories in ten, find room for {planned} {unit.symbol}, or {unlimited} {unit.symbol} to keep every skimmer working.
+    {columns(rows, "lrrr")}{storage_advice(forecast, unit)}
 
     """
+}
+
+// Keeping every skimmer working can take less room, since oil that's skimmed sooner holds less
+// water. A team that ordered that much would run out.
+fn storage_advice(forecast: Forecast, unit: Unit) -> Text {
+  planned = volume_text(forecast.storage.liquid.high, unit)
+  unlimited = volume_text(forecast.unlimited_storage.liquid.high, unit)
+  advice = "For nine histories in ten, find room for {planned} {unit.symbol}"
+  if printed_value(unlimited) <= printed_value(planned) { return "{advice}." }
+  "{advice}, or {unlimited} {unit.symbol} to keep every skimmer working."
+}
+
+fn printed_value(figure: Str) -> F64 {
+  figure.replace(",", "").to_float() else panic("a volume is printed as a number")
 }
 
 fn storage_rows(label: Str, storage: Storage, unit: Unit) -> List<List<Text>> {
