@@ -195,14 +195,8 @@ test "a kind's workable hours are whole hours of the shift, in waves up to its l
 }
 
 // With a tank from the start, the skimmer would be done before the oil took up much water.
-const late_tanks = """
-  spill amount=100m3
-  oil viscosity=10cSt distilled=20% max_water=70%
-  weather wind=6m/s waves=0.5m temperature=25C
-  skimmer name=Brush kind=brush arrives=0h rate=100m3/h swath=60m
-  tank name=Barge arrives=6h capacity=500m3
-  tank name=Tanker arrives=6h capacity=4000m3
-  """
+const late_tanks: Str = embed "../test/late_tanks.txt"
+const late_tanks_report: Str = embed "../test/late_tanks.out"
 
 test "less room isn't offered as the way to keep every skimmer working" with scenarios {
   with_tool(() => {
@@ -210,5 +204,59 @@ test "less room isn't offered as the way to keep every skimmer working" with sce
     expect words_of(output, "Every skimmer").last() == "147"
     expect output.lines().first_where(line => line.starts_with("For nine"))
       == "For nine histories in ten, find room for 260 m3."
+  })
+}
+
+const line_first: Str = embed "../test/line_first.txt"
+const line_first_report: Str = embed "../test/line_first.out"
+
+test "a small tank that's listed first doesn't starve a skimmer" with scenarios {
+  with_tool(() => {
+    expect run_command("- --hours 24 --histories 20", input: line_first)
+      == CommandResult { stdout: line_first_report }
+  })
+}
+
+const boat_first: Str = embed "../test/boat_first.txt"
+const boat_first_report: Str = embed "../test/boat_first.out"
+
+test "tanks stay as listed if largest first recovers less, or the same" with scenarios {
+  with_tool(() => {
+    expect run_command("- --hours 12 --histories 20", input: boat_first)
+      == CommandResult { stdout: boat_first_report }
+    expect run_command("- --hours 12 --histories 20", input: late_tanks)
+      == CommandResult { stdout: late_tanks_report }
+  })
+}
+
+test "a history takes the largest free tank, however full, and equal ones as listed"
+    with scenarios {
+  input = steady + """
+    skimmer name=Brush kind=brush arrives=0h rate=20m3/h swath=20m
+    tank name=Line arrives=0h capacity=2m3 turnaround=0h
+    tank name=Tote-B arrives=0h capacity=8m3
+    tank name=Tote-A arrives=0h capacity=8m3
+    tank name=Boat arrives=0h capacity=20m3 turnaround=2h
+    tank name=Barge arrives=0h capacity=45m3
+    """
+  with_tool(() => {
+    expect run_command("- --hours 12 --histories 20 --show 1", input: input).stdout == """
+      HISTORY 1, with 1,000 m3 spilled. Volumes are in m3.
+       Hour  Wind  Waves  Viscosity  Water  Film  Floating  Evaporated  Dispersed  Recovered  Skimmer > tank, oil and water
+              m/s      m        cSt      %    mm
+        0-1   4.0   0.50         72     16  8.14       833         154      0.280         13  Brush > Barge 20
+        1-2   4.0   0.50        142     28  5.81       795         179      0.546         25  Brush > Barge 20
+        2-3   4.0   0.50        244     38  4.73       778         194      0.789         27  Brush > Barge 5.0
+        3-4   4.0   0.50        382     45  4.10       758         204        1.0         36  Brush > Boat 20
+        4-5   4.0   0.50        561     51  3.64       747         212        1.2         39  Brush > Tote-B 8.0
+        5-6   4.0   0.50        774     55  3.32       738         219        1.4         42  Brush > Tote-A 8.0
+        6-7   4.0   0.50      1,015     58  3.07       725         224        1.6         49  Brush > Boat 20
+        7-8   4.0   0.50      1,272     61  2.85       720         229        1.7         50  Brush > Line 2.0
+        8-9   4.0   0.50      1,533     63  2.69       715         233        1.9         50  Brush > Line 2.0
+       9-10   4.0   0.50      1,789     65  2.55       705         237        2.0         56  Brush > Boat 20
+      10-11   4.0   0.50      2,031     66  2.41       701         240        2.2         56  Brush > Line 2.0
+      11-12   4.0   0.50      2,256     67  2.31       698         243        2.3         57  Brush > Line 2.0
+
+      """
   })
 }
