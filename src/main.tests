@@ -1,6 +1,9 @@
 // These tests run the real main on a simulated machine.
+import sim
 import server/scenarios { CommandResult, run_command }
-import ./samples { example, steady }
+import ./plain_dispatch { PlainTrials, plain_order }
+import ./plain_forecast { plain_forecast }
+import ./samples { any_scenario, example, steady }
 
 fn with_tool(scene: fn()) {
   scenarios.run(main, autostart: false, files: [("bonny.txt", example)], scene)
@@ -258,5 +261,68 @@ test "a history takes the largest free tank, however full, and equal ones as lis
       11-12   4.0   0.50      2,256     67  2.31       698         243        2.3         57  Brush > Line 2.0
 
       """
+  })
+}
+
+// The scenario that the team would get by putting their tank lines in this order.
+fn relisted(input: Str, tank_names: [Text]) -> Scenario {
+  lines = input.lines()
+  tank_lines =
+    tank_names.flat_map(name => lines.filter(line => line.starts_with("tank name={name} ")))
+  Scenario.parse((lines.filter(line => not line.starts_with("tank ")) + tank_lines).join("\n"))
+}
+
+// What a team would do on reading the report. Unless it says otherwise, they take tanks as listed.
+fn printed_plan(input: Str, output: Str) -> (Scenario, List<Size>) {
+  var scenario = Scenario.parse(input), order = List<Size>()
+  for line in output.lines() {
+    words = line.words().list()
+    if words.first() == "{order.size + 1}." {
+      order.push(
+        scenario.skimmers.find_where(skimmer => skimmer.name == words[1]) else panic("no such name")
+      )
+    }
+
+    if line.strip_prefix("Take tanks in this order: ") is some(names) {
+      tank_count = scenario.tanks.size
+      scenario = relisted(input, names.trim_suffix(".").split_text(", ").map(name => "{name}"))
+      expect scenario.tanks.size == tank_count
+    }
+  }
+
+  (scenario, order)
+}
+
+fn plain_oil(scenario: Scenario, ensemble: Ensemble, order: [Size]) -> F64 {
+  PlainTrials.new(scenario, ensemble).recovered(order, ensemble.batch_count())
+}
+
+test "the printed plan does as well as with the tanks as listed, or largest first" (seed: u16)
+    with scenarios {
+  input = any_scenario()
+  ensemble = Ensemble { histories: 5, hours: 12, seed }
+  listed = Scenario.parse(input)
+  largest = relisted(input, listed.tanks.sorted_by(tank => -tank.capacity).map(tank => tank.name))
+  with_tool(() => {
+    output = run_command("- --histories 5 --hours 12 --seed {seed}", input: input).stdout
+    (scenario, order) = printed_plan(input, output)
+    oil = plain_oil(scenario, ensemble, order)
+    expect oil >= plain_oil(listed, ensemble, plain_order(listed, ensemble))
+    expect oil * 1.001 >= plain_oil(largest, ensemble, plain_order(largest, ensemble))
+  })
+}
+
+test "the forecast and --show are both of the printed plan" (seed: u16) with scenarios {
+  input = any_scenario()
+  ensemble = Ensemble { histories: 20, hours: 12, seed }
+  history = 1 + Sim.below(20)
+  command = "- --histories 20 --hours 12 --seed {seed}"
+  with_tool(() => {
+    output = run_command(command, input: input).stdout
+    (scenario, order) = printed_plan(input, output)
+    expect output.contains("\nTake tanks") == (order.size > 0 and scenario.tanks.size > 1)
+    expect output == report(scenario, ensemble, plain_forecast(scenario, ensemble, order))
+    expect run_command("{command} --show {history}", input: input).stdout
+      == logbook(scenario, ensemble, order, history)
   })
 }
