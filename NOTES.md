@@ -4,7 +4,6 @@
 - **Which "thickness limit"?** Oil thickens (its viscosity rises) while the slick thins. A skimmer has a limit for each, and both are enforced.
 - **What is dispatched, if arrival times are given?** We take the order to be who gets storage first. An assignment is one skimmer pumping into one tank for one hour. Crews and boats aren't modeled.
 - **Which weathering model, and which skimmer limits?** The spec names none. We use published screening formulas and typical limits. Neither has been calibrated against a real spill, so a responder should review them before relying on the answers.
-- **Should the search choose tanks too?** A skimmer takes the first listed tank that's free, however small. Listing a 5 m3 tank with `turnaround=0h` before an empty barge can cut a 100 m3/h skimmer's oil by 95%, and the report doesn't say why. It could take the tank with the most room instead.
 - **Should part of an hour be worked?** Hours count from the spill, and only whole ones in the shift are worked. A spill at 05:01 gets 12 hours a day from a shift of 06:00 to 19:00, and one at 05:00 gets 13.
 
 ## Rules that must always hold
@@ -18,6 +17,8 @@
 8. Oil is recovered only through an assignment, and a skimmer is credited only with its own.
 9. The figures for "every skimmer, never short of a tank" keep all of these rules but the tanks'.
 10. Nothing on a scenario's line is ignored unless it follows a `#` that begins a word.
+11. On the histories that the search sees, the suggested plan never recovers less oil than the search finds with the tanks as listed.
+12. The forecast and `--show` both use the order of tanks that the report prints, and in either order every tank keeps its own arrival, capacity and turnaround.
 
 ## Other rules that a user would notice
 - Arrival and turnaround times are rounded up to whole hours. Skimmers pump whole liters. A rate is rounded up to the liter and a capacity down, so a tank is never left just short of full by rounding.
@@ -27,6 +28,7 @@
 - A tank serves one skimmer in an hour. A skimmer whose tank fills waits for the next hour, and otherwise changing tanks takes no time.
 - A window closes for good at the first hour when the oil is too thick or the slick too thin. Waves and the shift only interrupt it. Windows assume the suggested dispatch, whose skimming thins the slick, and ignore whether a tank is free.
 - The order aims at the most oil on average. It's chosen on the first 512 histories, and reported on all of them.
+- Tanks are ranked by their capacities in whole liters. The report names their order only if a skimmer is sent and there are two or more, and then names even those that are never used.
 - A skimmer is held back if the search finds that it adds no oil. The search starts from the order of arrival, and only reorders to gain more than 0.1%.
 - The storage for "every skimmer, never short of a tank" includes skimmers that were held back. Water is never drained off.
 - Each row's low, typical and high are separate percentiles, so only the averages add up.

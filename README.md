@@ -30,6 +30,7 @@ Part of the first report:
     3.  Onne-brush       498      724  1,170                28%              100%
     4.  Jetty-disc         0      167    229                51%               70%
     5.  Jetty-weir         0       90    126                17%               68%
+    Take tanks in this order: Bladder, Workboat, Barge.
 
     STORAGE NEEDED, in bbl, counting what tanks unload ashore
                                             Low  Typical    High
@@ -60,7 +61,7 @@ A `#` begins a comment only at the start of a line or after white space. So `nam
 | `skimmer`, one for each | `name`, `kind`, `arrives` (`h` after the spill), its pump's `rate` (`m3/h` or `bbl/h`), and the `swath` that it and its booms sweep (`m`) | `max_viscosity`, `min_film`, `max_waves`, `efficiency` |
 | `tank`, one for each | `name`, `arrives` (`h`), `capacity` (`bbl` or `m3`) | `turnaround` (`h`), the time that it's away to unload when full. Without it, it stays full. With `0h`, it's emptied every hour, as by a line to the shore |
 
-The order of the tanks matters. A skimmer takes the first listed one that's free, and stops for the hour when it's full, so a small tank that's listed before a large one holds skimmers up.
+A skimmer takes the first free tank in the report's order, however little room it has left, and stops for the hour when it's full. The search tries two orders: as listed, and largest capacity first, with equal ones as listed. It uses the second, with its own dispatch order, only if that recovers over 0.1% more oil on the histories that the search sees. The choice holds for every history, and for `--show`. To try a third order, list the tanks that way.
 
 A skimmer has its kind's figures unless it gives its own, so enter the maker's if you have them. `efficiency` is the share of emulsion in what it pumps, and the rest is seawater.
 
@@ -76,7 +77,7 @@ A skimmer has its kind's figures unless it gives its own, so enter the maker's i
 
 ## How it works
 
-Each history draws the amount, the oil and the temperature evenly from their ranges. Its wind wanders within its range, and the waves follow. Each hour, the slick spreads and disperses (by Mackay's formulas), evaporates (Fingas's), takes up water (Mackay's) and thickens (Mooney's). Then each skimmer that can work, in dispatch order, takes the first listed tank that's free and has room.
+Each history draws the amount, the oil and the temperature evenly from their ranges. Its wind wanders within its range, and the waves follow. Each hour, the slick spreads and disperses (by Mackay's formulas), evaporates (Fingas's), takes up water (Mackay's) and thickens (Mooney's). Then each skimmer that can work, in dispatch order, takes the first tank that's free and has room.
 
 Sixteen histories run side by side, one in each SIMD lane, and batches run on all cores. There are two simulations:
 - The plain one, in src/response.stet, keeps every assignment. `--show` prints it.
@@ -102,6 +103,7 @@ These hold for every history, in the forecast, in the search for the order and i
 - No skimmer works on oil above its viscosity limit, in waves above its limit, or on a film at or below its thinnest. That's the film as it finds it, after those before it in the hour.
 - A tank takes nothing before it arrives, and never more than it has room for. One without a turnaround takes at most its capacity in all. A full one takes nothing until its whole turnaround has passed.
 - No skimmer or tank has two assignments in one hour, and the suggested order never lists a skimmer twice.
+- The suggested order of tanks has each listed tank once, with its own arrival, capacity and turnaround, and the rest of the scenario is left as it was read.
 
 The response behind "every skimmer, never short of a tank" has no tanks, and keeps all the other rules.
 
@@ -127,4 +129,5 @@ The skimmers' rules are stated once, in [src/history.stet](src/history.stet), an
 - A skimmer stops when the slick is down to its thinnest film. The proof is only about the film that it starts on.
 - The weathering formulas agree with cases worked by hand. That checks the arithmetic, and not how real oil behaves.
 - Reading scenarios, the windows, the report, and that it's the same on each run and on any number of cores.
-- The dispatch order comes from a local search, which may miss the best. On the example it's compared with every possible order.
+- The choice between the two orders of tanks, that it never recovers less than the listed one on the search's histories, and that the forecast and `--show` follow the order that's printed.
+- The dispatch order comes from a local search, which may miss the best. On the example it's compared with every possible order of the skimmers, for both orders of the tanks.

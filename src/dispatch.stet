@@ -1,6 +1,7 @@
 // Searches for the dispatch order that recovers the most oil on average. A skimmer that's earlier
 // in the order has first call on the tanks. One that would fill them with water, which a better
-// skimmer could have filled with oil, may be held back.
+// skimmer could have filled with oil, may be held back. A small tank that's taken first can hold a
+// skimmer up, so two orders of the tanks are tried.
 import parallel
 import ./aging { Start }
 import ./ensemble { Ensemble }
@@ -23,11 +24,12 @@ const worthwhile_gain = 0.001
 
 const most_turns_at_once = 2
 
-// `screened` has the first batches. `rest` has the other histories, sorted as `origins` says.
+// `screened` has the first batches. `rest` has the other histories, sorted as `origins` says. They
+// don't depend on the tanks, so the trials for each order of tanks share them.
 type Trials {
   scenario: read Scenario,
-  screened: TrialGroup,
-  rest: List<TrialGroup>,
+  screened: Frozen<TrialGroup>,
+  rest: Frozen<List<TrialGroup>>,
   origins: List<Size>,
 }
 
@@ -35,39 +37,59 @@ type Trials {
 type Plan { order: List<Size>, recovered: F64 }
   claim has_no_repeats(@order)
 
-// Returns the skimmers to send, by their positions in the scenario. It's a local search from two
-// starts. Starting from nobody finds the cases where several skimmers are only worth holding back
-// together.
-pub fn suggest_order(scenario: Scenario, ensemble: Ensemble) -> List<Size> {
-  claim has_no_repeats(result)
+// `scenario` has its tanks in the order in which they're taken. `order` has the skimmers to send,
+// by their positions in it.
+pub data Dispatch { scenario: Scenario, order: List<Size> }
 
-  skimmers = scenario.skimmers
-  if skimmers.is_empty() { return [] }
-  trials = Trials.new(scenario, ensemble)
+pub fn suggest_dispatch(listed: Scenario, ensemble: Ensemble) -> Dispatch {
+  claim has_no_repeats(result.order)
+
+  // Every tank keeps its own figures, and only their order can change.
+  claim is_permutation(result.scenario.tanks, listed.tanks)
+  claim identical(result.scenario, Scenario { ..listed, tanks: result.scenario.tanks })
+
+  if listed.skimmers.is_empty() { return Dispatch { scenario: listed, order: [] } }
+  trials = Trials.new(listed, ensemble)
+  largest_first = Scenario { ..listed, tanks: listed.tanks.sorted_by(tank => -tank.capacity) }
+  if largest_first.tanks == listed.tanks {
+    return Dispatch { scenario: listed, order: trials.search().order }
+  }
+
+  both = [trials, Trials { ..trials, scenario: largest_first }]
+  plans = parallel.map(both, each => each.search())
+  if is_clearly_better(plans[1], plans[0]) {
+    Dispatch { scenario: largest_first, order: plans[1].order }
+  } else {
+    Dispatch { scenario: listed, order: plans[0].order }
+  }
+}
+
+// It's a local search from two starts. Starting from nobody finds the cases where several skimmers
+// are only worth holding back together.
+fn Trials.search(self) -> Plan {
+  skimmers = @scenario.skimmers
   everyone = List.filled_by(skimmers.size, at => Size(at))
   by_urgency = everyone.sorted_by(at => (skimmers[at].arrives, skimmers[at].limits.max_viscosity))
   by_efficiency = by_urgency.sorted_by(at => -skimmers[at].efficiency)
 
   starts: List<List<Size>> = [by_urgency, []]
-  plans = parallel.map(starts, start => trials.improve(start, by_efficiency))
+  plans = parallel.map(starts, start => @improve(start, by_efficiency))
   (from_everyone, from_nobody) = (plans[0], plans[1])
-  if is_clearly_better(from_nobody, from_everyone) {
-    from_nobody.order
-  } else {
-    from_everyone.order
-  }
+  if is_clearly_better(from_nobody, from_everyone) { from_nobody } else { from_everyone }
 }
 
 fn Trials.new(scenario: Scenario, whole: Ensemble) -> Trials {
   ensemble = Ensemble { ..whole, histories: min(whole.histories, trial_histories) }
   screened_count = min(ensemble.batch_count(), screening_batches)
-  screened = TrialGroup.new(
-    List.filled_by(screened_count, index => Start.draw(scenario, ensemble.seed, index)),
-    min(ensemble.histories, screened_count * lanes),
-    ensemble.hours,
+  screened = Frozen.of(
+    TrialGroup.new(
+      List.filled_by(screened_count, index => Start.draw(scenario, ensemble.seed, index)),
+      min(ensemble.histories, screened_count * lanes),
+      ensemble.hours,
+    )
   )
   if screened_count == ensemble.batch_count() {
-    return Trials { scenario, screened, rest: [], origins: [] }
+    return Trials { scenario, screened, rest: Frozen.of([]), origins: [] }
   }
 
   Pool { starts, origins } = Pool.draw(scenario, ensemble, screened_count, ensemble.batch_count())
@@ -77,7 +99,7 @@ fn Trials.new(scenario: Scenario, whole: Ensemble) -> Trials {
     TrialGroup.new(starts[at * size..].first_items(size), histories, ensemble.hours)
   })
 
-  Trials { scenario, screened, rest, origins }
+  Trials { scenario, screened, rest: Frozen.of(rest), origins }
 }
 
 fn Trials.evaluate(self, order: [Size]) -> Plan {

@@ -1,10 +1,10 @@
 import sim
-import ./plain_dispatch { PlainTrials, plain_order }
+import ./plain_dispatch { PlainTrials, plain_dispatch }
 import ./samples { any_scenario, example, steady }
 
 fn suggested_names(equipment: Str) -> List<Text> {
   scenario = Scenario.parse(steady + equipment)
-  order = suggest_order(scenario, Ensemble { histories: 1, hours: 24, seed: 1 })
+  order = suggest_dispatch(scenario, Ensemble { histories: 1, hours: 24, seed: 1 }).order
   order.map(at => scenario.skimmers[at].name)
 }
 
@@ -44,6 +44,38 @@ test "a skimmer that's too late, or has no tank, isn't sent" {
   expect suggested_names("") == []
 }
 
+fn suggested_tanks(line_capacity: Str) -> List<Text> {
+  listed = Scenario.parse(
+    steady + """
+      skimmer name=Brush kind=brush arrives=0h rate=10m3/h swath=20m
+      tank name=Line arrives=0h capacity={line_capacity} turnaround=0h
+      tank name=Barge arrives=0h capacity=9000m3
+      """
+  )
+  dispatch = suggest_dispatch(listed, Ensemble { histories: 1, hours: 24, seed: 1 })
+  dispatch.scenario.tanks.map(tank => tank.name)
+}
+
+// The line takes 0.09% less than the skimmer could pump, and then 0.11% less.
+test "the largest tank goes first only to gain more than 0.1%" {
+  expect suggested_tanks("9.991m3") == ["Line", "Barge"]
+  expect suggested_tanks("9.989m3") == ["Barge", "Line"]
+}
+
+// As listed, neither ever reaches the barge, so it doesn't matter which goes first.
+test "with the largest tank first, the skimmers get an order of their own" {
+  equipment = """
+    skimmer name=Weak kind=brush arrives=0h rate=2m3/h swath=20m
+    skimmer name=Strong kind=brush arrives=0h rate=30m3/h swath=20m
+    tank name=A arrives=0h capacity=2m3 turnaround=0h
+    tank name=B arrives=0h capacity=2m3 turnaround=0h
+
+    """
+  expect suggested_names(equipment) == ["Weak", "Strong"]
+  expect suggested_names("{equipment}tank name=Barge arrives=0h capacity=9000m3")
+    == ["Strong", "Weak"]
+}
+
 // The most that any order can recover, if it begins with `start`.
 fn best_possible(trials: Trials, start: [Size]) -> F64 {
   var best = trials.evaluate(start).recovered
@@ -55,20 +87,22 @@ fn best_possible(trials: Trials, start: [Size]) -> F64 {
 }
 
 test "on the example, no order at all is clearly better" {
-  scenario = Scenario.parse(example)
+  listed = Scenario.parse(example)
 
   // The second has more histories than places are screened on.
   ensemble = Ensemble { histories: each(16, 96), hours: 36, seed: 1 }
-  trials = Trials.new(scenario, ensemble)
-  expect trials.evaluate(suggest_order(scenario, ensemble)).recovered * 1.001
-    >= best_possible(trials, [])
+  Dispatch { scenario, order } = suggest_dispatch(listed, ensemble)
+  recovered = Trials.new(scenario, ensemble).evaluate(order).recovered
+  largest_first = Scenario { ..listed, tanks: listed.tanks.reversed() }
+  for other in [listed, largest_first] {
+    expect recovered * 1.001 >= best_possible(Trials.new(other, ensemble), [])
+  }
 }
 
 test "no skimmer is sent twice, and no single change would clearly help" (seed: Int) {
-  scenario = Scenario.parse(any_scenario())
   ensemble = Ensemble { histories: 5, hours: 14, seed }
+  Dispatch { scenario, order } = suggest_dispatch(Scenario.parse(any_scenario()), ensemble)
   trials = Trials.new(scenario, ensemble)
-  order = suggest_order(scenario, ensemble)
   recovered = trials.evaluate(order).recovered
   expect Set.of(order).size == order.size
   for skimmer in 0..scenario.skimmers.size {
@@ -83,10 +117,11 @@ test "no skimmer is sent twice, and no single change would clearly help" (seed: 
 }
 
 test "any scenario gets the plain search's order, and the same volume for it" (seed: Int) {
-  scenario = Scenario.parse(any_scenario())
+  listed = Scenario.parse(any_scenario())
   ensemble = Ensemble { histories: sim.one_of([1, 20, 70]), hours: 1 + Sim.below(14), seed }
-  order = suggest_order(scenario, ensemble)
-  expect order == plain_order(scenario, ensemble)
+  dispatch = suggest_dispatch(listed, ensemble)
+  expect dispatch == plain_dispatch(listed, ensemble)
+  Dispatch { scenario, order } = dispatch
   expect Trials.new(scenario, ensemble).evaluate(order).recovered
     == PlainTrials.new(scenario, ensemble).recovered(order, ensemble.batch_count())
 }
@@ -94,5 +129,5 @@ test "any scenario gets the plain search's order, and the same volume for it" (s
 test "so does the example, with all its trial histories" {
   scenario = Scenario.parse(example)
   ensemble = Ensemble { histories: 600, hours: 30, seed: 1 }
-  expect suggest_order(scenario, ensemble) == plain_order(scenario, ensemble)
+  expect suggest_dispatch(scenario, ensemble) == plain_dispatch(scenario, ensemble)
 }

@@ -1,7 +1,7 @@
 import cli
 import io
 import system
-import ./dispatch { suggest_order }
+import ./dispatch { Dispatch, suggest_dispatch }
 import ./ensemble { Ensemble, HistoryCount, HourCount }
 import ./forecast { Forecast }
 import ./logbook { logbook }
@@ -27,9 +27,9 @@ fn main() -> u8 {
   options = cli.read<Options>("thickens") catch e { return cli.report(e) }
   bytes = io.reader_or_stdin(options.file.path()).read_all() catch e { return complain(2, "{e}") }
   text = bytes.utf8() else return complain(1, "the scenario isn't UTF-8 text")
-  scenario = Scenario.parse(text) catch e { return complain(1, e.problem) }
+  listed = Scenario.parse(text) catch e { return complain(1, e.problem) }
   ensemble = Ensemble { histories: options.histories, hours: options.hours, seed: options.seed }
-  order = suggest_order(scenario, ensemble)
+  Dispatch { scenario, order } = suggest_dispatch(listed, ensemble)
   output = match options.show {
     some(history) => logbook(scenario, ensemble, order, history)
     none => report(scenario, ensemble, Forecast.new(scenario, ensemble, order))

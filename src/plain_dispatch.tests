@@ -1,7 +1,9 @@
 // The search as it was before it was tuned, which runs the plain response for every order that it
 // tries. Tests hold dispatch.stet to it.
 import ./aging { Batch }
+import ./dispatch { Dispatch }
 import ./ensemble { Ensemble }
+import ./equipment { Tank }
 import ./ledger { cubic_meters }
 import ./response { simulate_response }
 import ./scenario { Scenario }
@@ -19,6 +21,24 @@ pub type PlainTrials { scenario: read Scenario, ensemble: Ensemble, batches: Lis
 
 // `recovered` is the total over the trials, in cubic meters.
 data Plan { order: List<Size>, recovered: F64 }
+
+// Searches with the tanks as listed, and again with the largest first, which has to be clearly
+// better.
+pub fn plain_dispatch(listed: Scenario, ensemble: Ensemble) -> Dispatch {
+  var tanks = List<Tank>()
+  for tank in listed.tanks {
+    tanks.insert(tanks.count(earlier => earlier.capacity >= tank.capacity), tank)
+  }
+
+  largest_first = Scenario { ..listed, tanks }
+  first = PlainTrials.new(listed, ensemble).evaluate(plain_order(listed, ensemble))
+  second = PlainTrials.new(largest_first, ensemble).evaluate(plain_order(largest_first, ensemble))
+  if is_clearly_better(second, first) {
+    Dispatch { scenario: largest_first, order: second.order }
+  } else {
+    Dispatch { scenario: listed, order: first.order }
+  }
+}
 
 // Returns the skimmers to send, by their positions in the scenario. It's a local search from two
 // starts. Starting from nobody finds the cases where several skimmers are only worth holding back

@@ -110,6 +110,9 @@ fn dispatch_section(scenario: Scenario, forecast: Forecast, ensemble: Ensemble) 
   } else {
     text.add("Each hour, give free tanks to the skimmers that can work, in this order.\n")
     text.add(columns(rows, "rlrrrrr"))
+    if scenario.tanks.size > 1 {
+      text.add("Take tanks in this order: {scenario.tanks.map(tank => tank.name).join(", ")}.\n")
+    }
   }
 
   for at, skimmer in scenario.skimmers {

@@ -1,12 +1,12 @@
 import sim
-import ./dispatch { suggest_order }
+import ./dispatch { Dispatch, suggest_dispatch }
 import ./response { simulate_response }
 import ./samples { any_scenario, steady }
 
 fn report_on(text: Str, seed: Int = 1) -> Text {
-  scenario = Scenario.parse(text)
   ensemble = Ensemble { histories: 3, hours: 24, seed }
-  report(scenario, ensemble, Forecast.new(scenario, ensemble, suggest_order(scenario, ensemble)))
+  Dispatch { scenario, order } = suggest_dispatch(Scenario.parse(text), ensemble)
+  report(scenario, ensemble, Forecast.new(scenario, ensemble, order))
 }
 
 fn says_to_hold(fields: Str, reason: Str) -> Bool {
@@ -40,7 +40,7 @@ test "a skimmer that can work only rarely isn't said to be unable to" {
     tank name=B arrives=0h capacity=4000bbl
     """)
   ensemble = Ensemble { histories: 2000, hours: 41, seed: 1 }
-  order = suggest_order(scenario, ensemble)
+  order = suggest_dispatch(scenario, ensemble).order
   expect order == [] and Forecast.new(scenario, ensemble, [0]).hauls[0].chance > 0.0
   expect report(scenario, ensemble, Forecast.new(scenario, ensemble, order))
     .contains("\nDISPATCH ORDER, in bbl. The search found no skimmer worth sending.\n")

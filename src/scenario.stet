@@ -23,7 +23,7 @@ pub data Scenario {
   weather: Weather,
   shift: Shift,
   skimmers: List<Skimmer>,
-  tanks: List<Tank>,
+  tanks: List<Tank>,  // a skimmer takes the first that's free
 }
 
 // Mackay's value for crude oil.

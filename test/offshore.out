@@ -127,6 +127,7 @@ DISPATCH ORDER, in bbl. Each hour, give free tanks to the skimmers that can work
 34.  Suction-6         0        0     98                 6%               27%
 35.  Suction-4         0        0     73                 6%               26%
 36.  Suction-2         0        0      0                 6%                9%
+Take tanks in this order: Tank-1, Tank-2, Tank-3, Tank-4, Tank-5, Tank-6, Tank-7, Tank-8, Tank-9, Tank-10, Tank-11, Tank-12, Tank-13, Tank-14, Tank-15, Tank-16, Tank-17, Tank-18, Tank-19, Tank-20, Tank-21, Tank-22, Tank-23, Tank-24, Tank-25.
 Hold back Weir-2: with these tanks, the search found no gain from sending it.
 Hold back Disc-4: with these tanks, the search found no gain from sending it.
 Hold back Weir-4: with these tanks, the search found no gain from sending it.
