@@ -87,12 +87,12 @@ These times are for four cores with AVX-512. With only AVX2, they're about twice
 
 | Scenario | Options | Time | Memory |
 |-|-|-:|-:|
-| bonny.txt | | 4 ms | 5 MB |
-| bonny.txt | `--histories 1000000` | 0.16 s | 8 MB |
-| bonny.txt | `--histories 1000000 --hours 8760` | 4.4 s | 90 MB |
-| [offshore.txt](examples/offshore.txt), with 40 skimmers and 25 tanks | `--histories 250000 --hours 168` | 0.17 s | 12 MB |
+| bonny.txt | | 8 ms | 6 MB |
+| bonny.txt | `--histories 1000000` | 0.27 s | 9 MB |
+| bonny.txt | `--histories 1000000 --hours 8760` | 11 s | 90 MB |
+| [offshore.txt](examples/offshore.txt), with 40 skimmers and 25 tanks | `--histories 250000 --hours 168` | 0.49 s | 13 MB |
 
-Finding the offshore example's order takes 50 ms of that. It climbs steeply with the fleet, to 1.4 s for 70 skimmers and 100 tanks that all arrive early.
+Finding the offshore example's order takes 0.28 s of that. It climbs steeply with the fleet, to 5 s for 70 skimmers and 100 tanks that all arrive early. Tanks that are listed largest first need only one search.
 
 ## What's proved
 
