@@ -1,10 +1,7 @@
 # Notes
 
 ## Open questions about the spec
-- **Which "thickness limit"?** Oil thickens (its viscosity rises) while the slick thins. A skimmer has a limit for each, and both are enforced.
-- **What is dispatched, if arrival times are given?** We take the order to be who gets storage first. An assignment is one skimmer pumping into one tank for one hour. Crews and boats aren't modeled.
-- **Which weathering model, and which skimmer limits?** The spec names none. We use published screening formulas and typical limits. Neither has been calibrated against a real spill, so a responder should review them before relying on the answers.
-- **Should part of an hour be worked?** Hours count from the spill, and only whole ones in the shift are worked. A spill at 05:01 gets 12 hours a day from a shift of 06:00 to 19:00, and one at 05:00 gets 13.
+None.
 
 ## Rules that must always hold
 1. Oil floating, evaporated, dispersed and recovered adds up to the amount spilled, and none of them is negative.
@@ -21,8 +18,11 @@
 12. The forecast and `--show` both use the order of tanks that the report prints, and in either order every tank keeps its own arrival, capacity and turnaround.
 
 ## Other rules that a user would notice
+- The thickness limit is both viscosity and film. A skimmer has a limit for each.
+- The dispatch order says who gets a free tank first. An assignment is one skimmer pumping into one tank for one hour. Crews and boats aren't modeled.
+- The weathering formulas are published screening ones, and the skimmers' usual limits are typical figures. They stay, and so does README.md's warning that they're uncalibrated.
 - Arrival and turnaround times are rounded up to whole hours. Skimmers pump whole liters. A rate is rounded up to the liter and a capacity down, so a tank is never left just short of full by rounding.
-- An hour is worked only if all of it is in the shift. A shift may run past midnight. Tanks unload at any hour.
+- Only whole hours in the shift are worked, which errs on the safe side. A shift may run past midnight. Tanks unload at any hour.
 - A skimmer is judged against the oil as it is at the hour's end. The film counts only the oil, without its water, and is what the skimmers before it in that hour have left.
 - Skimmers are towed at 0.35 m/s. A slick stops spreading at 0.1 mm.
 - A tank serves one skimmer in an hour. A skimmer whose tank fills waits for the next hour, and otherwise changing tanks takes no time.

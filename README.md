@@ -61,6 +61,8 @@ A `#` begins a comment only at the start of a line or after white space. So `nam
 | `skimmer`, one for each | `name`, `kind`, `arrives` (`h` after the spill), its pump's `rate` (`m3/h` or `bbl/h`), and the `swath` that it and its booms sweep (`m`) | `max_viscosity`, `min_film`, `max_waves`, `efficiency` |
 | `tank`, one for each | `name`, `arrives` (`h`), `capacity` (`bbl` or `m3`) | `turnaround` (`h`), the time that it's away to unload when full. Without it, it stays full. With `0h`, it's emptied every hour, as by a line to the shore |
 
+Hours count from the spill, and only whole ones in the shift are worked. That errs on the safe side, and can lose a team an hour a day: a shift from 06:00 to 19:00 gives 13 hours after a spill at 05:00, but 12 after one at 05:01.
+
 A skimmer takes the first free tank in the report's order, however little room it has left, and stops for the hour when it's full. The search tries two orders: as listed, and largest capacity first, with equal ones as listed. It uses the second, with its own dispatch order, only if that recovers over 0.1% more oil on the histories that the search sees. The choice holds for every history, and for `--show`. To try a third order, list the tanks that way.
 
 A skimmer has its kind's figures unless it gives its own, so enter the maker's if you have them. `efficiency` is the share of emulsion in what it pumps, and the rest is seawater.
