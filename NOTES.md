@@ -16,12 +16,16 @@ None.
 10. Nothing on a scenario's line is ignored unless it follows a `#` that begins a word.
 11. On the histories that the search sees, the suggested plan never recovers less oil than the search finds with the tanks as listed.
 12. The forecast and `--show` both use the order of tanks that the report prints, and in either order every tank keeps its own arrival, capacity and turnaround.
+13. The calls for standby tanks never cost more than the budget, and a tank that isn't called takes nothing.
+14. A team that calls every chosen tank at its printed hour, and follows the printed orders, reaches the bar on the histories that the search sees. The bar is 99% of the most oil that the search finds for any set of standby tanks within the budget.
+15. Apart from the section on standby tanks, the report and `--show` are those of the scenario with the chosen tanks listed after the team's own, and called at hour 0.
+16. A scenario with no standby line gives the same output whatever the budget, and takes no extra search.
 
 ## Other rules that a user would notice
 - The thickness limit is both viscosity and film. A skimmer has a limit for each.
 - The dispatch order says who gets a free tank first. An assignment is one skimmer pumping into one tank for one hour. Crews and boats aren't modeled.
 - The weathering formulas are published screening ones, and the skimmers' usual limits are typical figures. They stay, and so does README.md's warning that they're uncalibrated.
-- Arrival and turnaround times are rounded up to whole hours. Skimmers pump whole liters. A rate is rounded up to the liter and a capacity down, so a tank is never left just short of full by rounding.
+- Arrival, notice and turnaround times are rounded up to whole hours. Skimmers pump whole liters. A rate is rounded up to the liter and a capacity down, so a tank is never left just short of full by rounding.
 - Only whole hours in the shift are worked, which errs on the safe side. A shift may run past midnight. Tanks unload at any hour.
 - A skimmer is judged against the oil as it is at the hour's end. The film counts only the oil, without its water, and is what the skimmers before it in that hour have left.
 - Skimmers are towed at 0.35 m/s. A slick stops spreading at 0.1 mm.
@@ -30,8 +34,10 @@ None.
 - The order aims at the most oil on average. It's chosen on the first 512 histories, and reported on all of them.
 - Tanks are ranked by their capacities in whole liters. The report names their order only if a skimmer is sent and there are two or more, and then names even those that are never used.
 - A skimmer is held back if the search finds that it adds no oil. The search starts from the order of arrival, and only reorders to gain more than 0.1%.
+- Sets of standby tanks are compared by their unrounded oil, so two that print the same may not tie.
+- With no skimmer, standby lines are read and checked, and none is called.
 - The storage for "every skimmer, never short of a tank" includes skimmers that were held back. Water is never drained off.
 - Each row's low, typical and high are separate percentiles, so only the averages add up.
 - Words are parted by ASCII white space, so a no-break space is part of its word, and a `#` after one begins no comment.
-- Names are single words, and no two pieces of equipment share one. An unknown field, a repeated line or a range with three dots is refused.
+- Names are single words, and no two pieces of equipment share one, even on standby. An unknown field, a repeated line or a range with three dots is refused.
 - A forecast has at most 8,760 hours and 1,000,000 histories, and quantities have the bounds in src/units.stet. The spec gives no limits. These keep 32-bit lanes in range and memory modest.
