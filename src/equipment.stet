@@ -37,6 +37,14 @@ pub data Skimmer {
 pub data Tank { name: Text, arrives: Hours, capacity: Liters, turnaround: Hours? }
   where capacity > 0
 
+const max_cost = 1_000_000_000_000
+
+pub type Cost = Int where 0 <= it <= max_cost
+
+// A tank that the team can call out, for a flat price. `tank` is as it would be if it were called
+// at hour 0, so its arrival is the notice that it needs.
+pub data Standby { tank: Tank, cost: Cost }
+
 pub fn Kind.limits(self) -> Limits { limits_of(@max_viscosity, @min_film, @max_waves) }
 
 fn limits_of(max_viscosity: F64, min_film_mm: F64, max_waves: F64) -> Limits {
@@ -66,10 +74,21 @@ pub fn Skimmer.read(edit entry: Entry) -> Skimmer {
   }
 }
 
-pub fn Tank.read(edit entry: Entry) -> Tank {
+pub fn Tank.read(edit entry: Entry) -> Tank { read_tank(edit entry, "arrives") }
+
+pub fn Standby.read(edit entry: Entry) -> Standby {
+  tank = read_tank(edit entry, "notice")
+  cost = parse_cost(entry.text("cost"))
+    else fail entry.error("cost must be digits alone, from 0 to {max_cost}")
+  Standby { tank, cost }
+}
+
+fn parse_cost(text: Str) -> Cost? { Cost.of(try text.parse_digits(10)) }
+
+fn read_tank(edit entry: Entry, arrival_key: Str) -> Tank {
   Tank {
     name: read_name(edit entry),
-    arrives: read_hours(edit entry, "arrives"),
+    arrives: read_hours(edit entry, arrival_key),
     capacity: read_capacity(edit entry),
     turnaround: if entry.has("turnaround") { read_hours(edit entry, "turnaround") } else { none },
   }

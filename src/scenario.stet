@@ -1,6 +1,6 @@
 // What the response team knows about a spill, and the file in which they write it.
 import ./entry { BadScenario, Entry }
-import ./equipment { Skimmer, Tank }
+import ./equipment { Skimmer, Standby, Tank }
 import ./shift { Shift }
 import ./units { Span, Unit }
 
@@ -23,15 +23,20 @@ pub data Scenario {
   weather: Weather,
   shift: Shift,
   skimmers: List<Skimmer>,
-  tanks: List<Tank>,  // a skimmer takes the first that's free
+  tanks: List<Tank>,       // a skimmer takes the first that's free
+  standby: List<Standby>,  // one takes nothing unless it's added to `tanks`
 }
+
+// Every set of them may need a search of its own.
+const max_standby = 10
 
 // Mackay's value for crude oil.
 const usual_thickening = 10.0
 
 pub fn Scenario.parse(text: Str) -> Scenario {
   var spill: Spill? = none, oil: Oil? = none, weather: Weather? = none, shift: Shift? = none
-  var skimmers = List<Skimmer>(), tanks = List<Tank>(), names = Set<Text>()
+  var skimmers = List<Skimmer>(), tanks = List<Tank>(), standby = List<Standby>()
+  var names = Set<Text>()
   for index, line in text.trim_prefix("\u{feff}").lines() {
     var entry = Entry.parse(index + 1, line) else continue
     match entry.keyword {
@@ -49,8 +54,17 @@ pub fn Scenario.parse(text: Str) -> Scenario {
         add_name(edit names, tank.name, entry)
         tanks.push(tank)
       }
+      "standby" => {
+        if standby.size == max_standby {
+          fail entry.error("there can be at most {max_standby} standby tanks")
+        }
+
+        offer = Standby.read(edit entry)
+        add_name(edit names, offer.tank.name, entry)
+        standby.push(offer)
+      }
       else => fail entry.error(
-        "expected spill, oil, weather, shift, skimmer or tank, not {entry.keyword}"
+        "expected spill, oil, weather, shift, skimmer, tank or standby, not {entry.keyword}"
       )
     }
 
@@ -64,6 +78,7 @@ pub fn Scenario.parse(text: Str) -> Scenario {
     shift: shift else :around_the_clock,
     skimmers,
     tanks,
+    standby,
   }
 }
 

@@ -82,8 +82,59 @@ test "a mistake in the equipment is named" {
     == "line 1: to work around the clock, leave out the shift line"
 }
 
+const standby_line = "standby name=Tanker notice=2.1h capacity=375m3 cost=1200\n"
+
+test "a standby tank is read like a tank, and isn't one of the team's own" {
+  scenario = Scenario.parse(basics + standby_line.replace("\n", " turnaround=0.5h\n") + fleet)
+  tank = Tank { name: "Tanker", arrives: 3, capacity: 375_000, turnaround: 1 }
+  expect scenario.standby == [Standby { tank, cost: 1200 }]
+  expect scenario.tanks == Scenario.parse(basics + fleet).tanks
+}
+
+test "a cost is digits alone, from 0 to a trillion" {
+  for cost in [0, 1_000_000_000_000] {
+    expect Scenario.parse(basics + standby_line.replace("1200", "{cost}")).standby[0].cost == cost
+  }
+
+  bad = each(
+    "",
+    "-1",
+    "-0",
+    "+5",
+    "1,200",
+    "1_200",
+    "12.0",
+    "1e3",
+    "$5",
+    "1..2",
+    "1000000000001",
+    "99999999999999999999",
+  )
+  expect problem_with(standby_line.replace("1200", bad))
+    == "line 1: cost must be digits alone, from 0 to 1000000000000"
+}
+
+test "a mistake in a standby line is named" {
+  expect problem_with(standby_line.replace("notice", "arrives")) == "line 1: standby needs notice="
+  expect problem_with(standby_line.replace("cost=1200", "")) == "line 1: standby needs cost="
+  expect problem_with(standby_line.replace("\n", " arrives=1h"))
+    == "line 1: standby has no field named arrives"
+  expect problem_with(standby_line + standby_line) == "line 2: Tanker is already listed"
+
+  name = each("Barge", "Ọ̀kpọ̀")
+  clash = standby_line.replace("Tanker", name)
+  expect problem_with(fleet + clash) == "line 4: {name} is already listed"
+  expect problem_with(clash + fleet).ends_with(": {name} is already listed")
+}
+
+test "there may be ten standby lines, and an eleventh is a mistake on its line" {
+  ten = basics + List.filled_by(10, at => standby_line.replace("Tanker", "T{at}")).join("")
+  expect Scenario.parse(ten).standby.size == 10
+  expect problem_with(ten + standby_line) == "line 15: there can be at most 10 standby tanks"
+}
+
 test "a damaged file is read or refused, and never crashes" (position: u16, inserted: Text) {
-  whole = (basics + fleet).into_bytes()
+  whole = (basics + fleet + standby_line).into_bytes()
   at = Int(position) % whole.size
   _ = problem_with(concat([whole[..at], inserted, whole[at + 1..]]).utf8_lossy())
 }
@@ -96,7 +147,7 @@ fn scenario_in(text: Str) -> Scenario? {
 }
 
 test "nothing on a line is ignored, unless it follows a # that begins a word" {
-  whole = basics.replace("# A comment.", "") + fleet.replace("Ọ̀kpọ̀ ", "Weir\t")
+  whole = basics.replace("# A comment.", "") + fleet.replace("Ọ̀kpọ̀ ", "Weir\t") + standby_line
   mark = each(marks.char_list())
   for at in 0..whole.size {
     (before, (rest, after)) = (whole[..at], whole[at..].cut('\n'))
