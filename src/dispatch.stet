@@ -5,6 +5,7 @@
 import parallel
 import ./aging { Start }
 import ./ensemble { Ensemble }
+import ./equipment { Tank }
 import ./fast/lineup { Fleet, has_no_repeats }
 import ./fast/operation { even_group_size }
 import ./fast/pool { Pool }
@@ -25,9 +26,9 @@ const worthwhile_gain = 0.001
 const most_turns_at_once = 2
 
 // `screened` has the first batches. `rest` has the other histories, sorted as `origins` says. They
-// don't depend on the tanks, so the trials for each order of tanks share them.
-type Trials {
-  scenario: read Scenario,
+// don't depend on the tanks, so the trials for each list of tanks share them.
+pub type Trials {
+  pub readonly scenario: read Scenario,
   screened: Frozen<TrialGroup>,
   rest: Frozen<List<TrialGroup>>,
   origins: List<Size>,
@@ -49,10 +50,21 @@ pub fn suggest_dispatch(listed: Scenario, ensemble: Ensemble) -> Dispatch {
   claim identical(result.scenario, Scenario { ..listed, tanks: result.scenario.tanks })
 
   if listed.skimmers.is_empty() { return Dispatch { scenario: listed, order: [] } }
-  trials = Trials.new(listed, ensemble)
-  largest_first = Scenario { ..listed, tanks: listed.tanks.sorted_by(tank => -tank.capacity) }
+  Trials.new(listed, ensemble).suggest(listed.tanks)
+}
+
+// The dispatch for the scenario as it would be with these tanks in place of its own.
+pub fn Trials.suggest(self, tanks: [Tank]) -> Dispatch {
+  claim has_no_repeats(result.order)
+  claim is_permutation(result.scenario.tanks, tanks)
+  claim identical(result.scenario, Scenario { ..@scenario, tanks: result.scenario.tanks })
+
+  listed = Scenario { ..@scenario, tanks }
+  trials = Trials { ..self, scenario: listed }
+  largest_first = Scenario { ..listed, tanks: tanks.sorted_by(tank => -tank.capacity) }
   if largest_first.tanks == listed.tanks {
-    return Dispatch { scenario: listed, order: trials.search().order }
+    order = trials.search().order
+    return Dispatch { scenario: listed, order }
   }
 
   both = [trials, Trials { ..trials, scenario: largest_first }]
@@ -62,6 +74,14 @@ pub fn suggest_dispatch(listed: Scenario, ensemble: Ensemble) -> Dispatch {
   } else {
     Dispatch { scenario: listed, order: plans[0].order }
   }
+}
+
+// The cubic meters that are recovered on average, if both of these orders are kept as they are.
+pub fn Trials.average_oil(self, tanks: [Tank], order: [Size]) -> F64 {
+  proved require has_no_repeats(order)
+
+  scenario = Scenario { ..@scenario, tanks }
+  Trials { ..self, scenario }.evaluate(order).recovered / F64(@screened.histories + @origins.size)
 }
 
 // It's a local search from two starts. Starting from nobody finds the cases where several skimmers
@@ -78,7 +98,7 @@ fn Trials.search(self) -> Plan {
   if is_clearly_better(from_nobody, from_everyone) { from_nobody } else { from_everyone }
 }
 
-fn Trials.new(scenario: Scenario, whole: Ensemble) -> Trials {
+pub fn Trials.new(scenario: Scenario, whole: Ensemble) -> Trials {
   ensemble = Ensemble { ..whole, histories: min(whole.histories, trial_histories) }
   screened_count = min(ensemble.batch_count(), screening_batches)
   screened = Frozen.of(

@@ -1,5 +1,5 @@
 import sim
-import ./plain_dispatch { PlainTrials, plain_dispatch }
+import ./plain_dispatch { PlainTrials, plain_average_oil, plain_dispatch }
 import ./samples { any_scenario, example, steady }
 
 fn suggested_names(equipment: Str) -> List<Text> {
@@ -130,4 +130,14 @@ test "so does the example, with all its trial histories" {
   scenario = Scenario.parse(example)
   ensemble = Ensemble { histories: 600, hours: 30, seed: 1 }
   expect suggest_dispatch(scenario, ensemble) == plain_dispatch(scenario, ensemble)
+}
+
+test "the same trials serve other tanks, and average only the histories that the search sees" {
+  listed = Scenario.parse(example)
+  ensemble = Ensemble { histories: each(5, 70, 600), hours: 12, seed: 1 }
+  trials = Trials.new(Scenario { ..listed, tanks: [] }, ensemble)
+  dispatch = trials.suggest(listed.tanks)
+  expect dispatch == suggest_dispatch(listed, ensemble)
+  expect trials.average_oil(dispatch.scenario.tanks, dispatch.order)
+    == plain_average_oil(dispatch.scenario, ensemble, dispatch.order)
 }

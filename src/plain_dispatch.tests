@@ -81,6 +81,11 @@ pub fn PlainTrials.recovered(self, order: [Size], batch_count: Size) -> F64 {
   volumes.sum()
 }
 
+pub fn plain_average_oil(scenario: Scenario, ensemble: Ensemble, order: [Size]) -> F64 {
+  trials = PlainTrials.new(scenario, ensemble)
+  trials.evaluate(order).recovered / F64(trials.ensemble.histories)
+}
+
 // Reconsiders each skimmer in turn, until none of them moves. That has to happen, since each change
 // recovers more oil, or the same oil with fewer skimmers.
 fn PlainTrials.improve(self, start: [Size], skimmers: [Size]) -> Plan {
