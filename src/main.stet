@@ -3,10 +3,12 @@ import io
 import system
 import ./dispatch { Dispatch, suggest_dispatch }
 import ./ensemble { Ensemble, HistoryCount, HourCount }
+import ./equipment { Cost }
 import ./forecast { Forecast }
 import ./logbook { logbook }
 import ./report { report }
 import ./scenario { Scenario }
+import ./standby { choose_standby }
 
 // Ages an oil spill under many weather histories, and says how long each skimmer stays useful.
 data Options {
@@ -14,6 +16,7 @@ data Options {
   hours: HourCount = 72,           // how long to follow the spill
   histories: HistoryCount = 4096,  // how many possible slicks to follow
   seed: Int = 1,                   // another number gives other histories
+  budget: Cost?,                   // the most that calling out standby tanks may cost
   show: HistoryCount?,             // print this one history hour by hour, in place of the forecast
 } where (show else 1) <= histories, "--show can't be above --histories"
 
@@ -29,7 +32,8 @@ fn main() -> u8 {
   text = bytes.utf8() else return complain(1, "the scenario isn't UTF-8 text")
   listed = Scenario.parse(text) catch e { return complain(1, e.problem) }
   ensemble = Ensemble { histories: options.histories, hours: options.hours, seed: options.seed }
-  Dispatch { scenario, order } = suggest_dispatch(listed, ensemble)
+  choice = choose_standby(listed, ensemble, options.budget)
+  Dispatch { scenario, order } = (choice?.chosen.dispatch else suggest_dispatch(listed, ensemble))
   output = match options.show {
     some(history) => logbook(scenario, ensemble, order, history)
     none => report(scenario, ensemble, Forecast.new(scenario, ensemble, order))

@@ -35,6 +35,9 @@ test "an option out of range is refused" with scenarios {
       "--histories 1000001",
       "--show 0",
       "--show 4097",
+      "--budget -1",
+      "--budget 1000000000001",
+      "--budget 1.5",
     )
     result = run_command("bonny.txt {option}")
     expect result.exit_code == 2 and result.stdout == ""
@@ -324,5 +327,41 @@ test "the forecast and --show are both of the printed plan" (seed: u16) with sce
     expect output == report(scenario, ensemble, plain_forecast(scenario, ensemble, order))
     expect run_command("{command} --show {history}", input: input).stdout
       == logbook(scenario, ensemble, order, history)
+  })
+}
+
+const standby_shift: Str = embed "../test/standby_shift.txt"
+const standby_shift_show: Str = embed "../test/standby_shift_show.out"
+
+test "a history has the standby tanks that the budget buys, called at hour 0" with scenarios {
+  with_tool(() => {
+    expect run_command("- --hours 28 --histories 20 --budget 1000 --show 1", input: standby_shift)
+      == CommandResult { stdout: standby_shift_show }
+  })
+}
+
+test "a standby tank with another's name, or an eleventh, is a mistake" with scenarios {
+  start = "{steady}skimmer name=Brush kind=brush arrives=0h rate=20m3/h swath=20m\n"
+  barges = """
+    tank name=Barge arrives=0h capacity=40m3
+    standby name=Barge notice=2h capacity=400m3 cost=1200
+    """
+  totes =
+    "ABCDEFGHIJK".char_list().map(c => "standby name=Tote-{c} notice=1h capacity=30m3 cost=50")
+  with_tool(() => {
+    expect run_command("-", input: start + barges)
+      == CommandResult { exit_code: 1, stderr: "thickens: line 6: Barge is already listed\n" }
+    expect run_command("-", input: start + totes.join("\n")) == CommandResult {
+      exit_code: 1,
+      stderr: "thickens: line 15: there can be at most 10 standby tanks\n",
+    }
+  })
+}
+
+test "without a standby line, the budget changes nothing" with scenarios {
+  command = "bonny.txt --hours 12 --histories 20 {each("", "--show 2")}"
+  budget = each(0, 1_000_000_000_000)
+  with_tool(() => {
+    expect run_command("{command} --budget {budget}") == run_command(command)
   })
 }

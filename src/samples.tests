@@ -1,5 +1,6 @@
 // Scenarios for the tests of several modules.
 import sim
+import ./equipment { Cost }
 
 pub const example: Str = embed "../examples/bonny.txt"
 pub const offshore: Str = embed "../examples/offshore.txt"
@@ -60,4 +61,23 @@ pub fn any_scenario_with(most_skimmers: Int, most_tanks: Int, arrival_hours: Int
   }
 
   text
+}
+
+// Has a skimmer, and from one to four standby tanks. Their few prices and sizes make ties likely.
+pub fn any_standby_scenario() -> Text {
+  var text = any_scenario_with(2, 2, 6)
+  text.add("skimmer name=Belt kind=belt arrives={Sim.below(4)}h rate=30m3/h swath=20m\n")
+  for index in 0..=Sim.below(4) {
+    capacity = sim.one_of(["30", "60", "150", "0.001", "1000000"])
+    notice = sim.one_of(["0", "1", "2.5", "7", "100000"])
+    cost = sim.one_of([100, 200, 300, 0, 1_000_000_000_000])
+    extra = sim.one_of(["", "turnaround=0h", "turnaround=2h"])
+    text.add("standby name=X{index} notice={notice}h capacity={capacity}m3 cost={cost} {extra}\n")
+  }
+
+  text
+}
+
+pub fn any_budget() -> Cost? {
+  if Sim.below(2) == 0 { none } else { Cost(sim.one_of([300, 299, 0, 1_000_000_000_000])) }
 }

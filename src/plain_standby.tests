@@ -1,0 +1,51 @@
+// The rules for standby tanks, as the ticket words them, on the plain search. Tests hold
+// standby.stet to it.
+import ./dispatch { Dispatch }
+import ./ensemble { Ensemble }
+import ./plain_dispatch { plain_average_oil, plain_dispatch }
+import ./scenario { Scenario }
+
+// A set of standby tanks. Bit `at` of `mask` is the one that's listed at that position.
+pub data PlainSet { mask: Int, cost: Int, count: Int, dispatch: Dispatch, oil: F64 }
+
+pub fn PlainSet.has(self, at: Int) -> Bool { (@mask >> at) & 1 == 1 }
+
+// `sets` has every set, even those that are over budget, each at the position of its mask.
+pub data PlainChoice { sets: List<PlainSet>, bar: F64, chosen: PlainSet }
+
+pub fn plain_choice(listed: Scenario, ensemble: Ensemble, budget: Int?) -> PlainChoice {
+  sets = List.filled_by(1 << listed.standby.size, mask => plain_set(listed, ensemble, mask))
+  within = sets.filter(set => set.cost <= (budget else set.cost))
+  var most = 0.0
+  for set in within { most = max(most, set.oil) }
+
+  bar = 0.99 * most
+  reaching = within.filter(set => set.oil >= bar)
+  chosen = reaching.first_where(set => reaching.all(other => not beats(other, set)))
+  PlainChoice { sets, bar, chosen: chosen else panic("one is unbeaten") }
+}
+
+fn plain_set(listed: Scenario, ensemble: Ensemble, mask: Int) -> PlainSet {
+  var scenario = copy listed, cost = 0, count = 0
+  for at, offer in listed.standby {
+    if (mask >> at) & 1 == 0 { continue }
+    scenario.tanks.push(offer.tank)
+    cost += offer.cost
+    count += 1
+  }
+
+  dispatch = plain_dispatch(scenario, ensemble)
+  oil = plain_average_oil(dispatch.scenario, ensemble, dispatch.order)
+  PlainSet { mask, cost, count, dispatch, oil }
+}
+
+fn beats(a: PlainSet, b: PlainSet) -> Bool {
+  if a.cost != b.cost { return a.cost < b.cost }
+  if a.count != b.count { return a.count < b.count }
+  if a.oil != b.oil { return a.oil > b.oil }
+  for at in 0..10 {
+    if a.has(at) != b.has(at) { return a.has(at) }
+  }
+
+  false
+}

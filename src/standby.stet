@@ -1,0 +1,53 @@
+// Chooses which standby tanks to call out.
+import parallel
+import ./dispatch { Dispatch, Trials }
+import ./ensemble { Ensemble }
+import ./equipment { Cost, Standby }
+import ./scenario { Scenario }
+
+// The bar is this share of the most oil that the budget can buy.
+const bar_share = 0.99
+
+// What the search finds if these tanks are called at hour 0. `oil` is the average over its
+// histories, in cubic meters.
+pub data Outcome { called: List<Standby>, dispatch: Dispatch, oil: F64 }
+
+pub type Choice { pub readonly chosen: Outcome, bar: F64 }
+
+// Returns none if there's nothing to choose. One more tank can lose oil, by holding a skimmer up,
+// and two can gain more than the sum of their gains, so every set that's affordable is searched.
+pub fn choose_standby(listed: Scenario, ensemble: Ensemble, budget: Cost?) -> Choice? {
+  if listed.skimmers.is_empty() or listed.standby.is_empty() { return none }
+  trials = Trials.new(listed, ensemble)
+  affordable = all_sets(listed.standby).filter(called => is_affordable(called, budget))
+  judged = parallel.map(affordable, called => judge(trials, called))
+  bar = bar_share * (judged.map(outcome => outcome.oil).max() else panic("calling none is free"))
+  Choice { chosen: cheapest_reaching(judged, bar, listed.standby), bar }
+}
+
+// Each has its tanks in their listed order.
+fn all_sets(standby: [Standby]) -> List<List<Standby>> {
+  var sets: List<List<Standby>> = [[]]
+  for offer in standby { sets.append(sets.map(set => set + [offer])) }
+  sets
+}
+
+pub fn cost_of(called: [Standby]) -> Int { called.sum(offer => Int(offer.cost)) }
+
+fn is_affordable(called: [Standby], budget: Cost?) -> Bool {
+  if budget is some(limit) { cost_of(called) <= limit } else { true }
+}
+
+fn judge(trials: Trials, called: [Standby]) -> Outcome {
+  dispatch = trials.suggest(trials.scenario.tanks + called.map(offer => offer.tank))
+  oil = trials.average_oil(dispatch.scenario.tanks, dispatch.order)
+  Outcome { called, dispatch, oil }
+}
+
+// Ties go to fewer tanks, then more oil, then the earliest-listed tank that the other set lacks.
+fn cheapest_reaching(judged: [Outcome], bar: F64, standby: [Standby]) -> Outcome {
+  judged.filter(outcome => outcome.oil >= bar).min_by(outcome => {
+    lacks = standby.map(offer => not outcome.called.has(offer))
+    (cost_of(outcome.called), outcome.called.size, -outcome.oil, lacks)
+  }) else panic("the set with the most oil reaches the bar")
+}

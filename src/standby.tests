@@ -1,0 +1,63 @@
+import sim
+import ./plain_standby { plain_choice }
+import ./samples { any_budget, any_standby_scenario, steady }
+
+// This skimmer pumps 10 m3 of pure oil in every hour that it has a tank.
+const pure_skimming = steady.replace("max_water=70%", "max_water=0%")
+  + "skimmer name=Belt kind=belt arrives=0h rate=10m3/h swath=90m efficiency=100%\n"
+
+const ten_hours = Ensemble { histories: 1, hours: 10, seed: 1 }
+
+// Each tank is a name, its cubic meters and its cost.
+fn offering(tanks: [(Str, F64, Int)]) -> Scenario {
+  lines = tanks.map(
+    ((name, volume, cost)) => "standby name={name} notice=0h capacity={volume}m3 cost={cost}\n"
+  )
+  Scenario.parse(pure_skimming + lines.join(""))
+}
+
+fn chosen_names(tanks: [(Str, F64, Int)], budget: Cost? = none) -> List<Text> {
+  choice = choose_standby(offering(tanks), ten_hours, budget) else panic("there's a choice")
+  choice.chosen.called.map(offer => offer.tank.name)
+}
+
+test "a cheaper set is chosen only if it has 99% of the most oil" {
+  expect chosen_names([("Dear", 100.0, 9), ("Cheap", 99.1, 8)]) == ["Cheap"]
+  expect chosen_names([("Dear", 100.0, 9), ("Cheap", 98.9, 8)]) == ["Dear"]
+}
+
+test "the calls may cost all of the budget, and the bar comes from what it can buy" {
+  tanks = [("A", 50.0, 6), ("B", 20.0, 4), ("Free", 10.0, 0)]
+  expect chosen_names(tanks, 10) == ["A", "B", "Free"]
+  expect chosen_names(tanks, 9) == ["A", "Free"]
+  expect chosen_names(tanks, 0) == ["Free"]
+  expect chosen_names(tanks[..2], 3) == []
+}
+
+test "without a budget, the calls may cost more than any budget could be" {
+  most = 1_000_000_000_000
+  expect chosen_names([("A", 50.0, most), ("B", 50.0, most)]) == ["A", "B"]
+}
+
+test "ties go to fewer tanks, then more oil, then the earliest-listed tank" {
+  expect chosen_names([("A", 50.0, 1), ("B", 50.0, 1), ("C", 99.5, 2)]) == ["C"]
+  expect chosen_names([("A", 99.5, 2), ("B", 100.0, 2)]) == ["B"]
+  expect chosen_names([("A", 80.0, 5), ("B", 50.0, 3), ("C", 50.0, 3), ("D", 20.0, 1)])
+    == ["A", "D"]
+}
+
+test "there's nothing to choose without a skimmer, or without a standby line" {
+  no_skimmer = Scenario { ..offering([("A", 50.0, 0)]), skimmers: [] }
+  expect choose_standby(each(no_skimmer, offering([])), ten_hours, none) is none
+}
+
+test "any scenario gets the plain choice" (seed: Int) {
+  listed = Scenario.parse(any_standby_scenario())
+  ensemble = Ensemble { histories: sim.one_of([1, 5, 20]), hours: 1 + Sim.below(14), seed }
+  budget = any_budget()
+  choice = choose_standby(listed, ensemble, budget) else panic("there's a choice")
+  plain = plain_choice(listed, ensemble, budget)
+  expect choice.chosen.dispatch == plain.chosen.dispatch
+  expect (choice.chosen.oil, choice.bar) == (plain.chosen.oil, plain.bar)
+  expect cost_of(choice.chosen.called) == plain.chosen.cost
+}
