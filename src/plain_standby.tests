@@ -49,3 +49,31 @@ fn beats(a: PlainSet, b: PlainSet) -> Bool {
 
   false
 }
+
+// The hour of each standby tank's call, as they're listed, or none if it isn't called.
+pub fn plain_call_hours(listed: Scenario, ensemble: Ensemble, choice: PlainChoice) -> List<Int?> {
+  var hours = List<Int?>.filled(listed.standby.size, none)
+  var scenario = copy choice.chosen.dispatch.scenario
+  for _ in 0..choice.chosen.count {
+    var costliest = -1
+    for at, offer in listed.standby {
+      if not choice.chosen.has(at) or hours[at] is not none { continue }
+      if costliest < 0 or offer.cost > listed.standby[costliest].cost { costliest = at }
+    }
+
+    place = scenario.tanks.find(listed.standby[costliest].tank) else panic("it was called")
+    var hour = 0
+    loop {
+      var later = copy scenario
+      later.tanks[place].arrives += 1
+      if later.tanks[place].arrives >= ensemble.hours { break }
+      if plain_average_oil(later, ensemble, choice.chosen.dispatch.order) < choice.bar { break }
+      scenario = later
+      hour += 1
+    }
+
+    hours[costliest] = hour
+  }
+
+  hours
+}

@@ -1,8 +1,8 @@
-// Chooses which standby tanks to call out.
+// Chooses which standby tanks to call out, and finds how late each call can be made.
 import parallel
 import ./dispatch { Dispatch, Trials }
-import ./ensemble { Ensemble }
-import ./equipment { Cost, Standby }
+import ./ensemble { Ensemble, HourCount }
+import ./equipment { Cost, Hours, Standby, Tank }
 import ./scenario { Scenario }
 
 // The bar is this share of the most oil that the budget can buy.
@@ -12,7 +12,7 @@ const bar_share = 0.99
 // histories, in cubic meters.
 pub data Outcome { called: List<Standby>, dispatch: Dispatch, oil: F64 }
 
-pub type Choice { pub readonly chosen: Outcome, bar: F64 }
+pub type Choice { pub readonly chosen: Outcome, bar: F64, trials: Trials, hours: HourCount }
 
 // Returns none if there's nothing to choose. One more tank can lose oil, by holding a skimmer up,
 // and two can gain more than the sum of their gains, so every set that's affordable is searched.
@@ -22,7 +22,8 @@ pub fn choose_standby(listed: Scenario, ensemble: Ensemble, budget: Cost?) -> Ch
   affordable = all_sets(listed.standby).filter(called => is_affordable(called, budget))
   judged = parallel.map(affordable, called => judge(trials, called))
   bar = bar_share * (judged.map(outcome => outcome.oil).max() else panic("calling none is free"))
-  Choice { chosen: cheapest_reaching(judged, bar, listed.standby), bar }
+  chosen = cheapest_reaching(judged, bar, listed.standby)
+  Choice { chosen, bar, trials, hours: ensemble.hours }
 }
 
 // Each has its tanks in their listed order.
@@ -50,4 +51,42 @@ fn cheapest_reaching(judged: [Outcome], bar: F64, standby: [Standby]) -> Outcome
     lacks = standby.map(offer => not outcome.called.has(offer))
     (cost_of(outcome.called), outcome.called.size, -outcome.oil, lacks)
   }) else panic("the set with the most oil reaches the bar")
+}
+
+// The hour at which each chosen tank is called, by its name.
+pub type Calls = Map<Text, Hours>
+
+// Puts off each call in turn, costliest first, until the next hour would miss the bar. A later
+// call can recover more than an earlier one, so no hour can be skipped.
+fn Choice.latest_calls(self) -> Calls {
+  var calls: Calls = Map.of(@chosen.called, offer => (offer.tank.name, Hours(0)))
+  for offer in @chosen.called.sorted_by(offer => -offer.cost) {
+    Tank { name, arrives, .. } = offer.tank
+    in_time = List.filled_by(max(@hours - 1 - arrives, 0), at => Hours(at + 1))
+    first_miss =
+      parallel.find_where(in_time, hour => not @reaches_bar(with_call(calls, name, hour)))
+    if in_time[..first_miss else in_time.size].last() is some(hour) {
+      calls = with_call(calls, name, hour)
+    }
+  }
+
+  calls
+}
+
+fn with_call(take calls: Calls, name: Str, hour: Hours) -> Calls {
+  calls[name] = hour
+  calls
+}
+
+// The skimmers and the tanks keep the orders that were found for calls at hour 0.
+fn Choice.reaches_bar(self, calls: Calls) -> Bool {
+  tanks = @chosen.dispatch.scenario.tanks.map(tank => {
+    if calls.get(tank.name) is some(hour) {
+      Tank { ..tank, arrives: tank.arrives + hour }
+    } else {
+      tank
+    }
+  })
+
+  @trials.average_oil(tanks, @chosen.dispatch.order) >= @bar
 }

@@ -1,5 +1,5 @@
 import sim
-import ./plain_standby { plain_choice }
+import ./plain_standby { plain_call_hours, plain_choice }
 import ./samples { any_budget, any_standby_scenario, steady }
 
 // This skimmer pumps 10 m3 of pure oil in every hour that it has a tank.
@@ -51,7 +51,48 @@ test "there's nothing to choose without a skimmer, or without a standby line" {
   expect choose_standby(each(no_skimmer, offering([])), ten_hours, none) is none
 }
 
-test "any scenario gets the plain choice" (seed: Int) {
+fn call_hours(listed: Scenario, choice: Choice) -> List<Int?> {
+  calls = choice.latest_calls()
+  listed.standby.map(offer => calls.get(offer.tank.name).map(hour => Int(hour)))
+}
+
+fn hours_for(listed: Scenario) -> List<Int?> {
+  call_hours(listed, choose_standby(listed, ten_hours, none) else panic("there's a choice"))
+}
+
+// A takes three hours to fill, and B two. The first to be put off gets the last of the ten.
+test "the costliest call is put off first, and equal ones as listed" {
+  expect hours_for(offering([("A", 30.0, 2), ("B", 20.0, 1)])) == [7, 5]
+  expect hours_for(offering([("A", 30.0, 1), ("B", 20.0, 2)])) == [5, 8]
+  expect hours_for(offering([("A", 30.0, 1), ("B", 20.0, 1)])) == [7, 5]
+}
+
+// The tote takes an hour to fill, and the skimmer is idle from hour 5.
+test "a call is put off only while the tank still arrives before the forecast ends" {
+  (notice, hour) = each((0.0, some(9)), (2.5, some(6)), (9.0, some(0)), (9.1, none))
+  listed = Scenario.parse(
+    pure_skimming + """
+      tank name=Own arrives=0h capacity=50m3
+      standby name=Tote notice={notice}h capacity=5m3 cost=1
+      """
+  )
+  expect hours_for(listed) == [hour]
+}
+
+// Calls at hours 0 to 4 recover 85, 85, 85, 75 and 85 m3, as the two boats' trips overlap or not.
+test "a call stops before the first hour that misses the bar, even if a later one wouldn't" {
+  listed = Scenario.parse(
+    pure_skimming + """
+      tank name=Own arrives=1h capacity=25m3 turnaround=3h
+      standby name=Boat notice=0h capacity=30m3 turnaround=2h cost=1
+      """
+  )
+  choice = choose_standby(listed, ten_hours, none) else panic("there's a choice")
+  expect call_hours(listed, choice) == [2]
+  expect choice.reaches_bar(with_call(Map(), "Boat", 4))
+}
+
+test "any scenario gets the plain choice, and the plain hours for its calls" (seed: Int) {
   listed = Scenario.parse(any_standby_scenario())
   ensemble = Ensemble { histories: sim.one_of([1, 5, 20]), hours: 1 + Sim.below(14), seed }
   budget = any_budget()
@@ -60,4 +101,5 @@ test "any scenario gets the plain choice" (seed: Int) {
   expect choice.chosen.dispatch == plain.chosen.dispatch
   expect (choice.chosen.oil, choice.bar) == (plain.chosen.oil, plain.bar)
   expect cost_of(choice.chosen.called) == plain.chosen.cost
+  expect call_hours(listed, choice) == plain_call_hours(listed, ensemble, plain)
 }
