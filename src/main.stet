@@ -36,7 +36,10 @@ fn main() -> u8 {
   Dispatch { scenario, order } = (choice?.chosen.dispatch else suggest_dispatch(listed, ensemble))
   output = match options.show {
     some(history) => logbook(scenario, ensemble, order, history)
-    none => report(scenario, ensemble, Forecast.new(scenario, ensemble, order))
+    none => {
+      advice = choice.map(made => made.advice())
+      report(scenario, ensemble, Forecast.new(scenario, ensemble, order), advice)
+    }
   }
 
   io.with_stdout(add => add(output)) catch e { return complain(3, "the report is incomplete: {e}") }

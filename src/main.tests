@@ -365,3 +365,60 @@ test "without a standby line, the budget changes nothing" with scenarios {
     expect run_command("{command} --budget {budget}") == run_command(command)
   })
 }
+
+const standby_barge: Str = embed "../test/standby_barge.txt"
+const standby_barge_report: Str = embed "../test/standby_barge.out"
+
+test "a barge that gets 99% of the oil is called, and not a tanker" with scenarios {
+  with_tool(() => {
+    expect run_command("- --hours 24 --histories 20", input: standby_barge)
+      == CommandResult { stdout: standby_barge_report }
+  })
+}
+
+const standby_shift_report: Str = embed "../test/standby_shift.out"
+
+test "with a shift line, each call has its day and time" with scenarios {
+  with_tool(() => {
+    expect run_command("- --hours 28 --histories 20 --budget 1000", input: standby_shift)
+      == CommandResult { stdout: standby_shift_report }
+  })
+}
+
+const standby_weir: Str = embed "../test/standby_weir.txt"
+const standby_weir_report: Str = embed "../test/standby_weir.out"
+
+test "a standby tank sends a skimmer that would be held back" with scenarios {
+  with_tool(() => {
+    expect run_command("- --hours 12 --histories 20", input: standby_weir)
+      == CommandResult { stdout: standby_weir_report }
+  })
+}
+
+const standby_none: Str = embed "../test/standby_none.txt"
+const standby_none_report: Str = embed "../test/standby_none.out"
+
+test "none is called if one is over budget and the other too late" with scenarios {
+  with_tool(() => {
+    expect run_command("- --hours 12 --histories 20 --budget 1199", input: standby_none)
+      == CommandResult { stdout: standby_none_report }
+  })
+}
+
+const standby_ties: Str = embed "../test/standby_ties.txt"
+const standby_ties_report: Str = embed "../test/standby_ties.out"
+
+test "of sets that cost the same, the first single tank is called" with scenarios {
+  with_tool(() => {
+    expect run_command("- --hours 12 --histories 20", input: standby_ties)
+      == CommandResult { stdout: standby_ties_report }
+  })
+}
+
+test "without a skimmer, standby lines change nothing" with scenarios {
+  command = "- --hours 12 --histories 20 {each("", "--show 2")}"
+  input = "{steady}standby name=Barge notice=0h capacity=400m3 cost=0"
+  with_tool(() => {
+    expect run_command(command, input: input) == run_command(command, input: steady)
+  })
+}

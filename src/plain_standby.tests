@@ -25,6 +25,11 @@ pub fn plain_choice(listed: Scenario, ensemble: Ensemble, budget: Int?) -> Plain
   PlainChoice { sets, bar, chosen: chosen else panic("one is unbeaten") }
 }
 
+pub fn PlainChoice.adds(self, at: Int) -> F64 {
+  change = @sets[@chosen.mask | (1 << at)].oil - @sets[@chosen.mask & ~(1 << at)].oil
+  if change < 0.0 { 0.0 } else { change }
+}
+
 fn plain_set(listed: Scenario, ensemble: Ensemble, mask: Int) -> PlainSet {
   var scenario = copy listed, cost = 0, count = 0
   for at, offer in listed.standby {

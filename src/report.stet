@@ -5,16 +5,24 @@ import ./equipment { Kind, Skimmer }
 import ./estimate { Estimate }
 import ./forecast { Fate, Forecast, Storage }
 import ./scenario { Scenario }
+import ./shift { Shift }
+import ./standby { Advice }
 import ./units { Unit }
 import ./window { Window, period_hours }
 
-pub fn report(scenario: Scenario, ensemble: Ensemble, forecast: Forecast) -> Text {
+pub fn report(
+  scenario: Scenario,
+  ensemble: Ensemble,
+  forecast: Forecast,
+  standby: Advice? = none,
+) -> Text {
   unit = scenario.spill.unit
   var sections: List<Text> = [introduction(ensemble)]
   if not scenario.skimmers.is_empty() {
     sections.push(windows_section(scenario.skimmers, forecast.windows, ensemble))
     sections.push(timeline_section(scenario.skimmers, forecast.windows, ensemble))
     sections.push(dispatch_section(scenario, forecast, ensemble))
+    if standby is some(advice) { sections.push(standby_section(scenario, advice)) }
     sections.push(storage_section(forecast, unit))
   }
 
@@ -130,6 +138,39 @@ fn reason_to_hold(skimmer: Skimmer, window: Window, scenario: Scenario, ensemble
   if window.workable_hours.mean == 0.0 { return "waves or the shift leave it no hours to work" }
   if scenario.tanks.is_empty() { return "there's no tank to pump into" }
   "with these tanks, the search found no gain from sending it"
+}
+
+fn standby_section(scenario: Scenario, advice: Advice) -> Text {
+  unit = scenario.spill.unit
+  var rows: List<List<Text>> = [["Tank", "Cost", "Adds", "Call by"]]
+  for at, offer in scenario.standby {
+    rows.push([
+      offer.tank.name,
+      offer.cost.with_commas(),
+      volume_text(advice.adds[at], unit),
+      if advice.calls.get(offer.tank.name) is some(hour) {
+        hour_text(hour, scenario.shift)
+      } else {
+        "don't call"
+      },
+    ])
+  }
+
+  """
+    STANDBY TANKS, with average oil in {unit.symbol}. The forecast assumes that calls are made at hour 0.
+    {columns(rows, "lrrl")}{standby_summary(advice, unit)}
+
+    """
+}
+
+fn hour_text(hour: Size, shift: Shift) -> Text {
+  if shift.clock_text(hour) is some(clock) { "hour {hour} ({clock})" } else { "hour {hour}" }
+}
+
+fn standby_summary(advice: Advice, unit: Unit) -> Text {
+  if advice.calls.is_empty() { return "Call none of them." }
+  "Calling costs {advice.cost.with_commas()} and adds {volume_text(advice.gain, unit)} {unit.symbol}."
+    + " Calling as late as shown loses up to 1% of the oil."
 }
 
 fn storage_section(forecast: Forecast, unit: Unit) -> Text {

@@ -28,6 +28,15 @@ pub fn Shift.covers(self, hour: Size) -> Bool {
   into_shift + 60 <= (ends - starts).floor_mod(day_minutes)
 }
 
+// The day and the time, `hour` hours after the spill, which is on day 1. Without a shift line, the
+// time of the spill isn't known.
+pub fn Shift.clock_text(self, hour: Size) -> Text? {
+  :daily(spilled_at, _, _) = self else return none
+  minutes = spilled_at + 60 * hour
+  time = minutes % day_minutes
+  "day {minutes / day_minutes + 1}, {(time / 60).zero_pad(2)}:{(time % 60).zero_pad(2)}"
+}
+
 pub fn Shift.read(edit entry: Entry) -> Shift {
   spilled_at = read_time(edit entry, "spilled_at")
   starts = read_time(edit entry, "starts")
@@ -64,3 +73,11 @@ expect working_hours(:daily(900, 390, 1080))
 
 expect working_hours(:daily(900, 1320, 60)) == [7, 8, 9]
 expect working_hours(:around_the_clock).size == 30
+
+test "the spill is on day 1, and days change at midnight" {
+  expect Shift.daily(1380, 390, 1080).clock_text(0) == "day 1, 23:00"
+  expect Shift.daily(1380, 390, 1080).clock_text(1) == "day 2, 00:00"
+  expect Shift.daily(59, 390, 1080).clock_text(23) == "day 1, 23:59"
+  expect Shift.daily(305, 390, 1080).clock_text(8759) == "day 366, 04:05"
+  expect Shift.around_the_clock.clock_text(9) is none
+}

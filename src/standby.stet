@@ -12,7 +12,14 @@ const bar_share = 0.99
 // histories, in cubic meters.
 pub data Outcome { called: List<Standby>, dispatch: Dispatch, oil: F64 }
 
-pub type Choice { pub readonly chosen: Outcome, bar: F64, trials: Trials, hours: HourCount }
+// `judged` has every set that's within the budget.
+pub type Choice {
+  pub readonly chosen: Outcome,
+  judged: List<Outcome>,
+  bar: F64,
+  trials: Trials,
+  hours: HourCount,
+}
 
 // Returns none if there's nothing to choose. One more tank can lose oil, by holding a skimmer up,
 // and two can gain more than the sum of their gains, so every set that's affordable is searched.
@@ -23,7 +30,7 @@ pub fn choose_standby(listed: Scenario, ensemble: Ensemble, budget: Cost?) -> Ch
   judged = parallel.map(affordable, called => judge(trials, called))
   bar = bar_share * (judged.map(outcome => outcome.oil).max() else panic("calling none is free"))
   chosen = cheapest_reaching(judged, bar, listed.standby)
-  Choice { chosen, bar, trials, hours: ensemble.hours }
+  Choice { chosen, judged, bar, trials, hours: ensemble.hours }
 }
 
 // Each has its tanks in their listed order.
@@ -55,6 +62,30 @@ fn cheapest_reaching(judged: [Outcome], bar: F64, standby: [Standby]) -> Outcome
 
 // The hour at which each chosen tank is called, by its name.
 pub type Calls = Map<Text, Hours>
+
+// `adds` follows the scenario's standby tanks, and `gain` is over calling none. Both are average
+// oil, in cubic meters.
+pub data Advice { calls: Calls, cost: Int, adds: List<F64>, gain: F64 }
+
+pub fn Choice.advice(self) -> Advice {
+  Advice {
+    calls: @latest_calls(),
+    cost: cost_of(@chosen.called),
+    adds: parallel.map(@trials.scenario.standby, offer => @added_by(offer)),
+    gain: @chosen.oil - @oil_with([]),
+  }
+}
+
+fn Choice.added_by(self, offer: Standby) -> F64 {
+  with_it = @trials.scenario.standby.filter(other => other == offer or @chosen.called.has(other))
+  without_it = with_it.filter(other => other != offer)
+  max(@oil_with(with_it) - @oil_with(without_it), 0.0)
+}
+
+// A set that's over budget hasn't been searched yet.
+fn Choice.oil_with(self, called: [Standby]) -> F64 {
+  @judged.first_where(outcome => outcome.called == called)?.oil else judge(@trials, called).oil
+}
 
 // Puts off each call in turn, costliest first, until the next hour would miss the bar. A later
 // call can recover more than an earlier one, so no hour can be skipped.

@@ -52,7 +52,7 @@ test "there's nothing to choose without a skimmer, or without a standby line" {
 }
 
 fn call_hours(listed: Scenario, choice: Choice) -> List<Int?> {
-  calls = choice.latest_calls()
+  calls = choice.advice().calls
   listed.standby.map(offer => calls.get(offer.tank.name).map(hour => Int(hour)))
 }
 
@@ -92,7 +92,31 @@ test "a call stops before the first hour that misses the bar, even if a later on
   expect choice.reaches_bar(with_call(Map(), "Boat", 4))
 }
 
-test "any scenario gets the plain choice, and the plain hours for its calls" (seed: Int) {
+fn adds_for(listed: Scenario, budget: Cost?) -> List<Text> {
+  choice = choose_standby(listed, ten_hours, budget) else panic("there's a choice")
+  choice.advice().adds.map(oil => oil.to_fixed(1))
+}
+
+test "what a tank adds is counted beside the chosen ones, even if it's over budget" {
+  listed = offering([("A", 70.0, 5), ("B", 60.0, 5)])
+  expect adds_for(listed, 0) == ["70.0", "60.0"]
+  expect adds_for(listed, 5) == ["70.0", "30.0"]
+  expect adds_for(listed, 10) == ["40.0", "30.0"]
+}
+
+// In either order, the tub comes before the line, and its last cubic meter wastes an hour.
+test "a tank that loses oil adds 0, and isn't called even though it's free" {
+  listed = Scenario.parse(
+    pure_skimming + """
+      standby name=Tub notice=0h capacity=11m3 cost=0
+      standby name=Line notice=0h capacity=10m3 turnaround=0h cost=1
+      """
+  )
+  expect hours_for(listed) == [none, 0]
+  expect adds_for(listed, none) == ["0.0", "100.0"]
+}
+
+test "any scenario gets the plain choice, call hours and gains" (seed: Int) {
   listed = Scenario.parse(any_standby_scenario())
   ensemble = Ensemble { histories: sim.one_of([1, 5, 20]), hours: 1 + Sim.below(14), seed }
   budget = any_budget()
@@ -100,6 +124,9 @@ test "any scenario gets the plain choice, and the plain hours for its calls" (se
   plain = plain_choice(listed, ensemble, budget)
   expect choice.chosen.dispatch == plain.chosen.dispatch
   expect (choice.chosen.oil, choice.bar) == (plain.chosen.oil, plain.bar)
-  expect cost_of(choice.chosen.called) == plain.chosen.cost
   expect call_hours(listed, choice) == plain_call_hours(listed, ensemble, plain)
+
+  advice = choice.advice()
+  expect (advice.cost, advice.gain) == (plain.chosen.cost, plain.chosen.oil - plain.sets[0].oil)
+  expect advice.adds == List.filled_by(listed.standby.size, at => plain.adds(at))
 }

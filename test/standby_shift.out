@@ -1,0 +1,56 @@
+Forecast from 20 histories of 28 hours. Hours count from the spill.
+One history in ten is below "low", half are below "typical", and one in ten is above "high".
+
+USEFUL WINDOWS, by the hour
+Skimmer  Kind   From  Until: low  Typical  High  Usual end     In time  Workable
+Brush    brush     1         28+      28+   28+  still useful     100%      13 h
+Belt     belt      6         28+      28+   28+  still useful     100%      12 h
+"In time" is the chance that the oil still suits it when it arrives.
+"Workable" is its typical number of useful hours, without rough seas and time off shift.
+
+CHANCE OF BEING ABLE TO WORK:  # 90% or more   + 50% or more   - 10% or more   . less
+Hour   0           12          24
+Brush  .#............############..
+Belt   ..............############..
+
+DISPATCH ORDER, in bbl. Each hour, give free tanks to the skimmers that can work, in this order.
+    Skimmer  Oil: low  Typical  High  Oil in its liquid  Chance it's used
+1.  Brush         646      646   646                27%              100%
+2.  Belt          393      393   393                23%              100%
+Take tanks in this order: Barge, Bladder, Boat.
+
+STANDBY TANKS, with average oil in bbl. The forecast assumes that calls are made at hour 0.
+Tank    Cost  Adds  Call by
+Boat     400   273  hour 14 (day 2, 06:30)
+Tanker   900   300  don't call
+Barge    600   469  hour 9 (day 2, 01:30)
+Tote      20    34  don't call
+Calling costs 1,000 and adds 803 bbl. Calling as late as shown loses up to 1% of the oil.
+
+STORAGE NEEDED, in bbl, counting what tanks unload ashore
+                                        Low  Typical   High
+This dispatch, with the listed tanks  4,100    4,100  4,100
+  oil                                 1,039    1,039  1,039
+  water                               3,061    3,061  3,061
+Every skimmer, never short of a tank  5,472    5,472  5,472
+  oil                                 1,352    1,352  1,352
+  water                               4,120    4,120  4,120
+For nine histories in ten, find room for 4,100 bbl, or 5,472 bbl to keep every skimmer working.
+
+EVERY KIND OF SKIMMER, at its usual limits
+Kind      Until: low  Typical  High  Usual end      Workable
+disc              11       11    11  oil too thick       2 h
+rope_mop         28+      28+   28+  still useful       14 h
+drum             28+      28+   28+  still useful       14 h
+weir             28+      28+   28+  still useful       14 h
+suction          28+      28+   28+  still useful       14 h
+brush            28+      28+   28+  still useful       14 h
+belt             28+      28+   28+  still useful       14 h
+
+WHERE THE OIL IS AT HOUR 28, in bbl
+              Low  Typical   High  Average   Share
+Floating    5,446    5,446  5,446    5,446   60.5%
+Evaporated  2,475    2,475  2,475    2,475   27.5%
+Dispersed      40       40     40       40    0.4%
+Recovered   1,039    1,039  1,039    1,039   11.5%
+Spilled     9,000    9,000  9,000    9,000  100.0%
