@@ -1,9 +1,11 @@
 // These tests run the real main on a simulated machine.
 import sim
 import server/scenarios { CommandResult, run_command }
-import ./plain_dispatch { PlainTrials, plain_order }
+import ./equipment { Tank }
+import ./plain_dispatch { PlainTrials, plain_average_oil, plain_order }
 import ./plain_forecast { plain_forecast }
-import ./samples { any_scenario, example, steady }
+import ./plain_standby { plain_choice }
+import ./samples { any_budget, any_scenario, any_standby_scenario, example, steady }
 
 fn with_tool(scene: fn()) {
   scenarios.run(main, autostart: false, files: [("bonny.txt", example)], scene)
@@ -420,5 +422,60 @@ test "without a skimmer, standby lines change nothing" with scenarios {
   input = "{steady}standby name=Barge notice=0h capacity=400m3 cost=0"
   with_tool(() => {
     expect run_command(command, input: input) == run_command(command, input: steady)
+  })
+}
+
+// The scenario that a team would write after calling the tanks that the report says to, either at
+// their printed hours or at once. Also returns what they'd pay.
+fn after_calls(input: Str, output: Str, is_late: Bool) -> (Text, Int) {
+  var lines = input.lines().filter(line => not line.starts_with("standby ")).map(line => "{line}")
+  var paid = 0
+  for offer in Scenario.parse(input).standby {
+    Tank { name, arrives, capacity, turnaround } = offer.tank
+    [_, _, _, "hour", hour, ..] = words_of(output, "{name} ") else continue
+    delay = if is_late { hour.to_int() else panic("no hour") } else { 0 }
+    trips = if turnaround is some(away) { "turnaround={away}h" } else { "" }
+    lines.push("tank name={name} arrives={arrives + delay}h capacity={capacity}e-3m3 {trips}")
+    paid += offer.cost
+  }
+
+  (lines.join("\n"), paid)
+}
+
+fn command_for(ensemble: Ensemble, budget: Cost?) -> Text {
+  limit = if budget is some(most) { "--budget {most}" } else { "" }
+  "- --histories {ensemble.histories} --hours {ensemble.hours} --seed {ensemble.seed} {limit}"
+}
+
+test "a team that calls as late as printed keeps to its budget, and reaches the bar" (seed: u16)
+    with scenarios {
+  (input, budget) = (any_standby_scenario(), any_budget())
+  ensemble = Ensemble { histories: 5, hours: 12, seed }
+  plain = plain_choice(Scenario.parse(input), ensemble, budget)
+  with_tool(() => {
+    output = run_command(command_for(ensemble, budget), input: input).stdout
+    (called, paid) = after_calls(input, output, true)
+    if budget is some(most) { expect paid <= most }
+
+    (scenario, order) = printed_plan(called, output)
+    oil = plain_average_oil(scenario, ensemble, order)
+    expect oil >= plain.bar
+
+    // Paying for tanks is never worse than calling none.
+    expect oil >= plain.sets[0].oil
+  })
+}
+
+test "the rest of the report, and --show, are those of the chosen tanks alone" (seed: u16)
+    with scenarios {
+  input = any_standby_scenario()
+  command = command_for(Ensemble { histories: 20, hours: 12, seed }, any_budget())
+  show = "{command} --show {1 + Sim.below(20)}"
+  with_tool(() => {
+    output = run_command(command, input: input).stdout
+    (called, _) = after_calls(input, output, false)
+    others = output.split_text("\n\n").filter(section => not section.starts_with("STANDBY"))
+    expect others.join("\n\n") == run_command(command, input: called).stdout
+    expect run_command(show, input: input) == run_command(show, input: called)
   })
 }
