@@ -99,6 +99,8 @@ fn Trials.search(self) -> Plan {
 }
 
 pub fn Trials.new(scenario: Scenario, whole: Ensemble) -> Trials {
+  claim identical(result.scenario, scenario)
+
   ensemble = Ensemble { ..whole, histories: min(whole.histories, trial_histories) }
   screened_count = min(ensemble.batch_count(), screening_batches)
   screened = Frozen.of(

@@ -3,6 +3,7 @@ import parallel
 import ./dispatch { Dispatch, Trials }
 import ./ensemble { Ensemble, HourCount }
 import ./equipment { Cost, Hours, Standby, Tank }
+import ./fast/lineup { has_no_repeats }
 import ./scenario { Scenario }
 
 // The bar is this share of the most oil that the budget can buy.
@@ -12,6 +13,13 @@ const bar_share = 0.99
 // histories, in cubic meters.
 pub data Outcome { called: List<Standby>, dispatch: Dispatch, oil: F64 }
 
+// The response has the team's own tanks and those that were called, and no other.
+spec fn Outcome.is_of(self, listed: Scenario) -> Bool {
+  is_permutation(@dispatch.scenario.tanks, listed.tanks + @called.map(offer => offer.tank))
+    and identical(@dispatch.scenario, Scenario { ..listed, tanks: @dispatch.scenario.tanks })
+    and has_no_repeats(@dispatch.order)
+}
+
 // `judged` has every set that's within the budget.
 pub type Choice {
   pub readonly chosen: Outcome,
@@ -20,10 +28,22 @@ pub type Choice {
   trials: Trials,
   hours: HourCount,
 }
+  claim has_no_repeats(@chosen.dispatch.order)
+  claim @trials.average_oil(@chosen.dispatch.scenario.tanks, @chosen.dispatch.order) >= @bar
 
 // Returns none if there's nothing to choose. One more tank can lose oil, by holding a skimmer up,
 // and two can gain more than the sum of their gains, so every set that's affordable is searched.
 pub fn choose_standby(listed: Scenario, ensemble: Ensemble, budget: Cost?) -> Choice? {
+  claim (result is none) == (listed.skimmers.is_empty() or listed.standby.is_empty())
+  claim if result is some(choice) {
+    choice.chosen.is_of(listed)
+      and every offer in choice.chosen.called { listed.standby.has(offer) }
+  }
+
+  claim if result is some(choice) and budget is some(limit) {
+    choice.chosen.called.sum(offer => offer.cost) <= limit
+  }
+
   if listed.skimmers.is_empty() or listed.standby.is_empty() { return none }
   trials = Trials.new(listed, ensemble)
   affordable = all_sets(listed.standby).filter(called => is_affordable(called, budget))
@@ -35,18 +55,28 @@ pub fn choose_standby(listed: Scenario, ensemble: Ensemble, budget: Cost?) -> Ch
 
 // Each has its tanks in their listed order.
 fn all_sets(standby: [Standby]) -> List<List<Standby>> {
+  claim every set in result {
+    every offer in set { standby.has(offer) }
+  }
+
   var sets: List<List<Standby>> = [[]]
   for offer in standby { sets.append(sets.map(set => set + [offer])) }
   sets
 }
 
-pub fn cost_of(called: [Standby]) -> Int { called.sum(offer => Int(offer.cost)) }
+fn cost_of(called: [Standby]) -> Int { called.sum(offer => Int(offer.cost)) }
 
 fn is_affordable(called: [Standby], budget: Cost?) -> Bool {
   if budget is some(limit) { cost_of(called) <= limit } else { true }
 }
 
 fn judge(trials: Trials, called: [Standby]) -> Outcome {
+  claim result.called == called and result.is_of(trials.scenario)
+  claim identical(
+    result.oil,
+    trials.average_oil(result.dispatch.scenario.tanks, result.dispatch.order),
+  )
+
   dispatch = trials.suggest(trials.scenario.tanks + called.map(offer => offer.tank))
   oil = trials.average_oil(dispatch.scenario.tanks, dispatch.order)
   Outcome { called, dispatch, oil }
@@ -54,6 +84,8 @@ fn judge(trials: Trials, called: [Standby]) -> Outcome {
 
 // Ties go to fewer tanks, then more oil, then the earliest-listed tank that the other set lacks.
 fn cheapest_reaching(judged: [Outcome], bar: F64, standby: [Standby]) -> Outcome {
+  claim result.oil >= bar and any outcome in judged { identical(outcome, result) }
+
   judged.filter(outcome => outcome.oil >= bar).min_by(outcome => {
     lacks = standby.map(offer => not outcome.called.has(offer))
     (cost_of(outcome.called), outcome.called.size, -outcome.oil, lacks)
@@ -68,6 +100,12 @@ pub type Calls = Map<Text, Hours>
 pub data Advice { calls: Calls, cost: Int, adds: List<F64>, gain: F64 }
 
 pub fn Choice.advice(self) -> Advice {
+  // A team that makes these calls reaches the bar, and they're for just the chosen tanks.
+  claim if @reaches_bar(result.calls) returns reached { reached }
+  claim every name: Text {
+    result.calls.has(name) == @chosen.called.any(offer => offer.tank.name == name)
+  }
+
   Advice {
     calls: @latest_calls(),
     cost: cost_of(@chosen.called),
@@ -90,8 +128,15 @@ fn Choice.oil_with(self, called: [Standby]) -> F64 {
 // Puts off each call in turn, costliest first, until the next hour would miss the bar. A later
 // call can recover more than an earlier one, so no hour can be skipped.
 fn Choice.latest_calls(self) -> Calls {
+  claim if @reaches_bar(result) returns reached { reached }
+  claim every name: Text {
+    result.has(name) == @chosen.called.any(offer => offer.tank.name == name)
+  }
+
   var calls: Calls = Map.of(@chosen.called, offer => (offer.tank.name, Hours(0)))
   for offer in @chosen.called.sorted_by(offer => -offer.cost) {
+    invariant if @reaches_bar(calls) returns reached { reached }
+
     Tank { name, arrives, .. } = offer.tank
     in_time = List.filled_by(max(@hours - 1 - arrives, 0), at => Hours(at + 1))
     first_miss =
@@ -111,13 +156,15 @@ fn with_call(take calls: Calls, name: Str, hour: Hours) -> Calls {
 
 // The skimmers and the tanks keep the orders that were found for calls at hour 0.
 fn Choice.reaches_bar(self, calls: Calls) -> Bool {
-  tanks = @chosen.dispatch.scenario.tanks.map(tank => {
-    if calls.get(tank.name) is some(hour) {
-      Tank { ..tank, arrives: tank.arrives + hour }
-    } else {
-      tank
-    }
-  })
-
+  tanks = delayed(@chosen.dispatch.scenario.tanks, calls)
   @trials.average_oil(tanks, @chosen.dispatch.order) >= @bar
+}
+
+fn delayed(tanks: [Tank], calls: Calls) -> List<Tank> {
+  claim if every _, hour in calls { hour == 0 } { identical(result, tanks) }
+
+  tanks.map(tank => {
+    hour = calls.get(tank.name) else return tank
+    Tank { ..tank, arrives: tank.arrives + hour }
+  })
 }
