@@ -37,3 +37,13 @@ expect_balance fleet
 "$PROGRAM" fleet.txt | cmp - fleet
 for cores in 1 3; do STET_CORES=$cores "$PROGRAM" fleet.txt | cmp - fleet; done
 STET_CORES=1 "$PROGRAM" "$example" --histories 1000000 | cmp - many
+
+# Ten standby tanks are the most, and without a budget all 1,024 sets of them are searched.
+cat "$example" "$(dirname "$0")/../examples/standby.txt" > standby.txt
+"$PROGRAM" standby.txt > unlimited
+expect_balance unlimited
+grep -q '^Calling costs 11,600 and adds 881 bbl' unlimited
+
+"$PROGRAM" standby.txt --budget 6000 > limited
+grep -q '^Calling costs 5,000 and adds 750 bbl' limited
+for cores in 1 3; do STET_CORES=$cores "$PROGRAM" standby.txt --budget 6000 | cmp - limited; done
