@@ -1,7 +1,7 @@
 # Notes
 
 ## Open questions about the spec
-None.
+- May putting off the calls take longer than "one search for each set"? It does in a very long forecast. A later call can recover more than an earlier one, so finding the first hour that misses the bar takes a run for each hour. The exact hour is kept, at that cost: 55 s for one tank that can wait 8,710 hours, where its two searches take well under a second.
 
 ## Rules that must always hold
 1. Oil floating, evaporated, dispersed and recovered adds up to the amount spilled, and none of them is negative.
@@ -35,6 +35,7 @@ None.
 - Tanks are ranked by their capacities in whole liters. The report names their order only if a skimmer is sent and there are two or more, and then names even those that are never used.
 - A skimmer is held back if the search finds that it adds no oil. The search starts from the order of arrival, and only reorders to gain more than 0.1%.
 - Sets of standby tanks are compared by their unrounded oil, so two that print the same may not tie.
+- The message for an unknown keyword lists `standby`, even if the file has no such line.
 - With no skimmer, standby lines are read and checked, and none is called.
 - The storage for "every skimmer, never short of a tank" includes skimmers that were held back. Water is never drained off.
 - Each row's low, typical and high are separate percentiles, so only the averages add up.

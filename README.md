@@ -1,6 +1,6 @@
 # Before the Oil Thickens
 
-`thickens` ages spilled oil under thousands of weather histories. It tells responders how long each skimmer stays useful, suggests a dispatch order, and estimates the storage that the recovered oil and water will need.
+`thickens` ages spilled oil under thousands of weather histories. It tells responders how long each skimmer stays useful, suggests a dispatch order, and estimates the storage that the recovered oil and water will need. It also says which standby tanks to call out, and by when.
 
 It's a screening tool. Its formulas and its default skimmer limits haven't been calibrated against a real spill, and it knows nothing of currents, shorelines or mangroves.
 
@@ -60,6 +60,7 @@ A `#` begins a comment only at the start of a line or after white space. So `nam
 | `shift`, if crews don't work around the clock | `spilled_at`, `starts` and `ends`, each as `06:30` | |
 | `skimmer`, one for each | `name`, `kind`, `arrives` (`h` after the spill), its pump's `rate` (`m3/h` or `bbl/h`), and the `swath` that it and its booms sweep (`m`) | `max_viscosity`, `min_film`, `max_waves`, `efficiency` |
 | `tank`, one for each | `name`, `arrives` (`h`), `capacity` (`bbl` or `m3`) | `turnaround` (`h`), the time that it's away to unload when full. Without it, it stays full. With `0h`, it's emptied every hour, as by a line to the shore |
+| `standby`, for up to ten tanks that can be called out | `name` and `capacity` as for a tank, `notice` (`h` from the call until it arrives), and a flat `cost`, in digits alone, up to 1000000000000 | `turnaround`, as for a tank |
 
 Hours count from the spill, and only whole ones in the shift are worked. That errs on the safe side, and can lose a team an hour a day: a shift from 06:00 to 19:00 gives 13 hours after a spill at 05:00, but 12 after one at 05:01.
 
@@ -77,6 +78,38 @@ A skimmer has its kind's figures unless it gives its own, so enter the maker's i
 | `brush` | 100000cSt | 0.2mm | 1.5m | 80% |
 | `belt` | 500000cSt | 0.5mm | 1.2m | 75% |
 
+## Standby tanks
+
+[examples/standby.txt](examples/standby.txt) has ten tanks that the Bonny team could call out, such as:
+
+    standby  name=Workboat-2  notice=4h  capacity=600bbl  turnaround=4h  cost=2000
+
+`--budget` is the most that the calls may cost together. Without it, there's no limit.
+
+    cat examples/bonny.txt examples/standby.txt | tmp/thickens - --budget 6000
+
+The report then has this section:
+
+    STANDBY TANKS, with average oil in bbl. The forecast assumes that calls are made at hour 0.
+    Tank           Cost  Adds  Call by
+    Totes           200   9.7  don't call
+    Bladder-2       600    20  hour 3 (day 1, 08:00)
+    Road-tanker     900    47  hour 3 (day 1, 08:00)
+    Dracone       1,500    96  hour 0 (day 1, 05:00)
+    Workboat-2    2,000   154  hour 2 (day 1, 07:00)
+    Onne-barge    3,000    79  don't call
+    Supply-boat   4,500   114  don't call
+    Warri-barge   5,000    84  don't call
+    Shore-line    6,000    31  don't call
+    Coaster      15,000    81  don't call
+    Calling costs 5,000 and adds 750 bbl. Calling as late as shown loses up to 1% of the oil.
+
+Every set of standby tanks within the budget gets its own search, with those tanks listed after the team's own and called at hour 0. Its oil is the average over the histories that the search sees, which are the first 512. The *bar* is 99% of the most oil of any such set, and the cheapest set that reaches it is chosen. Ties go to fewer tanks, then more oil, then the earliest-listed tank. The rest of the report, and `--show`, have the chosen tanks called at hour 0.
+
+"Adds" is the chosen set's oil with that tank, less its oil without it, even if that's over budget, and is never below 0. **The "Adds" needn't sum to the gain** on the last line, which is over calling none. Tanks stand in for each other, so here the four add 317 bbl one at a time, and 750 together.
+
+"Call by" comes from putting off each call an hour at a time, costliest first, with the printed orders of skimmers and tanks. It stops before the first hour that would miss the bar, or wouldn't bring the tank in before the forecast ends. The hours hold together, so a team can make every call that late. The clock is shown if there's a shift line.
+
 ## How it works
 
 Each history draws the amount, the oil and the temperature evenly from their ranges. Its wind wanders within its range, and the waves follow. Each hour, the slick spreads and disperses (by Mackay's formulas), evaporates (Fingas's), takes up water (Mackay's) and thickens (Mooney's). Then each skimmer that can work, in dispatch order, takes the first tank that's free and has room.
@@ -93,8 +126,14 @@ These times are for four cores with AVX-512. With only AVX2, they're about twice
 | bonny.txt | `--histories 1000000` | 0.27 s | 9 MB |
 | bonny.txt | `--histories 1000000 --hours 8760` | 11 s | 90 MB |
 | [offshore.txt](examples/offshore.txt), with 40 skimmers and 25 tanks | `--histories 250000 --hours 168` | 0.49 s | 13 MB |
+| bonny.txt, with the ten standby tanks | | 3.4 s | 9 MB |
+| bonny.txt, with the ten standby tanks | `--budget 6000` | 0.25 s | 6 MB |
+| bonny.txt, with the ten standby tanks | `--histories 1000000 --hours 8760` | 19 s | 99 MB |
+| offshore.txt, with the ten standby tanks | `--hours 168` | 4 min | 21 MB |
 
 Finding the offshore example's order takes 0.28 s of that. It climbs steeply with the fleet, to 5 s for 70 skimmers and 100 tanks that all arrive early. Tanks that are listed largest first need only one search.
+
+Ten standby tanks make 1,024 sets to search, and a budget leaves fewer. Each hour that a call is put off takes one more run of the search's histories. That only shows in a very long forecast: putting a call off by 8,710 hours, for a slick that lasts all year, took 55 s.
 
 ## What's proved
 
@@ -110,6 +149,11 @@ These hold for every history, in the forecast, in the search for the order and i
 The response behind "every skimmer, never short of a tank" has no tanks, and keeps all the other rules.
 
 In each history, a skimmer's oil and liquid in the forecast are the sums of its own assignments, and the totals with unlimited tanks are the sums of everyone's.
+
+For standby tanks:
+- The calls never cost more than the budget.
+- The response has just the team's own tanks and the chosen ones, so a tank that isn't called takes nothing. Each chosen tank, and no other name, gets an hour for its call.
+- With every call made at its hour, and the same orders, the search's histories reach the bar. That holds because each hour is tried as the program runs. Working out the bar, delaying a tank's arrival by its call, and averaging the oil are only tested.
 
 The skimmers' rules are stated once, in [src/history.stet](src/history.stet), and the tanks' in [src/tank_rules.stet](src/tank_rules.stet). The fast simulation stores no assignments, so its proofs keep a list of them that's never built and costs no time.
 
@@ -132,4 +176,5 @@ The skimmers' rules are stated once, in [src/history.stet](src/history.stet), an
 - The weathering formulas agree with cases worked by hand. That checks the arithmetic, and not how real oil behaves.
 - Reading scenarios, the windows, the report, and that it's the same on each run and on any number of cores.
 - The choice between the two orders of tanks, that it never recovers less than the listed one on the search's histories, and that the forecast and `--show` follow the order that's printed.
+- Which standby tanks are chosen, how late each call can be, and what each adds. On generated scenarios they're compared with a plain model, and the printed calls are replayed as tank lines, to check the budget, the bar, the rest of the report and `--show`.
 - The dispatch order comes from a local search, which may miss the best. On the example it's compared with every possible order of the skimmers, for both orders of the tanks.
