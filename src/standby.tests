@@ -116,10 +116,7 @@ test "a tank that loses oil adds 0, and isn't called even though it's free" {
   expect adds_for(listed, none) == ["0.0", "100.0"]
 }
 
-test "any scenario gets the plain choice, call hours and gains" (seed: Int) {
-  listed = Scenario.parse(any_standby_scenario())
-  ensemble = Ensemble { histories: sim.one_of([1, 5, 20]), hours: 1 + Sim.below(14), seed }
-  budget = any_budget()
+fn expect_plain_advice(listed: Scenario, ensemble: Ensemble, budget: Cost?) {
   choice = choose_standby(listed, ensemble, budget) else panic("there's a choice")
   plain = plain_choice(listed, ensemble, budget)
   expect choice.chosen.dispatch == plain.chosen.dispatch
@@ -129,4 +126,22 @@ test "any scenario gets the plain choice, call hours and gains" (seed: Int) {
   advice = choice.advice()
   expect (advice.cost, advice.gain) == (plain.chosen.cost, plain.chosen.oil - plain.sets[0].oil)
   expect advice.adds == List.filled_by(listed.standby.size, at => plain.adds(at))
+}
+
+test "any scenario gets the plain choice, call hours and gains" (seed: Int) {
+  listed = Scenario.parse(any_standby_scenario())
+  ensemble = Ensemble { histories: sim.one_of([1, 5, 20]), hours: 1 + Sim.below(14), seed }
+  expect_plain_advice(listed, ensemble, any_budget())
+}
+
+// These are small, so several are called, and one's delay leaves less for the others.
+test "so do tanks that compete for a skimmer's last hours" (seed: Int) {
+  var text = "{pure_skimming}"
+  for name in ["A", "B", "C", "D"] {
+    text.add("standby name={name} notice={Sim.below(3)}h capacity={5 + 5 * Sim.below(6)}m3 ")
+    text.add("cost={Sim.below(3)} {sim.one_of(["", "", "turnaround=4h"])}\n")
+  }
+
+  budget = Cost(2 + Sim.below(7))
+  expect_plain_advice(Scenario.parse(text), Ensemble { ..ten_hours, seed }, budget)
 }
