@@ -1,7 +1,7 @@
 # Notes
 
 ## Open questions about the spec
-- May putting off the calls take longer than "one search for each set"? It does in a very long forecast. A later call can recover more than an earlier one, so finding the first hour that misses the bar takes a run for each hour. The exact hour is kept, at that cost: 55 s for one tank that can wait 8,710 hours, where its two searches take well under a second.
+- What should "Call by" show when bringing the night calls forward would miss the bar? An earlier call can recover less, by changing which tank is free when, so with two or more calls the ticket's hours can break rule 14. Rule 14 is kept. In just those cases, every call starts again from hour 0, and each in turn, costliest first, takes the latest hour in the shift, up to the ticket's, that still reaches the bar. So a call can come earlier than the ticket says, even one that was already in the shift. The other choice is to leave those calls at night.
 
 ## Rules that must always hold
 1. Oil floating, evaporated, dispersed and recovered adds up to the amount spilled, and none of them is negative.
@@ -20,6 +20,8 @@
 14. A team that calls every chosen tank at its printed hour, and follows the printed orders, reaches the bar on the histories that the search sees. The bar is 99% of the most oil that the search finds for any set of standby tanks within the budget.
 15. Apart from the section on standby tanks, the report and `--show` are those of the scenario with the chosen tanks listed after the team's own, and called at hour 0.
 16. A scenario with no standby line gives the same output whatever the budget, and takes no extra search.
+17. With a shift line, every call is shown at hour 0 or at an hour in the shift, and never later than putting it off found.
+18. Bringing calls forward changes only the "Call by" hours, and never which tanks are called.
 
 ## Other rules that a user would notice
 - The thickness limit is both viscosity and film. A skimmer has a limit for each.
@@ -35,6 +37,7 @@
 - Tanks are ranked by their capacities in whole liters. The report names their order only if a skimmer is sent and there are two or more, and then names even those that are never used.
 - A skimmer is held back if the search finds that it adds no oil. The search starts from the order of arrival, and only reorders to gain more than 0.1%.
 - Sets of standby tanks are compared by their unrounded oil, so two that print the same may not tie.
+- Finding the exact hour for a call takes a run for each hour that it's put off, which can be a minute or more in a very long forecast. The owner has accepted that time.
 - The message for an unknown keyword lists `standby`, even if the file has no such line.
 - With no skimmer, standby lines are read and checked, and none is called.
 - The storage for "every skimmer, never short of a tank" includes skimmers that were held back. Water is never drained off.
