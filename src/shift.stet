@@ -28,6 +28,30 @@ pub fn Shift.covers(self, hour: Size) -> Bool {
   into_shift + 60 <= (ends - starts).floor_mod(day_minutes)
 }
 
+// Says whether the moment `hour` hours after the spill is in the shift, which is enough for a call.
+pub fn Shift.is_on_at(self, hour: Size) -> Bool {
+  claim if self is :daily(spilled_at, starts, ends) {
+    result == is_between(starts, ends, (spilled_at + 60 * hour) % day_minutes)
+  } else {
+    result
+  }
+
+  :daily(spilled_at, starts, ends) = self else return true
+  into_shift = (spilled_at + 60 * (hour % 24) - starts).floor_mod(day_minutes)
+  into_shift < (ends - starts).floor_mod(day_minutes)
+}
+
+// The latest hour in the shift, up to `hour`. If there's none, it's hour 0, when the team is up and
+// running the forecast.
+pub fn Shift.bring_forward(self, hour: Size) -> Size {
+  claim result <= hour and (result == 0 or @is_on_at(result))
+  claim every later in result + 1..=hour { not @is_on_at(later) }
+
+  var at = hour
+  while at > 0 and not @is_on_at(at) { at -= 1 }
+  at
+}
+
 // The day and the time, `hour` hours after the spill, which is on day 1. Without a shift line, the
 // time of the spill isn't known.
 pub fn Shift.clock_text(self, hour: Size) -> Text? {
@@ -80,4 +104,21 @@ test "the spill is on day 1, and days change at midnight" {
   expect Shift.daily(59, 390, 1080).clock_text(23) == "day 1, 23:59"
   expect Shift.daily(305, 390, 1080).clock_text(8759) == "day 366, 04:05"
   expect Shift.around_the_clock.clock_text(9) is none
+}
+
+// The shift is from 06:00 to 19:00, and the spills are at 14:00, 14:30 and 22:00.
+test "an hour outside the shift is brought forward to the latest that's in it, or to hour 0" {
+  expect Shift.daily(840, 360, 1140).bring_forward(each(4..16)) == 4
+  expect Shift.daily(840, 360, 1140).bring_forward(16) == 16
+  expect Shift.daily(840, 360, 1140).bring_forward(8748) == 8740
+  expect Shift.daily(870, 360, 1140).bring_forward(11) == 4
+  expect Shift.daily(1320, 360, 1140).bring_forward(each(0..8)) == 0
+  expect Shift.around_the_clock.bring_forward(12) == 12
+}
+
+// A spill at 23:00, with a shift from 20:00 to 04:00, and then one from 06:10 to 06:40.
+test "a shift may run past midnight, or fall between the hours" {
+  expect Shift.daily(1380, 1200, 240).bring_forward(each(4..21)) == 4
+  expect Shift.daily(1380, 1200, 240).bring_forward(25) == 25
+  expect Shift.daily(1380, 370, 400).bring_forward(100) == 0
 }
