@@ -1,7 +1,8 @@
-// The rules for standby tanks, as the ticket words them, on the plain search. Tests hold
+// The rules for standby tanks, as the tickets word them, on the plain search. Tests hold
 // standby.stet to it.
 import ./dispatch { Dispatch }
 import ./ensemble { Ensemble }
+import ./equipment { Hours }
 import ./plain_dispatch { plain_average_oil, plain_dispatch }
 import ./scenario { Scenario }
 
@@ -57,6 +58,46 @@ fn beats(a: PlainSet, b: PlainSet) -> Bool {
 
 // The hour of each standby tank's call, as they're listed, or none if it isn't called.
 pub fn plain_call_hours(listed: Scenario, ensemble: Ensemble, choice: PlainChoice) -> List<Int?> {
+  latest = plain_latest_hours(listed, ensemble, choice)
+  wanted = latest.map(call => call.map(hour => hours_to_call(listed, hour).last() else 0))
+  if oil_after(listed, ensemble, choice, wanted) >= choice.bar { return wanted }
+
+  // The bar outranks the hours that are wanted, as NOTES.md says.
+  var hours: List<Int?> = wanted.map(call => call.map(_ => 0))
+  for at in List.filled_by(hours.size, at => at).sorted_by(at => -listed.standby[at].cost) {
+    limit = wanted[at] else continue
+    for hour in hours_to_call(listed, limit) {
+      var later = copy hours
+      later[at] = hour
+      if oil_after(listed, ensemble, choice, later) >= choice.bar { hours = later }
+    }
+  }
+
+  hours
+}
+
+// The hours from 0 to `last` whose clock time is in the shift.
+fn hours_to_call(listed: Scenario, last: Int) -> List<Int> {
+  List.filled_by(last + 1, hour => hour).filter(hour => {
+    :daily(spilled_at, starts, ends) = listed.shift else return true
+    time = (spilled_at + 60 * hour) % 1440
+    if starts < ends { starts <= time and time < ends } else { starts <= time or time < ends }
+  })
+}
+
+fn oil_after(listed: Scenario, ensemble: Ensemble, choice: PlainChoice, hours: [Int?]) -> F64 {
+  var scenario = copy choice.chosen.dispatch.scenario
+  for at, offer in listed.standby {
+    hour = hours[at] else continue
+    place = scenario.tanks.find(offer.tank) else panic("it was called")
+    scenario.tanks[place].arrives += Hours(hour)
+  }
+
+  plain_average_oil(scenario, ensemble, choice.chosen.dispatch.order)
+}
+
+// How late each call can be put off, whatever the clock says.
+fn plain_latest_hours(listed: Scenario, ensemble: Ensemble, choice: PlainChoice) -> List<Int?> {
   var hours = List<Int?>.filled(listed.standby.size, none)
   var scenario = copy choice.chosen.dispatch.scenario
   for _ in 0..choice.chosen.count {

@@ -107,7 +107,7 @@ pub fn Choice.advice(self) -> Advice {
   }
 
   Advice {
-    calls: @latest_calls(),
+    calls: @calls_in_shift(@latest_calls()),
     cost: cost_of(@chosen.called),
     adds: parallel.map(@trials.scenario.standby, offer => @added_by(offer)),
     gain: @chosen.oil - @oil_with([]),
@@ -133,8 +133,8 @@ fn Choice.latest_calls(self) -> Calls {
     result.has(name) == @chosen.called.any(offer => offer.tank.name == name)
   }
 
-  var calls: Calls = Map.of(@chosen.called, offer => (offer.tank.name, Hours(0)))
-  for offer in @chosen.called.sorted_by(offer => -offer.cost) {
+  var calls = @calls_at_once()
+  for offer in @costliest_first() {
     invariant if @reaches_bar(calls) returns reached { reached }
 
     Tank { name, arrives, .. } = offer.tank
@@ -148,6 +148,42 @@ fn Choice.latest_calls(self) -> Calls {
 
   calls
 }
+
+// Brings the calls that are outside the shift forward into it. An earlier call can recover less, by
+// changing which tank is free when, so the new hours have to be tried together.
+fn Choice.calls_in_shift(self, latest: Calls) -> Calls {
+  var wanted = copy latest
+  for name, hour in latest {
+    wanted[name] = Hours(@trials.scenario.shift.bring_forward(hour))
+  }
+
+  if wanted == latest or @reaches_bar(wanted) { wanted } else { @calls_up_to(wanted) }
+}
+
+// Calls at hour 0 reach the bar. From there, each call in turn takes the latest hour in the shift,
+// up to the one that's wanted, that still does.
+fn Choice.calls_up_to(self, wanted: Calls) -> Calls {
+  var calls = @calls_at_once()
+  for offer in @costliest_first() {
+    name = offer.tank.name
+    for hour in reverse 1..=wanted[name] {
+      if not @trials.scenario.shift.is_on_at(hour) { continue }
+      tried = with_call(copy calls, name, hour)
+      if @reaches_bar(tried) {
+        calls = tried
+        break
+      }
+    }
+  }
+
+  calls
+}
+
+fn Choice.calls_at_once(self) -> Calls {
+  Map.of(@chosen.called, offer => (offer.tank.name, Hours(0)))
+}
+
+fn Choice.costliest_first(self) -> List<Standby> { @chosen.called.sorted_by(offer => -offer.cost) }
 
 fn with_call(take calls: Calls, name: Str, hour: Hours) -> Calls {
   calls[name] = hour

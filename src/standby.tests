@@ -145,3 +145,61 @@ test "so do tanks that compete for a skimmer's last hours" (seed: Int) {
   budget = Cost(2 + Sim.below(7))
   expect_plain_advice(Scenario.parse(text), Ensemble { ..ten_hours, seed }, budget)
 }
+
+fn with_day_shift(spill_hour: Int, tanks: Str) -> Scenario {
+  Scenario.parse("{pure_skimming}shift spilled_at={spill_hour}:00 starts=06:00 ends=19:00\n{tanks}")
+}
+
+const one_day = Ensemble { histories: 1, hours: 24, seed: 1 }
+
+// After a spill at 01:00, A can be called by hour 3, at night, and B by hour 7.
+const clashing_boats = """
+  tank name=Own arrives=0h capacity=5m3 turnaround=6h
+  standby name=A notice=3h capacity=45m3 turnaround=3h cost=3
+  standby name=B notice=4h capacity=30m3 turnaround=4h cost=1
+  """
+
+// With A called at hour 0, calling B at hour 7 recovers 115 m3, where hour 6 recovers 120.
+test "a call comes earlier still if bringing another forward would miss the bar" {
+  listed = with_day_shift(1, clashing_boats)
+  choice = choose_standby(listed, one_day, none) else panic("there's a choice")
+  expect choice.latest_calls() == Map.of_pairs([("A", Hours(3)), ("B", Hours(7))])
+  expect not choice.reaches_bar(Map.of_pairs([("A", Hours(0)), ("B", Hours(7))]))
+  expect call_hours(listed, choice) == [0, 6]
+}
+
+// After a spill at 13:00, both can be called by hour 14, at night.
+const clashing_barges = """
+  tank name=Own arrives=3h capacity=25m3 turnaround=6h
+  standby name=A notice=6h capacity=35m3 turnaround=3h cost=2
+  standby name=B notice=5h capacity=35m3 turnaround=3h cost=1
+  """
+
+// Calling both at hour 5 recovers 80 m3, where calling both at once recovers 85.
+test "if two calls can't both be at the shift's end, the costlier one is" {
+  listed = with_day_shift(13, clashing_barges)
+  choice =
+    choose_standby(listed, Ensemble { ..one_day, hours: 23 }, none) else panic("there's a choice")
+  expect choice.latest_calls() == Map.of_pairs([("A", Hours(14)), ("B", Hours(14))])
+  expect not choice.reaches_bar(Map.of_pairs([("A", Hours(5)), ("B", Hours(5))]))
+  expect call_hours(listed, choice) == [5, 0]
+}
+
+test "those tanks get the plain call hours, whenever the spill is" {
+  listed = with_day_shift(each(0..24), each(clashing_boats, clashing_barges))
+  expect_plain_advice(listed, Ensemble { ..one_day, hours: each(23, 24) }, none)
+}
+
+test "so do any tanks that come and go, with any shift" (seed: Int) {
+  shift =
+    sim.one_of(["starts=06:00 ends=19:00", "starts=20:00 ends=04:00", "starts=8:15 ends=16:45"])
+  spilled_at = "{Sim.below(24)}:{sim.one_of(["00", "15", "45"])}"
+  var text = "{pure_skimming}shift spilled_at={spilled_at} {shift}\n"
+  for name in ["A", "B", "C"] {
+    text.add("standby name={name} notice={Sim.below(7)}h capacity={5 + 5 * Sim.below(9)}m3 ")
+    text.add("cost={Sim.below(3)} {sim.one_of(["", "turnaround=2h", "turnaround=4h"])}\n")
+  }
+
+  ensemble = Ensemble { histories: 1, hours: 16 + Sim.below(20), seed }
+  expect_plain_advice(Scenario.parse(text), ensemble, none)
+}

@@ -23,7 +23,7 @@ STANDBY TANKS, with average oil in bbl. The forecast assumes that calls are made
 Tank    Cost  Adds  Call by
 Boat     400   273  hour 14 (day 2, 06:30)
 Tanker   900   300  don't call
-Barge    600   469  hour 9 (day 2, 01:30)
+Barge    600   469  hour 2 (day 1, 18:30)
 Tote      20    34  don't call
 Calling costs 1,000 and adds 803 bbl. Calling as late as shown loses up to 1% of the oil.
 
