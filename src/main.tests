@@ -387,6 +387,61 @@ test "with a shift line, each call has its day and time" with scenarios {
   })
 }
 
+const call_at_night: Str = embed "../test/call_at_night.txt"
+const call_at_night_report: Str = embed "../test/call_at_night.out"
+
+// With these notices, the call could wait until 02:00, 19:00 and 06:00.
+test "a call at night or at the shift's end is brought forward, and one at its start isn't"
+    with scenarios {
+  evening = "hour 4 (day 1, 18:00)"
+  (notice, call) = each((4, evening), (11, evening), (0, "hour 16 (day 2, 06:00)"))
+  input = call_at_night.replace("notice=4h", "notice={notice}h")
+  with_tool(() => {
+    expect run_command("- --hours 30 --histories 20", input: input)
+      == CommandResult { stdout: call_at_night_report.replace(evening, call) }
+  })
+}
+
+const call_half_past: Str = embed "../test/call_half_past.txt"
+const call_half_past_report: Str = embed "../test/call_half_past.out"
+
+test "a call needs no whole working hour" with scenarios {
+  with_tool(() => {
+    expect run_command("- --hours 30 --histories 20", input: call_half_past)
+      == CommandResult { stdout: call_half_past_report }
+  })
+}
+
+const call_at_once: Str = embed "../test/call_at_once.txt"
+const call_at_once_report: Str = embed "../test/call_at_once.out"
+
+test "a call with no earlier hour in the shift is at hour 0" with scenarios {
+  with_tool(() => {
+    expect run_command("- --hours 24 --histories 20", input: call_at_once)
+      == CommandResult { stdout: call_at_once_report }
+  })
+}
+
+const call_night_shift: Str = embed "../test/call_night_shift.txt"
+const call_night_shift_report: Str = embed "../test/call_night_shift.out"
+
+test "a call is brought forward into a shift that runs past midnight" with scenarios {
+  with_tool(() => {
+    expect run_command("- --hours 30 --histories 20", input: call_night_shift)
+      == CommandResult { stdout: call_night_shift_report }
+  })
+}
+
+const call_two_tanks: Str = embed "../test/call_two_tanks.txt"
+const call_two_tanks_report: Str = embed "../test/call_two_tanks.out"
+
+test "bringing one call forward doesn't put off another" with scenarios {
+  with_tool(() => {
+    expect run_command("- --hours 60 --histories 20", input: call_two_tanks)
+      == CommandResult { stdout: call_two_tanks_report }
+  })
+}
+
 const standby_weir: Str = embed "../test/standby_weir.txt"
 const standby_weir_report: Str = embed "../test/standby_weir.out"
 
@@ -463,6 +518,26 @@ test "a team that calls as late as printed keeps to its budget, and reaches the 
 
     // Paying for tanks is never worse than calling none.
     expect oil >= plain.sets[0].oil
+  })
+}
+
+// Bringing A's call forward from hour 2 to hour 0, with B's left at hour 9, would lose 25 of 150
+// m3.
+test "a team that follows calls that were brought forward still reaches the bar" with scenarios {
+  input = steady.replace("max_water=70%", "max_water=0%") + """
+    shift spilled_at=03:00 starts=06:00 ends=19:00
+    skimmer name=Belt kind=belt arrives=0h rate=10m3/h swath=90m efficiency=100%
+    tank name=Own arrives=2h capacity=25m3 turnaround=3h
+    standby name=A notice=4h capacity=45m3 turnaround=4h cost=2
+    standby name=B notice=4h capacity=40m3 turnaround=4h cost=1
+    """
+  ensemble = Ensemble { histories: 5, hours: 30, seed: 1 }
+  with_tool(() => {
+    output = run_command(command_for(ensemble, none), input: input).stdout
+    expect (words_of(output, "A ")[4], words_of(output, "B ")[4]) == ("0", "6")
+
+    (scenario, order) = printed_plan(after_calls(input, output, true).0, output)
+    expect plain_average_oil(scenario, ensemble, order).to_fixed(1) == "150.0"
   })
 }
 

@@ -1,0 +1,50 @@
+Forecast from 20 histories of 30 hours. Hours count from the spill.
+One history in ten is below "low", half are below "typical", and one in ten is above "high".
+
+USEFUL WINDOWS, by the hour
+Skimmer  Kind   From  Until: low  Typical  High  Usual end     In time  Workable
+Brush    brush     0         30+      30+   30+  still useful     100%      18 h
+"In time" is the chance that the oil still suits it when it arrives.
+"Workable" is its typical number of useful hours, without rough seas and time off shift.
+
+CHANCE OF BEING ABLE TO WORK:  # 90% or more   + 50% or more   - 10% or more   . less
+Hour   0           12          24
+Brush  #####...........#############.
+
+DISPATCH ORDER, in m3. Each hour, give free tanks to the skimmers that can work, in this order.
+    Skimmer  Oil: low  Typical  High  Oil in its liquid  Chance it's used
+1.  Brush         115      115   115                32%              100%
+Take tanks in this order: Bladder, Barge.
+
+STANDBY TANKS, with average oil in m3. The forecast assumes that calls are made at hour 0.
+Tank    Cost  Adds  Call by
+Barge  1,200    63  hour 4 (day 1, 18:00)
+Calling costs 1,200 and adds 63 m3. Calling as late as shown loses up to 1% of the oil.
+
+STORAGE NEEDED, in m3, counting what tanks unload ashore
+                                      Low  Typical  High
+This dispatch, with the listed tanks  360      360   360
+  oil                                 115      115   115
+  water                               245      245   245
+Every skimmer, never short of a tank  360      360   360
+  oil                                 115      115   115
+  water                               245      245   245
+For nine histories in ten, find room for 360 m3.
+
+EVERY KIND OF SKIMMER, at its usual limits
+Kind      Until: low  Typical  High  Usual end       Workable
+disc              10       10    10  oil too thick        5 h
+rope_mop         30+      30+   30+  still useful        18 h
+drum             30+      30+   30+  still useful        18 h
+weir             30+      30+   30+  still useful        18 h
+suction           25       25    25  slick too thin      14 h
+brush            30+      30+   30+  still useful        18 h
+belt             30+      30+   30+  still useful        18 h
+
+WHERE THE OIL IS AT HOUR 30, in m3
+              Low  Typical   High  Average   Share
+Floating      606      606    606      606   60.6%
+Evaporated    274      274    274      274   27.4%
+Dispersed     5.0      5.0    5.0      5.0    0.5%
+Recovered     115      115    115      115   11.5%
+Spilled     1,000    1,000  1,000    1,000  100.0%

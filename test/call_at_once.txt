@@ -1,0 +1,6 @@
+spill amount=1000m3
+oil viscosity=10cSt distilled=20% max_water=70%
+weather wind=4m/s waves=0.5m temperature=25C
+shift spilled_at=22:00 starts=06:00 ends=19:00
+skimmer name=Brush kind=brush arrives=0h rate=20m3/h swath=20m
+standby name=Barge notice=3h capacity=400m3 cost=1200
