@@ -5,6 +5,7 @@ import ./ensemble { Ensemble, HourCount }
 import ./equipment { Cost, Hours, Standby, Tank }
 import ./fast/lineup { has_no_repeats }
 import ./scenario { Scenario }
+import ./shift { Shift }
 
 // The bar is this share of the most oil that the budget can buy.
 const bar_share = 0.99
@@ -106,12 +107,23 @@ pub fn Choice.advice(self) -> Advice {
     result.calls.has(name) == @chosen.called.any(offer => offer.tank.name == name)
   }
 
+  // Somebody is there to make each call, and none is later than it could be put off.
+  claim if @latest_calls() returns latest {
+    can_be_made(result.calls, latest, @trials.scenario.shift)
+  }
+
   Advice {
     calls: @calls_in_shift(@latest_calls()),
     cost: cost_of(@chosen.called),
     adds: parallel.map(@trials.scenario.standby, offer => @added_by(offer)),
     gain: @chosen.oil - @oil_with([]),
   }
+}
+
+// The calls are for the same tanks as `limits`, and no later. Each is at hour 0 or in the shift.
+spec fn can_be_made(calls: Calls, limits: Calls, shift: Shift) -> Bool {
+  (every name: Text { calls.has(name) == limits.has(name) })
+    and every name, hour in calls { hour <= limits[name] and (hour == 0 or shift.is_on_at(hour)) }
 }
 
 fn Choice.added_by(self, offer: Standby) -> F64 {
@@ -152,19 +164,42 @@ fn Choice.latest_calls(self) -> Calls {
 // Brings the calls that are outside the shift forward into it. An earlier call can recover less, by
 // changing which tank is free when, so the new hours have to be tried together.
 fn Choice.calls_in_shift(self, latest: Calls) -> Calls {
-  var wanted = copy latest
-  for name, hour in latest {
-    wanted[name] = Hours(@trials.scenario.shift.bring_forward(hour))
+  proved require if @reaches_bar(latest) returns reached { reached }
+  proved require every name: Text {
+    latest.has(name) == @chosen.called.any(offer => offer.tank.name == name)
   }
 
-  if wanted == latest or @reaches_bar(wanted) { wanted } else { @calls_up_to(wanted) }
+  claim if @reaches_bar(result) returns reached { reached }
+  claim can_be_made(result, latest, @trials.scenario.shift)
+
+  wanted = brought_forward(latest, @trials.scenario.shift)
+  if wanted == latest { return latest }
+  if @reaches_bar(wanted) { wanted } else { @calls_up_to(wanted) }
+}
+
+fn brought_forward(calls: Calls, shift: Shift) -> Calls {
+  claim can_be_made(result, calls, shift)
+
+  var earlier = copy calls
+  for _, edit hour in earlier { hour = Hours(shift.bring_forward(hour)) }
+  earlier
 }
 
 // Calls at hour 0 reach the bar. From there, each call in turn takes the latest hour in the shift,
 // up to the one that's wanted, that still does.
 fn Choice.calls_up_to(self, wanted: Calls) -> Calls {
+  proved require every name: Text {
+    wanted.has(name) == @chosen.called.any(offer => offer.tank.name == name)
+  }
+
+  claim if @reaches_bar(result) returns reached { reached }
+  claim can_be_made(result, wanted, @trials.scenario.shift)
+
   var calls = @calls_at_once()
   for offer in @costliest_first() {
+    invariant if @reaches_bar(calls) returns reached { reached }
+    invariant can_be_made(calls, wanted, @trials.scenario.shift)
+
     name = offer.tank.name
     for hour in reverse 1..=wanted[name] {
       if not @trials.scenario.shift.is_on_at(hour) { continue }
