@@ -108,7 +108,11 @@ Every set of standby tanks within the budget gets its own search, with those tan
 
 "Adds" is the chosen set's oil with that tank, less its oil without it, even if that's over budget, and is never below 0. **The "Adds" needn't sum to the gain** on the last line, which is over calling none. Tanks stand in for each other, so here the four add 317 bbl one at a time, and 750 together.
 
-"Call by" comes from putting off each call an hour at a time, costliest first, with the printed orders of skimmers and tanks. It stops before the first hour that would miss the bar, or wouldn't bring the tank in before the forecast ends. The hours hold together, so a team can make every call that late. The clock is shown if there's a shift line.
+"Call by" comes from putting off each call an hour at a time, costliest first, with the printed orders of skimmers and tanks. It stops before the first hour that would miss the bar, or wouldn't bring the tank in before the forecast ends. The hours hold together, so a team can make every call that late.
+
+With a shift line, the clock is shown too, and each call that's outside the shift is then brought forward to the latest earlier hour that's in it. If there's none, it's hour 0, when the team is up and running the forecast. A call takes only a moment, so an hour is in the shift if its clock time is at or after `starts`, and before `ends`. With a shift from 06:00 to 19:00 and a spill at 14:30, a call by 01:30 is shown as 18:30 the evening before. Bringing one call forward doesn't put off another.
+
+An earlier call can recover less, by changing which tank is free when. So, rarely, the calls that were brought forward would together miss the bar. Then all start again from hour 0, and each in turn, costliest first, takes the latest hour in the shift that still reaches the bar, up to the one that it was to have. That can move a call that was already in the shift, but only to an earlier hour.
 
 ## How it works
 
@@ -153,7 +157,8 @@ In each history, a skimmer's oil and liquid in the forecast are the sums of its 
 For standby tanks:
 - The calls never cost more than the budget.
 - The response has just the team's own tanks and the chosen ones, so a tank that isn't called takes nothing. Each chosen tank, and no other name, gets an hour for its call.
-- With every call made at its hour, and the same orders, the search's histories reach the bar. That holds because each hour is tried as the program runs. Working out the bar, delaying a tank's arrival by its call, and averaging the oil are only tested.
+- With every call made at its hour, and the same orders, the search's histories reach the bar. That holds because the hours are tried as the program runs, and again once they're brought forward. Working out the bar, delaying a tank's arrival by its call, and averaging the oil are only tested.
+- With a shift line, every call is at hour 0 or in the shift, and no later than it could be put off. That it's no earlier than the rules above say is only tested.
 
 The skimmers' rules are stated once, in [src/history.stet](src/history.stet), and the tanks' in [src/tank_rules.stet](src/tank_rules.stet). The fast simulation stores no assignments, so its proofs keep a list of them that's never built and costs no time.
 
@@ -176,5 +181,5 @@ The skimmers' rules are stated once, in [src/history.stet](src/history.stet), an
 - The weathering formulas agree with cases worked by hand. That checks the arithmetic, and not how real oil behaves.
 - Reading scenarios, the windows, the report, and that it's the same on each run and on any number of cores.
 - The choice between the two orders of tanks, that it never recovers less than the listed one on the search's histories, and that the forecast and `--show` follow the order that's printed.
-- Which standby tanks are chosen, how late each call can be, and what each adds. On generated scenarios they're compared with a plain model, and the printed calls are replayed as tank lines, to check the budget, the bar, the rest of the report and `--show`.
+- Which standby tanks are chosen, how late each call can be, how far it's brought forward, and what each adds. On generated scenarios they're compared with a plain model, and the printed calls are replayed as tank lines, to check the budget, the bar, the rest of the report and `--show`.
 - The dispatch order comes from a local search, which may miss the best. On the example it's compared with every possible order of the skimmers, for both orders of the tanks.
