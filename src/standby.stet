@@ -147,6 +147,7 @@ fn Choice.latest_calls(self) -> Calls {
 
   var calls = @calls_at_once()
   for offer in @costliest_first() {
+    // Calls at hour 0 reach the bar, and a call only moves to an hour that has been tried.
     invariant if @reaches_bar(calls) returns reached { reached }
 
     Tank { name, arrives, .. } = offer.tank
