@@ -141,24 +141,26 @@ Ten standby tanks make 1,024 sets to search, and a budget leaves fewer. Each hou
 
 ## What's proved
 
-These hold for every history, in the forecast, in the search for the order and in `--show`:
+An *assignment* is one skimmer pumping into one tank for one hour. These rules hold for every history, in the forecast, in the search for the order and in `--show`:
 - Oil floating, evaporated, dispersed and recovered adds up exactly to the spill, and none is negative.
 - Oil is recovered only through assignments. Each recovers the oil in the liters that it pumped, or all that's floating if that's less.
 - No skimmer works before it arrives, off shift, or faster than its pump.
-- No skimmer works on oil above its viscosity limit, in waves above its limit, or on a film at or below its thinnest. That's the film as it finds it, after those before it in the hour.
+- No skimmer works on oil above its viscosity limit, in waves above its limit, or on a film at or below its `min_film`. That's the film that the skimmers before it in the hour have left.
 - A tank takes nothing before it arrives, and never more than it has room for. One without a turnaround takes at most its capacity in all. A full one takes nothing until its whole turnaround has passed.
 - No skimmer or tank has two assignments in one hour, and the suggested order never lists a skimmer twice.
 - The suggested order of tanks has each listed tank once, with its own arrival, capacity and turnaround, and the rest of the scenario is left as it was read.
 
 The response behind "every skimmer, never short of a tank" has no tanks, and keeps all the other rules.
 
-In each history, a skimmer's oil and liquid in the forecast are the sums of its own assignments, and the totals with unlimited tanks are the sums of everyone's.
+In each history of the forecast, a skimmer's *haul*, which is its oil and liquid, is the sum of its own assignments. The totals for "every skimmer, never short of a tank" are the sums of everyone's.
 
 For standby tanks:
 - The calls never cost more than the budget.
-- The response has just the team's own tanks and the chosen ones, so a tank that isn't called takes nothing. Each chosen tank, and no other name, gets an hour for its call.
-- With every call made at its hour, and the same orders, the search's histories reach the bar. That holds because the hours are tried as the program runs, and again once they're brought forward. Working out the bar, delaying a tank's arrival by its call, and averaging the oil are only tested.
-- With a shift line, every call is at hour 0 or in the shift, and no later than it could be put off. That it's no earlier than the rules above say is only tested.
+- The plan uses just the team's own tanks and the chosen ones, so a tank that isn't called takes nothing. Each chosen tank, and no other, gets a "Call by" hour.
+- If every call is made at exactly its "Call by" hour, and the printed orders are followed, the average oil reaches the bar. The program checks this on every run, by trying those hours on the first 512 histories. Working out the bar, a called tank's arrival and the average is only tested.
+- With a shift line, every call is at hour 0 or in the shift, and moving it there never makes it later. That it isn't earlier than it needs to be is only tested.
+
+**Making only some of the calls early can miss the bar.** It's rare, but in one case it lost 16% of the oil. Making them all at hour 0 does reach it.
 
 The skimmers' rules are stated once, in [src/history.stet](src/history.stet), and the tanks' in [src/tank_rules.stet](src/tank_rules.stet). The fast simulation stores no assignments, so its proofs keep a list of them that's never built and costs no time.
 
@@ -167,7 +169,7 @@ The skimmers' rules are stated once, in [src/history.stet](src/history.stet), an
 - They start from the scenario as it was read, with rates and capacities rounded to liters, and from each hour's viscosity, waves, water and area as the formulas gave them.
 - They end at each history's figures, with the oil counted in billionths of the spill. How much oil a billionth is, adding the skimmers' hauls into the storage estimate, taking percentiles and printing are only tested.
 - A skimmer's haul is the oil in what it pumped, even if less than that was floating. That the hauls add up to the oil recovered is only tested.
-- They say what never happens. A response in which nobody worked would pass them, so that skimmers collect all that they should is only tested.
+- They say what never happens, so a response in which nobody worked would pass them. That skimmers collect all that they should is only tested.
 - They're about runs that finish. That the program doesn't crash or loop is only tested, and any index or conversion that isn't proved safe is checked as it runs.
 - A sum of oil is proved to be exact or NaN. That no NaN reaches a report is only tested.
 - The fast simulation has its own way to divide by 1,000. It's proved to be within a millionth, and tested to be exact on every float that it can meet.
@@ -182,4 +184,4 @@ The skimmers' rules are stated once, in [src/history.stet](src/history.stet), an
 - Reading scenarios, the windows, the report, and that it's the same on each run and on any number of cores.
 - The choice between the two orders of tanks, that it never recovers less than the listed one on the search's histories, and that the forecast and `--show` follow the order that's printed.
 - Which standby tanks are chosen, how late each call can be, how far it's brought forward, and what each adds. On generated scenarios they're compared with a plain model, and the printed calls are replayed as tank lines, to check the budget, the bar, the rest of the report and `--show`.
-- The dispatch order comes from a local search, which may miss the best. On the example it's compared with every possible order of the skimmers, for both orders of the tanks.
+- The dispatch order comes from a local search, which may miss the best. With up to four skimmers it was rarely over 1% short, but once it was 18% short. On the example it's compared with every possible order of the skimmers, for both orders of the tanks.
