@@ -237,6 +237,36 @@ test "tanks stay as listed if largest first recovers less, or the same" with sce
   })
 }
 
+const shuttle_standby: Str = embed "../test/shuttle_standby.txt"
+const shuttle_standby_report: Str = embed "../test/shuttle_standby.out"
+
+test "a standby boat that shuttles is taken before the team's own barge" with scenarios {
+  with_tool(() => {
+    expect run_command("- --hours 72 --histories 20", input: shuttle_standby)
+      == CommandResult { stdout: shuttle_standby_report }
+  })
+}
+
+const shuttle_first: Str = embed "../test/shuttle_first.txt"
+const shuttle_first_report: Str = embed "../test/shuttle_first.out"
+
+test "tanks go by their turnarounds in whole hours, and then largest first" with scenarios {
+  with_tool(() => {
+    expect run_command("- --hours 24 --histories 20", input: shuttle_first)
+      == CommandResult { stdout: shuttle_first_report }
+  })
+}
+
+const shuttle_no_gain: Str = embed "../test/shuttle_no_gain.txt"
+const shuttle_no_gain_report: Str = embed "../test/shuttle_no_gain.out"
+
+test "tanks stay largest first if going by their turnarounds is no better" with scenarios {
+  with_tool(() => {
+    expect run_command("- --hours 24 --histories 20", input: shuttle_no_gain)
+      == CommandResult { stdout: shuttle_no_gain_report }
+  })
+}
+
 test "a history takes the largest free tank, however full, and equal ones as listed"
     with scenarios {
   input = steady + """

@@ -1,0 +1,10 @@
+spill amount=9000bbl
+oil viscosity=10cSt distilled=20% max_water=70%
+weather wind=4m/s waves=0.5m temperature=27C
+skimmer name=Brush kind=brush arrives=1h rate=60m3/h swath=20m
+skimmer name=Belt kind=belt arrives=3h rate=30m3/h swath=15m
+tank name=Bladder arrives=0h capacity=300bbl
+tank name=Coaster arrives=4h capacity=1500bbl turnaround=8h
+tank name=Truck arrives=1h capacity=250bbl turnaround=1.5h
+tank name=Barge arrives=2h capacity=1000bbl
+tank name=Boat arrives=0h capacity=400bbl turnaround=2h
