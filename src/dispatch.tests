@@ -1,5 +1,5 @@
 import sim
-import ./plain_dispatch { PlainTrials, plain_average_oil, plain_dispatch }
+import ./plain_dispatch { PlainTrials, plain_average_oil, plain_dispatch, plain_listed_or_largest }
 import ./samples { any_scenario, example, steady }
 
 fn suggested_names(equipment: Str) -> List<Text> {
@@ -130,6 +130,37 @@ test "so does the example, with all its trial histories" {
   scenario = Scenario.parse(example)
   ensemble = Ensemble { histories: 600, hours: 30, seed: 1 }
   expect suggest_dispatch(scenario, ensemble) == plain_dispatch(scenario, ensemble)
+}
+
+// They're about an hour's pumping or a few, so their order matters, and they often tie.
+fn any_competing_tanks() -> Scenario {
+  var text = steady.replace("4m/s", "2..8m/s")
+  for name in ["Brush", "Belt"][..=Sim.below(2)] {
+    text.add("skimmer name={name} kind={name.lower_ascii()} arrives={Sim.below(3)}h ")
+    text.add("rate={10 + 10 * Sim.below(3)}m3/h swath=20m\n")
+  }
+
+  for index in 0..2 + Sim.below(4) {
+    capacity = sim.one_of([5, 20, 25, 60, 100])
+    trips =
+      sim.one_of(["", "", "turnaround=0h", "turnaround=1.5h", "turnaround=2h", "turnaround=5h"])
+    text.add("tank name=T{index} arrives={Sim.below(3)}h capacity={capacity}m3 {trips}\n")
+  }
+
+  Scenario.parse(text)
+}
+
+test "tanks that compete get the plain order, which never recovers less than two orders would" (
+  seed: Int,
+) {
+  listed = any_competing_tanks()
+  ensemble = Ensemble { histories: sim.one_of([1, 5, 70]), hours: 12, seed }
+  dispatch = suggest_dispatch(listed, ensemble)
+  expect dispatch == plain_dispatch(listed, ensemble)
+
+  of_two = plain_listed_or_largest(listed, ensemble)
+  expect plain_average_oil(dispatch.scenario, ensemble, dispatch.order)
+    >= plain_average_oil(of_two.scenario, ensemble, of_two.order)
 }
 
 test "the same trials serve other tanks, and average only the histories that the search sees" {

@@ -2,7 +2,7 @@
 import sim
 import server/scenarios { CommandResult, run_command }
 import ./equipment { Tank }
-import ./plain_dispatch { PlainTrials, plain_average_oil, plain_order }
+import ./plain_dispatch { PlainTrials, plain_average_oil, plain_order, plain_quickest_first }
 import ./plain_forecast { plain_forecast }
 import ./plain_standby { plain_choice }
 import ./samples { any_budget, any_scenario, any_standby_scenario, example, steady }
@@ -332,18 +332,22 @@ fn plain_oil(scenario: Scenario, ensemble: Ensemble, order: [Size]) -> F64 {
   PlainTrials.new(scenario, ensemble).recovered(order, ensemble.batch_count())
 }
 
-test "the printed plan does as well as with the tanks as listed, or largest first" (seed: u16)
-    with scenarios {
+test "the printed plan does as well as with the tanks as listed, largest first or quickest first" (
+  seed: u16,
+) with scenarios {
   input = any_scenario()
   ensemble = Ensemble { histories: 5, hours: 12, seed }
   listed = Scenario.parse(input)
   largest = relisted(input, listed.tanks.sorted_by(tank => -tank.capacity).map(tank => tank.name))
+  quickest = Scenario { ..listed, tanks: plain_quickest_first(listed.tanks) }
   with_tool(() => {
     output = run_command("- --histories 5 --hours 12 --seed {seed}", input: input).stdout
     (scenario, order) = printed_plan(input, output)
     oil = plain_oil(scenario, ensemble, order)
     expect oil >= plain_oil(listed, ensemble, plain_order(listed, ensemble))
-    expect oil * 1.001 >= plain_oil(largest, ensemble, plain_order(largest, ensemble))
+    for other in [largest, quickest] {
+      expect oil * 1.001 >= plain_oil(other, ensemble, plain_order(other, ensemble))
+    }
   })
 }
 
@@ -548,6 +552,30 @@ test "a team that calls as late as printed keeps to its budget, and reaches the 
 
     // Paying for tanks is never worse than calling none.
     expect oil >= plain.sets[0].oil
+  })
+}
+
+// The team can't list the boat first, so the plan has to be as good as if they had.
+test "with a barge and a standby boat, neither order of the two clearly beats the plan" (seed: u16)
+    with scenarios {
+  input = steady + """
+    skimmer name=Brush kind=brush arrives={Sim.below(3)}h rate={10 + 10 * Sim.below(4)}m3/h swath=20m
+    tank name=Barge arrives={Sim.below(3)}h capacity={20 + 20 * Sim.below(10)}m3
+    standby name=Boat notice={Sim.below(3)}h capacity={5 + 5 * Sim.below(20)}m3 turnaround={Sim.below(5)}h cost=1
+    """
+  listed = Scenario.parse(input)
+  both = listed.tanks + [listed.standby[0].tank]
+  ensemble = Ensemble { histories: 1, hours: 12, seed }
+  with_tool(() => {
+    output = run_command(command_for(ensemble, none), input: input).stdout
+    (scenario, order) = printed_plan(after_calls(input, output, false).0, output)
+    oil = plain_average_oil(scenario, ensemble, order)
+
+    // A boat that adds under 1% isn't called.
+    share = if scenario.tanks.size == 2 { 1.0 } else { 0.99 }
+    for tanks in [copy both, both.reversed()] {
+      expect oil * 1.001 >= share * plain_average_oil(Scenario { ..listed, tanks }, ensemble, [0])
+    }
   })
 }
 

@@ -22,9 +22,38 @@ pub type PlainTrials { scenario: read Scenario, ensemble: Ensemble, batches: Lis
 // `recovered` is the total over the trials, in cubic meters.
 data Plan { order: List<Size>, recovered: F64 }
 
+// Searches once more with the shortest turnaround first, which has to be clearly better than the
+// plan from the other two orders.
+pub fn plain_dispatch(listed: Scenario, ensemble: Ensemble) -> Dispatch {
+  so_far = plain_listed_or_largest(listed, ensemble)
+  scenario = Scenario { ..listed, tanks: plain_quickest_first(listed.tanks) }
+  third = PlainTrials.new(scenario, ensemble).evaluate(plain_order(scenario, ensemble))
+  if is_clearly_better(third, PlainTrials.new(so_far.scenario, ensemble).evaluate(so_far.order)) {
+    Dispatch { scenario, order: third.order }
+  } else {
+    so_far
+  }
+}
+
+pub fn plain_quickest_first(listed: [Tank]) -> List<Tank> {
+  var tanks = List<Tank>()
+  for tank in listed {
+    tanks.insert(tanks.count(earlier => not overtakes(tank, earlier)), tank)
+  }
+
+  tanks
+}
+
+fn overtakes(tank: Tank, earlier: Tank) -> Bool {
+  if tank.turnaround == earlier.turnaround { return tank.capacity > earlier.capacity }
+  away = tank.turnaround else return false
+  earlier_away = earlier.turnaround else return true
+  away < earlier_away
+}
+
 // Searches with the tanks as listed, and again with the largest first, which has to be clearly
 // better.
-pub fn plain_dispatch(listed: Scenario, ensemble: Ensemble) -> Dispatch {
+pub fn plain_listed_or_largest(listed: Scenario, ensemble: Ensemble) -> Dispatch {
   var tanks = List<Tank>()
   for tank in listed.tanks {
     tanks.insert(tanks.count(earlier => earlier.capacity >= tank.capacity), tank)
