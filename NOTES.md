@@ -14,8 +14,8 @@
 8. Oil is recovered only through an assignment, and a skimmer is credited only with its own.
 9. The figures for "every skimmer, never short of a tank" keep all of these rules but the tanks'.
 10. Nothing on a scenario's line is ignored unless it follows a `#` that begins a word.
-11. On the histories that the search sees, the suggested plan never recovers less oil than the search finds with the tanks as listed.
-12. The forecast and `--show` both use the order of tanks that the report prints, and in either order every tank keeps its own arrival, capacity and turnaround.
+11. On the histories that the search sees, the suggested plan never recovers less oil than the search finds with the tanks as listed. For any list of tanks, trying the third order, shortest turnaround first, never makes it recover less.
+12. The forecast and `--show` both use the order of tanks that the report prints, and in any order every tank keeps its own arrival, capacity and turnaround.
 13. The calls for standby tanks never cost more than the budget, and a tank that isn't called takes nothing.
 14. A team that calls every chosen tank at its printed hour, and follows the printed orders, reaches the bar on the histories that the search sees. The bar is 99% of the most oil that the search finds for any set of standby tanks within the budget.
 15. Apart from the section on standby tanks, the report and `--show` are those of the scenario with the chosen tanks listed after the team's own, and called at hour 0.

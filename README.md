@@ -64,7 +64,12 @@ A `#` begins a comment only at the start of a line or after white space. So `nam
 
 Hours count from the spill, and only whole ones in the shift are worked. That errs on the safe side, and can lose a team an hour a day: a shift from 06:00 to 19:00 gives 13 hours after a spill at 05:00, but 12 after one at 05:01.
 
-A skimmer takes the first free tank in the report's order, however little room it has left, and stops for the hour when it's full. The search tries two orders: as listed, and largest capacity first, with equal ones as listed. It uses the second, with its own dispatch order, only if that recovers over 0.1% more oil on the histories that the search sees. The choice holds for every history, and for `--show`. To try a third order, list the tanks that way.
+A skimmer takes the first free tank in the report's order, however little room it has left, and stops for the hour when it's full. The search tries three orders in turn:
+1. As listed.
+2. Largest capacity first, with equal ones as listed.
+3. Shortest turnaround first, rounded up to whole hours, and tanks without one last. Among equals, the largest goes first, and then as listed.
+
+A later order is used, with its own dispatch order, only if it recovers over 0.1% more oil than the plan chosen so far, on the histories that the search sees. The choice holds for every history, and for `--show`. To try another order, list the tanks that way.
 
 A skimmer has its kind's figures unless it gives its own, so enter the maker's if you have them. `efficiency` is the share of emulsion in what it pumps, and the rest is seawater.
 
@@ -92,21 +97,21 @@ The report then has this section:
 
     STANDBY TANKS, with average oil in bbl. The forecast assumes that calls are made at hour 0.
     Tank           Cost  Adds  Call by
-    Totes           200   9.7  don't call
+    Totes           200   8.7  don't call
     Bladder-2       600    20  hour 3 (day 1, 08:00)
-    Road-tanker     900    47  hour 3 (day 1, 08:00)
-    Dracone       1,500    96  hour 0 (day 1, 05:00)
-    Workboat-2    2,000   154  hour 2 (day 1, 07:00)
-    Onne-barge    3,000    79  don't call
-    Supply-boat   4,500   114  don't call
-    Warri-barge   5,000    84  don't call
-    Shore-line    6,000    31  don't call
-    Coaster      15,000    81  don't call
-    Calling costs 5,000 and adds 750 bbl. Calling as late as shown loses up to 1% of the oil.
+    Road-tanker     900    48  hour 0 (day 1, 05:00)
+    Dracone       1,500    62  hour 2 (day 1, 07:00)
+    Workboat-2    2,000   117  hour 1 (day 1, 06:00)
+    Onne-barge    3,000    70  don't call
+    Supply-boat   4,500   105  don't call
+    Warri-barge   5,000    75  don't call
+    Shore-line    6,000    22  don't call
+    Coaster      15,000    72  don't call
+    Calling costs 5,000 and adds 759 bbl. Calling as late as shown loses up to 1% of the oil.
 
-Every set of standby tanks within the budget gets its own search, with those tanks listed after the team's own and called at hour 0. Its oil is the average over the histories that the search sees, which are the first 512. The *bar* is 99% of the most oil of any such set, and the cheapest set that reaches it is chosen. Ties go to fewer tanks, then more oil, then the earliest-listed tank. The rest of the report, and `--show`, have the chosen tanks called at hour 0.
+Every set of standby tanks within the budget gets its own search, in all three orders, with those tanks listed after the team's own and called at hour 0. Its oil is the average over the histories that the search sees, which are the first 512. The *bar* is 99% of the most oil of any such set, and the cheapest set that reaches it is chosen. Ties go to fewer tanks, then more oil, then the earliest-listed tank. The rest of the report, and `--show`, have the chosen tanks called at hour 0.
 
-"Adds" is the chosen set's oil with that tank, less its oil without it, even if that's over budget, and is never below 0. **The "Adds" needn't sum to the gain** on the last line, which is over calling none. Tanks stand in for each other, so here the four add 317 bbl one at a time, and 750 together.
+"Adds" is the chosen set's oil with that tank, less its oil without it, even if that's over budget, and is never below 0. **The "Adds" needn't sum to the gain** on the last line, which is over calling none. Tanks stand in for each other, so here the four add 247 bbl one at a time, and 759 together.
 
 "Call by" comes from putting off each call an hour at a time, costliest first, with the printed orders of skimmers and tanks. It stops before the first hour that would miss the bar, or wouldn't bring the tank in before the forecast ends. The hours hold together, so a team can make every call that late.
 
@@ -135,7 +140,7 @@ These times are for four cores with AVX-512. With only AVX2, they're about twice
 | bonny.txt, with the ten standby tanks | `--histories 1000000 --hours 8760` | 19 s | 99 MB |
 | offshore.txt, with the ten standby tanks | `--hours 168` | 4 min | 21 MB |
 
-Finding the offshore example's order takes 0.28 s of that. It climbs steeply with the fleet, to 5 s for 70 skimmers and 100 tanks that all arrive early. Tanks that are listed largest first need only one search.
+Finding the offshore example's order takes 0.28 s of that. It climbs steeply with the fleet, to 5 s for 70 skimmers and 100 tanks that all arrive early. An order of the tanks that's the same as an earlier one isn't searched again.
 
 Ten standby tanks make 1,024 sets to search, and a budget leaves fewer. Each hour that a call is put off takes one more run of the search's histories. That only shows in a very long forecast: putting a call off by 8,710 hours, for a slick that lasts all year, took 55 s.
 
@@ -182,6 +187,6 @@ The skimmers' rules are stated once, in [src/history.stet](src/history.stet), an
 - A skimmer stops when the slick is down to its thinnest film. The proof is only about the film that it starts on.
 - The weathering formulas agree with cases worked by hand. That checks the arithmetic, and not how real oil behaves.
 - Reading scenarios, the windows, the report, and that it's the same on each run and on any number of cores.
-- The choice between the two orders of tanks, that it never recovers less than the listed one on the search's histories, and that the forecast and `--show` follow the order that's printed.
+- The choice among the three orders of tanks, that trying a later one never recovers less on the search's histories, and that the forecast and `--show` follow the order that's printed.
 - Which standby tanks are chosen, how late each call can be, how far it's brought forward, and what each adds. On generated scenarios they're compared with a plain model, and the printed calls are replayed as tank lines, to check the budget, the bar, the rest of the report and `--show`.
-- The dispatch order comes from a local search, which may miss the best. With up to four skimmers it was rarely over 1% short, but once it was 18% short. On the example it's compared with every possible order of the skimmers, for both orders of the tanks.
+- The dispatch order comes from a local search, which may miss the best. With up to four skimmers it was rarely over 1% short, but once it was 18% short. On the example it's compared with every possible order of the skimmers, for all three orders of the tanks.

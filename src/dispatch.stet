@@ -1,7 +1,7 @@
 // Searches for the dispatch order that recovers the most oil on average. A skimmer that's earlier
 // in the order has first call on the tanks. One that would fill them with water, which a better
 // skimmer could have filled with oil, may be held back. A small tank that's taken first can hold a
-// skimmer up, so two orders of the tanks are tried.
+// skimmer up, and a large one can leave a shuttle idle, so three orders of the tanks are tried.
 import parallel
 import ./aging { Start }
 import ./ensemble { Ensemble }
@@ -59,21 +59,27 @@ pub fn Trials.suggest(self, tanks: [Tank]) -> Dispatch {
   claim is_permutation(result.scenario.tanks, tanks)
   claim identical(result.scenario, Scenario { ..@scenario, tanks: result.scenario.tanks })
 
-  listed = Scenario { ..@scenario, tanks }
-  trials = Trials { ..self, scenario: listed }
-  largest_first = Scenario { ..listed, tanks: tanks.sorted_by(tank => -tank.capacity) }
-  if largest_first.tanks == listed.tanks {
-    order = trials.search().order
-    return Dispatch { scenario: listed, order }
+  scenarios = orders_to_try(tanks).map(ordered => Scenario { ..@scenario, tanks: ordered })
+  plans = parallel.map(scenarios, scenario => Trials { ..self, scenario }.search())
+  var best = 0
+  for at in 1..plans.size {
+    if is_clearly_better(plans[at], plans[best]) { best = at }
   }
 
-  both = [trials, Trials { ..trials, scenario: largest_first }]
-  plans = parallel.map(both, each => each.search())
-  if is_clearly_better(plans[1], plans[0]) {
-    Dispatch { scenario: largest_first, order: plans[1].order }
-  } else {
-    Dispatch { scenario: listed, order: plans[0].order }
-  }
+  Dispatch { scenario: scenarios[best], order: plans[best].order }
+}
+
+// As listed, largest first, and shortest turnaround first. An order that repeats an earlier one is
+// left out, since its search would find the same plan.
+fn orders_to_try(tanks: [Tank]) -> List<List<Tank>> {
+  claim result.size > 0 and every ordered in result { is_permutation(ordered, tanks) }
+
+  var orders: List<List<Tank>> = [copy tanks]
+  orders.push_unique(tanks.sorted_by(tank => -tank.capacity))
+  orders.push_unique(
+    tanks.sorted_by(tank => (tank.turnaround is none, tank.turnaround else 0, -tank.capacity))
+  )
+  orders
 }
 
 // The cubic meters that are recovered on average, if both of these orders are kept as they are.

@@ -62,6 +62,29 @@ test "the largest tank goes first only to gain more than 0.1%" {
   expect suggested_tanks("9.989m3") == ["Barge", "Line"]
 }
 
+// The skimmer could pump 240 m3, and the line would take it all. What a tank lacks of a whole
+// hour's 10 m3 is lost.
+fn first_of_three(tote_capacity: Str, barge_capacity: Str) -> Text {
+  listed = Scenario.parse(
+    steady.replace("max_water=70%", "max_water=0%") + """
+      skimmer name=Brush kind=brush arrives=0h rate=10m3/h swath=20m
+      tank name=Tote arrives=0h capacity={tote_capacity}
+      tank name=Barge arrives=0h capacity={barge_capacity}
+      tank name=Line arrives=0h capacity=10m3 turnaround=0h
+      """
+  )
+  suggest_dispatch(listed, Ensemble { histories: 1, hours: 24, seed: 1 }).scenario.tanks[0].name
+}
+
+test "the quickest tank goes first only to gain more than 0.1% on the plan that would be used" {
+  expect first_of_three("5m3", "239.8m3") == "Barge"
+  expect first_of_three("5m3", "239.7m3") == "Line"
+
+  // The barge doesn't gain enough on the tote, so it's the tote that the line has to beat.
+  expect first_of_three("9.8m3", "239.9m3") == "Tote"
+  expect first_of_three("9.7m3", "239.9m3") == "Line"
+}
+
 // As listed, neither ever reaches the barge, so it doesn't matter which goes first.
 test "with the largest tank first, the skimmers get an order of their own" {
   equipment = """
@@ -93,8 +116,13 @@ test "on the example, no order at all is clearly better" {
   ensemble = Ensemble { histories: each(16, 96), hours: 36, seed: 1 }
   Dispatch { scenario, order } = suggest_dispatch(listed, ensemble)
   recovered = Trials.new(scenario, ensemble).evaluate(order).recovered
-  largest_first = Scenario { ..listed, tanks: listed.tanks.reversed() }
-  for other in [listed, largest_first] {
+  [bladder, workboat, barge] = listed.tanks else panic("it has three tanks")
+  for tanks in [
+    [bladder, workboat, barge],
+    [barge, workboat, bladder],
+    [workboat, barge, bladder],
+  ] {
+    other = Scenario { ..listed, tanks: copy tanks[..] }
     expect recovered * 1.001 >= best_possible(Trials.new(other, ensemble), [])
   }
 }

@@ -104,8 +104,8 @@ test "what a tank adds is counted beside the chosen ones, even if it's over budg
   expect adds_for(listed, 10) == ["40.0", "30.0"]
 }
 
-// In either order, the tub comes before the line, and its last cubic meter wastes an hour.
-test "a tank that loses oil adds 0, and isn't called even though it's free" {
+// With the line first, the tub is never used.
+test "a tank that gains nothing isn't called even though it's free" {
   listed = Scenario.parse(
     pure_skimming + """
       standby name=Tub notice=0h capacity=11m3 cost=0
@@ -114,6 +114,22 @@ test "a tank that loses oil adds 0, and isn't called even though it's free" {
   )
   expect hours_for(listed) == [none, 0]
   expect adds_for(listed, none) == ["0.0", "100.0"]
+}
+
+// The boats take turns. In every order the tub comes first, and its last cubic meter wastes an
+// hour.
+test "nor is one that loses oil, and it adds 0" {
+  listed = Scenario.parse(
+    pure_skimming + """
+      standby name=Tub notice=0h capacity=11m3 turnaround=1h cost=0
+      standby name=A notice=0h capacity=10m3 turnaround=1h cost=1
+      standby name=B notice=0h capacity=10m3 turnaround=1h cost=1
+      """
+  )
+  choice = choose_standby(listed, ten_hours, none) else panic("there's a choice")
+  expect choice.oil_with(listed.standby) < choice.chosen.oil
+  expect hours_for(listed) == [none, 1, 0]
+  expect adds_for(listed, none) == ["0.0", "50.0", "50.0"]
 }
 
 fn expect_plain_advice(listed: Scenario, ensemble: Ensemble, budget: Cost?) {

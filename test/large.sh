@@ -45,5 +45,5 @@ expect_balance unlimited
 grep -q '^Calling costs 11,600 and adds 881 bbl' unlimited
 
 "$PROGRAM" standby.txt --budget 6000 > limited
-grep -q '^Calling costs 5,000 and adds 750 bbl' limited
+grep -q '^Calling costs 5,000 and adds 759 bbl' limited
 for cores in 1 3; do STET_CORES=$cores "$PROGRAM" standby.txt --budget 6000 | cmp - limited; done

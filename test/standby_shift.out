@@ -15,27 +15,27 @@ Belt   ..............############..
 
 DISPATCH ORDER, in bbl. Each hour, give free tanks to the skimmers that can work, in this order.
     Skimmer  Oil: low  Typical  High  Oil in its liquid  Chance it's used
-1.  Brush         646      646   646                27%              100%
-2.  Belt          393      393   393                23%              100%
-Take tanks in this order: Barge, Bladder, Boat.
+1.  Belt          620      620   620                23%              100%
+2.  Brush         526      526   526                28%              100%
+Take tanks in this order: Boat, Barge, Bladder.
 
 STANDBY TANKS, with average oil in bbl. The forecast assumes that calls are made at hour 0.
 Tank    Cost  Adds  Call by
-Boat     400   273  hour 14 (day 2, 06:30)
-Tanker   900   300  don't call
-Barge    600   469  hour 2 (day 1, 18:30)
-Tote      20    34  don't call
-Calling costs 1,000 and adds 803 bbl. Calling as late as shown loses up to 1% of the oil.
+Boat     400   381  hour 2 (day 1, 18:30)
+Tanker   900   192  don't call
+Barge    600   520  hour 2 (day 1, 18:30)
+Tote      20    36  don't call
+Calling costs 1,000 and adds 910 bbl. Calling as late as shown loses up to 1% of the oil.
 
 STORAGE NEEDED, in bbl, counting what tanks unload ashore
                                         Low  Typical   High
-This dispatch, with the listed tanks  4,100    4,100  4,100
-  oil                                 1,039    1,039  1,039
-  water                               3,061    3,061  3,061
+This dispatch, with the listed tanks  4,603    4,603  4,603
+  oil                                 1,147    1,147  1,147
+  water                               3,457    3,457  3,457
 Every skimmer, never short of a tank  5,472    5,472  5,472
   oil                                 1,352    1,352  1,352
   water                               4,120    4,120  4,120
-For nine histories in ten, find room for 4,100 bbl, or 5,472 bbl to keep every skimmer working.
+For nine histories in ten, find room for 4,603 bbl, or 5,472 bbl to keep every skimmer working.
 
 EVERY KIND OF SKIMMER, at its usual limits
 Kind      Until: low  Typical  High  Usual end      Workable
@@ -49,8 +49,8 @@ belt             28+      28+   28+  still useful       14 h
 
 WHERE THE OIL IS AT HOUR 28, in bbl
               Low  Typical   High  Average   Share
-Floating    5,446    5,446  5,446    5,446   60.5%
-Evaporated  2,475    2,475  2,475    2,475   27.5%
+Floating    5,340    5,340  5,340    5,340   59.3%
+Evaporated  2,473    2,473  2,473    2,473   27.5%
 Dispersed      40       40     40       40    0.4%
-Recovered   1,039    1,039  1,039    1,039   11.5%
+Recovered   1,147    1,147  1,147    1,147   12.7%
 Spilled     9,000    9,000  9,000    9,000  100.0%

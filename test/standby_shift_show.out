@@ -15,17 +15,17 @@ HISTORY 1, with 9,000 bbl spilled. Volumes are in bbl.
 11-12   4.0   0.50      2,031     67  2.70     6,661       2,211         20        108
 12-13   4.0   0.50      2,216     68  2.59     6,633       2,237         21        108
 13-14   4.0   0.50      2,382     68  2.50     6,607       2,262         22        108
-14-15   4.0   0.50      2,532     69  2.41     6,476       2,285         24        215  Brush > Barge 189, Belt > Bladder 252
-15-16   4.0   0.50      2,666     69  2.30     6,348       2,306         25        321  Brush > Barge 189, Belt > Bladder 252
-16-17   4.0   0.50      2,786     69  2.19     6,279       2,325         26        370  Brush > Barge 189, Belt > Bladder 8.1
-17-18   4.0   0.50      2,894     69  2.11     6,155       2,343         27        474  Brush > Barge 189, Belt > Boat 252
-18-19   4.0   0.50      2,992     69  2.03     6,034       2,360         29        578  Brush > Barge 189, Belt > Boat 252
-19-20   4.0   0.50      3,080     70  1.94     5,949       2,376         30        646  Brush > Barge 189, Belt > Boat 97
-20-21   4.0   0.50      3,161     70  1.88     5,887       2,391         31        691  Brush > Barge 189
-21-22   4.0   0.50      3,236     70  1.82     5,826       2,405         32        737  Brush > Barge 189
-22-23   4.0   0.50      3,306     70  1.77     5,709       2,418         34        840  Brush > Barge 189, Belt > Boat 252
-23-24   4.0   0.50      3,371     70  1.71     5,592       2,431         35        942  Brush > Barge 189, Belt > Boat 252
-24-25   4.0   0.50      3,433     70  1.65     5,512       2,442         36      1,009  Brush > Barge 189, Belt > Boat 97
-25-26   4.0   0.50      3,491     70  1.60     5,470       2,454         38      1,039  Brush > Barge 124
-26-27   4.0   0.50      3,547     70  1.56     5,457       2,464         39      1,039
-27-28   4.0   0.50      3,600     70  1.54     5,446       2,475         40      1,039
+14-15   4.0   0.50      2,532     69  2.41     6,476       2,285         24        215  Belt > Boat 252, Brush > Barge 189
+15-16   4.0   0.50      2,666     69  2.30     6,348       2,306         25        321  Belt > Boat 252, Brush > Barge 189
+16-17   4.0   0.50      2,786     69  2.19     6,259       2,325         26        390  Belt > Boat 97, Brush > Barge 189
+17-18   4.0   0.50      2,894     69  2.11     6,135       2,343         27        494  Belt > Barge 252, Brush > Bladder 189
+18-19   4.0   0.50      2,992     69  2.02     6,013       2,360         29        598  Belt > Barge 252, Brush > Bladder 189
+19-20   4.0   0.50      3,080     70  1.94     5,893       2,376         30        701  Belt > Boat 252, Brush > Barge 189
+20-21   4.0   0.50      3,161     70  1.86     5,774       2,391         31        804  Belt > Boat 252, Brush > Barge 189
+21-22   4.0   0.50      3,236     70  1.79     5,691       2,404         32        872  Belt > Boat 97, Brush > Barge 189
+22-23   4.0   0.50      3,306     70  1.73     5,588       2,417         34        961  Belt > Barge 252, Brush > Bladder 134
+23-24   4.0   0.50      3,371     70  1.67     5,517       2,430         35      1,018  Belt > Barge 252
+24-25   4.0   0.50      3,433     70  1.63     5,433       2,441         36      1,090  Belt > Boat 252, Brush > Barge 61
+25-26   4.0   0.50      3,491     70  1.58     5,364       2,452         38      1,147  Belt > Boat 252
+26-27   4.0   0.50      3,547     70  1.54     5,352       2,463         39      1,147
+27-28   4.0   0.50      3,600     70  1.51     5,340       2,473         40      1,147
