@@ -132,6 +132,35 @@ test "a # in a name is part of it, and one after white space begins a comment" w
   })
 }
 
+const pasted_spaces_show: Str = embed "../test/pasted_spaces.out"
+
+test "a no-break or wide space parts words, and a # after one begins a comment" with scenarios {
+  input = """
+    spill amount=1000m3\u{a0}#Pasted from a message.
+    oil viscosity=10cSt distilled=20% max_water=70%
+    weather wind=4m/s waves=0.5m temperature=25C
+    skimmer kind=brush arrives=0h rate=20m3/h\u{3000}swath=20m name=Brush\u{202f}#max_waves=0.1m
+    tank arrives=0h capacity=40m3 name=Barge\u{a0}turnaround=2h
+    """
+  with_tool(() => {
+    expect run_command("- --hours 12 --histories 20 --show 1", input: input)
+      == CommandResult { stdout: pasted_spaces_show }
+  })
+}
+
+test "a field that's joined to a name is refused" with scenarios {
+  input = steady + """
+    skimmer name=Brush kind=brush arrives=0h rate=20m3/h swath=20m
+    tank arrives=0h capacity=40m3 name=Barge,turnaround=2h
+    """
+  with_tool(() => {
+    expect run_command("-", input: input) == CommandResult {
+      exit_code: 1,
+      stderr: "thickens: line 5: the name Barge,turnaround=2h can't have = in it. Put a space before each field\n",
+    }
+  })
+}
+
 test "a # in a capacity is refused" with scenarios {
   input = "{steady}tank name=Barge arrives=0h capacity=40m3#big turnaround=2h\n"
   with_tool(() => {
