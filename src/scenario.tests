@@ -166,3 +166,45 @@ test "a name is kept whole, and so are the fields after it" {
   expect Scenario.parse(basics + fleet.replace("Barge", name)).tanks
     == [Tank { name, arrives: 0, capacity: 300, turnaround: 4 }]
 }
+
+// Unicode's White_Space characters, apart from the line feed.
+const spaces = "\t\u{b}\u{c}\r \u{85}\u{a0}\u{1680}\u{2000}\u{2001}\u{2002}\u{2003}\u{2004}\u{2005}"
+  + "\u{2006}\u{2007}\u{2008}\u{2009}\u{200a}\u{2028}\u{2029}\u{202f}\u{205f}\u{3000}"
+
+test "any white space is as good as a plain space, and doesn't end a line or its comment" {
+  whole = " \n #A comment.\n {basics}{fleet}{standby_line}"
+  space = "{each(spaces.char_list())}"
+  expect scenario_in(whole.replace(" ", space)) == Scenario.parse(whole)
+  expect problem_with("{whole}boom".replace(" ", space)).starts_with("line 11: ")
+}
+
+// Each would be complete without the field that's beside it.
+const lines_and_fields: List<(Text, Text)> = [
+  ("skimmer kind=weir arrives=0h rate=9m3/h swath=9m name=A", "max_waves=2m"),
+  ("tank arrives=0h capacity=9m3 name=A", "turnaround=2h"),
+  ("standby notice=0h capacity=9m3 cost=1 name=A", "turnaround=2h"),
+]
+
+// Either the field is read, or the message gives the line and the whole name.
+fn expect_field_not_lost(joint: Str) {
+  for (line, field) in lines_and_fields {
+    text = "{basics}{line}{joint}{field}"
+    if joint.size > 0 and joint.char_list().all(c => spaces.char_list().has(c)) {
+      expect scenario_in(text) == Scenario.parse("{basics}{line} {field}")
+    } else {
+      expect problem_with(text).starts_with("line 5: the name A{joint}{field} ")
+    }
+  }
+}
+
+test "a field after a name isn't lost, whatever character is between them" (joint: Char) {
+  expect_field_not_lost(if joint == '\n' { " " } else { "{joint}" })
+}
+
+test "nor is one after a space, a mark, something invisible or nothing" {
+  for joint in (spaces + marks + "\u{200b}\u{2060}\u{feff}\u{ad}\u{1b}").char_list() {
+    expect_field_not_lost("{joint}")
+  }
+
+  expect_field_not_lost("")
+}
