@@ -22,6 +22,7 @@
 16. A scenario with no standby line gives the same output whatever the budget, and takes no extra search.
 17. With a shift line, every call is shown at hour 0 or at an hour in the shift, and never later than putting it off found.
 18. Bringing calls forward changes only the "Call by" hours, and never which tanks are called.
+19. No field on a line is ever silently taken as part of a name.
 
 ## Other rules that a user would notice
 - The thickness limit is both viscosity and film. A skimmer has a limit for each.
@@ -42,6 +43,6 @@
 - With no skimmer, standby lines are read and checked, and none is called.
 - The storage for "every skimmer, never short of a tank" includes skimmers that were held back. Water is never drained off.
 - Each row's low, typical and high are separate percentiles, so only the averages add up.
-- Words are parted by ASCII white space, so a no-break space is part of its word, and a `#` after one begins no comment.
+- Only LF or CR LF ends a line. Unicode's other line breaks are white space within it, so they don't end a comment. A zero-width space isn't white space.
 - Names are single words, and no two pieces of equipment share one, even on standby. An unknown field, a repeated line or a range with three dots is refused.
 - A forecast has at most 8,760 hours and 1,000,000 histories, and quantities have the bounds in src/units.stet. The spec gives no limits. These keep 32-bit lanes in range and memory modest.

@@ -50,6 +50,8 @@ The report also has a table of every kind of skimmer, at its usual limits. Its "
 
 Start from [examples/bonny.txt](examples/bonny.txt). Each line is a keyword and its fields. Every quantity needs its unit. On the first three lines, it may be a range, such as `4..14kn`.
 
+Any Unicode white space parts words, such as a no-break space that was pasted in. A name can't have `=` in it, so `name=Barge,turnaround=2h` is refused.
+
 A `#` begins a comment only at the start of a line or after white space. So `name=Barge#2` and `name=#1` are good names, but `name=Barge #2` still begins a comment, and any fields after it are ignored.
 
 | Line | Fields | Optional fields |
@@ -186,7 +188,8 @@ The skimmers' rules are stated once, in [src/history.stet](src/history.stet), an
 - Skimmers collect what they should, in dispatch order, and a tank works again as soon as it's back. Generated scenarios are replayed hour by hour in a plain model, and some forecasts are worked by hand.
 - A skimmer stops when the slick is down to its thinnest film. The proof is only about the film that it starts on.
 - The weathering formulas agree with cases worked by hand. That checks the arithmetic, and not how real oil behaves.
-- Reading scenarios, the windows, the report, and that it's the same on each run and on any number of cores.
+- Reading scenarios, including that no field is taken as part of a name.
+- The windows, the report, and that it's the same on each run and on any number of cores.
 - The choice among the three orders of tanks, that trying a later one never recovers less on the search's histories, and that the forecast and `--show` follow the order that's printed.
 - Which standby tanks are chosen, how late each call can be, how far it's brought forward, and what each adds. On generated scenarios they're compared with a plain model, and the printed calls are replayed as tank lines, to check the budget, the bar, the rest of the report and `--show`.
 - The dispatch order comes from a local search, which may miss the best. With up to four skimmers it was rarely over 1% short, but once it was 18% short. On the example it's compared with every possible order of the skimmers, for all three orders of the tanks.

@@ -1,4 +1,5 @@
 // One line of a scenario file: a keyword, and then fields such as `wind=4..16kn`.
+import unicode
 import ./units { Measure, Reading, Span }
 
 pub data BadScenario { problem: Text }
@@ -9,7 +10,7 @@ pub type Entry { line_number: Int, pub readonly keyword: Text, fields: Map<Text,
 // Returns none for a line that's blank or only a comment. A comment begins at a word that starts
 // with #, so that a name can have one.
 pub fn Entry.parse(line_number: Int, line: Str) -> Entry? {
-  var words = line.words().list()
+  var words = unicode.words(line)
   if words.find_where(word => word.starts_with("#")) is some(comment) { words.truncate(comment) }
   var entry = Entry { line_number, keyword: try words.first(), fields: Map() }
   for word in words[1..] {

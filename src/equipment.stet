@@ -96,6 +96,12 @@ fn read_tank(edit entry: Entry, arrival_key: Str) -> Tank {
 
 fn read_name(edit entry: Entry) -> Text {
   name = entry.text("name")
+
+  // A field that's joined to the name, as by a comma, would otherwise be lost.
+  if name.has('=') {
+    fail entry.error("the name {name} can't have = in it. Put a space before each field")
+  }
+
   if name.is_empty() or name.char_list().any(c => c.is_unsafe_to_print()) {
     fail entry.error("name must be a printable word")
   }

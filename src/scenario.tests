@@ -161,7 +161,7 @@ test "nothing on a line is ignored, unless it follows a # that begins a word" {
 }
 
 test "a name is kept whole, and so are the fields after it" {
-  mark = each(marks.char_list())
+  mark = each(marks.replace("=", "").char_list())
   name = each("{mark}", "{mark}1", "Barge{mark}2", "Barge{mark}")
   expect Scenario.parse(basics + fleet.replace("Barge", name)).tanks
     == [Tank { name, arrives: 0, capacity: 300, turnaround: 4 }]
