@@ -505,6 +505,17 @@ test "bringing one call forward doesn't put off another" with scenarios {
   })
 }
 
+const call_some_early: Str = embed "../test/call_some_early.txt"
+const call_some_early_report: Str = embed "../test/call_some_early.out"
+
+// Calling Barge at once, and Bladder at its hour, would recover 102 of the 132 m3.
+test "a team with two calls to make is warned against making only one early" with scenarios {
+  with_tool(() => {
+    expect run_command("- --hours 24 --histories 20", input: call_some_early)
+      == CommandResult { stdout: call_some_early_report }
+  })
+}
+
 const standby_weir: Str = embed "../test/standby_weir.txt"
 const standby_weir_report: Str = embed "../test/standby_weir.out"
 
