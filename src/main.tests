@@ -4,7 +4,7 @@ import server/scenarios { CommandResult, run_command }
 import ./equipment { Tank }
 import ./plain_dispatch { PlainTrials, plain_average_oil, plain_order, plain_quickest_first }
 import ./plain_forecast { plain_forecast }
-import ./plain_standby { plain_choice }
+import ./plain_standby { oil_after, plain_choice }
 import ./samples { any_budget, any_scenario, any_standby_scenario, example, steady }
 
 fn with_tool(scene: fn()) {
@@ -592,6 +592,52 @@ test "a team that calls as late as printed keeps to its budget, and reaches the 
 
     // Paying for tanks is never worse than calling none.
     expect oil >= plain.sets[0].oil
+  })
+}
+
+// The ways to meet every deadline by making each call at once, halfway or at its printed hour.
+fn ways_to_call(listed: Scenario, output: Str) -> List<List<Int?>> {
+  var ways: List<List<Int?>> = [[]]
+  for offer in listed.standby {
+    var hours: List<Int?> = [none]
+    if words_of(output, "{offer.tank.name} ") is [_, _, _, "hour", printed, ..] {
+      latest = printed.to_int() else panic("no hour")
+      hours = [0, latest / 2, latest]
+    }
+
+    ways = ways.flat_map(way => hours.map(hour => way + [hour]))
+  }
+
+  ways
+}
+
+// Two skimmers share these tanks, so one that comes early can be filled by the worse of them.
+test "a team that meets every deadline reaches the bar, unless it was warned" (seed: u16)
+    with scenarios {
+  var input = steady.replace("max_water=70%", "max_water=0%") + """
+    shift spilled_at={Sim.below(24)}:00 starts=06:00 ends=19:00
+    skimmer name=Disc kind=disc arrives=0h rate=10m3/h swath=50m
+    skimmer name=Brush kind=brush arrives=0h rate=20m3/h swath=10m
+
+    """
+  for name in ["X", "Y", "Z"][..=Sim.below(3)] {
+    input.add("standby name={name} notice={Sim.below(7)}h capacity={20 + 20 * Sim.below(5)}m3 ")
+    input.add("cost={1 + Sim.below(3)}\n")
+  }
+
+  listed = Scenario.parse(input)
+  ensemble = Ensemble { histories: 1, hours: 24, seed }
+  plain = plain_choice(listed, ensemble, none)
+  with_tool(() => {
+    output = run_command(command_for(ensemble, none), input: input).stdout
+    ways = ways_to_call(listed, output)
+
+    // The warning allows the first way, which is all at hour 0, and the last.
+    is_warned = output.contains("\nMake every call at hour 0, or each at the hour shown.")
+    for at, hours in ways {
+      if is_warned and 0 < at < ways.size - 1 { continue }
+      expect oil_after(listed, ensemble, plain, hours) >= plain.bar
+    }
   })
 }
 

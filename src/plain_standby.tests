@@ -85,7 +85,7 @@ fn hours_to_call(listed: Scenario, last: Int) -> List<Int> {
   })
 }
 
-fn oil_after(listed: Scenario, ensemble: Ensemble, choice: PlainChoice, hours: [Int?]) -> F64 {
+pub fn oil_after(listed: Scenario, ensemble: Ensemble, choice: PlainChoice, hours: [Int?]) -> F64 {
   var scenario = copy choice.chosen.dispatch.scenario
   for at, offer in listed.standby {
     hour = hours[at] else continue
