@@ -1,7 +1,7 @@
 # Notes
 
 ## Open questions about the spec
-- What should "Call by" show when bringing the night calls forward would miss the bar? An earlier call can recover less, by changing which tank is free when, so with two or more calls the ticket's hours can break rule 14. Rule 14 is kept. In just those cases, every call starts again from hour 0, and each in turn, costliest first, takes the latest hour in the shift, up to the ticket's, that still reaches the bar. So a call can come earlier than the ticket says, even one that was already in the shift. The other choice is to leave those calls at night.
+None.
 
 ## Rules that must always hold
 1. Oil floating, evaporated, dispersed and recovered adds up to the amount spilled, and none of them is negative.
@@ -38,6 +38,7 @@
 - Tanks are ranked by their capacities in whole liters. The report names their order only if a skimmer is sent and there are two or more, and then names even those that are never used.
 - A skimmer is held back if the search finds that it adds no oil. The search starts from the order of arrival, and only reorders to gain more than 0.1%.
 - Sets of standby tanks are compared by their unrounded oil, so two that print the same may not tie.
+- If bringing the night calls forward would miss the bar, the bar wins, and still no call is left at night. The owner has settled that, and README.md says how the hours are then found.
 - Finding the exact hour for a call takes a run for each hour that it's put off, which can be a minute or more in a very long forecast. The owner has accepted that time.
 - The message for an unknown keyword lists `standby`, even if the file has no such line.
 - With no skimmer, standby lines are read and checked, and none is called.

@@ -110,12 +110,13 @@ The report then has this section:
     Shore-line    6,000    22  don't call
     Coaster      15,000    72  don't call
     Calling costs 5,000 and adds 759 bbl. Calling as late as shown loses up to 1% of the oil.
+    Make every call at hour 0, or each at the hour shown. Calling only some early can lose more.
 
 Every set of standby tanks within the budget gets its own search, in all three orders, with those tanks listed after the team's own and called at hour 0. Its oil is the average over the histories that the search sees, which are the first 512. The *bar* is 99% of the most oil of any such set, and the cheapest set that reaches it is chosen. Ties go to fewer tanks, then more oil, then the earliest-listed tank. The rest of the report, and `--show`, have the chosen tanks called at hour 0.
 
-"Adds" is the chosen set's oil with that tank, less its oil without it, even if that's over budget, and is never below 0. **The "Adds" needn't sum to the gain** on the last line, which is over calling none. Tanks stand in for each other, so here the four add 247 bbl one at a time, and 759 together.
+"Adds" is the chosen set's oil with that tank, less its oil without it, even if that's over budget, and is never below 0. **The "Adds" needn't sum to the gain** below the table, which is over calling none. Tanks stand in for each other, so here the four add 247 bbl one at a time, and 759 together.
 
-"Call by" comes from putting off each call an hour at a time, costliest first, with the printed orders of skimmers and tanks. It stops before the first hour that would miss the bar, or wouldn't bring the tank in before the forecast ends. The hours hold together, so a team can make every call that late.
+"Call by" comes from putting off each call an hour at a time, costliest first, with the printed orders of skimmers and tanks. It stops before the first hour that would miss the bar, or wouldn't bring the tank in before the forecast ends. The hours hold together, so a team can make every call that late. Making only some of them early can lose more, and the section ends by saying so whenever two or more tanks are called and any is shown after hour 0.
 
 With a shift line, the clock is shown too, and each call that's outside the shift is then brought forward to the latest earlier hour that's in it. If there's none, it's hour 0, when the team is up and running the forecast. A call takes only a moment, so an hour is in the shift if its clock time is at or after `starts`, and before `ends`. With a shift from 06:00 to 19:00 and a spill at 14:30, a call by 01:30 is shown as 18:30 the evening before. Bringing one call forward doesn't put off another.
 
@@ -167,7 +168,7 @@ For standby tanks:
 - If every call is made at exactly its "Call by" hour, and the printed orders are followed, the average oil reaches the bar. The program checks this on every run, by trying those hours on the first 512 histories. Working out the bar, a called tank's arrival and the average is only tested.
 - With a shift line, every call is at hour 0 or in the shift, and moving it there never makes it later. That it isn't earlier than it needs to be is only tested.
 
-**Making only some of the calls early can miss the bar.** It's rare, but in one case it lost 16% of the oil. Making them all at hour 0 does reach it.
+**Making only some of the calls early can miss the bar.** In one case it lost 23% of the oil. Making them all at hour 0 does reach it. That the report warns of this is only tested.
 
 The skimmers' rules are stated once, in [src/history.stet](src/history.stet), and the tanks' in [src/tank_rules.stet](src/tank_rules.stet). The fast simulation stores no assignments, so its proofs keep a list of them that's never built and costs no time.
 

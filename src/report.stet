@@ -169,8 +169,12 @@ fn hour_text(hour: Size, shift: Shift) -> Text {
 
 fn standby_summary(advice: Advice, unit: Unit) -> Text {
   if advice.calls.is_empty() { return "Call none of them." }
-  "Calling costs {advice.cost.with_commas()} and adds {volume_text(advice.gain, unit)} {unit.symbol}."
+  summary = "Calling costs {advice.cost.with_commas()} and adds {volume_text(advice.gain, unit)} {unit.symbol}."
     + " Calling as late as shown loses up to 1% of the oil."
+  if advice.calls.size == 1 or advice.calls.all((_, hour) => hour == 0) { return summary }
+
+  // One early call can change which tank is free when.
+  "{summary}\nMake every call at hour 0, or each at the hour shown. Calling only some early can lose more."
 }
 
 fn storage_section(forecast: Forecast, unit: Unit) -> Text {

@@ -1,5 +1,6 @@
 import sim
 import ./dispatch { Dispatch, suggest_dispatch }
+import ./equipment { Hours }
 import ./response { simulate_response }
 import ./samples { any_scenario, steady }
 
@@ -123,4 +124,25 @@ test "the storage advice has a second figure just when it reads as more room" {
         == "For nine histories in ten, find room for {first} {unit.symbol}{ending}."
     }
   }
+}
+
+test "the standby section ends with a warning just when there are two calls, and one can wait" {
+  (hours, is_warned) = each(
+    ("", false),
+    ("0", false),
+    ("5", false),
+    ("0 0", false),
+    ("0 0 0", false),
+    ("1 0", true),
+    ("0 0 1", true),
+    ("4 4", true),
+  )
+  lines = List.filled_by(3, at => "standby name=T{at} notice=0h capacity=9m3 cost=1\n")
+  var advice = Advice { calls: Map(), cost: 0, adds: [0.0, 0.0, 0.0], gain: 0.0 }
+  for at, hour in hours.words().list() {
+    advice.calls["T{at}"] = Hours(hour.to_int() else panic("no hour"))
+  }
+
+  section = standby_section(Scenario.parse(steady + lines.join("")), advice)
+  expect section.ends_with(" Calling only some early can lose more.\n") == is_warned
 }

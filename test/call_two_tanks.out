@@ -21,6 +21,7 @@ Tank    Cost  Adds  Call by
 Boat     500    91  hour 3 (day 1, 11:00)
 Barge  1,200    62  hour 34 (day 2, 18:00)
 Calling costs 1,700 and adds 162 m3. Calling as late as shown loses up to 1% of the oil.
+Make every call at hour 0, or each at the hour shown. Calling only some early can lose more.
 
 STORAGE NEEDED, in m3, counting what tanks unload ashore
                                       Low  Typical  High

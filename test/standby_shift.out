@@ -26,6 +26,7 @@ Tanker   900   192  don't call
 Barge    600   520  hour 2 (day 1, 18:30)
 Tote      20    36  don't call
 Calling costs 1,000 and adds 910 bbl. Calling as late as shown loses up to 1% of the oil.
+Make every call at hour 0, or each at the hour shown. Calling only some early can lose more.
 
 STORAGE NEEDED, in bbl, counting what tanks unload ashore
                                         Low  Typical   High
