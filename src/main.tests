@@ -231,6 +231,32 @@ test "a kind's workable hours are whole hours of the shift, in waves up to its l
   })
 }
 
+const slick_cleared: Str = embed "../test/slick_cleared.txt"
+const slick_cleared_report: Str = embed "../test/slick_cleared.out"
+
+test "with no film limit, a window still ends when the slick has been cleared" with scenarios {
+  with_tool(() => {
+    expect run_command("- --hours 72 --histories 20", input: slick_cleared)
+      == CommandResult { stdout: slick_cleared_report }
+  })
+}
+
+test "so it does when the sea has taken the oil" with scenarios {
+  input = """
+    spill amount=10m3
+    oil viscosity=10cSt distilled=20% max_water=0%
+    weather wind=20m/s waves=0.3m temperature=28C
+    skimmer name=Brush kind=brush arrives=0h rate=50m3/h swath=20m min_film=0mm
+    """
+  command = "- --hours 240 --histories 20"
+  with_tool(() => {
+    output = run_command(command, input: input).stdout
+    expect words_of(output, "Floating")[4] == "0"
+    expect words_of(output, "Brush")[6..9] == ["slick", "too", "thin"]
+    expect output == run_command(command, input: input.replace("=0mm", "=0.001mm")).stdout
+  })
+}
+
 // With a tank from the start, the skimmer would be done before the oil took up much water.
 const late_tanks: Str = embed "../test/late_tanks.txt"
 const late_tanks_report: Str = embed "../test/late_tanks.out"
