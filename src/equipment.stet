@@ -14,8 +14,9 @@ pub table Kind | max_viscosity: F64 | min_film: F64 | max_waves: F64 | efficienc
   belt         | 500_000.0          | 0.5           | 1.2            | 75.0
 }
 
-// The viscosity is in cSt, and the film and the waves are in meters.
-pub data Limits { max_viscosity: F32, min_film: F32, max_waves: F32 }
+// The viscosity is in cSt, and the film and the waves are in meters. Rounding leaves a trace of any
+// slick afloat, and no limit is low enough to take that for oil to work on.
+pub data Limits { max_viscosity: F32, min_film: F32, max_waves: F32 } where min_film >= 0.000001
 
 pub const max_liters = 1_000_000_000
 

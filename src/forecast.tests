@@ -1,5 +1,6 @@
 import random
 import sim
+import ./ledger { whole_spill }
 import ./plain_forecast { plain_forecast }
 import ./report { report }
 import ./response { simulate_response }
@@ -56,6 +57,30 @@ test "a skimmer only works inside the window that's reported" (seed: Int) {
     if job.liters[0] == 0 { continue }
     expect F64(job.hour) < windows[job.skimmer].closes.typical
     expect windows[job.skimmer].timeline[job.hour] == 1.0
+  }
+}
+
+// It goes by the oil that's left, and not by any film. Rounding can leave a trace afloat for good.
+test "no skimmer has a workable hour, or works, once under a millionth of the spill is afloat" (
+  seed: Int,
+) {
+  film = sim.one_of(["0", "1e-30", "0.00001", "0.001", "0.1"])
+  scenario = Scenario.parse(
+    any_scenario() + """
+      skimmer name=Last kind=belt arrives={Sim.below(3)}h rate=1000000m3/h swath=10000m min_film={film}mm
+      tank name=Line arrives={sim.one_of([0, 100])}h capacity=1000000m3 turnaround=0h
+      """
+  )
+  ensemble = Ensemble { histories: 1, hours: 72, seed }
+  order = List.filled_by(scenario.skimmers.size, index => Size(index))
+  run = simulate_response(scenario, order, ensemble.batch(scenario, 0))
+  last = run.hours.find_where(hour => hour.ledger.floating[0] < whole_spill / 1_000_000) else return
+  expect run.roster.assignments.all(job => job.hour <= last or job.liters[0] == 0)
+
+  forecast = Forecast.new(scenario, ensemble, order)
+  for window in forecast.windows + forecast.kind_windows {
+    expect window.closes.high <= F64(last + 1) and window.workable_hours.high <= F64(last + 1)
+    expect window.timeline[last + 1..].all(chance => chance == 0.0)
   }
 }
 
