@@ -1,7 +1,7 @@
 # Notes
 
 ## Open questions about the spec
-None.
+- Is a slick "gone" when less than a liter is left, but its film is still over 0.001 mm? Skimmers pump whole liters, so in a calm, a spill of about a barrel or less can keep a window open for a day or more with 0 printed as floating. For now it isn't gone, since the ticket gives the limit as a film. The other choice is to close a window when a skimmer can't draw a liter, which would change the windows for other limits too.
 
 ## Rules that must always hold
 1. Oil floating, evaporated, dispersed and recovered adds up to the amount spilled, and none of them is negative.
@@ -23,6 +23,7 @@ None.
 17. With a shift line, every call is shown at hour 0 or at an hour in the shift, and never later than putting it off found.
 18. Bringing calls forward changes only the "Call by" hours, and never which tanks are called.
 19. No field on a line is ever silently taken as part of a name.
+20. A skimmer has no workable hour once the slick is gone, which is when its film is down to 0.001 mm.
 
 ## Other rules that a user would notice
 - The thickness limit is both viscosity and film. A skimmer has a limit for each.

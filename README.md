@@ -73,7 +73,7 @@ A skimmer takes the first free tank in the report's order, however little room i
 
 A later order is used, with its own dispatch order, only if it recovers over 0.1% more oil than the plan chosen so far, on the histories that the search sees. The choice holds for every history, and for `--show`. To try another order, list the tanks that way.
 
-A skimmer has its kind's figures unless it gives its own, so enter the maker's if you have them. `efficiency` is the share of emulsion in what it pumps, and the rest is seawater.
+A skimmer has its kind's figures unless it gives its own, so enter the maker's if you have them. `efficiency` is the share of emulsion in what it pumps, and the rest is seawater. A `min_film` from 0 up to 0.001mm counts as 0.001mm, for windows and for skimming alike.
 
 | `kind` | `max_viscosity` | `min_film` | `max_waves` | `efficiency` |
 |-|-:|-:|-:|-:|
@@ -190,7 +190,8 @@ The skimmers' rules are stated once, in [src/history.stet](src/history.stet), an
 - A skimmer stops when the slick is down to its thinnest film. The proof is only about the film that it starts on.
 - The weathering formulas agree with cases worked by hand. That checks the arithmetic, and not how real oil behaves.
 - Reading scenarios, including that no field is taken as part of a name.
-- The windows, the report, and that it's the same on each run and on any number of cores.
+- The windows, including that none has a workable hour once under a millionth of the spill is afloat.
+- The report, and that it's the same on each run and on any number of cores.
 - The choice among the three orders of tanks, that trying a later one never recovers less on the search's histories, and that the forecast and `--show` follow the order that's printed.
 - Which standby tanks are chosen, how late each call can be, how far it's brought forward, and what each adds. On generated scenarios they're compared with a plain model, and the printed calls are replayed as tank lines, to check the budget, the bar, the rest of the report and `--show`.
 - The dispatch order comes from a local search, which may miss the best. With up to four skimmers it was rarely over 1% short, but once it was 18% short. On the example it's compared with every possible order of the skimmers, for all three orders of the tanks.

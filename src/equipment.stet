@@ -48,10 +48,13 @@ pub data Standby { tank: Tank, cost: Cost }
 
 pub fn Kind.limits(self) -> Limits { limits_of(@max_viscosity, @min_film, @max_waves) }
 
+// A limit that's lower than this counts as this.
+const least_min_film_mm = 0.001
+
 fn limits_of(max_viscosity: F64, min_film_mm: F64, max_waves: F64) -> Limits {
   Limits {
     max_viscosity: F32(max_viscosity),
-    min_film: F32(min_film_mm / 1000.0),
+    min_film: F32(max(min_film_mm, least_min_film_mm) / 1000.0),
     max_waves: F32(max_waves),
   }
 }

@@ -63,6 +63,18 @@ test "equipment takes its kind's figures unless it has its own, and a late start
   }
 }
 
+fn film_limit(millimeters: Str) -> F32 {
+  text = basics + fleet.replace("max_waves=2m", "min_film={millimeters}mm")
+  Scenario.parse(text).skimmers[0].limits.min_film
+}
+
+test "a min_film from 0 up to 0.001mm counts as 0.001mm" {
+  expect film_limit(each("0", "-0", "1e-300", "0.0005", "0.001")) == 0.000001
+  expect film_limit("0.0011") == 0.0000011
+  expect problem_with(fleet.replace("max_waves=2m", "min_film=-0.0001mm"))
+    == "line 2: min_film must be from 0 to 1000mm"
+}
+
 test "a rate or a capacity that's a whole number of liters isn't rounded" (drawn: u32) {
   liters = each(1, 1 + Int(drawn) % max_liters, max_liters)
   volume = "{liters}e-3m3"
