@@ -257,6 +257,16 @@ test "so it does when the sea has taken the oil" with scenarios {
   })
 }
 
+const short_spell: Str = embed "../test/short_spell.txt"
+const short_spell_report: Str = embed "../test/short_spell.out"
+
+test "a long forecast says why an hour of sure work looks unlikely" with scenarios {
+  with_tool(() => {
+    expect run_command("- --hours 168 --histories 20", input: short_spell)
+      == CommandResult { stdout: short_spell_report }
+  })
+}
+
 // With a tank from the start, the skimmer would be done before the oil took up much water.
 const late_tanks: Str = embed "../test/late_tanks.txt"
 const late_tanks_report: Str = embed "../test/late_tanks.out"
