@@ -1,5 +1,6 @@
 import sim
 import ./dispatch { Dispatch, suggest_dispatch }
+import ./ensemble { HourCount }
 import ./equipment { Hours }
 import ./response { simulate_response }
 import ./samples { any_scenario, steady }
@@ -86,6 +87,43 @@ test "each kind's row ends with the typical number of hours in which it could wo
     row = lines.first_where(line => line.starts_with("{kind.name} ")) else panic("it has no row")
     expect row.ends_with(" {counts.sorted()[2]} h")
   }
+}
+
+// The skimmer is sure to work from its arrival to the forecast's end, and at no other time. Unless
+// the report says otherwise, a reader takes each mark for one hour.
+fn expect_timeline_reads_true(hours: HourCount, arrives: Int) {
+  scenario = Scenario.parse("""
+    spill amount=100000m3
+    oil viscosity=1000000cSt distilled=0% max_water=0% thickening=0
+    weather wind=0m/s waves=0m temperature=25C
+    skimmer name=A kind=belt arrives={arrives}h rate=1m3/h swath=1m max_viscosity=1e9cSt min_film=0mm
+    """)
+  ensemble = Ensemble { histories: 1, hours, seed: 1 }
+  text = report(scenario, ensemble, Forecast.new(scenario, ensemble, []))
+  section = text.split_text("\n\n").first_where(part => part.starts_with("CHANCE"))
+    else panic("there's no timeline")
+  lines = section.lines()
+  var span = 1
+  if lines[3..] is [note] {
+    span = note.words().list()[6].to_int() else panic("no number")
+    expect span > 1
+    expect note
+      == "Each mark is the average of {span} hours, so a short spell of work can look unlikely."
+  }
+
+  marks = List.filled_by(hours, hour => hour >= arrives).chunks(span).map(covered => {
+    chance_mark(F64(covered.count(can_work => can_work)) / F64(covered.size))
+  })
+
+  expect lines[2] == "A     {marks.join("")}"
+}
+
+test "a timeline of any length is true when it's read as the report says" (hours: HourCount) {
+  expect_timeline_reads_true(hours, Sim.below(hours))
+}
+
+test "so is one on either side of a change in its marks' length" {
+  expect_timeline_reads_true(HourCount(each(1, 72, 73, 144, 145, 2160, 8760)), each(0, 71))
 }
 
 // Each list has volumes that a reader would take for the same, with how they're printed, and the
