@@ -44,6 +44,8 @@ Part of the first report:
 
 The last sentence has its second figure only if, as printed, that's the larger.
 
+A timeline marks each skimmer's chance of being able to work. It has at most 72 marks, so in a longer forecast each is the average of several hours, and a line under it says how many. The last mark may cover fewer.
+
 The report also has a table of every kind of skimmer, at its usual limits. Its "Workable" column is the typical number of hours, from hour 0, that are in the kind's window, in the shift, and in waves that it can stand. The other columns judge only the oil, so a kind can be "still useful" and have 0 h.
 
 ## Writing a scenario

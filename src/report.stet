@@ -84,8 +84,13 @@ fn timeline_section(skimmers: [Skimmer], windows: [Window], ensemble: Ensemble) 
 
   """
     CHANCE OF BEING ABLE TO WORK:  # 90% or more   + 50% or more   - 10% or more   . less
-    {columns(rows, "ll")}
+    {columns(rows, "ll")}{averaging_note(period)}
     """
+}
+
+fn averaging_note(period: Size) -> Text {
+  if period == 1 { return "" }
+  "Each mark is the average of {period} hours, so a short spell of work can look unlikely.\n"
 }
 
 fn chance_mark(chance: F64) -> Str {

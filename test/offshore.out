@@ -88,6 +88,7 @@ Mop-6      ...--...++++-...-+++-...---.............................
 Drum-6     ........-----...----....................................
 Weir-6     ...........--...---.....................................
 Suction-6  .........---............................................
+Each mark is the average of 3 hours, so a short spell of work can look unlikely.
 
 DISPATCH ORDER, in bbl. Each hour, give free tanks to the skimmers that can work, in this order.
      Skimmer    Oil: low  Typical   High  Oil in its liquid  Chance it's used
