@@ -139,13 +139,13 @@ These times are for four cores with AVX-512. With only AVX2, they're about twice
 | bonny.txt | | 8 ms | 6 MB |
 | bonny.txt | `--histories 1000000` | 0.27 s | 9 MB |
 | bonny.txt | `--histories 1000000 --hours 8760` | 11 s | 90 MB |
-| [offshore.txt](examples/offshore.txt), with 40 skimmers and 25 tanks | `--histories 250000 --hours 168` | 0.49 s | 13 MB |
-| bonny.txt, with the ten standby tanks | | 3.4 s | 9 MB |
-| bonny.txt, with the ten standby tanks | `--budget 6000` | 0.25 s | 6 MB |
-| bonny.txt, with the ten standby tanks | `--histories 1000000 --hours 8760` | 19 s | 99 MB |
-| offshore.txt, with the ten standby tanks | `--hours 168` | 4 min | 21 MB |
+| [offshore.txt](examples/offshore.txt), with 40 skimmers and 25 tanks | `--histories 250000 --hours 168` | 0.54 s | 13 MB |
+| bonny.txt, with the ten standby tanks | | 4.1 s | 9 MB |
+| bonny.txt, with the ten standby tanks | `--budget 6000` | 0.32 s | 6 MB |
+| bonny.txt, with the ten standby tanks | `--histories 1000000 --hours 8760` | 21 s | 101 MB |
+| offshore.txt, with the ten standby tanks | `--hours 168` | 5 min | 22 MB |
 
-Finding the offshore example's order takes 0.28 s of that. It climbs steeply with the fleet, to 5 s for 70 skimmers and 100 tanks that all arrive early. An order of the tanks that's the same as an earlier one isn't searched again.
+Finding the offshore example's order takes 0.34 s of that. It climbs steeply with the fleet, to 5 s for 70 skimmers and 100 tanks that all arrive early. An order of the tanks that's the same as an earlier one isn't searched again.
 
 Ten standby tanks make 1,024 sets to search, and a budget leaves fewer. Each hour that a call is put off takes one more run of the search's histories. That only shows in a very long forecast: putting a call off by 8,710 hours, for a slick that lasts all year, took 55 s.
 
