@@ -1,8 +1,5 @@
 # Notes
 
-## Open questions about the spec
-- Is a slick "gone" when less than a liter is left, but its film is still over 0.001 mm? Skimmers pump whole liters, so in a calm, a spill of about a barrel or less can keep a window open for a day or more with 0 printed as floating. For now it isn't gone, since the ticket gives the limit as a film. The other choice is to close a window when a skimmer can't draw a liter, which would change the windows for other limits too.
-
 ## Rules that must always hold
 1. Oil floating, evaporated, dispersed and recovered adds up to the amount spilled, and none of them is negative.
 2. No skimmer collects before it arrives, or off shift.

@@ -75,7 +75,7 @@ A skimmer takes the first free tank in the report's order, however little room i
 
 A later order is used, with its own dispatch order, only if it recovers over 0.1% more oil than the plan chosen so far, on the histories that the search sees. The choice holds for every history, and for `--show`. To try another order, list the tanks that way.
 
-A skimmer has its kind's figures unless it gives its own, so enter the maker's if you have them. `efficiency` is the share of emulsion in what it pumps, and the rest is seawater. A `min_film` from 0 up to 0.001mm counts as 0.001mm, for windows and for skimming alike.
+A skimmer has its kind's figures unless it gives its own, so enter the maker's if you have them. `efficiency` is the share of emulsion in what it pumps, and the rest is seawater. A `min_film` from 0 up to 0.001mm counts as 0.001mm, for windows and for skimming alike. A slick is gone when its film is down to that. Skimmers pump whole liters, so with a `min_film` that low, a spill of a few barrels in a calm can keep a window open for a day or more, with under a liter afloat.
 
 | `kind` | `max_viscosity` | `min_film` | `max_waves` | `efficiency` |
 |-|-:|-:|-:|-:|
