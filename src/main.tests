@@ -1,13 +1,14 @@
 // These tests run the real main on a simulated machine.
 import sim
 import server/scenarios { CommandResult, run_command }
+import ./end_to_end/saved { expect_output, expect_saved, saved }
 import ./equipment { Tank }
 import ./plain_dispatch { PlainTrials, plain_average_oil, plain_order, plain_quickest_first }
 import ./plain_forecast { plain_forecast }
 import ./plain_standby { oil_after, plain_choice }
 import ./samples { any_budget, any_scenario, any_standby_scenario, example, steady }
 
-fn with_tool(scene: fn()) {
+pub fn with_tool(scene: fn()) {
   scenarios.run(main, autostart: false, files: [("bonny.txt", example)], scene)
 }
 
@@ -65,14 +66,8 @@ test "one history is shown hour by hour" with scenarios {
   })
 }
 
-const steady_input: Str = embed "../test/steady.txt"
-const steady_report: Str = embed "../test/steady.out"
-
 test "the whole report on a spill with nothing uncertain" with scenarios {
-  with_tool(() => {
-    expect run_command("- --hours 12 --histories 20", input: steady_input)
-      == CommandResult { stdout: steady_report }
-  })
+  expect_saved("steady", "--hours 12 --histories 20")
 }
 
 // The words of the first line that begins with `label`, with the figures as plain numbers.
@@ -132,8 +127,6 @@ test "a # in a name is part of it, and one after white space begins a comment" w
   })
 }
 
-const pasted_spaces_show: Str = embed "../test/pasted_spaces.out"
-
 test "a no-break or wide space parts words, and a # after one begins a comment" with scenarios {
   input = """
     spill amount=1000m3\u{a0}#Pasted from a message.
@@ -142,10 +135,7 @@ test "a no-break or wide space parts words, and a # after one begins a comment" 
     skimmer kind=brush arrives=0h rate=20m3/h\u{3000}swath=20m name=Brush\u{202f}#max_waves=0.1m
     tank arrives=0h capacity=40m3 name=Barge\u{a0}turnaround=2h
     """
-  with_tool(() => {
-    expect run_command("- --hours 12 --histories 20 --show 1", input: input)
-      == CommandResult { stdout: pasted_spaces_show }
-  })
+  expect_output(input, "--hours 12 --histories 20 --show 1", saved("pasted_spaces.out"))
 }
 
 test "a field that's joined to a name is refused" with scenarios {
@@ -231,14 +221,8 @@ test "a kind's workable hours are whole hours of the shift, in waves up to its l
   })
 }
 
-const slick_cleared: Str = embed "../test/slick_cleared.txt"
-const slick_cleared_report: Str = embed "../test/slick_cleared.out"
-
 test "with no film limit, a window still ends when the slick has been cleared" with scenarios {
-  with_tool(() => {
-    expect run_command("- --hours 72 --histories 20", input: slick_cleared)
-      == CommandResult { stdout: slick_cleared_report }
-  })
+  expect_saved("slick_cleared", "--hours 72 --histories 20")
 }
 
 test "so it does when the sea has taken the oil" with scenarios {
@@ -257,79 +241,38 @@ test "so it does when the sea has taken the oil" with scenarios {
   })
 }
 
-const short_spell: Str = embed "../test/short_spell.txt"
-const short_spell_report: Str = embed "../test/short_spell.out"
-
 test "a long forecast says why an hour of sure work looks unlikely" with scenarios {
-  with_tool(() => {
-    expect run_command("- --hours 168 --histories 20", input: short_spell)
-      == CommandResult { stdout: short_spell_report }
-  })
+  expect_saved("short_spell", "--hours 168 --histories 20")
 }
 
 // With a tank from the start, the skimmer would be done before the oil took up much water.
-const late_tanks: Str = embed "../test/late_tanks.txt"
-const late_tanks_report: Str = embed "../test/late_tanks.out"
-
 test "less room isn't offered as the way to keep every skimmer working" with scenarios {
   with_tool(() => {
-    output = run_command("- --hours 12 --histories 20", input: late_tanks).stdout
+    output = run_command("- --hours 12 --histories 20", input: saved("late_tanks.txt")).stdout
     expect words_of(output, "Every skimmer").last() == "147"
     expect output.lines().first_where(line => line.starts_with("For nine"))
       == "For nine histories in ten, find room for 260 m3."
   })
 }
 
-const line_first: Str = embed "../test/line_first.txt"
-const line_first_report: Str = embed "../test/line_first.out"
-
 test "a small tank that's listed first doesn't starve a skimmer" with scenarios {
-  with_tool(() => {
-    expect run_command("- --hours 24 --histories 20", input: line_first)
-      == CommandResult { stdout: line_first_report }
-  })
+  expect_saved("line_first", "--hours 24 --histories 20")
 }
-
-const boat_first: Str = embed "../test/boat_first.txt"
-const boat_first_report: Str = embed "../test/boat_first.out"
 
 test "tanks stay as listed if largest first recovers less, or the same" with scenarios {
-  with_tool(() => {
-    expect run_command("- --hours 12 --histories 20", input: boat_first)
-      == CommandResult { stdout: boat_first_report }
-    expect run_command("- --hours 12 --histories 20", input: late_tanks)
-      == CommandResult { stdout: late_tanks_report }
-  })
+  expect_saved(each("boat_first", "late_tanks"), "--hours 12 --histories 20")
 }
-
-const shuttle_standby: Str = embed "../test/shuttle_standby.txt"
-const shuttle_standby_report: Str = embed "../test/shuttle_standby.out"
 
 test "a standby boat that shuttles is taken before the team's own barge" with scenarios {
-  with_tool(() => {
-    expect run_command("- --hours 72 --histories 20", input: shuttle_standby)
-      == CommandResult { stdout: shuttle_standby_report }
-  })
+  expect_saved("shuttle_standby", "--hours 72 --histories 20")
 }
-
-const shuttle_first: Str = embed "../test/shuttle_first.txt"
-const shuttle_first_report: Str = embed "../test/shuttle_first.out"
 
 test "tanks go by their turnarounds in whole hours, and then largest first" with scenarios {
-  with_tool(() => {
-    expect run_command("- --hours 24 --histories 20", input: shuttle_first)
-      == CommandResult { stdout: shuttle_first_report }
-  })
+  expect_saved("shuttle_first", "--hours 24 --histories 20")
 }
 
-const shuttle_no_gain: Str = embed "../test/shuttle_no_gain.txt"
-const shuttle_no_gain_report: Str = embed "../test/shuttle_no_gain.out"
-
 test "tanks stay largest first if going by their turnarounds is no better" with scenarios {
-  with_tool(() => {
-    expect run_command("- --hours 24 --histories 20", input: shuttle_no_gain)
-      == CommandResult { stdout: shuttle_no_gain_report }
-  })
+  expect_saved("shuttle_no_gain", "--hours 24 --histories 20")
 }
 
 test "a history takes the largest free tank, however full, and equal ones as listed"
@@ -431,14 +374,12 @@ test "the forecast and --show are both of the printed plan" (seed: u16) with sce
   })
 }
 
-const standby_shift: Str = embed "../test/standby_shift.txt"
-const standby_shift_show: Str = embed "../test/standby_shift_show.out"
-
 test "a history has the standby tanks that the budget buys, called at hour 0" with scenarios {
-  with_tool(() => {
-    expect run_command("- --hours 28 --histories 20 --budget 1000 --show 1", input: standby_shift)
-      == CommandResult { stdout: standby_shift_show }
-  })
+  expect_output(
+    saved("standby_shift.txt"),
+    "--hours 28 --histories 20 --budget 1000 --show 1",
+    saved("standby_shift_show.out"),
+  )
 }
 
 test "a standby tank with another's name, or an eleventh, is a mistake" with scenarios {
@@ -467,119 +408,58 @@ test "without a standby line, the budget changes nothing" with scenarios {
   })
 }
 
-const standby_barge: Str = embed "../test/standby_barge.txt"
-const standby_barge_report: Str = embed "../test/standby_barge.out"
-
 test "a barge that gets 99% of the oil is called, and not a tanker" with scenarios {
-  with_tool(() => {
-    expect run_command("- --hours 24 --histories 20", input: standby_barge)
-      == CommandResult { stdout: standby_barge_report }
-  })
+  expect_saved("standby_barge", "--hours 24 --histories 20")
 }
-
-const standby_shift_report: Str = embed "../test/standby_shift.out"
 
 test "with a shift line, each call has its day and time" with scenarios {
-  with_tool(() => {
-    expect run_command("- --hours 28 --histories 20 --budget 1000", input: standby_shift)
-      == CommandResult { stdout: standby_shift_report }
-  })
+  expect_saved("standby_shift", "--hours 28 --histories 20 --budget 1000")
 }
-
-const call_at_night: Str = embed "../test/call_at_night.txt"
-const call_at_night_report: Str = embed "../test/call_at_night.out"
 
 // With these notices, the call could wait until 02:00, 19:00 and 06:00.
 test "a call at night or at the shift's end is brought forward, and one at its start isn't"
     with scenarios {
   evening = "hour 4 (day 1, 18:00)"
   (notice, call) = each((4, evening), (11, evening), (0, "hour 16 (day 2, 06:00)"))
-  input = call_at_night.replace("notice=4h", "notice={notice}h")
-  with_tool(() => {
-    expect run_command("- --hours 30 --histories 20", input: input)
-      == CommandResult { stdout: call_at_night_report.replace(evening, call) }
-  })
+  input = saved("call_at_night.txt").replace("notice=4h", "notice={notice}h")
+  expect_output(
+    input,
+    "--hours 30 --histories 20",
+    saved("call_at_night.out").replace(evening, call),
+  )
 }
-
-const call_half_past: Str = embed "../test/call_half_past.txt"
-const call_half_past_report: Str = embed "../test/call_half_past.out"
 
 test "a call needs no whole working hour" with scenarios {
-  with_tool(() => {
-    expect run_command("- --hours 30 --histories 20", input: call_half_past)
-      == CommandResult { stdout: call_half_past_report }
-  })
+  expect_saved("call_half_past", "--hours 30 --histories 20")
 }
-
-const call_at_once: Str = embed "../test/call_at_once.txt"
-const call_at_once_report: Str = embed "../test/call_at_once.out"
 
 test "a call with no earlier hour in the shift is at hour 0" with scenarios {
-  with_tool(() => {
-    expect run_command("- --hours 24 --histories 20", input: call_at_once)
-      == CommandResult { stdout: call_at_once_report }
-  })
+  expect_saved("call_at_once", "--hours 24 --histories 20")
 }
-
-const call_night_shift: Str = embed "../test/call_night_shift.txt"
-const call_night_shift_report: Str = embed "../test/call_night_shift.out"
 
 test "a call is brought forward into a shift that runs past midnight" with scenarios {
-  with_tool(() => {
-    expect run_command("- --hours 30 --histories 20", input: call_night_shift)
-      == CommandResult { stdout: call_night_shift_report }
-  })
+  expect_saved("call_night_shift", "--hours 30 --histories 20")
 }
-
-const call_two_tanks: Str = embed "../test/call_two_tanks.txt"
-const call_two_tanks_report: Str = embed "../test/call_two_tanks.out"
 
 test "bringing one call forward doesn't put off another" with scenarios {
-  with_tool(() => {
-    expect run_command("- --hours 60 --histories 20", input: call_two_tanks)
-      == CommandResult { stdout: call_two_tanks_report }
-  })
+  expect_saved("call_two_tanks", "--hours 60 --histories 20")
 }
-
-const call_some_early: Str = embed "../test/call_some_early.txt"
-const call_some_early_report: Str = embed "../test/call_some_early.out"
 
 // Calling Barge at once, and Bladder at its hour, would recover 102 of the 132 m3.
 test "a team with two calls to make is warned against making only one early" with scenarios {
-  with_tool(() => {
-    expect run_command("- --hours 24 --histories 20", input: call_some_early)
-      == CommandResult { stdout: call_some_early_report }
-  })
+  expect_saved("call_some_early", "--hours 24 --histories 20")
 }
-
-const standby_weir: Str = embed "../test/standby_weir.txt"
-const standby_weir_report: Str = embed "../test/standby_weir.out"
 
 test "a standby tank sends a skimmer that would be held back" with scenarios {
-  with_tool(() => {
-    expect run_command("- --hours 12 --histories 20", input: standby_weir)
-      == CommandResult { stdout: standby_weir_report }
-  })
+  expect_saved("standby_weir", "--hours 12 --histories 20")
 }
-
-const standby_none: Str = embed "../test/standby_none.txt"
-const standby_none_report: Str = embed "../test/standby_none.out"
 
 test "none is called if one is over budget and the other too late" with scenarios {
-  with_tool(() => {
-    expect run_command("- --hours 12 --histories 20 --budget 1199", input: standby_none)
-      == CommandResult { stdout: standby_none_report }
-  })
+  expect_saved("standby_none", "--hours 12 --histories 20 --budget 1199")
 }
 
-const standby_ties: Str = embed "../test/standby_ties.txt"
-const standby_ties_report: Str = embed "../test/standby_ties.out"
-
 test "of sets that cost the same, the first single tank is called" with scenarios {
-  with_tool(() => {
-    expect run_command("- --hours 12 --histories 20", input: standby_ties)
-      == CommandResult { stdout: standby_ties_report }
-  })
+  expect_saved("standby_ties", "--hours 12 --histories 20")
 }
 
 test "without a skimmer, standby lines change nothing" with scenarios {
