@@ -48,22 +48,7 @@ test "an option out of range is refused" with scenarios {
 }
 
 test "one history is shown hour by hour" with scenarios {
-  input = steady + """
-    skimmer name=Weir kind=weir arrives=1h rate=10m3/h swath=20m
-    tank name=Bladder arrives=0h capacity=15m3
-    """
-  with_tool(() => {
-    expect run_command("- --hours 4 --histories 20 --show 18", input: input).stdout == """
-      HISTORY 18, with 1,000 m3 spilled. Volumes are in m3.
-      Hour  Wind  Waves  Viscosity  Water  Film  Floating  Evaporated  Dispersed  Recovered  Skimmer > tank, oil and water
-             m/s      m        cSt      %    mm
-       0-1   4.0   0.50         72     16  8.14       846         154      0.280          0
-       1-2   4.0   0.50        142     28  5.88       818         180      0.548        2.2  Weir > Bladder 10
-       2-3   4.0   0.50        244     38  4.82       801         195      0.792        3.1  Weir > Bladder 5.0
-       3-4   4.0   0.50        382     45  4.18       790         205        1.0        3.1
-
-      """
-  })
+  expect_saved("one_weir_show", "--hours 4 --histories 20 --show 18")
 }
 
 test "the whole report on a spill with nothing uncertain" with scenarios {
@@ -105,26 +90,7 @@ test "a # in a name is part of it, and one after white space begins a comment" w
     skimmer kind=brush arrives=0h rate=20m3/h swath=20m name=Brush#1 #max_waves=0.1m
     tank arrives=0h capacity=40m3 name=Barge#2 turnaround=2h # See Barge#3.
     """
-  with_tool(() => {
-    expect run_command("- --hours 12 --histories 20 --show 1", input: input).stdout == """
-      HISTORY 1, with 1,000 m3 spilled. Volumes are in m3.
-       Hour  Wind  Waves  Viscosity  Water  Film  Floating  Evaporated  Dispersed  Recovered  Skimmer > tank, oil and water
-              m/s      m        cSt      %    mm
-        0-1   4.0   0.50         72     16  8.14       833         154      0.280         13  Brush#1 > Barge#2 20
-        1-2   4.0   0.50        142     28  5.81       795         179      0.546         25  Brush#1 > Barge#2 20
-        2-3   4.0   0.50        244     38  4.73       780         194      0.789         25
-        3-4   4.0   0.50        382     45  4.12       770         204        1.0         25
-        4-5   4.0   0.50        561     51  3.69       754         212        1.2         33  Brush#1 > Barge#2 20
-        5-6   4.0   0.50        774     55  3.34       740         219        1.4         40  Brush#1 > Barge#2 20
-        6-7   4.0   0.50      1,015     58  3.07       734         224        1.6         40
-        7-8   4.0   0.50      1,272     61  2.87       729         229        1.7         40
-        8-9   4.0   0.50      1,533     63  2.71       719         233        1.9         46  Brush#1 > Barge#2 20
-       9-10   4.0   0.50      1,789     65  2.55       709         237        2.0         52  Brush#1 > Barge#2 20
-      10-11   4.0   0.50      2,031     66  2.42       706         240        2.2         52
-      11-12   4.0   0.50      2,256     67  2.32       703         243        2.3         52
-
-      """
-  })
+  expect_output(input, "--hours 12 --histories 20 --show 1", saved("hash_in_name_show.out"))
 }
 
 test "a no-break or wide space parts words, and a # after one begins a comment" with scenarios {
@@ -135,7 +101,7 @@ test "a no-break or wide space parts words, and a # after one begins a comment" 
     skimmer kind=brush arrives=0h rate=20m3/h\u{3000}swath=20m name=Brush\u{202f}#max_waves=0.1m
     tank arrives=0h capacity=40m3 name=Barge\u{a0}turnaround=2h
     """
-  expect_output(input, "--hours 12 --histories 20 --show 1", saved("pasted_spaces.out"))
+  expect_output(input, "--hours 12 --histories 20 --show 1", saved("pasted_spaces_show.out"))
 }
 
 test "a field that's joined to a name is refused" with scenarios {
@@ -162,63 +128,12 @@ test "a # in a capacity is refused" with scenarios {
 }
 
 test "in seas where nothing can work, no kind has a workable hour" with scenarios {
-  input = steady.replace("waves=0.5m", "waves=2.5m")
-  with_tool(() => {
-    expect run_command("- --hours 12 --histories 20", input: input).stdout == """
-      Forecast from 20 histories of 12 hours. Hours count from the spill.
-      One history in ten is below "low", half are below "typical", and one in ten is above "high".
-
-      EVERY KIND OF SKIMMER, at its usual limits
-      Kind      Until: low  Typical  High  Usual end      Workable
-      disc              10       10    10  oil too thick       0 h
-      rope_mop         12+      12+   12+  still useful        0 h
-      drum             12+      12+   12+  still useful        0 h
-      weir             12+      12+   12+  still useful        0 h
-      suction          12+      12+   12+  still useful        0 h
-      brush            12+      12+   12+  still useful        0 h
-      belt             12+      12+   12+  still useful        0 h
-
-      WHERE THE OIL IS AT HOUR 12, in m3
-                    Low  Typical   High  Average   Share
-      Floating      751      751    751      751   75.1%
-      Evaporated    247      247    247      247   24.7%
-      Dispersed     2.4      2.4    2.4      2.4    0.2%
-      Recovered       0        0      0        0    0.0%
-      Spilled     1,000    1,000  1,000    1,000  100.0%
-
-      """
-  })
+  expect_saved("rough_seas", "--hours 12 --histories 20")
 }
 
 test "a kind's workable hours are whole hours of the shift, in waves up to its limit"
     with scenarios {
-  input =
-    steady.replace("waves=0.5m", "waves=1m") + "shift spilled_at=05:01 starts=06:00 ends=19:00"
-  with_tool(() => {
-    expect run_command("- --hours 24 --histories 20", input: input).stdout == """
-      Forecast from 20 histories of 24 hours. Hours count from the spill.
-      One history in ten is below "low", half are below "typical", and one in ten is above "high".
-
-      EVERY KIND OF SKIMMER, at its usual limits
-      Kind      Until: low  Typical  High  Usual end      Workable
-      disc              10       10    10  oil too thick       9 h
-      rope_mop         24+      24+   24+  still useful       12 h
-      drum             24+      24+   24+  still useful        0 h
-      weir             24+      24+   24+  still useful       12 h
-      suction          24+      24+   24+  still useful        0 h
-      brush            24+      24+   24+  still useful       12 h
-      belt             24+      24+   24+  still useful       12 h
-
-      WHERE THE OIL IS AT HOUR 24, in m3
-                    Low  Typical   High  Average   Share
-      Floating      723      723    723      723   72.3%
-      Evaporated    273      273    273      273   27.3%
-      Dispersed     4.2      4.2    4.2      4.2    0.4%
-      Recovered       0        0      0        0    0.0%
-      Spilled     1,000    1,000  1,000    1,000  100.0%
-
-      """
-  })
+  expect_saved("shift_and_waves", "--hours 24 --histories 20")
 }
 
 test "with no film limit, a window still ends when the slick has been cleared" with scenarios {
@@ -277,34 +192,7 @@ test "tanks stay largest first if going by their turnarounds is no better" with 
 
 test "a history takes the largest free tank, however full, and equal ones as listed"
     with scenarios {
-  input = steady + """
-    skimmer name=Brush kind=brush arrives=0h rate=20m3/h swath=20m
-    tank name=Line arrives=0h capacity=2m3 turnaround=0h
-    tank name=Tote-B arrives=0h capacity=8m3
-    tank name=Tote-A arrives=0h capacity=8m3
-    tank name=Boat arrives=0h capacity=20m3 turnaround=2h
-    tank name=Barge arrives=0h capacity=45m3
-    """
-  with_tool(() => {
-    expect run_command("- --hours 12 --histories 20 --show 1", input: input).stdout == """
-      HISTORY 1, with 1,000 m3 spilled. Volumes are in m3.
-       Hour  Wind  Waves  Viscosity  Water  Film  Floating  Evaporated  Dispersed  Recovered  Skimmer > tank, oil and water
-              m/s      m        cSt      %    mm
-        0-1   4.0   0.50         72     16  8.14       833         154      0.280         13  Brush > Barge 20
-        1-2   4.0   0.50        142     28  5.81       795         179      0.546         25  Brush > Barge 20
-        2-3   4.0   0.50        244     38  4.73       778         194      0.789         27  Brush > Barge 5.0
-        3-4   4.0   0.50        382     45  4.10       758         204        1.0         36  Brush > Boat 20
-        4-5   4.0   0.50        561     51  3.64       747         212        1.2         39  Brush > Tote-B 8.0
-        5-6   4.0   0.50        774     55  3.32       738         219        1.4         42  Brush > Tote-A 8.0
-        6-7   4.0   0.50      1,015     58  3.07       725         224        1.6         49  Brush > Boat 20
-        7-8   4.0   0.50      1,272     61  2.85       720         229        1.7         50  Brush > Line 2.0
-        8-9   4.0   0.50      1,533     63  2.69       715         233        1.9         50  Brush > Line 2.0
-       9-10   4.0   0.50      1,789     65  2.55       705         237        2.0         56  Brush > Boat 20
-      10-11   4.0   0.50      2,031     66  2.41       701         240        2.2         56  Brush > Line 2.0
-      11-12   4.0   0.50      2,256     67  2.31       698         243        2.3         57  Brush > Line 2.0
-
-      """
-  })
+  expect_saved("largest_tank_show", "--hours 12 --histories 20 --show 1")
 }
 
 // The scenario that the team would get by putting their tank lines in this order.
