@@ -1,8 +1,8 @@
 // These tests run the real main on a simulated machine.
 import sim
 import server/scenarios { CommandResult, run_command }
+import ./end_to_end/read_back { after_calls, printed_plan, relisted, ways_to_call, words_of }
 import ./end_to_end/saved { expect_output, expect_saved, saved }
-import ./equipment { Tank }
 import ./plain_dispatch { PlainTrials, plain_average_oil, plain_order, plain_quickest_first }
 import ./plain_forecast { plain_forecast }
 import ./plain_standby { oil_after, plain_choice }
@@ -53,13 +53,6 @@ test "one history is shown hour by hour" with scenarios {
 
 test "the whole report on a spill with nothing uncertain" with scenarios {
   expect_saved("steady", "--hours 12 --histories 20")
-}
-
-// The words of the first line that begins with `label`, with the figures as plain numbers.
-fn words_of(output: Str, label: Str) -> List<Text> {
-  line =
-    output.lines().first_where(line => line.trim().starts_with(label)) else panic("no such line")
-  line.words().map(word => word.replace(",", ""))
 }
 
 test "the forecast's percentiles are of the histories that --show prints" with scenarios {
@@ -193,35 +186,6 @@ test "tanks stay largest first if going by their turnarounds is no better" with 
 test "a history takes the largest free tank, however full, and equal ones as listed"
     with scenarios {
   expect_saved("largest_tank_show", "--hours 12 --histories 20 --show 1")
-}
-
-// The scenario that the team would get by putting their tank lines in this order.
-fn relisted(input: Str, tank_names: [Text]) -> Scenario {
-  lines = input.lines()
-  tank_lines =
-    tank_names.flat_map(name => lines.filter(line => line.starts_with("tank name={name} ")))
-  Scenario.parse((lines.filter(line => not line.starts_with("tank ")) + tank_lines).join("\n"))
-}
-
-// What a team would do on reading the report. Unless it says otherwise, they take tanks as listed.
-fn printed_plan(input: Str, output: Str) -> (Scenario, List<Size>) {
-  var scenario = Scenario.parse(input), order = List<Size>()
-  for line in output.lines() {
-    words = line.words().list()
-    if words.first() == "{order.size + 1}." {
-      order.push(
-        scenario.skimmers.find_where(skimmer => skimmer.name == words[1]) else panic("no such name")
-      )
-    }
-
-    if line.strip_prefix("Take tanks in this order: ") is some(names) {
-      tank_count = scenario.tanks.size
-      scenario = relisted(input, names.trim_suffix(".").split_text(", ").map(name => "{name}"))
-      expect scenario.tanks.size == tank_count
-    }
-  }
-
-  (scenario, order)
 }
 
 fn plain_oil(scenario: Scenario, ensemble: Ensemble, order: [Size]) -> F64 {
@@ -358,23 +322,6 @@ test "without a skimmer, standby lines change nothing" with scenarios {
   })
 }
 
-// The scenario that a team would write after calling the tanks that the report says to, either at
-// their printed hours or at once. Also returns what they'd pay.
-fn after_calls(input: Str, output: Str, is_late: Bool) -> (Text, Int) {
-  var lines = input.lines().filter(line => not line.starts_with("standby ")).map(line => "{line}")
-  var paid = 0
-  for offer in Scenario.parse(input).standby {
-    Tank { name, arrives, capacity, turnaround } = offer.tank
-    [_, _, _, "hour", hour, ..] = words_of(output, "{name} ") else continue
-    delay = if is_late { hour.to_int() else panic("no hour") } else { 0 }
-    trips = if turnaround is some(away) { "turnaround={away}h" } else { "" }
-    lines.push("tank name={name} arrives={arrives + delay}h capacity={capacity}e-3m3 {trips}")
-    paid += offer.cost
-  }
-
-  (lines.join("\n"), paid)
-}
-
 fn command_for(ensemble: Ensemble, budget: Cost?) -> Text {
   limit = if budget is some(most) { "--budget {most}" } else { "" }
   "- --histories {ensemble.histories} --hours {ensemble.hours} --seed {ensemble.seed} {limit}"
@@ -397,22 +344,6 @@ test "a team that calls as late as printed keeps to its budget, and reaches the 
     // Paying for tanks is never worse than calling none.
     expect oil >= plain.sets[0].oil
   })
-}
-
-// The ways to meet every deadline by making each call at once, halfway or at its printed hour.
-fn ways_to_call(listed: Scenario, output: Str) -> List<List<Int?>> {
-  var ways: List<List<Int?>> = [[]]
-  for offer in listed.standby {
-    var hours: List<Int?> = [none]
-    if words_of(output, "{offer.tank.name} ") is [_, _, _, "hour", printed, ..] {
-      latest = printed.to_int() else panic("no hour")
-      hours = [0, latest / 2, latest]
-    }
-
-    ways = ways.flat_map(way => hours.map(hour => way + [hour]))
-  }
-
-  ways
 }
 
 // Two skimmers share these tanks, so one that comes early can be filled by the worse of them.
