@@ -1,7 +1,7 @@
 // Runs the real main on a simulated machine. These tests are of its input, options and exit codes,
 // and those in end_to_end/ are of what it prints.
 import server/scenarios { CommandResult, run_command }
-import ./samples { example }
+import ./samples { example, steady }
 
 // The machine has the example in bonny.txt.
 pub fn with_tool(scene: fn()) {
@@ -26,8 +26,9 @@ test "a bad scenario exits with 1, and a missing one with 2" with scenarios {
   with_tool(() => {
     expect run_command("-", input: "spill")
       == CommandResult { exit_code: 1, stderr: "thickens: line 1: spill needs amount=\n" }
-    expect run_command("x")
-      == CommandResult { exit_code: 2, stderr: "thickens: \"x\": no such file or folder\n" }
+    missing = each("x", "missing.txt")
+    expect run_command(missing)
+      == CommandResult { exit_code: 2, stderr: "thickens: \"{missing}\": no such file or folder\n" }
   })
 }
 
@@ -46,5 +47,13 @@ test "an option out of range is refused" with scenarios {
     )
     result = run_command("bonny.txt {option}")
     expect result.exit_code == 2 and result.stdout == ""
+  })
+}
+
+test "a history beyond the last can't be shown" with scenarios {
+  with_tool(() => {
+    result = run_command("- --histories 20 --show 21", input: steady)
+    expect result.exit_code == 2 and result.stdout == ""
+    expect result.stderr.contains("--show can't be above --histories")
   })
 }

@@ -8,6 +8,14 @@ test "the whole report on a spill with nothing uncertain" with scenarios {
   expect_saved("steady", "--hours 12 --histories 20")
 }
 
+test "the whole report on one history of one hour" with scenarios {
+  expect_saved("one_hour", "--hours 1 --histories 1")
+}
+
+test "each skimmer that's held back has its own reason" with scenarios {
+  expect_saved("held_back", "--hours 12 --histories 20")
+}
+
 test "one history is shown hour by hour" with scenarios {
   expect_saved("one_weir_show", "--hours 4 --histories 20 --show 18")
 }
@@ -58,6 +66,11 @@ test "so it does when the sea has taken the oil" with scenarios {
     expect words_of(output, "Brush")[6..9] == ["slick", "too", "thin"]
     expect output == run_command(command, input: input.replace("=0mm", "=0.001mm")).stdout
   })
+}
+
+// The skimmer can't draw a whole liter, and the film takes a day to get down to 0.001mm.
+test "in a calm, a window stays open on the last trace of a small spill" with scenarios {
+  expect_saved("calm_trace", "--hours 36 --histories 20")
 }
 
 test "a long forecast says why an hour of sure work looks unlikely" with scenarios {

@@ -1,8 +1,16 @@
 // How the command reads a scenario, and what it says about a mistake in one.
-import server/scenarios { CommandResult, run_command }
+import server/scenarios { CommandResult, run_command, write_file }
 import ../main { with_tool }
 import ../samples { steady }
 import ./saved { expect_output, saved }
+
+test "a file with a byte-order mark, CR LF and the makers' own figures is read" with scenarios {
+  with_tool(() => {
+    write_file("spill.txt", "\u{feff}" + saved("makers_figures.txt").replace("\n", "\r\n"))
+    expect run_command("spill.txt --hours 18 --histories 20")
+      == CommandResult { stdout: saved("makers_figures.out") }
+  })
+}
 
 test "a # in a name is part of it, and one after white space begins a comment" with scenarios {
   input = """
@@ -36,6 +44,16 @@ test "a field that's joined to a name is refused" with scenarios {
     expect run_command("-", input: input) == CommandResult {
       exit_code: 1,
       stderr: "thickens: line 5: the name Barge,turnaround=2h can't have = in it. Put a space before each field\n",
+    }
+  })
+}
+
+test "a misspelled field is refused" with scenarios {
+  input = "{steady}tank name=Barge arrives=0h capacity=40m3 turnround=2h\n"
+  with_tool(() => {
+    expect run_command("-", input: input) == CommandResult {
+      exit_code: 1,
+      stderr: "thickens: line 4: tank has no field named turnround\n",
     }
   })
 }

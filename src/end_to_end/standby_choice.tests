@@ -25,6 +25,11 @@ test "of sets that cost the same, the first single tank is called" with scenario
   expect_saved("standby_ties", "--hours 12 --histories 20")
 }
 
+test "the whole report with ranges, standby tanks and more histories than the search sees"
+    with scenarios {
+  expect_saved("bonny_standby", "--histories 5000 --seed 7")
+}
+
 test "a history has the standby tanks that the budget buys, called at hour 0" with scenarios {
   expect_output(
     saved("standby_shift.txt"),
