@@ -1,4 +1,4 @@
-import ./samples { any_spill, steady }
+import ./samples { any_spill, never_thickening, steady }
 
 test "a day's aging agrees with the formulas, worked by hand" {
   hours = Batch.new(Scenario.parse(steady), 1, 0, 24).hours
@@ -18,9 +18,7 @@ test "a day's aging agrees with the formulas, worked by hand" {
 }
 
 test "oil is thinner in warmer water" {
-  scenario = Scenario.parse(
-    steady.replace("25C", "35C").replace("max_water=70%", "max_water=0% thickening=0")
-  )
+  scenario = Scenario.parse(never_thickening.replace("25C", "35C"))
 
   // 10 * e^(5000 * (1 / 308.15 - 1 / 298.15)) is 5.803.
   expect Batch.new(scenario, 1, 0, 1).hours[0].viscosity[0].is_near(5.803, 0.001)

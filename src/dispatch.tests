@@ -1,6 +1,6 @@
 import sim
 import ./plain_dispatch { PlainTrials, plain_average_oil, plain_dispatch, plain_listed_or_largest }
-import ./samples { any_scenario, example, steady }
+import ./samples { any_scenario, example, steady, water_free }
 
 fn suggested_names(equipment: Str) -> List<Text> {
   scenario = Scenario.parse(steady + equipment)
@@ -66,7 +66,7 @@ test "the largest tank goes first only to gain more than 0.1%" {
 // hour's 10 m3 is lost.
 fn first_of_three(tote_capacity: Str, barge_capacity: Str) -> Text {
   listed = Scenario.parse(
-    steady.replace("max_water=70%", "max_water=0%") + """
+    water_free + """
       skimmer name=Brush kind=brush arrives=0h rate=10m3/h swath=20m
       tank name=Tote arrives=0h capacity={tote_capacity}
       tank name=Barge arrives=0h capacity={barge_capacity}

@@ -4,12 +4,15 @@ import ./ledger { whole_spill }
 import ./plain_forecast { plain_forecast }
 import ./report { report }
 import ./response { simulate_response }
-import ./samples { any_fleet, any_scenario, example, offshore, steady }
+import ./samples {
+  all_skimmers, any_fleet, any_order, any_scenario, example, never_thickening, offshore, steady,
+  water_free,
+}
 import ./units { Unit }
 
 test "the average fates add up to the average spill" (seed: Int, extra: u8) {
   scenario = Scenario.parse(any_scenario())
-  order = List.filled_by(scenario.skimmers.size, index => Size(index))
+  order = all_skimmers(scenario)
   fate = Forecast.new(scenario, Ensemble { histories: 1 + extra % 40, hours: 12, seed }, order).fate
   total = fate.floating.mean + fate.evaporated.mean + fate.dispersed.mean + fate.recovered.mean
   expect (total / fate.spilled.mean).is_near(1.0, 1e-12)
@@ -51,7 +54,7 @@ test "a long forecast's timeline has longer periods, and the last may be short" 
 test "a skimmer only works inside the window that's reported" (seed: Int) {
   scenario = Scenario.parse(any_scenario())
   ensemble = Ensemble { histories: 1, hours: 30, seed }
-  order = List.filled_by(scenario.skimmers.size, index => Size(index))
+  order = all_skimmers(scenario)
   windows = Forecast.new(scenario, ensemble, order).windows
   for job in simulate_response(scenario, order, ensemble.batch(scenario, 0)).roster.assignments {
     if job.liters[0] == 0 { continue }
@@ -72,7 +75,7 @@ test "no skimmer has a workable hour, or works, once under a millionth of the sp
       """
   )
   ensemble = Ensemble { histories: 1, hours: 72, seed }
-  order = List.filled_by(scenario.skimmers.size, index => Size(index))
+  order = all_skimmers(scenario)
   run = simulate_response(scenario, order, ensemble.batch(scenario, 0))
   last = run.hours.find_where(hour => hour.ledger.floating[0] < whole_spill / 1_000_000) else return
   expect run.roster.assignments.all(job => job.hour <= last or job.liters[0] == 0)
@@ -86,7 +89,7 @@ test "no skimmer has a workable hour, or works, once under a millionth of the sp
 
 test "the skimmers' hauls add up to the oil recovered" (seed: Int) {
   scenario = Scenario.parse(any_scenario())
-  order = List.filled_by(scenario.skimmers.size, index => Size(index))
+  order = all_skimmers(scenario)
   forecast = Forecast.new(scenario, Ensemble { histories: 20, hours: 12, seed }, order)
   expect forecast.hauls
     .sum(haul => haul.oil.mean)
@@ -96,7 +99,7 @@ test "the skimmers' hauls add up to the oil recovered" (seed: Int) {
 
 test "storage counts the water too, with the tanks that are listed and without a limit" {
   scenario = Scenario.parse(
-    steady.replace("max_water=70%", "max_water=0%") + """
+    water_free + """
       skimmer name=Sent kind=weir arrives=2h rate=10m3/h swath=20m
       skimmer name=Held kind=brush arrives=7h rate=5m3/h swath=20m
       tank name=Bladder arrives=0h capacity=40m3
@@ -138,11 +141,7 @@ test "any forecast is the plain one" (seed: Int) {
   is_large = Sim.below(4) == 0
   scenario = Scenario.parse(if is_large { any_fleet() } else { any_scenario() })
   ensemble = Ensemble { histories: 1 + Sim.below(40), hours: if is_large { 5 } else { 26 }, seed }
-  var order = List<Size>()
-  for at in 0..scenario.skimmers.size {
-    if Sim.below(4) > 0 { order.insert(Sim.below(order.size + 1), at) }
-  }
-
+  order = any_order(scenario).filter(_ => Sim.below(4) > 0)
   check_forecast(Forecast.new(scenario, ensemble, order), scenario, ensemble, order)
 }
 
@@ -179,8 +178,7 @@ test "a share of oil that's halfway between two percentages is the plain one to 
 // The proofs would also allow a forecast in which nobody ever worked, so these are worked by hand.
 // The oil stays as it was spilled, so a weir's liquid is 30% oil.
 fn lasting_forecast(equipment: Str, order: [Size], hours: Int) -> Forecast {
-  scenario =
-    Scenario.parse(steady.replace("max_water=70%", "max_water=0% thickening=0") + equipment)
+  scenario = Scenario.parse(never_thickening + equipment)
   Forecast.new(scenario, Ensemble { histories: 17, hours, seed: 1 }, order)
 }
 

@@ -6,6 +6,7 @@ import ./ensemble { Ensemble }
 import ./equipment { Tank }
 import ./ledger { cubic_meters }
 import ./response { simulate_response }
+import ./samples { all_skimmers }
 import ./scenario { Scenario }
 
 // Orders are compared on the same histories, so a few hundred are enough to tell them apart.
@@ -75,7 +76,7 @@ pub fn plain_listed_or_largest(listed: Scenario, ensemble: Ensemble) -> Dispatch
 pub fn plain_order(scenario: Scenario, ensemble: Ensemble) -> List<Size> {
   trials = PlainTrials.new(scenario, ensemble)
   skimmers = scenario.skimmers
-  everyone = List.filled_by(skimmers.size, at => Size(at))
+  everyone = all_skimmers(scenario)
   by_urgency = everyone.sorted_by(at => (skimmers[at].arrives, skimmers[at].limits.max_viscosity))
   by_efficiency = by_urgency.sorted_by(at => -skimmers[at].efficiency)
 

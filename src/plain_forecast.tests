@@ -9,6 +9,7 @@ import ./forecast { Fate, Forecast, Haul, Storage }
 import ./ledger { Ledger, cubic_meters }
 import ./response { Run, simulate_response }
 import ./rows { Counts, Floats, lanes, zero_counts }
+import ./samples { all_skimmers }
 import ./scenario { Scenario }
 import ./shift { Shift }
 import ./skimming { oil_in, suits_oil, suits_sea }
@@ -94,16 +95,19 @@ fn storage_of(ensemble: Ensemble, batches: [Collected]) -> Storage {
 // What would be pumped if storage never held anything up. The skimmers that were held back work
 // too, after those in `order`, since a shortage of tanks may be why they were.
 fn unlimited_storage(scenario: Scenario, ensemble: Ensemble, order: [Size]) -> Storage {
-  everyone = List.filled_by(scenario.skimmers.size, at => Size(at))
-  full_order = order + everyone.filter(at => not order.has(at))
-
-  // This is emptied after every hour, and no pump can overfill it in one.
-  bottomless = Tank { name: "bottomless", arrives: 0, capacity: max_liters, turnaround: 0 }
-  ample = Scenario { ..scenario, tanks: List.filled(everyone.size, bottomless) }
+  full_order = order + all_skimmers(scenario).filter(at => not order.has(at))
+  ample = with_bottomless_tanks(scenario)
   storage_of(ensemble, List.filled_by(ensemble.batch_count(), index => {
     batch = ensemble.batch(ample, index)
     total_collected(collected_by_skimmer(batch, simulate_response(ample, full_order, batch)))
   }))
+}
+
+// There's a tank for each skimmer. It's emptied after every hour, and no pump can overfill it in
+// one.
+pub fn with_bottomless_tanks(scenario: Scenario) -> Scenario {
+  bottomless = Tank { name: "bottomless", arrives: 0, capacity: max_liters, turnaround: 0 }
+  Scenario { ..scenario, tanks: List.filled(scenario.skimmers.size, bottomless) }
 }
 
 // The windows in one batch. `timeline` counts workable hours.

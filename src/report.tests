@@ -3,7 +3,7 @@ import ./dispatch { Dispatch, suggest_dispatch }
 import ./ensemble { HourCount }
 import ./equipment { Hours }
 import ./response { simulate_response }
-import ./samples { any_scenario, steady }
+import ./samples { all_skimmers, any_scenario, steady }
 
 fn report_on(text: Str, seed: Int = 1) -> Text {
   ensemble = Ensemble { histories: 3, hours: 24, seed }
@@ -69,7 +69,7 @@ test "the report says that a skimmer can't work only if it can't" (seed: Int) {
 test "each kind's row ends with the typical number of hours in which it could work" (seed: Int) {
   scenario = Scenario.parse(any_scenario())
   ensemble = Ensemble { histories: 5, hours: 1 + Sim.below(30), seed }
-  order = List.filled_by(scenario.skimmers.size, at => Size(at))
+  order = all_skimmers(scenario)
   batch = ensemble.batch(scenario, 0)
   run = simulate_response(scenario, order, batch)
   text = report(scenario, ensemble, Forecast.new(scenario, ensemble, order))

@@ -1,7 +1,6 @@
-import sim
 import ./plain_model { PlainSlick, plain_liters }
 import ./rows { lanes }
-import ./samples { any_scenario, example, steady }
+import ./samples { any_order, any_scenario, example, steady }
 
 const weir = "skimmer name=Weir kind=weir arrives=2h rate=10m3/h swath=20m"
 const barge = "tank name=Barge arrives=0h capacity=9000m3"
@@ -104,9 +103,7 @@ fn check_batch(scenario: Scenario, order: [Size], seed: Int, hour_count: Size) {
 
 test "any response follows the plain model" (seed: Int) {
   scenario = Scenario.parse(any_scenario())
-  var order = List<Size>()
-  for index in 0..scenario.skimmers.size { order.insert(Sim.below(index + 1), index) }
-  check_batch(scenario, order, seed, 20)
+  check_batch(scenario, any_order(scenario), seed, 20)
 }
 
 test "the example follows the plain model" {

@@ -1,6 +1,7 @@
-// Scenarios for the tests of several modules.
+// Scenarios, and orders of their skimmers, for the tests of several modules.
 import sim
 import ./equipment { Cost }
+import ./scenario { Scenario }
 
 pub const example: Str = embed "../examples/bonny.txt"
 pub const offshore: Str = embed "../examples/offshore.txt"
@@ -12,6 +13,12 @@ pub const steady = """
   weather wind=4m/s waves=0.5m temperature=25C
 
   """
+
+// The same, but the oil takes up no water, so the share of oil in a skimmer's liquid never changes.
+pub const water_free = steady.replace("max_water=70%", "max_water=0%")
+
+// Nor does this oil thicken as it evaporates, so its viscosity never changes either.
+pub const never_thickening = water_free.replace("max_water=0%", "max_water=0% thickening=0")
 
 // Chooses a spill, an oil and weather, from ordinary values and the ends of what's accepted.
 pub fn any_spill() -> Text {
@@ -80,4 +87,16 @@ pub fn any_standby_scenario() -> Text {
 
 pub fn any_budget() -> Cost? {
   if Sim.below(2) == 0 { none } else { Cost(sim.one_of([300, 299, 0, 1_000_000_000_000])) }
+}
+
+// Every skimmer's position, as they're listed.
+pub fn all_skimmers(scenario: Scenario) -> List<Size> {
+  List.filled_by(scenario.skimmers.size, at => Size(at))
+}
+
+// Every skimmer's position, shuffled.
+pub fn any_order(scenario: Scenario) -> List<Size> {
+  var order = List<Size>()
+  for at in 0..scenario.skimmers.size { order.insert(Sim.below(at + 1), at) }
+  order
 }

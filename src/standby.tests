@@ -1,10 +1,10 @@
 import sim
 import ./plain_standby { plain_call_hours, plain_choice }
-import ./samples { any_budget, any_standby_scenario, steady }
+import ./samples { any_budget, any_standby_scenario, water_free }
 
 // This skimmer pumps 10 m3 of pure oil in every hour that it has a tank.
-const pure_skimming = steady.replace("max_water=70%", "max_water=0%")
-  + "skimmer name=Belt kind=belt arrives=0h rate=10m3/h swath=90m efficiency=100%\n"
+const pure_skimming =
+  water_free + "skimmer name=Belt kind=belt arrives=0h rate=10m3/h swath=90m efficiency=100%\n"
 
 const ten_hours = Ensemble { histories: 1, hours: 10, seed: 1 }
 

@@ -5,7 +5,7 @@ import ../ensemble { Ensemble }
 import ../main { command_for, with_tool }
 import ../plain_dispatch { plain_average_oil }
 import ../plain_standby { oil_after, plain_choice }
-import ../samples { any_budget, any_standby_scenario, steady }
+import ../samples { any_budget, any_standby_scenario, water_free }
 import ../scenario { Scenario }
 import ./read_back { after_calls, printed_plan, ways_to_call, words_of }
 import ./saved { expect_output, expect_saved, saved }
@@ -70,7 +70,7 @@ test "a team that calls as late as printed keeps to its budget, and reaches the 
 // Two skimmers share these tanks, so one that comes early can be filled by the worse of them.
 test "a team that meets every deadline reaches the bar, unless it was warned" (seed: u16)
     with scenarios {
-  var input = steady.replace("max_water=70%", "max_water=0%") + """
+  var input = water_free + """
     shift spilled_at={Sim.below(24)}:00 starts=06:00 ends=19:00
     skimmer name=Disc kind=disc arrives=0h rate=10m3/h swath=50m
     skimmer name=Brush kind=brush arrives=0h rate=20m3/h swath=10m
@@ -100,7 +100,7 @@ test "a team that meets every deadline reaches the bar, unless it was warned" (s
 // Bringing A's call forward from hour 2 to hour 0, with B's left at hour 9, would lose 25 of 150
 // m3.
 test "a team that follows calls that were brought forward still reaches the bar" with scenarios {
-  input = steady.replace("max_water=70%", "max_water=0%") + """
+  input = water_free + """
     shift spilled_at=03:00 starts=06:00 ends=19:00
     skimmer name=Belt kind=belt arrives=0h rate=10m3/h swath=90m efficiency=100%
     tank name=Own arrives=2h capacity=25m3 turnaround=3h

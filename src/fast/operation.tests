@@ -3,7 +3,7 @@ import ../aging { Batch }
 import ../plain_forecast { collected_by_skimmer }
 import ../response { simulate_response }
 import ../rows { Lane }
-import ../samples { any_fleet, any_scenario, offshore }
+import ../samples { all_skimmers, any_fleet, any_order, any_scenario, offshore }
 import ../scenario { Scenario }
 
 fn check_operation(
@@ -39,12 +39,6 @@ fn check_operation(
   }
 }
 
-fn any_order(scenario: Scenario) -> List<Size> {
-  var order = List<Size>()
-  for index in 0..scenario.skimmers.size { order.insert(Sim.below(index + 1), index) }
-  order
-}
-
 test "any operation recovers exactly what the plain response does" (seed: Int) {
   scenario = Scenario.parse(any_scenario())
   check_operation(scenario, any_order(scenario), seed, 1 + Sim.below(3), 20)
@@ -56,7 +50,8 @@ test "so does one with more skimmers than a bench has seats" (seed: Int) {
 }
 
 test "so does a whole group of the offshore example" {
-  check_operation(Scenario.parse(offshore), List.filled_by(40, at => Size(at)), 1, group_size, 168)
+  scenario = Scenario.parse(offshore)
+  check_operation(scenario, all_skimmers(scenario), 1, group_size, 168)
 }
 
 // Lane k of the copy follows another history, with the guest at a place of its own.

@@ -2,10 +2,10 @@ import sim
 import ../aging { Start }
 import ../ensemble { Ensemble }
 import ../plain_dispatch { PlainTrials }
-import ../samples { any_fleet, any_scenario, offshore }
+import ../samples { all_skimmers, any_fleet, any_scenario, offshore }
 
 fn check_screening(scenario: Scenario, ensemble: Ensemble, guest: Size) {
-  others = List.filled_by(scenario.skimmers.size, at => Size(at)).filter(at => at != guest)
+  others = all_skimmers(scenario).filter(at => at != guest)
   orders = List.filled_by(others.size + 1, at => others[..at] + [guest] + others[at..]) + [others]
   starts = List.filled_by(ensemble.batch_count(), at => Start.draw(scenario, ensemble.seed, at))
   group = TrialGroup.new(starts, ensemble.histories, ensemble.hours)

@@ -1,15 +1,12 @@
 import ../aging { Batch }
-import ../plain_forecast { collected_by_skimmer, total_collected }
-import ../equipment { Tank }
+import ../plain_forecast { collected_by_skimmer, total_collected, with_bottomless_tanks }
 import ../response { simulate_response }
-import ../samples { any_scenario, offshore }
+import ../samples { all_skimmers, any_scenario, offshore }
 import ../scenario { Scenario }
 
 fn check_unlimited(text: Str, seed: Int, hour_count: Size) {
-  listed = Scenario.parse(text)
-  bottomless = Tank { name: "bottomless", arrives: 0, capacity: max_liters, turnaround: 0 }
-  scenario = Scenario { ..listed, tanks: List.filled(listed.skimmers.size, bottomless) }
-  order = List.filled_by(scenario.skimmers.size, at => Size(at)).reversed()
+  scenario = with_bottomless_tanks(Scenario.parse(text))
+  order = all_skimmers(scenario).reversed()
   batches = List.filled_by(3, index => Batch.new(scenario, seed, index, hour_count))
   fleet = Fleet.new(scenario.skimmers, order)
   var unlimited = Unlimited.new(scenario, fleet, batches.map(batch => batch.spilled))
