@@ -154,7 +154,7 @@ test "any scenario gets the plain search's order, and the same volume for it" (s
     == PlainTrials.new(scenario, ensemble).recovered(order, ensemble.batch_count())
 }
 
-test "so does the example, with all its trial histories" {
+test "the example gets the plain search's order, with all its trial histories" {
   scenario = Scenario.parse(example)
   ensemble = Ensemble { histories: 600, hours: 30, seed: 1 }
   expect suggest_dispatch(scenario, ensemble) == plain_dispatch(scenario, ensemble)

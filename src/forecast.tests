@@ -145,14 +145,14 @@ test "any forecast is the plain one" (seed: Int) {
   check_forecast(Forecast.new(scenario, ensemble, order), scenario, ensemble, order)
 }
 
-test "so is the offshore example's" {
+test "the offshore example's forecast is the plain one" {
   scenario = Scenario.parse(offshore)
   ensemble = Ensemble { histories: 70, hours: 168, seed: 1 }
   order = List.filled_by(37, at => Size(at * 7 % 40))
   check_forecast(Forecast.new(scenario, ensemble, order), scenario, ensemble, order)
 }
 
-test "so is one of several rounds, even if it has to be run again" {
+test "a forecast of several rounds is the plain one, even if it has to be run again" {
   scenario = Scenario.parse(example)
   ensemble = Ensemble { histories: 2100, hours: 12, seed: 1 }
   order: List<Size> = [3, 0, 1]

@@ -122,7 +122,7 @@ test "a timeline of any length is true when it's read as the report says" (hours
   expect_timeline_reads_true(hours, Sim.below(hours))
 }
 
-test "so is one on either side of a change in its marks' length" {
+test "a timeline reads true on either side of a change in its marks' length" {
   expect_timeline_reads_true(HourCount(each(1, 72, 73, 144, 145, 2160, 8760)), each(0, 71))
 }
 

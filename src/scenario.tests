@@ -213,7 +213,7 @@ test "a field after a name isn't lost, whatever character is between them" (join
   expect_field_not_lost(if joint == '\n' { " " } else { "{joint}" })
 }
 
-test "nor is one after a space, a mark, something invisible or nothing" {
+test "a field isn't lost in a name after a space, a mark, something invisible or nothing" {
   for joint in (spaces + marks + "\u{200b}\u{2060}\u{feff}\u{ad}\u{1b}").char_list() {
     expect_field_not_lost("{joint}")
   }

@@ -118,7 +118,7 @@ test "a tank that gains nothing isn't called even though it's free" {
 
 // The boats take turns. In every order the tub comes first, and its last cubic meter wastes an
 // hour.
-test "nor is one that loses oil, and it adds 0" {
+test "a free tank that loses oil isn't called, and it adds 0" {
   listed = Scenario.parse(
     pure_skimming + """
       standby name=Tub notice=0h capacity=11m3 turnaround=1h cost=0
@@ -151,7 +151,7 @@ test "any scenario gets the plain choice, call hours and gains" (seed: Int) {
 }
 
 // These are small, so several are called, and one's delay leaves less for the others.
-test "so do tanks that compete for a skimmer's last hours" (seed: Int) {
+test "tanks that compete for a skimmer's last hours get the plain advice" (seed: Int) {
   var text = "{pure_skimming}"
   for name in ["A", "B", "C", "D"] {
     text.add("standby name={name} notice={Sim.below(3)}h capacity={5 + 5 * Sim.below(6)}m3 ")
@@ -201,12 +201,12 @@ test "if two calls can't both be at the shift's end, the costlier one is" {
   expect call_hours(listed, choice) == [5, 0]
 }
 
-test "those tanks get the plain call hours, whenever the spill is" {
+test "tanks whose calls clash get the plain advice, whenever the spill is" {
   listed = with_day_shift(each(0..24), each(clashing_boats, clashing_barges))
   expect_plain_advice(listed, Ensemble { ..one_day, hours: each(23, 24) }, none)
 }
 
-test "so do any tanks that come and go, with any shift" (seed: Int) {
+test "any tanks that come and go get the plain advice, with any shift" (seed: Int) {
   shift =
     sim.one_of(["starts=06:00 ends=19:00", "starts=20:00 ends=04:00", "starts=8:15 ends=16:45"])
   spilled_at = "{Sim.below(24)}:{sim.one_of(["00", "15", "45"])}"

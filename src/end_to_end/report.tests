@@ -52,7 +52,7 @@ test "with no film limit, a window still ends when the slick has been cleared" w
   expect_saved("slick_cleared", "--hours 72 --histories 20")
 }
 
-test "so it does when the sea has taken the oil" with scenarios {
+test "with no film limit, a window still ends when the sea has taken the oil" with scenarios {
   input = """
     spill amount=10m3
     oil viscosity=10cSt distilled=20% max_water=0%

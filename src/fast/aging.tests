@@ -16,4 +16,6 @@ test "any oil ages exactly as it does in a plain batch" (seed: Int) {
   check_aging(any_spill(), seed, 30)
 }
 
-test "so does the offshore example" { check_aging(offshore, 1, 400) }
+test "the offshore example ages exactly as it does in a plain batch" {
+  check_aging(offshore, 1, 400)
+}

@@ -44,12 +44,12 @@ test "any operation recovers exactly what the plain response does" (seed: Int) {
   check_operation(scenario, any_order(scenario), seed, 1 + Sim.below(3), 20)
 }
 
-test "so does one with more skimmers than a bench has seats" (seed: Int) {
+test "a fleet that's too large for one bench recovers what the plain response does" (seed: Int) {
   scenario = Scenario.parse(any_fleet())
   check_operation(scenario, any_order(scenario), seed, 2, 6)
 }
 
-test "so does a whole group of the offshore example" {
+test "a whole group of the offshore example recovers what the plain response does" {
   scenario = Scenario.parse(offshore)
   check_operation(scenario, all_skimmers(scenario), 1, group_size, 168)
 }

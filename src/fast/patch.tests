@@ -21,6 +21,6 @@ test "any patch weathers exactly as a plain slick does" (seed: Int) {
   check_weathering(any_spill(), seed, 24)
 }
 
-test "so does the example, for long enough to need cbrt and to stop spreading" {
+test "the example weathers as a plain slick does, for long enough to need cbrt and stop spreading" {
   check_weathering(example, each(0..8), 400)
 }

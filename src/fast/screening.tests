@@ -23,7 +23,7 @@ test "every place recovers exactly what it does in the plain search" (seed: Int)
   check_screening(scenario, Ensemble { histories, hours, seed }, Sim.below(scenario.skimmers.size))
 }
 
-test "so it does for a disc, a weir and a brush of the offshore example" {
+test "every place of an offshore disc, weir or brush recovers what it does in the plain search" {
   ensemble = Ensemble { histories: 18, hours: 80, seed: 1 }
   check_screening(Scenario.parse(offshore), ensemble, each(0, 3, 5))
 }

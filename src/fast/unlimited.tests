@@ -28,8 +28,10 @@ fn check_unlimited(text: Str, seed: Int, hour_count: Size) {
   }
 }
 
-test "it collects what the plain response does with bottomless tanks" (seed: Int) {
+test "never short of a tank, any fleet collects what the plain response does" (seed: Int) {
   check_unlimited(any_scenario(), seed, 20)
 }
 
-test "so it does on the offshore example" { check_unlimited(offshore, 1, 168) }
+test "never short of a tank, the offshore fleet collects what the plain response does" {
+  check_unlimited(offshore, 1, 168)
+}
