@@ -1,5 +1,6 @@
-// The search as it was before it was tuned, which runs the plain response for every order that it
-// tries. Tests hold dispatch.stet to it.
+// A slow model of the search, for the order of the skimmers and among the three orders of the
+// tanks. It runs the plain response for every order that it tries. Tests hold dispatch.stet and
+// fast/screening.stet to it, so it shares neither their code nor their constants.
 import ./aging { Batch }
 import ./dispatch { Dispatch }
 import ./ensemble { Ensemble }

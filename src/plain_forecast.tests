@@ -1,5 +1,5 @@
-// The forecast as it was before it was tuned: it runs the plain response on each batch, keeps every
-// outcome and sorts them. Tests hold src/fast to it.
+// A slow model of the forecast. It runs the plain response on each batch, keeps every outcome and
+// sorts them. Tests hold forecast.stet and src/fast to it.
 import ./aging { Batch }
 import ./collected { Collected }
 import ./ensemble { Ensemble }

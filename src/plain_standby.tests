@@ -1,5 +1,5 @@
-// The rules for standby tanks, as the tickets word them, on the plain search. Tests hold
-// standby.stet to it.
+// A slow model of which standby tanks are called and when, by README.md's rules, on the plain
+// search. Tests hold standby.stet to it.
 import ./dispatch { Dispatch }
 import ./ensemble { Ensemble }
 import ./equipment { Hours }
@@ -62,7 +62,7 @@ pub fn plain_call_hours(listed: Scenario, ensemble: Ensemble, choice: PlainChoic
   wanted = latest.map(call => call.map(hour => hours_to_call(listed, hour).last() else 0))
   if oil_after(listed, ensemble, choice, wanted) >= choice.bar { return wanted }
 
-  // The bar outranks the hours that are wanted, as NOTES.md says.
+  // The bar outranks the hours that are wanted.
   var hours: List<Int?> = wanted.map(call => call.map(_ => 0))
   for at in List.filled_by(hours.size, at => at).sorted_by(at => -listed.standby[at].cost) {
     limit = wanted[at] else continue

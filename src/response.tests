@@ -1,4 +1,4 @@
-import ./plain_model { PlainSlick, plain_liters }
+import ./plain_slick { PlainSlick, plain_liters }
 import ./rows { lanes }
 import ./samples { any_order, any_scenario, example, steady }
 

@@ -1,5 +1,5 @@
 import ./aging { Batch }
-import ./plain_model { PlainSlick }
+import ./plain_slick { PlainSlick }
 import ./samples { any_spill, steady }
 import ./scenario { Scenario }
 

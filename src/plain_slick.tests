@@ -1,5 +1,5 @@
-// The same physics for one history, in cubic meters and 64-bit floats. It calls none of the code
-// that it checks.
+// A slow model of one history's slick, and of what a skimmer can draw from it, in cubic meters and
+// 64-bit floats. Tests hold slick.stet and response.stet to it, and it calls none of their code.
 import ./equipment { Skimmer }
 
 pub data PlainSlick {
