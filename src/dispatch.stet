@@ -6,11 +6,12 @@ import parallel
 import ./aging { Start }
 import ./ensemble { Ensemble }
 import ./equipment { Tank }
-import ./fast/lineup { Fleet, has_no_repeats }
+import ./fast/fleet { Fleet }
 import ./fast/operation { even_group_size }
 import ./fast/pool { Pool }
 import ./fast/screening { screen }
 import ./fast/trial_group { Fork, TrialGroup }
+import ./order { has_no_repeats }
 import ./rows { lanes }
 import ./scenario { Scenario }
 

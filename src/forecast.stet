@@ -2,9 +2,9 @@
 import parallel
 import ./ensemble { Ensemble }
 import ./estimate { Estimate }
-import ./fast/lineup { has_no_repeats }
 import ./fast/pool { pool_batches }
 import ./fast/tally { Study, Tally, Volume }
+import ./order { has_no_repeats }
 import ./rows { lanes }
 import ./scenario { Scenario }
 import ./window { Window }

@@ -3,7 +3,7 @@ import parallel
 import ./dispatch { Dispatch, Trials }
 import ./ensemble { Ensemble, HourCount }
 import ./equipment { Cost, Hours, Standby, Tank }
-import ./fast/lineup { has_no_repeats }
+import ./order { has_no_repeats }
 import ./scenario { Scenario }
 import ./shift { Shift }
 

@@ -2,7 +2,7 @@
 // place p it goes just before member p. At its own place it goes last, and beyond that it's not
 // sent.
 import ../rows { Counts, lanes }
-import ./lineup { Seat, SeatRow, Seats, first_seats, has_seat, seat_bit, seat_count }
+import ./seats { Seat, SeatRow, Seats, first_seats, has_seat, seat_bit, seat_count }
 
 // The guest has the last seat of every bench, but waits on it only at places from `least` to
 // `most`.

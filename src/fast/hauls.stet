@@ -9,11 +9,14 @@ import ../aging { Conditions }
 import ../collected { Collected }
 import ../history { History, Journal }
 import ../rows { Counts, Floats, lanes, zero_floats }
-import ./lineup {
-  Bench, Fleet, Seat, SeatRow, Seats, has_seat, is_first_seat, is_rising,
-  leading_zeros_give_first_seat, seat_bit, seat_count, single_seat,
-}
+import ./bench { Bench }
+import ./fleet { Fleet }
+import ./lineup { is_rising }
 import ./quick_math { thousandth }
+import ./seats {
+  Seat, SeatRow, Seats, has_seat, is_first_seat, leading_zeros_give_first_seat, seat_bit,
+  seat_count, single_seat,
+}
 import ./serving { has_hauled, has_served }
 import ./totals { collect, collecting_is_exact, haul_of, oil_in, stays_exact, total_in }
 

@@ -11,15 +11,15 @@ import ../equipment { Hours, Tank }
 import ../history { Journal, are_at, is_in_shift }
 import ../rows { Counts, Floats, Picks, lanes, zero_floats }
 import ../scenario { Scenario }
+import ./bench { Bench }
+import ./fleet { Fleet }
 import ./guest { Guest }
 import ./hauls { Hauls, Step, max_steps, noting_begins, noting_goes_on, step_is_noted }
 import ./hold { Berth, Hold, fits_tanks, leaves_other_tanks }
-import ./lineup {
-  Bench, Fleet, Lineup, SeatRow, Seats, first_seats, has_arrived, has_seat, is_first_seat,
-  is_rising, seat_count,
-}
+import ./lineup { Lineup, has_arrived, is_rising }
 import ./patch { Patch, all_follow, new_journals, weather_for_hour, weathered_journals }
 import ./quick_math { thousandth }
+import ./seats { SeatRow, Seats, first_seats, has_seat, is_first_seat, seat_count }
 import ./serving { cubic_meters_in, is_spare, keeps_spares, may_wait, serve }
 import ./totals { have_same_hauls }
 

@@ -10,7 +10,7 @@ import ../equipment { Hours, Limits }
 import ../ledger { cubic_meters }
 import ../rows { Counts, Lane, lanes }
 import ../scenario { Scenario }
-import ./lineup { Fleet, can_work }
+import ./fleet { Fleet, can_work }
 import ./operation { Source, even_group_size }
 import ./trial_group { Fork, TrialGroup }
 

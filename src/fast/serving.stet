@@ -6,10 +6,11 @@ import ../equipment { Hours }
 import ../history { Journal, is_in_shift, is_no_oil, job_is_allowed }
 import ../rows { Counts, Floats, lanes, zero_floats }
 import ../tank_rules { Job }
+import ./bench { Bench, is_fair_offer }
 import ./hold { Berth, Hold, filling_follows_jobs, fits_tanks, leaves_other_tanks }
-import ./lineup { Bench, Seat, SeatRow, Seats, has_seat, is_fair_offer, seat_bit, seat_count }
 import ./patch { Patch, will_follow_jobs }
 import ./quick_math { thousandth, thousandth_of_nothing }
+import ./seats { Seat, SeatRow, Seats, has_seat, seat_bit, seat_count }
 import ./totals { haul_of, jobs_add_to_hauls, oil_in }
 
 // `seats` has the seat that had its turn in each lane, if any. `oil` is in liters too.

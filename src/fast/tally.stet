@@ -7,12 +7,13 @@ import ../ensemble { Ensemble }
 import ../equipment { Hours }
 import ../estimate { Estimate }
 import ../ledger { Ledger, cubic_meters }
+import ../order { has_no_repeats }
 import ../rows { Counts, Floats, lanes }
 import ../scenario { Scenario }
 import ./aging as fast_aging { Aging }
 import ./digest { Digest }
+import ./fleet { Fleet }
 import ./hauls { Hauls }
-import ./lineup { Fleet, has_no_repeats }
 import ./operation { Operation, group_size }
 import ./patch { Patch }
 import ./pool { Pool, pool_batches }

@@ -5,7 +5,7 @@ import ../ledger { cubic_meters }
 import ../rows { Floats, lanes }
 import ../scenario { Scenario }
 import ./aging as fast_aging { Aging }
-import ./lineup { Fleet }
+import ./fleet { Fleet }
 import ./operation { Operation }
 
 pub type TrialGroup {

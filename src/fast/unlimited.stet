@@ -9,7 +9,8 @@ import ../history {
 import ../rows { Counts, Floats, lanes, zero_counts, zero_floats }
 import ../scenario { Scenario }
 import ../tank_rules { Job }
-import ./lineup { Fleet, Lineup, Member, can_work, has_arrived, is_rising, is_true_copy }
+import ./fleet { Fleet, Member, can_work, is_true_copy }
+import ./lineup { Lineup, has_arrived, is_rising }
 import ./patch { Patch, all_follow, new_journals, weather_for_hour, weathered_journals }
 import ./quick_math { lesser, thousandth, thousandth_of_nothing }
 import ./totals {
