@@ -3,41 +3,16 @@
 // skimmer could have filled with oil, may be held back. A small tank that's taken first can hold a
 // skimmer up, and a large one can leave a shuttle idle, so three orders of the tanks are tried.
 import parallel
-import ./aging { Start }
 import ./ensemble { Ensemble }
 import ./equipment { Tank }
-import ./fast/fleet { Fleet }
-import ./fast/operation { even_group_size }
-import ./fast/pool { Pool }
-import ./fast/screening { screen }
-import ./fast/trial_group { Fork, TrialGroup }
 import ./order { has_no_repeats }
-import ./rows { lanes }
 import ./scenario { Scenario }
-
-// Orders are compared on the same histories, so a few hundred are enough to tell them apart.
-const trial_histories = 512
-
-// Most places for a skimmer are ruled out on just this many batches.
-const screening_batches = 4
+import ./trials { Candidate, Plan, Trials }
 
 // A reordering has to gain this share of the oil, so that the order isn't shuffled for nothing.
 const worthwhile_gain = 0.001
 
 const most_turns_at_once = 2
-
-// `screened` has the first batches. `rest` has the other histories, sorted as `origins` says. They
-// don't depend on the tanks, so the trials for each list of tanks share them.
-pub type Trials {
-  pub readonly scenario: read Scenario,
-  screened: Frozen<TrialGroup>,
-  rest: Frozen<List<TrialGroup>>,
-  origins: List<Size>,
-}
-
-// `recovered` is the total over the trials, in cubic meters.
-type Plan { order: List<Size>, recovered: F64 }
-  claim has_no_repeats(@order)
 
 // `scenario` has its tanks in the order in which they're taken. `order` has the skimmers to send,
 // by their positions in it.
@@ -51,17 +26,17 @@ pub fn suggest_dispatch(listed: Scenario, ensemble: Ensemble) -> Dispatch {
   claim identical(result.scenario, Scenario { ..listed, tanks: result.scenario.tanks })
 
   if listed.skimmers.is_empty() { return Dispatch { scenario: listed, order: [] } }
-  Trials.new(listed, ensemble).suggest(listed.tanks)
+  best_dispatch(Trials.new(listed, ensemble), listed)
 }
 
-// The dispatch for the scenario as it would be with these tanks in place of its own.
-pub fn Trials.suggest(self, tanks: [Tank]) -> Dispatch {
+// The same, on histories that have already been drawn.
+pub fn best_dispatch(trials: Trials, listed: Scenario) -> Dispatch {
   claim has_no_repeats(result.order)
-  claim is_permutation(result.scenario.tanks, tanks)
-  claim identical(result.scenario, Scenario { ..@scenario, tanks: result.scenario.tanks })
+  claim is_permutation(result.scenario.tanks, listed.tanks)
+  claim identical(result.scenario, Scenario { ..listed, tanks: result.scenario.tanks })
 
-  scenarios = orders_to_try(tanks).map(ordered => Scenario { ..@scenario, tanks: ordered })
-  plans = parallel.map(scenarios, scenario => Trials { ..self, scenario }.search())
+  scenarios = orders_to_try(listed.tanks).map(tanks => Scenario { ..listed, tanks })
+  plans = parallel.map(scenarios, scenario => Search { trials, scenario }.best_plan())
   var best = 0
   for at in 1..plans.size {
     if is_clearly_better(plans[at], plans[best]) { best = at }
@@ -83,17 +58,12 @@ fn orders_to_try(tanks: [Tank]) -> List<List<Tank>> {
   orders
 }
 
-// The cubic meters that are recovered on average, if both of these orders are kept as they are.
-pub fn Trials.average_oil(self, tanks: [Tank], order: [Size]) -> F64 {
-  proved require has_no_repeats(order)
-
-  scenario = Scenario { ..@scenario, tanks }
-  Trials { ..self, scenario }.evaluate(order).recovered / F64(@screened.histories + @origins.size)
-}
+// The search for the skimmers' order, with the tanks in one of theirs.
+type Search { trials: read Trials, scenario: read Scenario }
 
 // It's a local search from two starts. Starting from nobody finds the cases where several skimmers
 // are only worth holding back together.
-fn Trials.search(self) -> Plan {
+fn Search.best_plan(self) -> Plan {
   skimmers = @scenario.skimmers
   everyone = List.filled_by(skimmers.size, at => Size(at))
   by_urgency = everyone.sorted_by(at => (skimmers[at].arrives, skimmers[at].limits.max_viscosity))
@@ -105,72 +75,12 @@ fn Trials.search(self) -> Plan {
   if is_clearly_better(from_nobody, from_everyone) { from_nobody } else { from_everyone }
 }
 
-pub fn Trials.new(scenario: Scenario, whole: Ensemble) -> Trials {
-  claim identical(result.scenario, scenario)
-
-  ensemble = Ensemble { ..whole, histories: min(whole.histories, trial_histories) }
-  screened_count = min(ensemble.batch_count(), screening_batches)
-  screened = Frozen.of(
-    TrialGroup.new(
-      List.filled_by(screened_count, index => Start.draw(scenario, ensemble.seed, index)),
-      min(ensemble.histories, screened_count * lanes),
-      ensemble.hours,
-    )
-  )
-  if screened_count == ensemble.batch_count() {
-    return Trials { scenario, screened, rest: Frozen.of([]), origins: [] }
-  }
-
-  Pool { starts, origins } = Pool.draw(scenario, ensemble, screened_count, ensemble.batch_count())
-  size = even_group_size(starts.size)
-  rest = parallel.filled_by(starts.size.ceil_div(size), at => {
-    histories = min(size * lanes, origins.size - at * size * lanes)
-    TrialGroup.new(starts[at * size..].first_items(size), histories, ensemble.hours)
-  })
-
-  Trials { scenario, screened, rest: Frozen.of(rest), origins }
-}
-
-fn Trials.evaluate(self, order: [Size]) -> Plan {
-  proved require has_no_repeats(order)
-
-  fleet = Fleet.new(@scenario.skimmers, order)
-  volumes = @screened.finish(@scenario, fleet, @screened.fork(@scenario, fleet, 0))
-  @complete([Plan { order: copy order, recovered: add_by_batch(0.0, volumes) }], 0)[0]
-}
-
-// Adds the rest of the histories to plans that count only the screened ones. Their orders differ
-// only in skimmers that haven't arrived before `fork_hour`.
-fn Trials.complete(self, plans: [Plan], fork_hour: Size) -> List<Plan> {
-  fleets = plans.map(plan => Fleet.new(@scenario.skimmers, plan.order))
-  by_group = parallel.map(@rest, group => {
-    fork = group.fork(@scenario, fleets[0], fork_hour)
-    parallel.map(fleets, fleet => group.finish(@scenario, fleet, fork))
-  })
-
-  List.filled_by(plans.size, index => {
-    var volumes = List.filled(@origins.size, 0.0)
-    for at, volume in by_group.flat_map(by_plan => by_plan[index]) {
-      volumes[@origins[at]] = volume
-    }
-
-    Plan { ..plans[index], recovered: add_by_batch(plans[index].recovered, volumes) }
-  })
-}
-
-// Plans that recover the same have to tie exactly, so histories are always added up this way.
-fn add_by_batch(start: F64, volumes: [F64]) -> F64 {
-  var total = start
-  for batch in volumes.chunks(lanes) { total += batch.sum() }
-  total
-}
-
 // Reconsiders each skimmer in turn, until none of them moves. That has to happen, since each change
 // recovers more oil, or the same oil with fewer skimmers.
-fn Trials.improve(self, start: [Size], skimmers: [Size]) -> Plan {
+fn Search.improve(self, start: [Size], skimmers: [Size]) -> Plan {
   proved require has_no_repeats(start)
 
-  var plan = @evaluate(start), turn = 0, turns_unchanged = 0
+  var plan = @trials.evaluate(@scenario, start), turn = 0, turns_unchanged = 0
   while turns_unchanged < skimmers.size {
     // The longer a plan has stood, the likelier it is to stand, so several turns are tried at once.
     ahead = min((turns_unchanged / 4).clamp(1, most_turns_at_once), skimmers.size - turns_unchanged)
@@ -191,17 +101,21 @@ fn Trials.improve(self, start: [Size], skimmers: [Size]) -> Plan {
 }
 
 // Tries the skimmer at its most promising place in the order, and held back.
-fn Trials.reconsider(self, plan: Plan, skimmer: Size) -> Plan {
+fn Search.reconsider(self, plan: Plan, skimmer: Size) -> Plan {
   others = plan.order.filter(other => other != skimmer)
-  volumes = screen(@scenario, @screened, Fleet.new(@scenario.skimmers, others + [skimmer]))
+  volumes = @trials.screen_places(@scenario, others, skimmer)
   place = best_place(volumes[..=others.size])
   candidates = [
-    Plan { order: others, recovered: volumes[others.size + 1] },
-    Plan { order: others[..place] + [skimmer] + others[place..], recovered: volumes[place] },
+    Candidate { order: others, screened_oil: volumes[others.size + 1] },
+    Candidate {
+      order: others[..place] + [skimmer] + others[place..],
+      screened_oil: volumes[place],
+    },
   ]
 
   // One of them may be the plan itself, which needn't be tried again.
-  tried = @complete(
+  tried = @trials.complete(
+    @scenario,
     candidates.filter(other => other.order != plan.order),
     @scenario.skimmers[skimmer].arrives,
   )

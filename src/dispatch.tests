@@ -100,10 +100,12 @@ test "with the largest tank first, the skimmers get an order of their own" {
 }
 
 // The most that any order can recover, if it begins with `start`.
-fn best_possible(trials: Trials, start: [Size]) -> F64 {
-  var best = trials.evaluate(start).recovered
-  for at in 0..trials.scenario.skimmers.size {
-    if not start.has(at) { best = max(best, best_possible(trials, start + [Size(at)])) }
+fn best_possible(trials: Trials, scenario: Scenario, start: [Size]) -> F64 {
+  var best = trials.evaluate(scenario, start).recovered
+  for at in 0..scenario.skimmers.size {
+    if not start.has(at) {
+      best = max(best, best_possible(trials, scenario, start + [Size(at)]))
+    }
   }
 
   best
@@ -115,7 +117,7 @@ test "on the example, no order at all is clearly better" {
   // The second has more histories than places are screened on.
   ensemble = Ensemble { histories: each(16, 96), hours: 36, seed: 1 }
   Dispatch { scenario, order } = suggest_dispatch(listed, ensemble)
-  recovered = Trials.new(scenario, ensemble).evaluate(order).recovered
+  recovered = Trials.new(scenario, ensemble).evaluate(scenario, order).recovered
   [bladder, workboat, barge] = listed.tanks else panic("it has three tanks")
   for tanks in [
     [bladder, workboat, barge],
@@ -123,7 +125,7 @@ test "on the example, no order at all is clearly better" {
     [workboat, barge, bladder],
   ] {
     other = Scenario { ..listed, tanks: copy tanks[..] }
-    expect recovered * 1.001 >= best_possible(Trials.new(other, ensemble), [])
+    expect recovered * 1.001 >= best_possible(Trials.new(other, ensemble), other, [])
   }
 }
 
@@ -131,14 +133,17 @@ test "no skimmer is sent twice, and no single change would clearly help" (seed: 
   ensemble = Ensemble { histories: 5, hours: 14, seed }
   Dispatch { scenario, order } = suggest_dispatch(Scenario.parse(any_scenario()), ensemble)
   trials = Trials.new(scenario, ensemble)
-  recovered = trials.evaluate(order).recovered
+  recovered = trials.evaluate(scenario, order).recovered
   expect Set.of(order).size == order.size
   for skimmer in 0..scenario.skimmers.size {
     others = order.filter(other => other != skimmer)
     is_sent = order.has(skimmer)
-    if is_sent { expect trials.evaluate(others).recovered < recovered }
+    if is_sent {
+      expect trials.evaluate(scenario, others).recovered < recovered
+    }
+
     for at in 0..=others.size {
-      moved = trials.evaluate(others[..at] + [Size(skimmer)] + others[at..]).recovered
+      moved = trials.evaluate(scenario, others[..at] + [Size(skimmer)] + others[at..]).recovered
       expect moved <= recovered * if is_sent { 1.001 } else { 1.0 }
     }
   }
@@ -150,7 +155,7 @@ test "any scenario gets the plain search's order, and the same volume for it" (s
   dispatch = suggest_dispatch(listed, ensemble)
   expect dispatch == plain_dispatch(listed, ensemble)
   Dispatch { scenario, order } = dispatch
-  expect Trials.new(scenario, ensemble).evaluate(order).recovered
+  expect Trials.new(scenario, ensemble).evaluate(scenario, order).recovered
     == PlainTrials.new(scenario, ensemble).recovered(order, ensemble.batch_count())
 }
 
@@ -195,8 +200,8 @@ test "the same trials serve other tanks, and average only the histories that the
   listed = Scenario.parse(example)
   ensemble = Ensemble { histories: each(5, 70, 600), hours: 12, seed: 1 }
   trials = Trials.new(Scenario { ..listed, tanks: [] }, ensemble)
-  dispatch = trials.suggest(listed.tanks)
+  dispatch = best_dispatch(trials, listed)
   expect dispatch == suggest_dispatch(listed, ensemble)
-  expect trials.average_oil(dispatch.scenario.tanks, dispatch.order)
+  expect trials.average_oil(dispatch.scenario, dispatch.order)
     == plain_average_oil(dispatch.scenario, ensemble, dispatch.order)
 }

@@ -1,11 +1,12 @@
 // Chooses which standby tanks to call out, and finds how late each call can be made.
 import parallel
-import ./dispatch { Dispatch, Trials }
+import ./dispatch { Dispatch, best_dispatch }
 import ./ensemble { Ensemble, HourCount }
 import ./equipment { Cost, Hours, Standby, Tank }
 import ./order { has_no_repeats }
 import ./scenario { Scenario }
 import ./shift { Shift }
+import ./trials { Trials }
 
 // The bar is this share of the most oil that the budget can buy.
 const bar_share = 0.99
@@ -26,11 +27,12 @@ pub type Choice {
   pub readonly chosen: Outcome,
   judged: List<Outcome>,
   bar: F64,
+  listed: read Scenario,
   trials: Trials,
   hours: HourCount,
 }
   claim has_no_repeats(@chosen.dispatch.order)
-  claim @trials.average_oil(@chosen.dispatch.scenario.tanks, @chosen.dispatch.order) >= @bar
+  claim @trials.average_oil(@chosen.dispatch.scenario, @chosen.dispatch.order) >= @bar
 
 // Returns none if there's nothing to choose. One more tank can lose oil, by holding a skimmer up,
 // and two can gain more than the sum of their gains, so every set that's affordable is searched.
@@ -48,10 +50,10 @@ pub fn choose_standby(listed: Scenario, ensemble: Ensemble, budget: Cost?) -> Ch
   if listed.skimmers.is_empty() or listed.standby.is_empty() { return none }
   trials = Trials.new(listed, ensemble)
   affordable = all_sets(listed.standby).filter(called => is_affordable(called, budget))
-  judged = parallel.map(affordable, called => judge(trials, called))
+  judged = parallel.map(affordable, called => judge(trials, listed, called))
   bar = bar_share * (judged.map(outcome => outcome.oil).max() else panic("calling none is free"))
   chosen = cheapest_reaching(judged, bar, listed.standby)
-  Choice { chosen, judged, bar, trials, hours: ensemble.hours }
+  Choice { chosen, judged, bar, listed, trials, hours: ensemble.hours }
 }
 
 // Each has its tanks in their listed order.
@@ -71,15 +73,13 @@ fn is_affordable(called: [Standby], budget: Cost?) -> Bool {
   if budget is some(limit) { cost_of(called) <= limit } else { true }
 }
 
-fn judge(trials: Trials, called: [Standby]) -> Outcome {
-  claim result.called == called and result.is_of(trials.scenario)
-  claim identical(
-    result.oil,
-    trials.average_oil(result.dispatch.scenario.tanks, result.dispatch.order),
-  )
+fn judge(trials: Trials, listed: Scenario, called: [Standby]) -> Outcome {
+  claim result.called == called and result.is_of(listed)
+  claim identical(result.oil, trials.average_oil(result.dispatch.scenario, result.dispatch.order))
 
-  dispatch = trials.suggest(trials.scenario.tanks + called.map(offer => offer.tank))
-  oil = trials.average_oil(dispatch.scenario.tanks, dispatch.order)
+  tanks = listed.tanks + called.map(offer => offer.tank)
+  dispatch = best_dispatch(trials, Scenario { ..listed, tanks })
+  oil = trials.average_oil(dispatch.scenario, dispatch.order)
   Outcome { called, dispatch, oil }
 }
 
@@ -108,14 +108,12 @@ pub fn Choice.advice(self) -> Advice {
   }
 
   // Somebody is there to make each call, and none is later than it could be put off.
-  claim if @latest_calls() returns latest {
-    can_be_made(result.calls, latest, @trials.scenario.shift)
-  }
+  claim if @latest_calls() returns latest { can_be_made(result.calls, latest, @listed.shift) }
 
   Advice {
     calls: @calls_in_shift(@latest_calls()),
     cost: cost_of(@chosen.called),
-    adds: parallel.map(@trials.scenario.standby, offer => @added_by(offer)),
+    adds: parallel.map(@listed.standby, offer => @added_by(offer)),
     gain: @chosen.oil - @oil_with([]),
   }
 }
@@ -127,14 +125,15 @@ spec fn can_be_made(calls: Calls, limits: Calls, shift: Shift) -> Bool {
 }
 
 fn Choice.added_by(self, offer: Standby) -> F64 {
-  with_it = @trials.scenario.standby.filter(other => other == offer or @chosen.called.has(other))
+  with_it = @listed.standby.filter(other => other == offer or @chosen.called.has(other))
   without_it = with_it.filter(other => other != offer)
   max(@oil_with(with_it) - @oil_with(without_it), 0.0)
 }
 
 // A set that's over budget hasn't been searched yet.
 fn Choice.oil_with(self, called: [Standby]) -> F64 {
-  @judged.first_where(outcome => outcome.called == called)?.oil else judge(@trials, called).oil
+  @judged.first_where(outcome => outcome.called == called)?.oil
+    else judge(@trials, @listed, called).oil
 }
 
 // Puts off each call in turn, costliest first, until the next hour would miss the bar. A later
@@ -171,9 +170,9 @@ fn Choice.calls_in_shift(self, latest: Calls) -> Calls {
   }
 
   claim if @reaches_bar(result) returns reached { reached }
-  claim can_be_made(result, latest, @trials.scenario.shift)
+  claim can_be_made(result, latest, @listed.shift)
 
-  wanted = brought_forward(latest, @trials.scenario.shift)
+  wanted = brought_forward(latest, @listed.shift)
   if wanted == latest { return latest }
   if @reaches_bar(wanted) { wanted } else { @calls_up_to(wanted) }
 }
@@ -194,16 +193,16 @@ fn Choice.calls_up_to(self, wanted: Calls) -> Calls {
   }
 
   claim if @reaches_bar(result) returns reached { reached }
-  claim can_be_made(result, wanted, @trials.scenario.shift)
+  claim can_be_made(result, wanted, @listed.shift)
 
   var calls = @calls_at_once()
   for offer in @costliest_first() {
     invariant if @reaches_bar(calls) returns reached { reached }
-    invariant can_be_made(calls, wanted, @trials.scenario.shift)
+    invariant can_be_made(calls, wanted, @listed.shift)
 
     name = offer.tank.name
     for hour in reverse 1..=wanted[name] {
-      if not @trials.scenario.shift.is_on_at(hour) { continue }
+      if not @listed.shift.is_on_at(hour) { continue }
       tried = with_call(copy calls, name, hour)
       if @reaches_bar(tried) {
         calls = tried
@@ -228,8 +227,8 @@ fn with_call(take calls: Calls, name: Str, hour: Hours) -> Calls {
 
 // The skimmers and the tanks keep the orders that were found for calls at hour 0.
 fn Choice.reaches_bar(self, calls: Calls) -> Bool {
-  tanks = delayed(@chosen.dispatch.scenario.tanks, calls)
-  @trials.average_oil(tanks, @chosen.dispatch.order) >= @bar
+  Dispatch { scenario, order } = @chosen.dispatch
+  @trials.average_oil(Scenario { ..scenario, tanks: delayed(scenario.tanks, calls) }, order) >= @bar
 }
 
 fn delayed(tanks: [Tank], calls: Calls) -> List<Tank> {

@@ -14,7 +14,8 @@ import ./fleet { Fleet, can_work }
 import ./operation { Source, even_group_size }
 import ./trial_group { Fork, TrialGroup }
 
-// A set of these histories fits in a u64.
+// Most places for a skimmer are ruled out on just this many batches. Another number would change
+// the orders that are found, and a set of any more histories wouldn't fit in a u64.
 pub const max_screened_batches = 4
 
 // A history, with the guest at any place from this one until the next trial's.
