@@ -105,22 +105,33 @@ fn Search.reconsider(self, plan: Plan, skimmer: Size) -> Plan {
   others = plan.order.filter(other => other != skimmer)
   volumes = @trials.screen_places(@scenario, others, skimmer)
   place = best_place(volumes[..=others.size])
-  candidates = [
-    Candidate { order: others, screened_oil: volumes[others.size + 1] },
-    Candidate {
-      order: others[..place] + [skimmer] + others[place..],
-      screened_oil: volumes[place],
-    },
-  ]
+  left_out = Candidate { order: others, screened_oil: volumes[others.size + 1] }
+  put_in = Candidate {
+    order: others[..place] + [skimmer] + others[place..],
+    screened_oil: volumes[place],
+  }
 
   // One of them may be the plan itself, which needn't be tried again.
-  tried = @trials.complete(
-    @scenario,
-    candidates.filter(other => other.order != plan.order),
-    @scenario.skimmers[skimmer].arrives,
-  )
-  held_back = tried.first_where(other => other.order == candidates[0].order) else plan
-  placed = tried.first_where(other => other.order == candidates[1].order) else plan
+  match plan.order.find(skimmer) {
+    none => next_plan(plan, held_back: plan, placed: @complete([put_in], skimmer)[0])
+    some(at) if at == place =>
+      next_plan(plan, held_back: @complete([left_out], skimmer)[0], placed: plan)
+    some(_) => {
+      both = @complete([left_out, put_in], skimmer)
+      next_plan(plan, held_back: both[0], placed: both[1])
+    }
+  }
+}
+
+// The candidates differ only in this skimmer, so they're the same until it arrives.
+fn Search.complete(self, candidates: [Candidate], skimmer: Size) -> List<Plan> {
+  proved require every candidate in candidates { has_no_repeats(candidate.order) }
+
+  @trials.complete(@scenario, candidates, @scenario.skimmers[skimmer].arrives)
+}
+
+// A skimmer is sent only if it adds oil, and one that's already sent moves only for a clear gain.
+fn next_plan(plan: Plan, held_back: Plan, placed: Plan) -> Plan {
   if held_back.recovered >= plan.recovered {
     return if placed.recovered > held_back.recovered { placed } else { held_back }
   }
