@@ -1,5 +1,5 @@
 // A slow model of which standby tanks are called and when, by README.md's rules, on the plain
-// search. Tests hold standby.stet to it.
+// search. Tests hold standby.stet and calls.stet to it.
 import ./dispatch { Dispatch }
 import ./ensemble { Ensemble }
 import ./equipment { Hours }
