@@ -21,9 +21,15 @@ import ./serving { has_hauled, has_served }
 import ./totals { collect, collecting_is_exact, haul_of, oil_in, stays_exact, total_in }
 
 // The most steps that can be noted before they're settled.
-pub const max_steps = 32
+pub const max_steps = seat_count
 
 pub type Step = Int where 0 <= it < max_steps
+
+// A set of steps is kept just as a set of seats is, so that the lemmas in ./seats serve for both.
+// That's why there are as many steps as seats.
+inline fn step_bit(step: Step) -> u32 { seat_bit(Seat(step)) }
+
+spec fn has_step(steps: u32, step: Int) -> Bool { has_seat(steps, step) }
 
 // One batch's steps. `taken` has the steps in which a lane's next skimmer had its turn, with the
 // first as the top bit.
@@ -119,11 +125,7 @@ pub inline fn Hauls.note(
 
   edit notes = @batches[batch]
   for k in 0..lanes {
-    notes.taken[k] = if served[k] != 0 {
-      notes.taken[k] | seat_bit(Seat(step))
-    } else {
-      notes.taken[k]
-    }
+    notes.taken[k] = if served[k] != 0 { notes.taken[k] | step_bit(step) } else { notes.taken[k] }
   }
 
   var row = zero_floats
@@ -241,7 +243,7 @@ inline fn take_steps(seat: Seat, served: Seats, edit taken: [u32; lanes]) -> [u3
     proof single_seat(served[k], seat)
     is_served = (served[k] & seat_bit(seat)) != 0
     steps[k] = if is_served { u32(taken[k].leading_zeros()) } else { max_steps }
-    taken[k] = if is_served { taken[k] ^ seat_bit(Seat(steps[k] % max_steps)) } else { taken[k] }
+    taken[k] = if is_served { taken[k] ^ step_bit(Step(steps[k] % max_steps)) } else { taken[k] }
   }
 
   steps

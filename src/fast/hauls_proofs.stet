@@ -48,7 +48,7 @@ spec fn is_in_order(notes: Notes, k: Int, waiting: u32, end: Int) -> Bool {
   })
     and (every seat, step in tab.step_of {
       if is_served(notes, k, waiting, seat) {
-        has_seat(notes.taken[k], step)
+        has_step(notes.taken[k], step)
           and tab.seat_of[step] == seat
           and identical(notes.liters[step / 8][step % 8][k], F32(tab.poured[seat]))
       } else {
@@ -56,7 +56,7 @@ spec fn is_in_order(notes: Notes, k: Int, waiting: u32, end: Int) -> Bool {
       }
     })
     and (every step, seat in tab.seat_of {
-      if has_seat(notes.taken[k], step) {
+      if has_step(notes.taken[k], step) {
         step < end
           and step <= notes.last_step
           and is_served(notes, k, waiting, seat)
@@ -147,7 +147,7 @@ pub spec fn has_noted(
     and after.last_step == step
     and every k in 0..lanes {
       after.taken[k]
-          == (if served[k] != 0 { before.taken[k] | seat_bit(Seat(step)) } else { before.taken[k] })
+          == (if served[k] != 0 { before.taken[k] | step_bit(step) } else { before.taken[k] })
         and after.tabs[k] == before.tabs[k].after(served[k], seats[k], step, liters[k])
         and every other in 0..max_steps {
           identical(
@@ -275,7 +275,7 @@ spec fn has_steps_left(notes: Notes, k: Int, steps: u32, seats: u32) -> Bool {
   require 0 <= k < lanes
 
   every step, seat in notes.tabs[k].seat_of {
-    has_seat(steps, step) == (has_seat(notes.taken[k], step) and has_seat(seats, seat))
+    has_step(steps, step) == (has_step(notes.taken[k], step) and has_seat(seats, seat))
   }
 }
 
@@ -344,7 +344,7 @@ proof fn settling_begins(
 
 spec fn has_taken_step(is_served: Bool, before: u32, after: u32, step: u32) -> Bool {
   if is_served {
-    step == before.leading_zeros() and after == before ^ seat_bit(Seat(step % max_steps))
+    step == before.leading_zeros() and after == before ^ step_bit(Step(step % max_steps))
   } else {
     step == max_steps and after == before
   }
@@ -377,9 +377,9 @@ proof fn first_step_is_the_seats(
   prove has_seat(notes.waited[k] ^ waiting, seat) == is_served(notes, k, waiting, seat)
 
   if is_served(notes, k, waiting, seat) {
-    prove has_seat(before, step)
+    prove has_step(before, step)
     prove every other in 0..max_steps {
-      has_seat(after, other) == (has_seat(before, other) and other != step)
+      has_step(after, other) == (has_step(before, other) and other != step)
     }
   }
 }
