@@ -91,6 +91,8 @@ pub fn Hauls.new(fleet: Fleet, batch_count: Size) -> Hauls {
   }
 }
 
+pub inline fn Hauls.empty() -> Hauls { Hauls { batches: [] } }
+
 // What the skimmer at that place in the order has collected.
 pub inline fn Hauls.at(self, batch: Size, place: Size) -> read Collected {
   @batches[batch].totals[place]

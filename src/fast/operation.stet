@@ -149,11 +149,11 @@ pub fn Operation.weather(edit self, now: [Conditions]) {
   @hours_passed = proof_only(@hours_passed + 1)
 }
 
+// Everyone who can work in this hour skims, as far as there are tanks.
 pub simd fn Operation.skim(edit self, fleet: Fleet, tanks: [Tank], hour: Hours, now: [Conditions]) {
   proved require @can_skim(fleet, tanks, hour, now)
   claim identical(@scenario, old @scenario) and @hours_passed == old @hours_passed
 
-  var no_hauls = Hauls.new(fleet, 0)
   @lineup.choose(fleet, hour, @patches, now)
   spec places = @lineup.places
   for first in 0..@lineup.places.size by seat_count {
@@ -169,7 +169,7 @@ pub simd fn Operation.skim(edit self, fleet: Fleet, tanks: [Tank], hour: Hours, 
       // Only those who were called to this bench have worked, and they've stopped waiting.
       invariant is_under_way(self, called, hour, now)
 
-      @step(tanks, hour, now, (_, waiting) => first_seats(waiting), edit no_hauls, none)
+      @step_without_hauls(tanks, hour, now, (_, waiting) => first_seats(waiting))
     }
 
     proof later_places_stay_idle(self, called, fleet, places, first, end, hour, now)
@@ -253,7 +253,6 @@ pub simd fn Operation.skim_with_guest(
   last_place = Size(fleet.members.size - 1)
   @lineup.choose(fleet, hour, @patches, now)
   if @lineup.places.last() != last_place { return @skim(fleet, tanks, hour, now) }
-  var no_hauls = Hauls.new(fleet, 0)
   other_count = @lineup.places.size - 1
   spec places = @lineup.places
   spec guest_skimmer = fleet.members[last_place].skimmer
@@ -289,13 +288,11 @@ pub simd fn Operation.skim_with_guest(
     while @turn_count > 0 {
       invariant is_under_way(self, called, hour, now)
 
-      @step(
+      @step_without_hauls(
         tanks,
         hour,
         now,
         (batch, waiting) => guest.next_seats(guest_places[batch], waiting),
-        edit no_hauls,
-        none,
       )
     }
 
@@ -364,6 +361,23 @@ inline fn Operation.queue_batches(edit self) {
 }
 
 inline fn is_anyone_waiting(waiting: Seats) -> Bool { masks.bitmask_x16(k => waiting[k] != 0) != 0 }
+
+// The search wants only the oil that's recovered, and not who got it. It still goes through `step`,
+// so that there's one loop to prove. That's inlined, so the noting and the empty hauls cost
+// nothing.
+inline fn Operation.step_without_hauls(
+  edit self,
+  tanks: [Tank],
+  hour: Hours,
+  now: [Conditions],
+  next_seats: fn(Size, Seats) -> SeatRow,
+) {
+  proved require identical(tanks, @scenario.tanks) and is_called(self, hour, now)
+  claim is_under_way(self, old self, hour, now)
+
+  var no_hauls = Hauls.empty()
+  @step(tanks, hour, now, next_seats, edit no_hauls, none)
+}
 
 data Noting { step: Step, seating: ProofOnly<Seating> }
 
