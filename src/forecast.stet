@@ -3,7 +3,7 @@ import parallel
 import ./ensemble { Ensemble }
 import ./estimate { Estimate }
 import ./fast/pool { pool_batches }
-import ./fast/tally { Study, Tally, Volume }
+import ./fast/tally { Study, Tally }
 import ./order { has_no_repeats }
 import ./rows { lanes }
 import ./scenario { Scenario }
@@ -114,30 +114,30 @@ fn sum_up(study: Study, take tally: Tally) -> Forecast? {
   windows = tally.windows.windows(study.subjects, study.ensemble)
   Forecast {
     fate: Fate {
-      floating: estimates[Int(Volume.floating)],
-      evaporated: estimates[Int(Volume.evaporated)],
-      dispersed: estimates[Int(Volume.dispersed)],
-      recovered: estimates[Int(Volume.recovered)],
-      spilled: estimates[Int(Volume.spilled)],
+      floating: estimates.of(:floating),
+      evaporated: estimates.of(:evaporated),
+      dispersed: estimates.of(:dispersed),
+      recovered: estimates.of(:recovered),
+      spilled: estimates.of(:spilled),
     },
     hauls: List.filled_by(tally.hauls.size, place => Haul {
       skimmer: study.fleet.members[place].skimmer,
       chance: F64(tally.hauls[place].histories) / histories,
-      oil: estimates[Volume.all.size + place],
+      oil: estimates.of_haul(place),
       // A ratio of the sums could differ from this ratio of the means in its last bit.
       oil_share: (tally.hauls[place].oil / histories) / (tally.hauls[place].liquid / histories),
     }),
     storage: Storage {
-      oil: estimates[Int(Volume.oil)],
-      water: estimates[Int(Volume.water)],
-      liquid: estimates[Int(Volume.liquid)],
+      oil: estimates.of(:oil),
+      water: estimates.of(:water),
+      liquid: estimates.of(:liquid),
     },
     unlimited_storage: Storage {
-      oil: estimates[Int(Volume.unlimited_oil)],
-      water: estimates[Int(Volume.unlimited_water)],
-      liquid: estimates[Int(Volume.unlimited_liquid)],
+      oil: estimates.of(:unlimited_oil),
+      water: estimates.of(:unlimited_water),
+      liquid: estimates.of(:unlimited_liquid),
     },
-    windows: copy windows[..study.scenario.skimmers.size],
-    kind_windows: copy windows[study.scenario.skimmers.size..],
+    windows: take windows.of_skimmers,
+    kind_windows: take windows.of_kinds,
   }
 }

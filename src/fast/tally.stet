@@ -22,7 +22,7 @@ import ./windows { Subjects, Watch, WindowTally }
 
 // What all the groups of a forecast share.
 pub type Study {
-  pub readonly scenario: read Scenario,
+  scenario: read Scenario,
   pub readonly ensemble: Ensemble,
   pub readonly fleet: Fleet,
   // With unlimited tanks, the skimmers that were held back work too, after the others, since a
@@ -66,8 +66,11 @@ pub data HaulTally { histories: Int = 0, oil: F64 = 0.0, liquid: F64 = 0.0 }
 pub type Tally {
   pub readonly windows: WindowTally,
   pub readonly hauls: List<HaulTally>,  // in dispatch order
-  volumes: List<Digest>,                // for each Volume, and then for the oil in each haul
+  volumes: List<Digest>,                // in one list, so that the cores can share them all out
 }
+
+// `volumes` has a digest for each Volume, and then one for the oil in each haul.
+fn haul_index(place: Size) -> Size { Volume.all.size + place }
 
 pub fn Tally.new(study: Study) -> Tally {
   Tally {
@@ -101,12 +104,20 @@ pub fn Tally.narrow(edit self, histories: Int, margin: F64) {
   @volumes.parallel_each((_, edit digest) => digest.narrow(histories, margin))
 }
 
-// Follows `volumes`. Returns none if a percentile was missed.
-pub fn Tally.estimates(edit self) -> List<Estimate>? {
+// It follows a tally's `volumes`.
+pub type Estimates { all: List<Estimate> }
+
+pub fn Estimates.of(self, volume: Volume) -> Estimate { @all[Int(volume)] }
+
+// The oil that's collected by the skimmer at that place in the order.
+pub fn Estimates.of_haul(self, place: Size) -> Estimate { @all[haul_index(place)] }
+
+// Returns none if a percentile was missed.
+pub fn Tally.estimates(edit self) -> Estimates? {
   var found = List<Estimate?>.filled(@volumes.size, none)
   edit volumes = @volumes[..]
   parallel.each_index(volumes.size, at => { found[at] = volumes[at].estimate() })
-  if found.has(none) { none } else { found.filter_map(estimate => estimate) }
+  if found.has(none) { none } else { Estimates { all: found.filter_map(estimate => estimate) } }
 }
 
 pub fn Tally.run_pool(edit self, study: Study, index: Size) {
@@ -203,7 +214,7 @@ simd fn Tally.add_hauls(edit self, histories: Size, fleet: Fleet, hauls: Hauls) 
       .sorted_by(at => fleet.members[at].skimmer) {
     oil = column(histories, (at, k) => hauls.at(at, place).oil[k])
     liquid = column(histories, (at, k) => hauls.at(at, place).liquid[k])
-    @volumes[Volume.all.size + place].add(oil[..histories])
+    @volumes[haul_index(place)].add(oil[..histories])
     edit haul = @hauls[place]
     haul.histories += liquid[..histories].count(volume => volume > 0.0)
     haul.oil += math.sum(oil[..histories])

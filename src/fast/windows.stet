@@ -54,8 +54,11 @@ pub fn WindowTally.merge(edit self, other: WindowTally) {
   for at, edit hours in @workable_hours { hours.merge(other.workable_hours[at]) }
 }
 
-pub fn WindowTally.windows(self, subjects: Subjects, ensemble: Ensemble) -> List<Window> {
-  List.filled_by(subjects.all.size, at => {
+// These follow the scenario's skimmers, and Kind.all.
+pub data Windows { of_skimmers: List<Window>, of_kinds: List<Window> }
+
+pub fn WindowTally.windows(self, subjects: Subjects, ensemble: Ensemble) -> Windows {
+  var windows = List.filled_by(subjects.all.size, at => {
     Subject { class, arrives } = subjects.all[at]
     tally = @classes[class]
     Window {
@@ -66,6 +69,9 @@ pub fn WindowTally.windows(self, subjects: Subjects, ensemble: Ensemble) -> List
       timeline: tally.timeline(arrives, ensemble),
     }
   })
+
+  of_kinds = windows.split_off(windows.size - Kind.all.size)
+  Windows { of_skimmers: windows, of_kinds }
 }
 
 fn ClassTally.usual_ending(self, ensemble: Ensemble) -> Ending {

@@ -21,5 +21,6 @@ test "with nobody sent, the windows are exactly the plain forecast's" (seed: Int
   var tally = WindowTally.new(subjects)
   tally.merge(part)
   plain = plain_forecast(scenario, ensemble, [])
-  expect tally.windows(subjects, ensemble) == plain.windows + plain.kind_windows
+  expect tally.windows(subjects, ensemble)
+    == Windows { of_skimmers: plain.windows, of_kinds: plain.kind_windows }
 }
