@@ -1,7 +1,7 @@
 // Shows one history hour by hour, so that a responder can see what's behind the forecast.
 import ./ensemble { Ensemble }
+import ./layout { columns, volume_text }
 import ./ledger { cubic_meters }
-import ./report { columns, volume_text }
 import ./response { simulate_response }
 import ./rows { lanes }
 import ./scenario { Scenario }

@@ -1,9 +1,9 @@
 // Words a forecast for the response team.
-import unicode
 import ./ensemble { Ensemble }
 import ./equipment { Kind, Skimmer }
 import ./estimate { Estimate }
 import ./forecast { Fate, Forecast, Storage }
+import ./layout { columns, volume_text }
 import ./scenario { Scenario }
 import ./shift { Shift }
 import ./standby { Advice }
@@ -205,6 +205,9 @@ fn storage_advice(forecast: Forecast, unit: Unit) -> Text {
   "{advice}, or {unlimited} {unit.symbol} to keep every skimmer working."
 }
 
+// The advice compares its figures as a reader would, since two volumes that print the same would
+// offer no more room. Reading them back rounds just as printing did, and comparing the texts
+// wouldn't do, since 9.96 prints as 10.0 and 10.4 as 10.
 fn printed_value(figure: Str) -> F64 {
   figure.replace(",", "").to_float() else panic("a volume is printed as a number")
 }
@@ -253,27 +256,5 @@ fn volume_row(label: Str, estimate: Estimate, unit: Unit) -> List<Text> {
     volume_text(estimate.high, unit),
   ]
 }
-
-// Shows at least two digits of any volume that a team could measure.
-pub fn volume_text(cubic_meters: F64, unit: Unit) -> Text {
-  value = cubic_meters / unit.size
-  places = if value < 0.0005 or value >= 10.0 { 0 } else if value >= 1.0 { 1 } else { 3 }
-  value.to_fixed(places).with_commas()
-}
-
-// `alignments` has an l or an r for each column.
-pub fn columns(rows: [List<Text>], alignments: Str) -> Text {
-  unicode.format_table(rows, alignments.bytes.map(side => if side == 'r' {
-    unicode.Align.right
-  } else {
-    :left
-  }))
-}
-
-expect volume_text(1e-9, :cubic_meters) == "0"
-expect volume_text(1589.9, :barrels) == "10,000"
-
-expect [0.0, 0.0123, 2.46].map(volume => volume_text(volume, :cubic_meters))
-  == ["0", "0.012", "2.5"]
 
 expect [0.0, 0.001, 0.5, 0.999, 1.0].map(percent_text) == ["0%", "<1%", "50%", ">99%", "100%"]
