@@ -13,9 +13,6 @@ pub data Ensemble { histories: HistoryCount, hours: HourCount, seed: Int }
 
 pub fn Ensemble.batch_count(self) -> Size { @histories.ceil_div(lanes) }
 
-// The last batch may have lanes to spare.
-pub fn Ensemble.lanes_used(self, index: Size) -> Size { min(lanes, @histories - index * lanes) }
-
 pub fn Ensemble.batch(self, scenario: Scenario, index: Size) -> Batch {
   Batch.new(scenario, @seed, index, @hours)
 }

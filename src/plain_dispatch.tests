@@ -3,7 +3,7 @@
 // fast/screening.stet to it, so it shares neither their code nor their constants.
 import ./aging { Batch }
 import ./dispatch { Dispatch }
-import ./ensemble { Ensemble }
+import ./ensemble { Ensemble, lanes_used }
 import ./equipment { Tank }
 import ./ledger { cubic_meters }
 import ./response { simulate_response }
@@ -105,7 +105,7 @@ pub fn PlainTrials.recovered(self, order: [Size], batch_count: Size) -> F64 {
     batch = @batches[index]
     parts = simulate_response(@scenario, order, batch).ledger.recovered
     var volume = 0.0
-    for k in 0..@ensemble.lanes_used(index) { volume += cubic_meters(parts[k], batch.spilled[k]) }
+    for k in 0..lanes_used(@ensemble, index) { volume += cubic_meters(parts[k], batch.spilled[k]) }
     volume
   })
 

@@ -2,7 +2,7 @@
 // sorts them. Tests hold forecast.stet and src/fast to it.
 import ./aging { Batch }
 import ./collected { Collected }
-import ./ensemble { Ensemble }
+import ./ensemble { Ensemble, lanes_used }
 import ./equipment { Kind, Limits, Tank, max_liters }
 import ./estimate { Estimate }
 import ./forecast { Fate, Forecast, Haul, Storage }
@@ -55,7 +55,7 @@ pub fn plain_forecast(scenario: Scenario, ensemble: Ensemble, order: [Size]) -> 
 fn run_batch(scenario: Scenario, ensemble: Ensemble, order: [Size], index: Size) -> Outcome {
   batch = ensemble.batch(scenario, index)
   run = simulate_response(scenario, order, batch)
-  used = ensemble.lanes_used(index)
+  used = lanes_used(ensemble, index)
   Outcome {
     spilled: batch.spilled,
     ledger: run.ledger,
@@ -118,18 +118,18 @@ data BatchWindows {
   timeline: [u16; max_periods],
 }
 
-// Only the first `lanes_used` lanes count in the timeline.
+// Only the first `lane_count` lanes count in the timeline.
 simd fn BatchWindows.measure(
   limits: Limits,
   arrives: Int,
   shift: Shift,
   batch: Batch,
   run: Run,
-  lanes_used: Size,
+  lane_count: Size,
 ) -> BatchWindows {
   var closes = zero_counts, workable_hours = zero_counts, timeline = [u16(0); max_periods]
   period = period_hours(batch.hours.size)
-  used = i32(lanes_used)
+  used = i32(lane_count)
   for hour, now in batch.hours {
     film = run.hours[hour].film
     is_at_work = hour >= arrives and shift.covers(hour)
