@@ -23,9 +23,8 @@
 - A skimmer is judged against the oil as it is at the hour's end. The film counts only the oil, without its water.
 - Skimmers are towed at 0.35 m/s. A slick stops spreading at 0.1 mm.
 - Changing tanks takes no time, apart from the rest of the hour in which one fills.
-- A window closes for good at the first hour when the oil is too thick or the slick too thin. Waves and the shift only interrupt it. Windows assume the suggested dispatch, whose skimming thins the slick, and ignore whether a tank is free.
-- The order aims at the most oil on average. It's chosen on the first 512 histories, and reported on all of them.
-- A skimmer is held back if the search finds that it adds no oil. The search starts from the order of arrival, and only reorders to gain more than 0.1%.
+- A window that has closed never opens again, but waves and the shift only interrupt it. Windows assume the suggested dispatch, whose skimming thins the slick, and ignore whether a tank is free.
+- The search starts from the skimmers' order of arrival, and only reorders them to gain more than 0.1%.
 - Tanks are ranked by their capacities in whole liters. The report names their order only if a skimmer is sent and there are two or more, and then names even those that are never used.
 - Sets of standby tanks are compared by their unrounded oil, so two that print the same may not tie.
 - With no skimmer, standby lines are read and checked, and none is called.
@@ -34,4 +33,4 @@
 - Only LF or CR LF ends a line. Unicode's other line breaks are white space within it, so they don't end a comment. A zero-width space isn't white space.
 - Names are single words, and no two pieces of equipment share one, even on standby.
 - An unknown field, a repeated line or a range with three dots is refused. So is an unknown keyword, with a message that lists all seven.
-- A forecast has at most 8,760 hours and 1,000,000 histories, and quantities have the bounds in src/units.stet. These keep 32-bit lanes in range and memory modest.
+- Quantities have the bounds in src/units.stet, which keep 32-bit lanes in range.

@@ -28,3 +28,17 @@ expect_text err 'no such file or folder'
 
 expect_exit 0 "$PROGRAM" --help
 expect_text out usage
+
+# README.md shows this scenario and its whole report, each as an indented block.
+expect_in_readme() {
+  readme=$(sed 's/^    //' "$(dirname "$0")/../README.md")
+  case $readme in
+    *"$(cat "$1")"*) ;;
+    *) echo "README.md doesn't show this:"; cat "$1"; exit 1 ;;
+  esac
+}
+
+small="$(dirname "$0")/../examples/small.txt"
+expect_in_readme "$small"
+expect_exit 0 "$PROGRAM" "$small" --hours 48
+expect_in_readme out

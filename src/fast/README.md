@@ -1,6 +1,6 @@
 # A map of the fast simulation
 
-This folder makes the forecast and runs the search's trials. It has to give the answers of the plain simulation in [../response.stet](../response.stet), to the last bit, so read that first. The main [README.md](../../README.md#how-it-works) says what's proved and what's tested.
+This folder makes the forecast and runs the search's trials. It has to give the answers of the plain simulation in [../response.stet](../response.stet), to the last bit, so read that first. The main [README.md](../../README.md#whats-proved) says what's proved and what's tested.
 
 ## Where to start
 1. `Tally.run_group`, in [tally.stet](tally.stet), is a forecast's loop over the hours. [../forecast.stet](../forecast.stet) leads to it.
