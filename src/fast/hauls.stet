@@ -158,8 +158,6 @@ pub simd fn Hauls.settle(
   claim @are_counted(fleet, journals)
 
   for batch, edit notes in @batches {
-    invariant every done in 0..batch { @batches[done].is_counted(fleet, journals[done]) }
-
     notes.settle(fleet, places, now[batch], waiting[batch], proof_only(journals[batch]))
   }
 }

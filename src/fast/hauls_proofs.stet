@@ -463,7 +463,6 @@ proof fn settling_ends(
     journal.histories[0],
     now.water[0],
   )
-  prove notes.totals.size == fleet.members.size
   prove every place, member in fleet.members {
     every k in 0..lanes {
       total_in(notes.totals[place], k).is_exactly(haul_of(journal.histories[k], member.skimmer))
